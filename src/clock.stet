@@ -1,0 +1,48 @@
+// Simulated time, which passes in whole minutes on one clock that all the offices share.
+
+// The minutes since the midnight that began day 1.
+pub type Minute = Int
+
+pub const minutes_per_day = 24 * 60
+
+pub type TimeOfDay = Int where 0 <= it < minutes_per_day
+pub type ShiftLength = Int where 1 <= it <= minutes_per_day
+
+// The hours that someone works every day. A shift may run past midnight.
+pub data Shift { start: TimeOfDay = 0, length: ShiftLength = minutes_per_day }
+
+// Returns whether work that begins now and takes this long would be over by the end of the shift.
+pub fn Shift.has_room(self, now: Minute, minutes: Int) -> Bool {
+  @length == minutes_per_day or (now - @start).floor_mod(minutes_per_day) + minutes <= @length
+}
+
+pub fn format_time(time: Minute) -> Text {
+  of_day = time % minutes_per_day
+  "day {time / minutes_per_day + 1} {(of_day / 60).zero_pad(2)}:{(of_day % 60).zero_pad(2)}"
+}
+
+pub fn format_duration(minutes: Int) -> Text {
+  if minutes < 60 { "{minutes}m" } else { "{minutes / 60}h{(minutes % 60).zero_pad(2)}m" }
+}
+
+test "work has to fit in what's left of the shift" {
+  shift = Shift { start: 9 * 60, length: 8 * 60 }
+  expect not shift.has_room(9 * 60 - 1, 1)
+  expect shift.has_room(9 * 60, 8 * 60)
+  expect shift.has_room(16 * 60 + 30, 30)
+  expect not shift.has_room(16 * 60 + 31, 30)
+  expect shift.has_room(minutes_per_day + 9 * 60, 30)
+}
+
+test "a night shift runs past midnight" {
+  shift = Shift { start: 22 * 60, length: 8 * 60 }
+  expect shift.has_room(0, 6 * 60)
+  expect shift.has_room(23 * 60, 7 * 60)
+  expect not shift.has_room(6 * 60, 1)
+}
+
+expect Shift {}.has_room(23 * 60, 3 * minutes_per_day)
+expect format_time(0) == "day 1 00:00"
+expect format_time(minutes_per_day + 9 * 60 + 5) == "day 2 09:05"
+expect format_duration(59) == "59m"
+expect format_duration(25 * 60 + 5) == "25h05m"
