@@ -1,0 +1,160 @@
+// An app's official record, and the rules that say which opinions count and what they add up to.
+// Only the store adds to a docket. The offices hold copies, which may be behind.
+import ./clock { Minute }
+import ./staff { Check, ReviewerId, Roster }
+
+pub type CheckId = index of Docket.checks
+pub type Verdict = pass | objection
+
+// One reviewer's finished work on one check.
+pub data Opinion {
+  check: CheckId,
+  reviewer: ReviewerId,
+  verdict: Verdict,
+  version: Size,  // The docket's version when the work began, which says what build was examined.
+  given_at: Minute = 0,
+}
+
+pub data Decision { is_approved: Bool, opinions: List<Opinion> }
+
+// Something that happened after the first build was submitted.
+pub type Entry = build(changed: List<Text>) | decision(Decision)
+
+pub type Docket {
+  pub readonly submitted_at: Minute,
+  pub readonly checks: List<Check>,
+  pub readonly entries: List<Entry> = [],
+}
+  // Nothing resets the waiting time, changes the checklist or rewrites history.
+  claim every method {
+    @submitted_at == old @submitted_at and @checks == old @checks
+  }
+  claim every method {
+    @entries.size >= (old @entries).size and @entries[..(old @entries).size] == old @entries
+  }
+
+pub fn Docket.new(submitted_at: Minute, take checks: List<Check>) -> Docket {
+  Docket { submitted_at, checks }
+}
+
+pub fn Docket.version(self) -> Size { @entries.size }
+
+// Returns the number of the build that was current at a version. The first build is 1.
+pub fn Docket.build_at(self, version: Size) -> Int {
+  1 + @entries[..version].count(entry => entry is :build(_))
+}
+
+// Returns the decision on the current build, or none while the case is open.
+pub fn Docket.decision(self) -> read Decision? {
+  :decision(decision) = try @entries.last() else return none
+  decision
+}
+
+pub fn Docket.is_open(self) -> Bool { @decision() is none }
+
+fn Entry.changes(self, check: Check) -> Bool {
+  self is :build(changed) and changed.any(part => check.covers.has(part))
+}
+
+// Returns whether work on a check that began at `version` still applies to the current build.
+pub fn Docket.still_applies(self, id: CheckId, version: Size) -> Bool {
+  check = @checks.get(Int(id)) else return false
+  version <= @entries.size and not @entries[version..].any(entry => entry.changes(check))
+}
+
+pub fn Docket.counts(self, roster: Roster, opinion: Opinion) -> Bool {
+  claim result == is_valid(self, roster, opinion)
+
+  @still_applies(opinion.check, opinion.version)
+    and roster.is_qualified(opinion.reviewer, @checks[opinion.check])
+}
+
+// Returns how many more people have to give an opinion on a check, given the opinions that count.
+pub fn Docket.opinions_missing(self, id: CheckId, counted: [Opinion]) -> Int {
+  claim (result == 0) == is_finished(@checks[id], Int(id), counted)
+
+  needs_second = @checks[id].needs_second_opinion
+  first = counted.first_where(opinion => opinion.check == id)
+    else return if needs_second { 2 } else { 1 }
+  has_second = counted.any(opinion => opinion.check == id and opinion.reviewer != first.reviewer)
+  if needs_second and not has_second { 1 } else { 0 }
+}
+
+// Returns what these opinions add up to, or none if some check is unfinished.
+pub fn Docket.judge(self, roster: Roster, opinions: [Opinion]) -> Decision? {
+  claim if result is some(decision) { is_fair(self, roster, opinions, decision) }
+  claim (result is not none) == every at, check in @checks {
+    is_finished(check, at, opinions.filter(opinion => is_valid(self, roster, opinion)))
+  }
+
+  counted = opinions.filter(opinion => @counts(roster, opinion))
+  for id: CheckId, _ in @checks {
+    if @opinions_missing(id, counted) > 0 { return none }
+  }
+
+  Decision { is_approved: counted.all(opinion => opinion.verdict == :pass), opinions: counted }
+}
+
+// Records a decision, if the case is open and every check is finished.
+pub fn Docket.decide(edit self, roster: Roster, opinions: [Opinion]) -> Decision? {
+  claim if result is some(decision) {
+    (old self).is_open()
+      and is_fair(old self, roster, opinions, decision)
+      and @entries == old @entries + [:decision(decision)]
+      and not @is_open()
+  } else {
+    @entries == old @entries
+  }
+
+  if not @is_open() { return none }
+  decision = try @judge(roster, opinions)
+  @entries.push(:decision(decision))
+  decision
+}
+
+pub fn Docket.add_build(edit self, take changed: List<Text>) {
+  claim @entries == old @entries + [:build(old changed)]
+
+  @entries.push(:build(changed))
+}
+
+// The rest of this file states the rules for the claims above. It calls none of the code.
+
+// The opinion is from someone qualified, and no later build changed a part that its check covers.
+spec fn is_valid(docket: Docket, roster: Roster, opinion: Opinion) -> Bool {
+  check = docket.checks.get(Int(opinion.check)) else return false
+  reviewer = roster.reviewers.get(Int(opinion.reviewer)) else return false
+  reviewer.languages.has(check.language)
+    and reviewer.specialties.has(check.specialty)
+    and opinion.version <= docket.entries.size
+    and every entry in docket.entries[opinion.version..] {
+      if entry is :build(changed) {
+        every part in changed { not check.covers.has(part) }
+      }
+    }
+}
+
+// The check at this position has an opinion, and if it needs two, they're from different people.
+spec fn is_finished(check: Check, at: Int, opinions: [Opinion]) -> Bool {
+  any first in opinions {
+    Int(first.check) == at
+      and if check.needs_second_opinion {
+        any second in opinions {
+          Int(second.check) == at and second.reviewer != first.reviewer
+        }
+      }
+  }
+}
+
+// The decision rests on all the valid opinions and no others, they finish every check, and it's an
+// approval exactly if none of them objects.
+spec fn is_fair(docket: Docket, roster: Roster, opinions: [Opinion], decision: Decision) -> Bool {
+  (every opinion in decision.opinions {
+    opinions.has(opinion) and is_valid(docket, roster, opinion)
+  })
+    and (every opinion in opinions {
+      if is_valid(docket, roster, opinion) { decision.opinions.has(opinion) }
+    })
+    and (every at, check in docket.checks { is_finished(check, at, decision.opinions) })
+    and decision.is_approved == every opinion in decision.opinions { opinion.verdict == :pass }
+}

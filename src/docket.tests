@@ -1,0 +1,54 @@
+import ./fixtures { all_passed, ana, ken, new_docket, opinion, privacy, roster, rui, sho, wording }
+
+fn is_approved(docket: Docket, opinions: [Opinion]) -> Bool? {
+  docket.judge(roster(), opinions)?.is_approved
+}
+
+test "every check has to be finished" {
+  expect is_approved(new_docket(), all_passed()) == true
+  var opinions = all_passed()
+  _ = opinions.remove(each(0..3))
+  expect is_approved(new_docket(), opinions) is none
+}
+
+test "one person can't supply both opinions" {
+  again = Opinion { ..opinion(ana, privacy), given_at: 99 }
+  expect is_approved(new_docket(), [opinion(ana, privacy), again, opinion(rui, wording)]) is none
+}
+
+test "an unqualified opinion neither passes a check nor fails it" {
+  two = [opinion(ana, privacy), opinion(rui, privacy)]
+  expect is_approved(new_docket(), two + [opinion(sho, wording)]) is none
+  expect is_approved(new_docket(), all_passed() + [opinion(sho, wording, :objection)]) == true
+}
+
+test "an objection isn't outvoted" {
+  expect is_approved(new_docket(), all_passed() + [opinion(ken, privacy, :objection)]) == false
+}
+
+test "a build cancels just the checks that cover what it changed" {
+  var docket = new_docket()
+  docket.add_build(["text"])
+  docket.add_build([])
+  expect docket.build_at(docket.version()) == 3
+  expect all_passed().map(given => docket.counts(roster(), given)) == [true, true, false]
+  expect is_approved(docket, all_passed()) is none
+  expect is_approved(docket, all_passed() + [opinion(ana, wording, version: 1)]) == true
+}
+
+test "an objection lasts until a build changes what it was about" {
+  var docket = new_docket()
+  opinions = all_passed() + [opinion(ken, wording, :objection)]
+  docket.add_build([])
+  expect is_approved(docket, opinions) == false
+  docket.add_build(["ui"])
+  expect is_approved(docket, opinions + [opinion(ken, wording, version: 2)]) == true
+}
+
+test "a build is decided once, and a new one reopens the case" {
+  var docket = new_docket()
+  expect docket.decide(roster(), all_passed()) is not none
+  expect docket.decide(roster(), all_passed()) is none
+  docket.add_build(["sdk"])
+  expect docket.is_open() and docket.decision() is none
+}

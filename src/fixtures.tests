@@ -1,0 +1,68 @@
+// A small staff and checklist for the tests of single modules.
+import ./docket { CheckId, Docket, Opinion, Verdict }
+import ./staff { Check, OfficeId, Reviewer, ReviewerId, Roster }
+
+pub const lisbon = OfficeId(0)
+pub const tokyo = OfficeId(1)
+
+pub const ana = ReviewerId(0)
+pub const rui = ReviewerId(1)
+pub const ken = ReviewerId(2)
+pub const mei = ReviewerId(3)
+pub const sho = ReviewerId(4)  // The only one who doesn't speak English.
+
+pub const privacy = CheckId(0)  // It needs two opinions, and covers the part "sdk".
+pub const wording = CheckId(1)  // It needs one, and covers "ui" and "text".
+
+fn reviewer(name: Str, office: OfficeId, language: Str) -> Reviewer {
+  Reviewer { name, office, languages: [language], specialties: ["privacy", "content"] }
+}
+
+pub fn roster() -> Roster {
+  Roster {
+    offices: ["lisbon", "tokyo"],
+    reviewers: [
+      reviewer("ana", lisbon, "en"),
+      reviewer("rui", lisbon, "en"),
+      reviewer("ken", tokyo, "en"),
+      reviewer("mei", tokyo, "en"),
+      reviewer("sho", tokyo, "ja"),
+    ],
+  }
+}
+
+pub fn checklist() -> List<Check> {
+  [
+    Check {
+      name: "privacy",
+      language: "en",
+      specialty: "privacy",
+      covers: ["sdk"],
+      minutes: 30,
+      needs_second_opinion: true,
+    },
+    Check {
+      name: "wording",
+      language: "en",
+      specialty: "content",
+      covers: ["ui", "text"],
+      minutes: 10,
+    },
+  ]
+}
+
+pub fn new_docket() -> Docket { Docket.new(0, checklist()) }
+
+pub fn opinion(
+  reviewer: ReviewerId,
+  check: CheckId,
+  verdict: Verdict = :pass,
+  version: Size = 0,
+) -> Opinion {
+  Opinion { check, reviewer, verdict, version }
+}
+
+// Opinions that finish the checklist for the first build.
+pub fn all_passed() -> List<Opinion> {
+  [opinion(ana, privacy), opinion(rui, privacy), opinion(ana, wording)]
+}
