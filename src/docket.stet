@@ -17,8 +17,16 @@ pub data Opinion {
 
 pub data Decision { is_approved: Bool, opinions: List<Opinion> }
 
+fn Decision.objected_to(self, id: CheckId) -> Bool {
+  @opinions.any(opinion => opinion.check == id and opinion.verdict == :objection)
+}
+
+fn Decision.involved(self, reviewer: ReviewerId) -> Bool {
+  @opinions.any(opinion => opinion.reviewer == reviewer)
+}
+
 // Something that happened after the first build was submitted.
-pub type Entry = build(changed: List<Text>) | decision(Decision)
+pub type Entry = build(changed: List<Text>) | decision(Decision) | appeal(against: Decision)
 
 pub type Docket {
   pub readonly submitted_at: Minute,
@@ -56,10 +64,31 @@ fn Entry.changes(self, check: Check) -> Bool {
   self is :build(changed) and changed.any(part => check.covers.has(part))
 }
 
-// Returns whether work on a check that began at `version` still applies to the current build.
+fn Entry.appeals(self, id: CheckId) -> Bool {
+  self is :appeal(rejection) and rejection.objected_to(id)
+}
+
+// Returns whether work on a check that began at `version` is still wanted. A build cancels the
+// checks that cover what it changed, and an appeal sets aside the ones that failed.
 pub fn Docket.still_applies(self, id: CheckId, version: Size) -> Bool {
   check = @checks.get(Int(id)) else return false
-  version <= @entries.size and not @entries[version..].any(entry => entry.changes(check))
+  version <= @entries.size
+    and not @entries[version..].any(entry => entry.changes(check) or entry.appeals(id))
+}
+
+// Returns whether a build has changed a part that this check covers since `version`.
+fn Docket.has_changed(self, id: CheckId, version: Size) -> Bool {
+  @entries[version..].any(entry => entry.changes(@checks[id]))
+}
+
+// Returns whether this check is under appeal from a rejection that this reviewer had a part in.
+fn Docket.is_barred(self, reviewer: ReviewerId, id: CheckId) -> Bool {
+  any at, entry in @entries {
+    entry is :appeal(rejection)
+      and rejection.objected_to(id)
+      and rejection.involved(reviewer)
+      and not @has_changed(id, at)
+  }
 }
 
 pub fn Docket.counts(self, roster: Roster, opinion: Opinion) -> Bool {
@@ -67,6 +96,31 @@ pub fn Docket.counts(self, roster: Roster, opinion: Opinion) -> Bool {
 
   @still_applies(opinion.check, opinion.version)
     and roster.is_qualified(opinion.reviewer, @checks[opinion.check])
+    and not @is_barred(opinion.reviewer, opinion.check)
+}
+
+// Returns whether a reviewer may begin a check, given all the opinions so far. Nobody looks at the
+// same work twice, even on appeal when their first opinion came too late for the decision.
+pub fn Docket.may_review(
+  self,
+  roster: Roster,
+  reviewer: ReviewerId,
+  id: CheckId,
+  opinions: [Opinion],
+) -> Bool {
+  // Whatever they find will count, and it won't be their second opinion that does.
+  claim if result {
+    is_valid(self, roster, Opinion { check: id, reviewer, verdict: :pass, version: @entries.size })
+      and every given in opinions {
+        if given.check == id and given.reviewer == reviewer { not is_valid(self, roster, given) }
+      }
+  }
+
+  roster.is_qualified(reviewer, @checks[id])
+    and not @is_barred(reviewer, id)
+    and not opinions.any(given => {
+      given.check == id and given.reviewer == reviewer and not @has_changed(id, given.version)
+    })
 }
 
 // Returns how many more people have to give an opinion on a check, given the opinions that count.
@@ -118,18 +172,48 @@ pub fn Docket.add_build(edit self, take changed: List<Text>) {
   @entries.push(:build(changed))
 }
 
+// Reopens a rejected case, and returns false if it isn't one.
+pub fn Docket.appeal(edit self) -> Bool {
+  claim if (old @entries).last() is some(:decision(rejection)) and not rejection.is_approved {
+    result and @entries == old @entries + [:appeal(rejection)]
+  } else {
+    not result and @entries == old @entries
+  }
+
+  rejection = @decision() else return false
+  if rejection.is_approved { return false }
+  @entries.push(:appeal(rejection))
+  true
+}
+
 // The rest of this file states the rules for the claims above. It calls none of the code.
 
-// The opinion is from someone qualified, and no later build changed a part that its check covers.
+// None of these entries is a build that changed a part that the check covers.
+spec fn is_untouched(check: Check, entries: [Entry]) -> Bool {
+  every entry in entries {
+    if entry is :build(changed) {
+      every part in changed { not check.covers.has(part) }
+    }
+  }
+}
+
+// The opinion is from someone qualified, and is about the current build. If its check has been
+// appealed, it was begun after the appeal, by someone who had no part in the rejection.
 spec fn is_valid(docket: Docket, roster: Roster, opinion: Opinion) -> Bool {
   check = docket.checks.get(Int(opinion.check)) else return false
   reviewer = roster.reviewers.get(Int(opinion.reviewer)) else return false
   reviewer.languages.has(check.language)
     and reviewer.specialties.has(check.specialty)
     and opinion.version <= docket.entries.size
-    and every entry in docket.entries[opinion.version..] {
-      if entry is :build(changed) {
-        every part in changed { not check.covers.has(part) }
+    and is_untouched(check, docket.entries[opinion.version..])
+    and every at, entry in docket.entries {
+      if entry is :appeal(rejection)
+          and (any failed in rejection.opinions {
+            failed.check == opinion.check and failed.verdict == :objection
+          })
+          and is_untouched(check, docket.entries[at..]) {
+        opinion.version > at
+          and every earlier in rejection.opinions { earlier.reviewer != opinion.reviewer }
       }
     }
 }
