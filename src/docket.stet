@@ -186,6 +186,19 @@ pub fn Docket.appeal(edit self) -> Bool {
   true
 }
 
+// Adds the entries that a newer copy of the same docket has, and returns whether there were any.
+pub fn Docket.catch_up(edit self, other: Docket) -> Bool {
+  claim @entries.size == max((old @entries).size, other.entries.size)
+  claim result == (@entries.size > (old @entries).size)
+  claim if result {
+    @entries == old @entries + other.entries[(old @entries).size..]
+  }
+
+  if other.version() <= @version() { return false }
+  @entries.extend(other.entries[@version()..])
+  true
+}
+
 // The rest of this file states the rules for the claims above. It calls none of the code.
 
 // None of these entries is a build that changed a part that the check covers.

@@ -1,4 +1,5 @@
 // A small staff and checklist for the tests of single modules.
+import ./case_file { AppId, CaseFile }
 import ./docket { CheckId, Docket, Opinion, Verdict }
 import ./staff { Check, OfficeId, Reviewer, ReviewerId, Roster }
 
@@ -52,6 +53,10 @@ pub fn checklist() -> List<Check> {
 }
 
 pub fn new_docket() -> Docket { Docket.new(0, checklist()) }
+
+pub fn new_file(app: Int = 0, submitted_at: Int = 0) -> CaseFile {
+  CaseFile.new(AppId(app), Docket.new(submitted_at, checklist()), lisbon)
+}
 
 pub fn opinion(
   reviewer: ReviewerId,
