@@ -1,0 +1,18 @@
+// What the nodes record for the trace. No node reads any of it.
+import ./case_file { AppId }
+import ./clock { Minute }
+import ./docket { Decision, Opinion }
+import ./staff { OfficeId }
+
+pub data Event { at: Minute, app: AppId, what: Happening }
+
+pub type Happening =
+  | submitted(to: OfficeId)
+  | uploaded(build: Int, changed: List<Text>, canceled: List<Opinion>)
+  | appealed(against: Decision)
+  | appeal_refused
+  | decided(by: OfficeId, build: Int, decision: Decision)
+  | late_request(from: OfficeId, reason: Staleness)
+
+// Why the store turned down an office's request for a decision.
+pub type Staleness = already_decided | newer_build(Int) | moved_to(OfficeId)
