@@ -14,6 +14,10 @@ pub data Reviewer {
 
 pub data Roster { offices: List<Text> = [], reviewers: List<Reviewer> = [] }
 
+pub fn Roster.reviewer_ids(self) -> List<ReviewerId> {
+  List.filled_by(@reviewers.size, at => ReviewerId(at))
+}
+
 // One item on an app's checklist.
 pub data Check {
   name: Text,

@@ -1,0 +1,57 @@
+// An office's open cases, longest waiting first, each with the work that it still needs.
+import ./case_file { AppId, CaseFile }
+import ./clock { Minute }
+import ./docket { CheckId }
+import ./staff { ReviewerId, Roster }
+
+// An unfinished check, and everyone who may work on it, in any office.
+pub data Need { check: CheckId, minutes: Int, missing: Int, candidates: List<ReviewerId> }
+
+pub fn needs_of(file: CaseFile, roster: Roster) -> List<Need> {
+  counted = file.counted_opinions(roster)
+  var needs = List<Need>()
+  for id: CheckId, check in file.docket.checks {
+    missing = file.docket.opinions_missing(id, counted)
+    if missing == 0 { continue }
+    candidates = roster.reviewer_ids()
+      .filter(reviewer => file.docket.may_review(roster, reviewer, id, file.opinions))
+    needs.push(Need { check: id, minutes: check.minutes, missing, candidates })
+  }
+
+  needs
+}
+
+pub data Waiting { app: AppId, since: Minute, needs: List<Need> }
+
+// Cases that were submitted in the same minute go in the order of their ids.
+fn Waiting.is_ahead_of(self, other: Waiting) -> Bool {
+  @since < other.since or (@since == other.since and @app < other.app)
+}
+
+pub type Queue { pub readonly cases: List<Waiting> = [] }
+  // No case is behind one that has waited less.
+  claim every later in 0..@cases.size {
+    every earlier in 0..later { @cases[earlier].since <= @cases[later].since }
+  }
+
+pub fn Queue.new() -> Queue { Queue {} }
+
+// Adds a case, or brings its needs up to date.
+pub fn Queue.put(edit self, file: CaseFile, roster: Roster) {
+  // Its place depends on when it was submitted, and not on when it came to this office.
+  claim any waiting in @cases { waiting.app == file.app }
+  claim every waiting in @cases {
+    if waiting.app == file.app { waiting.since == file.docket.submitted_at }
+  }
+
+  @remove(file.app)
+  new = Waiting { app: file.app, since: file.docket.submitted_at, needs: needs_of(file, roster) }
+  place = @cases.find_where(other => new.is_ahead_of(other)) else @cases.size
+  @cases.insert(place, new)
+}
+
+pub fn Queue.remove(edit self, app: AppId) {
+  claim @cases == (old @cases).filter(waiting => waiting.app != app)
+
+  @cases.retain(waiting => waiting.app != app)
+}
