@@ -1,8 +1,8 @@
 // What the nodes record for the trace. No node reads any of it.
 import ./case_file { AppId }
 import ./clock { Minute }
-import ./docket { Decision, Opinion }
-import ./staff { OfficeId }
+import ./docket { CheckId, Decision, Opinion }
+import ./staff { OfficeId, ReviewerId }
 
 pub data Event { at: Minute, app: AppId, what: Happening }
 
@@ -11,8 +11,14 @@ pub type Happening =
   | uploaded(build: Int, changed: List<Text>, canceled: List<Opinion>)
   | appealed(against: Decision)
   | appeal_refused
+  | started(reviewer: ReviewerId, check: CheckId, build: Int)
+  | stopped(reviewer: ReviewerId, check: CheckId, reason: Interruption)
+  | finished(Opinion)
   | decided(by: OfficeId, build: Int, decision: Decision)
   | late_request(from: OfficeId, reason: Staleness)
+
+// Why a reviewer didn't finish a check.
+pub type Interruption = left | canceled | decided
 
 // Why the store turned down an office's request for a decision.
 pub type Staleness = already_decided | newer_build(Int) | moved_to(OfficeId)

@@ -85,6 +85,8 @@ pub fn Replica.receive(edit self, envelope: Envelope, now: Minute) -> Bool {
   }
 }
 
+pub fn Replica.has_just_changed(self, app: AppId) -> Bool { @just_changed.has(app) }
+
 pub fn Replica.is_silent(self, node: Node, now: Minute) -> Bool {
   node != @node and (@peers.get(node) else panic("every node is a peer")).is_silent(now)
 }

@@ -1,0 +1,165 @@
+// The rules that each office follows. An office knows the roster, the time, its own people and the
+// messages that have reached it, and nothing else.
+import ./case_file { AppId }
+import ./clock { Minute }
+import ./docket { CheckId, Opinion, Verdict }
+import ./events { Event, Happening, Interruption }
+import ./messages { Envelope }
+import ./queue { Need, Queue }
+import ./replica { Replica, is_heartbeat_due }
+import ./staff { OfficeId, ReviewerId, Roster }
+
+// An opinion that someone is working on.
+pub data Task {
+  reviewer: ReviewerId,
+  app: AppId,
+  check: CheckId,
+  version: Size,
+  build: Int,
+  ends_at: Minute,
+}
+
+pub type Office {
+  id: OfficeId,
+  roster: Roster,
+  replica: Replica,
+  queue: Queue = Queue(),
+  pub readonly tasks: List<Task> = [],
+  away: List<ReviewerId> = [],
+  events: List<Event> = [],
+}
+
+pub fn Office.new(id: OfficeId, roster: Roster) -> Office {
+  Office { id, roster, replica: Replica(:office(id), roster) }
+}
+
+// Records the opinions that are due. `verdict_of` stands for what a reviewer finds.
+pub fn Office.finish_work(edit self, now: Minute, verdict_of: fn(Task) -> Verdict) {
+  for task in @take_tasks(task => task.ends_at <= now) {
+    opinion = Opinion {
+      check: task.check,
+      reviewer: task.reviewer,
+      verdict: verdict_of(task),
+      version: task.version,
+      given_at: now,
+    }
+
+    @replica.change(task.app, now, file => file.add_opinion(opinion))
+    @record(now, task.app, :finished(opinion))
+    @requeue(task.app)
+  }
+}
+
+// What the reviewer was doing goes back to the queue, for someone else to do from the start.
+pub fn Office.reviewer_leaves(edit self, reviewer: ReviewerId, now: Minute) {
+  @away.push_unique(reviewer)
+  @interrupt(now, :left, task => task.reviewer == reviewer)
+}
+
+pub fn Office.reviewer_returns(edit self, reviewer: ReviewerId) {
+  @away.retain(other => other != reviewer)
+}
+
+pub fn Office.receive(edit self, envelope: Envelope, now: Minute) {
+  is_news = @replica.receive(envelope, now)
+  if is_news and envelope.message is :update(file) {
+    @stop_unwanted_work(file.app, now)
+    @requeue(file.app)
+  }
+}
+
+// Acts on all that the office knows by the end of this minute, and returns what to send.
+pub fn Office.step(edit self, now: Minute) -> List<Envelope> {
+  @assign_work(now)
+  @request_decisions(now)
+  @replica.flush(now, @away)
+}
+
+pub fn Office.take_events(edit self) -> List<Event> { replace(edit @events, []) }
+
+fn Office.record(edit self, now: Minute, app: AppId, take what: Happening) {
+  @events.push(Event { at: now, app, what })
+}
+
+// Keeps the queue to the open cases that this office holds. Call it after each change to a file.
+fn Office.requeue(edit self, app: AppId) {
+  file = @replica.file(app).value
+  if file.custody.holder == @id and file.docket.is_open() {
+    @queue.put(file, @roster)
+  } else {
+    @queue.remove(app)
+  }
+}
+
+fn Office.take_tasks(edit self, is_chosen: fn(Task) -> Bool) -> List<Task> {
+  chosen = @tasks.filter(is_chosen)
+  @tasks.retain(task => not is_chosen(task))
+  chosen
+}
+
+fn Office.interrupt(edit self, now: Minute, reason: Interruption, is_chosen: fn(Task) -> Bool) {
+  for task in @take_tasks(is_chosen) {
+    @record(now, task.app, :stopped(task.reviewer, task.check, reason))
+  }
+}
+
+// Losing a case isn't a reason to stop, since the opinion will follow it. Otherwise a poor network
+// could move a case so often that nothing was ever finished.
+fn Office.stop_unwanted_work(edit self, app: AppId, now: Minute) {
+  file = copy @replica.file(app)
+  @interrupt(now, :decided, task => task.app == app and not file.docket.is_open())
+  @interrupt(
+    now,
+    :canceled,
+    task => task.app == app and not file.docket.still_applies(task.check, task.version),
+  )
+}
+
+fn Office.is_free(self, id: ReviewerId, now: Minute, minutes: Int) -> Bool {
+  reviewer = @roster.reviewers[id]
+  reviewer.office == @id
+    and reviewer.shift.has_room(now, minutes)
+    and not @away.has(id)
+    and not @tasks.any(task => task.reviewer == id)
+}
+
+// Goes through the queue in order, so the case that has waited longest gets the first pick.
+fn Office.assign_work(edit self, now: Minute) {
+  for waiting in @queue.cases {
+    for need in waiting.needs {
+      under_way = @tasks.count(task => task.app == waiting.app and task.check == need.check)
+      for _ in under_way..need.missing {
+        reviewer = need.candidates.first_where(id => @is_free(id, now, need.minutes)) else break
+        task = @new_task(reviewer, waiting.app, need, now)
+        @events.push(Event {
+          at: now,
+          app: task.app,
+          what: :started(reviewer, task.check, task.build),
+        })
+
+        @tasks.push(task)
+      }
+    }
+  }
+}
+
+fn Office.new_task(self, reviewer: ReviewerId, app: AppId, need: Need, now: Minute) -> Task {
+  file = @replica.file(app)
+  if not file.docket.may_review(@roster, reviewer, need.check, file.opinions) {
+    panic("the queue is brought up to date whenever a file changes")
+  }
+
+  version = file.docket.version()
+  build = file.docket.build_at(version)
+  Task { reviewer, app, check: need.check, version, build, ends_at: now + need.minutes }
+}
+
+// A request is repeated until the store's decision comes back and takes the case off the queue.
+fn Office.request_decisions(edit self, now: Minute) {
+  for waiting in @queue.cases {
+    if waiting.needs.is_empty()
+        and (is_heartbeat_due(now) or @replica.has_just_changed(waiting.app)) {
+      @replica.send(:store, :finished(@replica.file(waiting.app)))
+    }
+  }
+}

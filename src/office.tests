@@ -1,0 +1,94 @@
+import ./case_file { CaseFile }
+import ./clock { Shift }
+import ./fixtures { ana, lisbon, new_file, opinion, privacy, roster, rui, tokyo, wording }
+
+fn Office.hear(edit self, file: CaseFile, now: Minute) {
+  @receive(
+    Envelope { from: :store, to: :office(@id), sent_at: now, message: :update(Frozen.of(file)) },
+    now,
+  )
+}
+
+fn Office.happenings(edit self) -> List<Happening> { @take_events().map(event => event.what) }
+
+// Runs one minute in which every opinion is a pass, and returns whether a decision was requested.
+fn Office.run(edit self, now: Minute) -> Bool {
+  @finish_work(now, _ => :pass)
+  @step(now).any(envelope => envelope.message is :finished(_))
+}
+
+// Ana and Rui are both at work on the privacy check.
+fn busy_office() -> Office {
+  var office = Office(lisbon, roster())
+  office.hear(new_file(), 0)
+  _ = office.run(0)
+  expect office.happenings() == [:started(ana, privacy, 1), :started(rui, privacy, 1)]
+  office
+}
+
+test "an office finishes a case, and asks for a decision until it gets one" {
+  var office = Office(lisbon, roster())
+  office.hear(new_file(), 1)
+  var requests = List<Minute>()
+  for now in 1..=50 {
+    if office.run(now) { requests.push(now) }
+  }
+
+  expect requests == [41, 45, 50]
+  var decided = copy office.replica.file(AppId(0)).value
+  expect decided.decide(roster())?.is_approved == true
+  office.hear(decided, 51)
+  expect not office.run(55)
+}
+
+test "an office leaves alone a case that it doesn't hold" {
+  var office = Office(tokyo, roster())
+  office.hear(new_file(), 0)
+  _ = office.run(0)
+  expect office.tasks.is_empty()
+}
+
+test "the case that has waited longest goes first, even if it came last" {
+  var office = Office(lisbon, roster())
+  office.hear(new_file(app: 0, submitted_at: 9), 10)
+  office.hear(new_file(app: 1, submitted_at: 2), 10)
+  _ = office.run(10)
+  expect office.tasks.map(task => Int(task.app)) == [1, 1]
+}
+
+test "a check goes to a colleague when its reviewer leaves" {
+  var office = Office(lisbon, roster()), file = new_file()
+  for reviewer in [ana, rui] { file.add_opinion(opinion(reviewer, privacy)) }
+  office.hear(file, 0)
+  _ = office.run(0)
+  office.reviewer_leaves(ana, 5)
+  _ = office.run(5)
+  expect office.happenings()
+    == [:started(ana, wording, 1), :stopped(ana, wording, :left), :started(rui, wording, 1)]
+  expect office.tasks[0].ends_at == 15
+}
+
+test "a build stops work only if it changes what's being examined" {
+  var office = busy_office(), file = new_file()
+  file.add_build(["ui"])
+  office.hear(file, 5)
+  expect office.happenings().is_empty()
+  file.add_build(["sdk"])
+  office.hear(file, 6)
+  _ = office.run(6)
+  expect office.happenings() == [
+    :stopped(ana, privacy, :canceled),
+    :stopped(rui, privacy, :canceled),
+    :started(ana, privacy, 3),
+    :started(rui, privacy, 3),
+  ]
+}
+
+test "nobody begins what they can't finish in their shift" {
+  var staff = roster()
+  staff.reviewers[ana].shift = Shift { start: 0, length: 29 }
+  var office = Office(lisbon, staff)
+  office.hear(new_file(), 0)
+  _ = office.run(0)
+  expect office.happenings() == [:started(rui, privacy, 1), :started(ana, wording, 1)]
+}
