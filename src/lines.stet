@@ -44,6 +44,16 @@ pub fn Line.field(edit self, name: Str) -> Text {
   @optional_field(name) else fail @mistake("expected '{name}' and a value")
 }
 
+pub fn Line.list_field(edit self, name: Str) -> List<Text> {
+  text = @field(name)
+  @list(text)
+}
+
+pub fn Line.duration_field(edit self, name: Str) -> Int {
+  text = @field(name)
+  @duration(text)
+}
+
 // Refuses whatever is left, so that a misspelled field isn't silently ignored.
 pub fn Line.finish(self) {
   if @words.first() is some(word) { fail @mistake("didn't expect '{word}'") }

@@ -1,0 +1,91 @@
+const preamble = """
+  office lisbon
+    reviewer ana speaks pt,en knows privacy works 22:00-06:00
+  app maps
+    check policy language en specialty privacy covers sdk,text takes 1h opinions 2
+  09:00 submit maps to lisbon
+
+  """
+
+// Returns what's wrong with these lines when they follow the preamble, which has five.
+fn mistake_in(lines: Str) -> Text {
+  _ = parse(preamble + lines) catch e { return "{e.line_number}: {e.message}" }
+  "none"
+}
+
+test "staff, checks and the network are read" {
+  scenario = parse(preamble + "network loss 10% delay 2m-1h seed 7 repeats 5%")
+  expect scenario.network
+    == Conditions { min_delay: 2, max_delay: 60, loss: 10, repeats: 5, seed: 7 }
+  expect scenario.roster.reviewers == [
+    Reviewer {
+      name: "ana",
+      office: OfficeId(0),
+      languages: ["pt", "en"],
+      specialties: ["privacy"],
+      shift: Shift { start: 22 * 60, length: 8 * 60 },
+    },
+  ]
+  expect scenario.apps[0].checks == [
+    Check {
+      name: "policy",
+      language: "en",
+      specialty: "privacy",
+      covers: ["sdk", "text"],
+      minutes: 60,
+      needs_second_opinion: true,
+    },
+  ]
+}
+
+test "the timeline is put in order, and a tie keeps the file's" {
+  scenario = parse(
+    preamble
+      + "day 2\n00:01 leave ana\n00:01 build maps changes nothing\nday 1\n08:00 slow lisbon by 2h"
+  )
+  expect scenario.timeline == [
+    Cue { at: 480, action: :slow(OfficeId(0), 120) },
+    Cue { at: 540, action: :submit(AppId(0), OfficeId(0)) },
+    Cue { at: 1441, action: :leave(ReviewerId(0)) },
+    Cue { at: 1441, action: :build(AppId(0), []) },
+  ]
+}
+
+test "an objection can be limited to some reviewers and builds" {
+  app = parse(preamble + "objection policy by ana builds 1,3\nobjection policy builds 4").apps[0]
+  builds: List<Int> = [1, 2, 3, 4]
+  expect builds.filter(build => app.verdict(CheckId(0), ReviewerId(0), build) == :pass) == [2]
+  expect builds.filter(build => app.verdict(CheckId(0), ReviewerId(1), build) == :pass) == [1, 2, 3]
+}
+
+test "each mistake is reported with its line" {
+  expect mistake_in("# just a comment") == "none"
+  expect mistake_in("ofice tokyo")
+    == "6: expected a keyword or a time such as 09:30 but found 'ofice'"
+  expect mistake_in("office lisbon") == "6: the office 'lisbon' was already declared on line 1"
+  expect mistake_in("reviewer rui speaks pt") == "6: expected 'knows' and a value"
+  expect mistake_in("reviewer rui speaks pt knows ads work 09:00-17:00")
+    == "6: didn't expect 'work'"
+  expect mistake_in("objection ads") == "6: no check 'ads' is declared above"
+  expect mistake_in("network delay 5m-2m") == "6: the shorter delay has to come first"
+  expect mistake_in("network\nnetwork") == "7: there's already a 'network' line"
+  expect mistake_in("day 0") == "6: expected a number from 1 to 1000000 but found '0'"
+  expect mistake_in("10:00 leave rui") == "6: no reviewer 'rui' is declared above"
+  expect mistake_in("10:00 build maps changes skd") == "6: no check of 'maps' covers 'skd'"
+  expect mistake_in("08:59 appeal maps") == "6: the app hasn't been submitted by then"
+  expect mistake_in("10:00 submit maps to lisbon")
+    == "6: the app is already submitted, so this should be a 'build'"
+  expect mistake_in("app chess\n10:00 submit chess to lisbon") == "6: 'chess' has no checks"
+
+  check = "check ads language en specialty ads covers ui takes 5m"
+  expect mistake_in("app chess\n{check}") == "6: 'chess' is never submitted"
+  expect mistake_in("{check} opinions 3") == "6: expected 1 or 2 opinions but found '3'"
+  expect parse(check) fails Mistake { message: "expected an 'app' line before this one", .. }
+}
+
+test "damaged text is read or refused, and never panics" (position: u16, new_byte: u8?) {
+  var input = copy (preamble + "network delay 1m-2m loss 5%\nday 2\n10:00 slow lisbon by 1h").bytes
+  at = Int(position) % input.size
+  if new_byte is some(byte) { input[at] = byte } else { input.truncate(at) }
+  _ = parse(input.utf8_lossy()) catch _ { return }
+}
