@@ -29,6 +29,8 @@ pub fn Network.new(conditions: Conditions) -> Network {
 // Loses everything that the office sends from now on, and everything that arrives for it.
 pub fn Network.silence(edit self, office: OfficeId) { @silent.add(:office(office)) }
 
+pub fn Network.is_silent(self, office: OfficeId) -> Bool { @silent.has(:office(office)) }
+
 // Adds a delay to everything that's sent to or from the office from now on.
 pub fn Network.slow(edit self, office: OfficeId, minutes: Int) {
   @extra_delays[:office(office)] = minutes

@@ -25,7 +25,7 @@ pub type Office {
   replica: Replica,
   queue: Queue = Queue(),
   pub readonly tasks: List<Task> = [],
-  away: List<ReviewerId> = [],
+  pub readonly away: List<ReviewerId> = [],
   events: List<Event> = [],
 }
 

@@ -14,9 +14,15 @@ pub data Reviewer {
 
 pub data Roster { offices: List<Text> = [], reviewers: List<Reviewer> = [] }
 
+pub fn Roster.office_ids(self) -> List<OfficeId> {
+  List.filled_by(@offices.size, at => OfficeId(at))
+}
+
 pub fn Roster.reviewer_ids(self) -> List<ReviewerId> {
   List.filled_by(@reviewers.size, at => ReviewerId(at))
 }
+
+pub fn Roster.office_of(self, id: ReviewerId) -> OfficeId { @reviewers[id].office }
 
 // One item on an app's checklist.
 pub data Check {

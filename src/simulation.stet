@@ -1,0 +1,101 @@
+// Drives the nodes and the network through a scenario, a minute at a time.
+import ./case_file { AppId, CaseFile }
+import ./clock { Minute, minutes_per_day }
+import ./events { Event }
+import ./network { Network }
+import ./office { Office }
+import ./scenario { Action, Scenario }
+import ./staff { OfficeId, ReviewerId }
+import ./storefront { Storefront }
+
+pub data Outcome {
+  events: List<Event>,
+  files: List<CaseFile>,  // The store's copies at the end, in the order of the scenario's apps.
+  away: List<ReviewerId>,
+  silent: List<OfficeId>,
+}
+
+type World { network: Network, store: Storefront, offices: List<Office>, events: List<Event> = [] }
+
+// Runs until the timeline is over and nobody has had work for long enough that nobody will.
+pub fn run(scenario: Scenario) -> Outcome {
+  roster = scenario.roster
+  var world = World {
+    network: Network(scenario.network),
+    store: Storefront(roster),
+    offices: roster.office_ids().map(id => Office(id, roster)),
+  }
+
+  quiet_period = quiet_period(scenario)
+  var now = 0, next_cue = 0, last_active = scenario.timeline.last()?.at else 0
+  while now <= last_active + quiet_period {
+    world.finish_work(scenario, now)
+    while scenario.timeline.get(next_cue) is some(cue) and cue.at == now {
+      world.perform(scenario, cue.action, now)
+      next_cue += 1
+    }
+
+    world.exchange_messages(now)
+    if world.offices.any(office => not office.tasks.is_empty()) {
+      last_active = max(last_active, now)
+    }
+
+    now += 1
+  }
+
+  Outcome {
+    files: List.filled_by(scenario.apps.size, at => copy world.store.replica.file(AppId(at)).value),
+    away: world.offices.flat_map(office => office.away),
+    silent: roster.office_ids().filter(id => world.network.is_silent(id)),
+    events: take world.events,
+  }
+}
+
+// Every shift comes round twice in this time, and there's room for a chain of the slowest messages.
+fn quiet_period(scenario: Scenario) -> Int {
+  extra_delays =
+    scenario.timeline.map(cue => if cue.action is :slow(_, minutes) { minutes } else { 0 })
+  slowest_message = scenario.network.max_delay + 2 * (extra_delays.max() else 0)
+  2 * minutes_per_day + 8 * slowest_message
+}
+
+fn World.office(self, id: OfficeId) -> edit Office { @offices[Int(id)] }
+
+// This comes first in a minute, so that someone who leaves just as they finish has still finished.
+fn World.finish_work(edit self, scenario: Scenario, now: Minute) {
+  for edit office in @offices {
+    office.finish_work(
+      now,
+      task => scenario.app(task.app).verdict(task.check, task.reviewer, task.build),
+    )
+  }
+}
+
+fn World.perform(edit self, scenario: Scenario, action: Action, now: Minute) {
+  match action {
+    :submit(app, office) => @store.submit(app, scenario.app(app).checks, office, now)
+    :build(app, changed) => @store.upload(app, changed, now)
+    :appeal(app) => @store.appeal(app, now)
+    :leave(id) => @office(scenario.roster.office_of(id)).reviewer_leaves(id, now)
+    :come_back(id) => @office(scenario.roster.office_of(id)).reviewer_returns(id)
+    :silence(office) => @network.silence(office)
+    :slow(office, minutes) => @network.slow(office, minutes)
+    :restore(office) => @network.restore(office)
+  }
+}
+
+fn World.exchange_messages(edit self, now: Minute) {
+  for envelope in @network.deliver(now) {
+    match envelope.to {
+      :store => @store.receive(envelope, now)
+      :office(id) => @office(id).receive(envelope, now)
+    }
+  }
+
+  for envelope in take @store.flush(now) { @network.send(envelope) }
+  @events.append(@store.take_events())
+  for edit office in @offices {
+    for envelope in take office.step(now) { @network.send(envelope) }
+    @events.append(office.take_events())
+  }
+}
