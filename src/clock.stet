@@ -16,6 +16,13 @@ pub fn Shift.has_room(self, now: Minute, minutes: Int) -> Bool {
   @length == minutes_per_day or (now - @start).floor_mod(minutes_per_day) + minutes <= @length
 }
 
+// Returns the first time, from `now` on, that has room for this work, or none if no shift does.
+pub fn Shift.next_start(self, now: Minute, minutes: Int) -> Minute? {
+  if @has_room(now, minutes) { return now }
+  if minutes > @length { return none }
+  now + (@start - now).floor_mod(minutes_per_day)
+}
+
 pub fn format_time(time: Minute) -> Text {
   of_day = time % minutes_per_day
   "day {time / minutes_per_day + 1} {(of_day / 60).zero_pad(2)}:{(of_day % 60).zero_pad(2)}"
@@ -39,6 +46,11 @@ test "a night shift runs past midnight" {
   expect shift.has_room(0, 6 * 60)
   expect shift.has_room(23 * 60, 7 * 60)
   expect not shift.has_room(6 * 60, 1)
+}
+
+test "the next start is the first minute with room" (shift: Shift, now: u16, minutes: ShiftLength) {
+  times = List.filled_by(minutes_per_day, later => now + later)
+  expect shift.next_start(now, minutes) == times.first_where(time => shift.has_room(time, minutes))
 }
 
 expect Shift {}.has_room(23 * 60, 3 * minutes_per_day)

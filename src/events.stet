@@ -14,6 +14,8 @@ pub type Happening =
   | started(reviewer: ReviewerId, check: CheckId, build: Int)
   | stopped(reviewer: ReviewerId, check: CheckId, reason: Interruption)
   | finished(Opinion)
+  | handed_over(from: OfficeId, to: OfficeId, check: CheckId, start: Minute)
+  | received(by: OfficeId, finished: List<Opinion>)
   | decided(by: OfficeId, build: Int, decision: Decision)
   | late_request(from: OfficeId, reason: Staleness)
 

@@ -1,10 +1,11 @@
 // The rules that each office follows. An office knows the roster, the time, its own people and the
 // messages that have reached it, and nothing else.
-import ./case_file { AppId }
+import ./case_file { AppId, Custody }
 import ./clock { Minute }
 import ./docket { CheckId, Opinion, Verdict }
 import ./events { Event, Happening, Interruption }
 import ./messages { Envelope }
+import ./outlook { Outlook, soonest_opening }
 import ./queue { Need, Queue }
 import ./replica { Replica, is_heartbeat_due }
 import ./staff { OfficeId, ReviewerId, Roster }
@@ -26,11 +27,13 @@ pub type Office {
   queue: Queue = Queue(),
   pub readonly tasks: List<Task> = [],
   pub readonly away: List<ReviewerId> = [],
+  outlook: Outlook,
+  arrivals: Set<(AppId, Custody)> = Set(),  // The transfers that are already in the trace.
   events: List<Event> = [],
 }
 
 pub fn Office.new(id: OfficeId, roster: Roster) -> Office {
-  Office { id, roster, replica: Replica(:office(id), roster) }
+  Office { id, roster, replica: Replica(:office(id), roster), outlook: Outlook(roster) }
 }
 
 // Records the opinions that are due. `verdict_of` stands for what a reviewer finds.
@@ -62,7 +65,12 @@ pub fn Office.reviewer_returns(edit self, reviewer: ReviewerId) {
 
 pub fn Office.receive(edit self, envelope: Envelope, now: Minute) {
   is_news = @replica.receive(envelope, now)
+  if envelope.message is :heartbeat(away) and envelope.from is :office(sender) {
+    @outlook.note_heartbeat(sender, envelope.sent_at, away, now)
+  }
+
   if is_news and envelope.message is :update(file) {
+    @note_arrival(file.app, now)
     @stop_unwanted_work(file.app, now)
     @requeue(file.app)
   }
@@ -71,6 +79,7 @@ pub fn Office.receive(edit self, envelope: Envelope, now: Minute) {
 // Acts on all that the office knows by the end of this minute, and returns what to send.
 pub fn Office.step(edit self, now: Minute) -> List<Envelope> {
   @assign_work(now)
+  @hand_over_cases(now)
   @request_decisions(now)
   @replica.flush(now, @away)
 }
@@ -152,6 +161,48 @@ fn Office.new_task(self, reviewer: ReviewerId, app: AppId, need: Need, now: Minu
   version = file.docket.version()
   build = file.docket.build_at(version)
   Task { reviewer, app, check: need.check, version, build, ends_at: now + need.minutes }
+}
+
+// Passes on each case that nobody here is working on, if another office could get to it sooner.
+fn Office.hand_over_cases(edit self, now: Minute) {
+  transfers = @queue.cases.filter_map(waiting => {
+    if @tasks.any(task => task.app == waiting.app) { return none }
+    opening = try soonest_opening(
+      waiting.needs,
+      (id, minutes) => @earliest_start(id, minutes, now),
+      @roster,
+      @id,
+    )
+    if opening.office == @id { none } else { (waiting.app, opening) }
+  })
+
+  for (app, opening) in transfers {
+    @replica.change(app, now, file => file.transfer(opening.office, now))
+    @record(now, app, :handed_over(@id, opening.office, opening.check, opening.start))
+    @requeue(app)
+  }
+}
+
+// Returns when a reviewer in any office could begin work, as far as this office can tell. Being
+// busy doesn't count, since an office's backlog is its queue's business.
+fn Office.earliest_start(self, id: ReviewerId, minutes: Int, now: Minute) -> Minute? {
+  reviewer = @roster.reviewers[id]
+  if reviewer.office == @id {
+    return if @away.has(id) { none } else { reviewer.shift.next_start(now, minutes) }
+  }
+
+  report = @outlook.latest(reviewer.office)
+  if report.away.has(id) or @replica.is_silent(:office(reviewer.office), now) { return none }
+
+  // Without the transit time, a case could keep arriving just too late for a shift, forever.
+  reviewer.shift.next_start(now + report.transit, minutes)
+}
+
+fn Office.note_arrival(edit self, app: AppId, now: Minute) {
+  file = copy @replica.file(app)
+  if file.custody.holder == @id and file.custody.term > 0 and @arrivals.add((app, file.custody)) {
+    @record(now, app, :received(@id, file.counted_opinions(@roster)))
+  }
 }
 
 // A request is repeated until the store's decision comes back and takes the case off the queue.

@@ -85,6 +85,13 @@ fn Story.describe(self, event: Event) -> Text {
       verb = if opinion.verdict == :pass { "passes" } else { "objects to" }
       "{@person(opinion.reviewer)} {verb} {@check(opinion.check)}"
     }
+    :handed_over(from, to, check, start) => {
+      "{@office(from)} transfers the case to {@office(to)}, which could start {@check(check)} at {format_time(start)}"
+    }
+    :received(office, finished) => {
+      opinions = finished.size.with_noun("finished opinion", "finished opinions")
+      "{@office(office)} receives it with {opinions} and {waited} of waiting"
+    }
     :decided(office, build, decision) => {
       "build {build} is {status(decision).upper_ascii()}, closed by {@office(office)} after {waited}"
     }

@@ -1,0 +1,63 @@
+// What an office has heard of the other offices, and where a case would be worked on soonest.
+import ./clock { Minute }
+import ./docket { CheckId }
+import ./queue { Need }
+import ./staff { OfficeId, ReviewerId, Roster }
+
+// What a heartbeat said, and how many minutes it took to arrive.
+pub data Report { sent_at: Minute = 0, transit: Int = 1, away: List<ReviewerId> = [] }
+
+pub type Outlook { reports: List<Report> }
+
+pub fn Outlook.new(roster: Roster) -> Outlook {
+  Outlook { reports: roster.offices.map(_ => Report {}) }
+}
+
+pub fn Outlook.latest(self, office: OfficeId) -> read Report { @reports[Int(office)] }
+
+pub fn Outlook.note_heartbeat(
+  edit self,
+  from: OfficeId,
+  sent_at: Minute,
+  away: [ReviewerId],
+  now: Minute,
+) {
+  edit report = @reports[Int(from)]
+  if sent_at >= report.sent_at {
+    report = Report { sent_at, transit: now - sent_at, away: copy away }
+  }
+}
+
+// A time at which an office could start a check.
+pub data Opening { office: OfficeId, check: CheckId, start: Minute }
+
+// Returns the first opening for any of a case's needs. The case's home wins a tie.
+pub fn soonest_opening(
+  needs: [Need],
+  earliest_start: fn(ReviewerId, Int) -> Minute?,
+  roster: Roster,
+  home: OfficeId,
+) -> Opening? {
+  var best: Opening? = none
+  for need in needs {
+    for reviewer in need.candidates {
+      start = earliest_start(reviewer, need.minutes) else continue
+      office = roster.office_of(reviewer)
+      if best is some(other) and (start, office != home) >= (other.start, other.office != home) {
+        continue
+      }
+
+      best = Opening { office, check: need.check, start }
+    }
+  }
+
+  best
+}
+
+test "a heartbeat that was overtaken is ignored" {
+  tokyo = OfficeId(0)
+  var outlook = Outlook(Roster { offices: ["tokyo"] })
+  outlook.note_heartbeat(tokyo, 10, [ReviewerId(3)], 12)
+  outlook.note_heartbeat(tokyo, 5, [], 13)
+  expect outlook.latest(tokyo) == Report { sent_at: 10, transit: 2, away: [ReviewerId(3)] }
+}

@@ -1,0 +1,77 @@
+// Whole scenarios in which cases move between offices, checked by their traces.
+import ./case_file { AppId }
+import ./parse { parse }
+import ./report { report }
+import ./simulation
+
+const offices = """
+  office lisbon
+    reviewer ana speaks en knows privacy works 08:00-16:00
+  office tokyo
+    reviewer ken speaks en,ja knows privacy works 12:00-20:00
+
+  """
+
+const one_check = "app maps\ncheck policy language en specialty privacy covers sdk takes 1h\n"
+
+// Returns the first app's trace, without the margin or the lines under a decision.
+fn trace(scenario_text: Str) -> Text {
+  scenario = parse(offices + scenario_text)
+  text = report(scenario, simulation.run(scenario), [AppId(0)])
+  text.lines()
+    .filter_map(line => line.strip_prefix("  day 1 ") else line.strip_prefix("  day "))
+    .join("\n")
+}
+
+test "a case travels for a second opinion, and takes the first with it" {
+  expect trace(one_check.replace("1h", "1h opinions 2") + "09:00 submit maps to lisbon") == """
+    09:00  build 1 is submitted to lisbon
+    09:01  ana (lisbon) starts policy on build 1
+    10:01  ana (lisbon) passes policy
+    10:01  lisbon transfers the case to tokyo, which could start policy at day 1 12:00
+    10:02  tokyo receives it with 1 finished opinion and 1h02m of waiting
+    12:00  ken (tokyo) starts policy on build 1
+    13:00  ken (tokyo) passes policy
+    13:01  build 1 is APPROVED, closed by tokyo after 4h01m
+    """
+}
+
+test "an unfinished check is transferred when its reviewer leaves" {
+  expect trace(one_check + "13:00 submit maps to lisbon\n13:30 leave ana") == """
+    13:00  build 1 is submitted to lisbon
+    13:01  ana (lisbon) starts policy on build 1
+    13:30  ana (lisbon) stops policy: has left
+    13:30  lisbon transfers the case to tokyo, which could start policy at day 1 13:31
+    13:31  tokyo receives it with 0 finished opinions and 31m of waiting
+    13:31  ken (tokyo) starts policy on build 1
+    14:31  ken (tokyo) passes policy
+    14:32  build 1 is APPROVED, closed by tokyo after 1h32m
+    """
+}
+
+test "a case moves on at the end of a shift, but not to someone who has left or can't be heard" {
+  late = one_check + "15:30 submit maps to lisbon\n"
+  expect trace(late).contains("15:32  ken (tokyo) starts")
+  waits = trace(late + each("12:00 leave ken", "12:00 silence tokyo"))
+  expect waits.contains("2 08:00  ana (lisbon) starts") and not waits.contains("transfers")
+}
+
+test "a transferred case goes ahead of younger ones that were there first" {
+  others = ["first", "second"].map(name => {
+    one_check.replace("maps", name).replace(" en ", " ja ") + "13:10 submit {name} to tokyo\n"
+  })
+
+  text = trace(one_check + others.join("") + "13:00 submit maps to lisbon\n13:30 leave ana")
+  expect text.contains("14:11  ken (tokyo) starts policy")
+}
+
+test "an appeal travels to an office that had no part in the rejection" {
+  text =
+    trace(one_check + "objection policy by ana\n09:00 submit maps to lisbon\n13:00 appeal maps")
+  expect text.contains("13:02  ken (tokyo) starts policy") and text.contains("APPROVED")
+}
+
+test "a case isn't sent to a shift that it would arrive too late for" {
+  text = trace(one_check.replace("1h", "8h") + "network delay 5h\n04:00 submit maps to lisbon")
+  expect text.contains("2 08:00  ana (lisbon) starts") and not text.contains("transfers")
+}
