@@ -16,6 +16,7 @@ pub type Happening =
   | finished(Opinion)
   | handed_over(from: OfficeId, to: OfficeId, check: CheckId, start: Minute)
   | received(by: OfficeId, finished: List<Opinion>)
+  | took_over(by: OfficeId, from: OfficeId, last_heard: Minute, finished: List<Opinion>)
   | decided(by: OfficeId, build: Int, decision: Decision)
   | late_request(from: OfficeId, reason: Staleness)
 

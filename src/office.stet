@@ -27,6 +27,7 @@ pub type Office {
   queue: Queue = Queue(),
   pub readonly tasks: List<Task> = [],
   pub readonly away: List<ReviewerId> = [],
+  held_elsewhere: Set<AppId> = Set(),  // The open cases that aren't in the queue.
   outlook: Outlook,
   arrivals: Set<(AppId, Custody)> = Set(),  // The transfers that are already in the trace.
   events: List<Event> = [],
@@ -78,6 +79,7 @@ pub fn Office.receive(edit self, envelope: Envelope, now: Minute) {
 
 // Acts on all that the office knows by the end of this minute, and returns what to send.
 pub fn Office.step(edit self, now: Minute) -> List<Envelope> {
+  @take_over_cases(now)
   @assign_work(now)
   @hand_over_cases(now)
   @request_decisions(now)
@@ -97,6 +99,12 @@ fn Office.requeue(edit self, app: AppId) {
     @queue.put(file, @roster)
   } else {
     @queue.remove(app)
+  }
+
+  if file.custody.holder != @id and file.docket.is_open() {
+    @held_elsewhere.add(app)
+  } else {
+    @held_elsewhere.swap_remove(app)
   }
 }
 
@@ -196,6 +204,39 @@ fn Office.earliest_start(self, id: ReviewerId, minutes: Int, now: Minute) -> Min
 
   // Without the transit time, a case could keep arriving just too late for a shift, forever.
   reviewer.shift.next_start(now + report.transit, minutes)
+}
+
+// Returns the lost offices whose cases fall to this one. Those go to the next office on the roster
+// that isn't lost, so that offices which agree on who's lost don't compete for them.
+fn Office.lost_predecessors(self) -> List<OfficeId> {
+  var lost = List<OfficeId>()
+  for distance in 1..@roster.offices.size {
+    office = OfficeId((Int(@id) - distance).floor_mod(@roster.offices.size))
+    if not @replica.is_lost(office) { break }
+    lost.push(office)
+  }
+
+  lost
+}
+
+// The old holder isn't asked, and may still be at work. That can waste effort, but what it finishes
+// is merged in later, and the store won't let it close the case.
+fn Office.take_over_cases(edit self, now: Minute) {
+  lost = @lost_predecessors()
+  if lost.is_empty() { return }
+  for app in @held_elsewhere.keys() {
+    from = @replica.file(app).custody.holder
+    if not lost.has(from) { continue }
+    @replica.change(app, now, file => file.transfer(@id, now))
+    file = copy @replica.file(app)
+    @arrivals.add((app, file.custody))
+    @record(
+      now,
+      app,
+      :took_over(@id, from, @replica.last_heard(from), file.counted_opinions(@roster)),
+    )
+    @requeue(app)
+  }
 }
 
 fn Office.note_arrival(edit self, app: AppId, now: Minute) {

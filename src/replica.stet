@@ -11,10 +11,14 @@ const heartbeat_interval = 5
 // A node is silent once nothing has come from it for this many minutes.
 pub const silence_timeout = 30
 
+// A longer gap than this between a node's messages breaks the contact with it.
+const longest_gap = 3 * heartbeat_interval
+
 pub fn is_heartbeat_due(now: Minute) -> Bool { now % heartbeat_interval == 0 }
 
 type Peer {
   last_heard: Minute = 0,
+  in_contact_since: Minute = 0,
   unconfirmed: Map<AppId, Minute> = Map(),  // When each case that it may lack last changed.
 }
 
@@ -65,6 +69,7 @@ pub fn Replica.change<R: Owned>(
 // sender may go silent before it has reached everyone.
 pub fn Replica.receive(edit self, envelope: Envelope, now: Minute) -> Bool {
   edit sender = @peers.get(envelope.from) else panic("messages come from the other nodes")
+  if now - sender.last_heard > longest_gap { sender.in_contact_since = now }
   sender.last_heard = now
   match envelope.message {
     :heartbeat(_) => false
@@ -87,9 +92,17 @@ pub fn Replica.receive(edit self, envelope: Envelope, now: Minute) -> Bool {
 
 pub fn Replica.has_just_changed(self, app: AppId) -> Bool { @just_changed.has(app) }
 
-pub fn Replica.is_silent(self, node: Node, now: Minute) -> Bool {
-  node != @node and (@peers.get(node) else panic("every node is a peer")).is_silent(now)
+pub fn Replica.is_silent(self, node: Node, now: Minute) -> Bool { @peer(node).is_silent(now) }
+
+// Returns whether another office has been silent while the store could be heard throughout. An
+// office that's cut off hears nobody, and mustn't conclude that all the others are gone.
+pub fn Replica.is_lost(self, office: OfficeId) -> Bool {
+  store = @peer(:store)
+  store.last_heard - max(store.in_contact_since, @peer(:office(office)).last_heard)
+    >= silence_timeout
 }
+
+pub fn Replica.last_heard(self, office: OfficeId) -> Minute { @peer(:office(office)).last_heard }
 
 pub fn Replica.send(edit self, to: Node, take message: Message) { @outbox.push((to, message)) }
 
@@ -111,6 +124,10 @@ pub fn Replica.flush(edit self, now: Minute, away: [ReviewerId]) -> List<Envelop
   @just_changed.clear()
   replace(edit @outbox, [])
     .map(((to, message)) => Envelope { from: @node, to, sent_at: now, message })
+}
+
+fn Replica.peer(self, node: Node) -> read Peer {
+  @peers.get(node) else panic("a node only asks about the others")
 }
 
 fn Replica.merge(edit self, other: Frozen<CaseFile>) -> Bool {

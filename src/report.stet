@@ -88,9 +88,9 @@ fn Story.describe(self, event: Event) -> Text {
     :handed_over(from, to, check, start) => {
       "{@office(from)} transfers the case to {@office(to)}, which could start {@check(check)} at {format_time(start)}"
     }
-    :received(office, finished) => {
-      opinions = finished.size.with_noun("finished opinion", "finished opinions")
-      "{@office(office)} receives it with {opinions} and {waited} of waiting"
+    :received(office, finished) => "{@office(office)} receives it, {baggage(finished, waited)}"
+    :took_over(office, from, last_heard, finished) => {
+      "{@office(office)} takes the case from {@office(from)} (silent since {format_time(last_heard)}), {baggage(finished, waited)}"
     }
     :decided(office, build, decision) => {
       "build {build} is {status(decision).upper_ascii()}, closed by {@office(office)} after {waited}"
@@ -98,6 +98,10 @@ fn Story.describe(self, event: Event) -> Text {
     :late_request(office, reason) =>
       "late: {@office(office)} asks for a decision, but {@staleness(reason)}"
   }
+}
+
+fn baggage(finished: [Opinion], waited: Str) -> Text {
+  "with {finished.size.with_noun("opinion", "opinions")} and {waited} of waiting"
 }
 
 table interruption_text(reason: Interruption) -> Str {

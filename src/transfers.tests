@@ -29,7 +29,7 @@ test "a case travels for a second opinion, and takes the first with it" {
     09:01  ana (lisbon) starts policy on build 1
     10:01  ana (lisbon) passes policy
     10:01  lisbon transfers the case to tokyo, which could start policy at day 1 12:00
-    10:02  tokyo receives it with 1 finished opinion and 1h02m of waiting
+    10:02  tokyo receives it, with 1 opinion and 1h02m of waiting
     12:00  ken (tokyo) starts policy on build 1
     13:00  ken (tokyo) passes policy
     13:01  build 1 is APPROVED, closed by tokyo after 4h01m
@@ -42,7 +42,7 @@ test "an unfinished check is transferred when its reviewer leaves" {
     13:01  ana (lisbon) starts policy on build 1
     13:30  ana (lisbon) stops policy: has left
     13:30  lisbon transfers the case to tokyo, which could start policy at day 1 13:31
-    13:31  tokyo receives it with 0 finished opinions and 31m of waiting
+    13:31  tokyo receives it, with 0 opinions and 31m of waiting
     13:31  ken (tokyo) starts policy on build 1
     14:31  ken (tokyo) passes policy
     14:32  build 1 is APPROVED, closed by tokyo after 1h32m
@@ -74,4 +74,45 @@ test "an appeal travels to an office that had no part in the rejection" {
 test "a case isn't sent to a shift that it would arrive too late for" {
   text = trace(one_check.replace("1h", "8h") + "network delay 5h\n04:00 submit maps to lisbon")
   expect text.contains("2 08:00  ana (lisbon) starts") and not text.contains("transfers")
+}
+
+const two_checks = one_check + "check ads language en specialty privacy covers ui takes 1h\n"
+
+test "a silent office's case is taken over, and only its unfinished check is done again" {
+  expect trace(two_checks + "12:00 submit maps to lisbon\n13:10 silence lisbon\n13:10 leave ana")
+    == """
+      12:00  build 1 is submitted to lisbon
+      12:01  ana (lisbon) starts policy on build 1
+      13:01  ana (lisbon) passes policy
+      13:01  ana (lisbon) starts ads on build 1
+      13:10  ana (lisbon) stops ads: has left
+      13:10  lisbon transfers the case to tokyo, which could start ads at day 1 13:11
+      13:36  tokyo takes the case from lisbon (silent since day 1 13:06), with 1 opinion and 1h36m of waiting
+      13:36  ken (tokyo) starts ads on build 1
+      14:36  ken (tokyo) passes ads
+      14:37  build 1 is APPROVED, closed by tokyo after 2h37m
+      """
+}
+
+test "a case that's submitted to a silent office is taken over too" {
+  text = trace(one_check + "01:00 silence tokyo\n09:00 submit maps to tokyo")
+  expect text.contains("09:01  lisbon takes the case")
+    and text.contains("10:02  build 1 is APPROVED")
+}
+
+test "an office that's cut off takes nothing, then or when it comes back" {
+  minutes_out = each(10, 20, 25, 28, 31, 40, 59)
+  text = trace(
+    one_check.replace("1h", "4h")
+      + "network delay 1m-3m\n09:00 submit maps to lisbon\n10:00 silence tokyo\n10:{minutes_out} restore tokyo"
+  )
+  expect not text.contains("tokyo")
+}
+
+test "the last office standing takes over from all the others" {
+  third = "office austin\nreviewer joe speaks en knows privacy\n"
+  text = trace(
+    third + one_check + "01:00 silence lisbon\n01:00 silence tokyo\n09:00 submit maps to lisbon"
+  )
+  expect text.contains("APPROVED, closed by austin")
 }
