@@ -52,6 +52,8 @@ pub fn Docket.build_at(self, version: Size) -> Int {
   1 + @entries[..version].count(entry => entry is :build(_))
 }
 
+pub fn Docket.current_build(self) -> Int { @build_at(@version()) }
+
 // Returns the decision on the current build, or none while the case is open.
 pub fn Docket.decision(self) -> read Decision? {
   :decision(decision) = try @entries.last() else return none

@@ -32,7 +32,7 @@ test "a build cancels just the checks that cover what it changed" {
   var docket = new_docket()
   docket.add_build(["text"])
   docket.add_build([])
-  expect docket.build_at(docket.version()) == 3
+  expect docket.current_build() == 3
   expect all_passed().map(given => docket.counts(roster(), given)) == [true, true, false]
   expect is_approved(docket, all_passed()) is none
   expect is_approved(docket, all_passed() + [opinion(ana, wording, version: 1)]) == true

@@ -18,10 +18,17 @@ pub type Happening =
   | received(by: OfficeId, finished: List<Opinion>)
   | took_over(by: OfficeId, from: OfficeId, last_heard: Minute, finished: List<Opinion>)
   | decided(by: OfficeId, build: Int, decision: Decision)
+  | heard_of_build(by: OfficeId, build: Int)
+  | heard_of_takeover(by: OfficeId, holder: OfficeId)
+  | late_transfer(to: OfficeId, sent_at: Minute)
+  | late_opinion(Opinion, Fate)
   | late_request(from: OfficeId, reason: Staleness)
 
 // Why a reviewer didn't finish a check.
 pub type Interruption = left | canceled | decided
+
+// What became of an opinion that reached the store late.
+pub type Fate = counts | canceled | missed_decision
 
 // Why the store turned down an office's request for a decision.
 pub type Staleness = already_decided | newer_build(Int) | moved_to(OfficeId)

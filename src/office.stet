@@ -1,6 +1,6 @@
 // The rules that each office follows. An office knows the roster, the time, its own people and the
 // messages that have reached it, and nothing else.
-import ./case_file { AppId, Custody }
+import ./case_file { AppId, CaseFile, Custody }
 import ./clock { Minute }
 import ./docket { CheckId, Opinion, Verdict }
 import ./events { Event, Happening, Interruption }
@@ -65,15 +65,18 @@ pub fn Office.reviewer_returns(edit self, reviewer: ReviewerId) {
 }
 
 pub fn Office.receive(edit self, envelope: Envelope, now: Minute) {
-  is_news = @replica.receive(envelope, now)
   if envelope.message is :heartbeat(away) and envelope.from is :office(sender) {
     @outlook.note_heartbeat(sender, envelope.sent_at, away, now)
   }
 
-  if is_news and envelope.message is :update(file) {
-    @note_arrival(file.app, now)
-    @stop_unwanted_work(file.app, now)
-    @requeue(file.app)
+  if envelope.message is :update(file) { @note_news(file.value, now) }
+  is_news = @replica.receive(envelope, now)
+  if envelope.message is :update(file) {
+    @note_arrival(file.app, file.custody, now)
+    if is_news {
+      @stop_unwanted_work(file.app, now)
+      @requeue(file.app)
+    }
   }
 }
 
@@ -239,13 +242,6 @@ fn Office.take_over_cases(edit self, now: Minute) {
   }
 }
 
-fn Office.note_arrival(edit self, app: AppId, now: Minute) {
-  file = copy @replica.file(app)
-  if file.custody.holder == @id and file.custody.term > 0 and @arrivals.add((app, file.custody)) {
-    @record(now, app, :received(@id, file.counted_opinions(@roster)))
-  }
-}
-
 // A request is repeated until the store's decision comes back and takes the case off the queue.
 fn Office.request_decisions(edit self, now: Minute) {
   for waiting in @queue.cases {
@@ -253,5 +249,29 @@ fn Office.request_decisions(edit self, now: Minute) {
         and (is_heartbeat_due(now) or @replica.has_just_changed(waiting.app)) {
       @replica.send(:store, :finished(@replica.file(waiting.app)))
     }
+  }
+}
+
+// Traces what a copy that's about to be merged reveals of a case that this office thinks it holds.
+fn Office.note_news(edit self, other: CaseFile, now: Minute) {
+  if not @replica.has(other.app) { return }
+  own = copy @replica.file(other.app)
+  if own.custody.holder != @id { return }
+
+  build = other.docket.current_build()
+  if build > own.docket.current_build() { @record(now, own.app, :heard_of_build(@id, build)) }
+  if other.custody > own.custody and other.custody.holder != @id {
+    @record(now, own.app, :heard_of_takeover(@id, other.custody.holder))
+  }
+}
+
+// Traces the first message that tells of a transfer to this office, once it has been merged.
+fn Office.note_arrival(edit self, app: AppId, custody: Custody, now: Minute) {
+  if custody.holder != @id or custody.term == 0 or not @arrivals.add((app, custody)) { return }
+  file = copy @replica.file(app)
+  if file.custody == custody {
+    @record(now, app, :received(@id, file.counted_opinions(@roster)))
+  } else {
+    @record(now, app, :late_transfer(@id, custody.since))
   }
 }

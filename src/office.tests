@@ -72,11 +72,12 @@ test "a build stops work only if it changes what's being examined" {
   var office = busy_office(), file = new_file()
   file.add_build(["ui"])
   office.hear(file, 5)
-  expect office.happenings().is_empty()
+  expect office.happenings() == [:heard_of_build(lisbon, 2)]
   file.add_build(["sdk"])
   office.hear(file, 6)
   _ = office.run(6)
   expect office.happenings() == [
+    :heard_of_build(lisbon, 3),
     :stopped(ana, privacy, :canceled),
     :stopped(rui, privacy, :canceled),
     :started(ana, privacy, 3),

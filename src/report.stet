@@ -1,10 +1,11 @@
 // Turns a simulation's outcome into a trace for each app, and a summary.
 import unicode
 import ./case_file { AppId, CaseFile }
-import ./clock { format_duration, format_time }
+import ./clock { Minute, format_duration, format_time }
 import ./docket { CheckId, Decision, Opinion }
-import ./events { Event, Interruption, Staleness }
+import ./events { Event, Fate, Interruption, Staleness }
 import ./queue { Need, needs_of }
+import ./replica { silence_timeout }
 import ./scenario { Scenario }
 import ./simulation { Outcome }
 import ./staff { OfficeId, ReviewerId, Roster }
@@ -39,8 +40,6 @@ fn Story.person(self, id: ReviewerId) -> Text {
 }
 
 fn Story.check(self, id: CheckId) -> Str { @file.docket.checks[id].name }
-
-fn Story.build_of(self, opinion: Opinion) -> Int { @file.docket.build_at(opinion.version) }
 
 // Names each of the checks once, in the checklist's order.
 fn Story.checks_of(self, opinions: [Opinion]) -> Text {
@@ -95,9 +94,30 @@ fn Story.describe(self, event: Event) -> Text {
     :decided(office, build, decision) => {
       "build {build} is {status(decision).upper_ascii()}, closed by {@office(office)} after {waited}"
     }
+    :heard_of_build(office, build) => @hearing_of_build(office, build, event.at)
+    :heard_of_takeover(office, holder) =>
+      "late: {@office(office)} hears that the case has moved to {@office(holder)}"
+    :late_transfer(office, sent_at) => "late: the transfer of {format_time(sent_at)} reaches {@office(office)}, but a newer one stands"
+    :late_opinion(opinion, fate) => {
+      "late: {@opinion_text(opinion)}, reaches the store {fate_text(fate)}"
+    }
     :late_request(office, reason) =>
       "late: {@office(office)} asks for a decision, but {@staleness(reason)}"
   }
+}
+
+fn Story.hearing_of_build(self, office: OfficeId, build: Int, now: Minute) -> Text {
+  upload = @events.first_where(event => event.what is :uploaded(number, _, _) and number == build)
+    else panic("the store traces every build")
+  news = "{@office(office)} hears of build {build}"
+  delay = now - upload.at
+  if delay < silence_timeout { news } else { "late: {news} after {format_duration(delay)}" }
+}
+
+table fate_text(fate: Fate) -> Str {
+  :counts          => "and still counts"
+  :canceled        => "but was canceled meanwhile"
+  :missed_decision => "after the decision"
 }
 
 fn baggage(finished: [Opinion], waited: Str) -> Text {
@@ -126,11 +146,16 @@ fn status(decision: Decision?) -> Str {
   }
 }
 
+fn Story.opinion_text(self, opinion: Opinion) -> Text {
+  build = @file.docket.build_at(opinion.version)
+  by = "{opinion.verdict.name} by {@person(opinion.reviewer)}"
+  "{@check(opinion.check)}: {by} on build {build}, {format_time(opinion.given_at)}"
+}
+
 // Returns a line for each opinion that a decision rests on.
 fn Story.grounds(self, decision: Decision) -> List<Text> {
-  decision.opinions.sorted_by(opinion => (Int(opinion.check), opinion.given_at)).map(opinion => {
-    "{@check(opinion.check)}: {opinion.verdict.name} by {@person(opinion.reviewer)} on build {@build_of(opinion)}, {format_time(opinion.given_at)}"
-  })
+  in_order = decision.opinions.sorted_by(opinion => (Int(opinion.check), opinion.given_at))
+  in_order.map(opinion => @opinion_text(opinion))
 }
 
 // Says what an open case is waiting for at the end, as far as the store knows.
@@ -170,5 +195,5 @@ fn Story.summary(self) -> List<Text> {
   docket = @file.docket
   decided = @events.last_where(event => event.what is :decided(_, _, _))
   when = if not docket.is_open() and decided is some(event) { format_time(event.at) } else { "-" }
-  [status(docket.decision()), "{docket.build_at(docket.version())}", when]
+  [status(docket.decision()), "{docket.current_build()}", when]
 }

@@ -2,10 +2,10 @@
 // It has no say in who reviews what, which the offices settle among themselves.
 import ./case_file { AppId, CaseFile }
 import ./clock { Minute }
-import ./docket { Docket }
-import ./events { Event, Staleness }
+import ./docket { Docket, Opinion }
+import ./events { Event, Fate, Staleness }
 import ./messages { Envelope }
-import ./replica { Replica }
+import ./replica { Replica, silence_timeout }
 import ./staff { Check, OfficeId, Roster }
 
 pub type Storefront {
@@ -29,7 +29,7 @@ pub fn Storefront.upload(edit self, app: AppId, changed: [Text], now: Minute) {
   @replica.change(app, now, file => file.add_build(copy changed))
   docket = @replica.file(app).docket
   canceled = counted.filter(opinion => not docket.counts(@roster, opinion))
-  build = docket.build_at(docket.version())
+  build = docket.current_build()
   @events.push(Event { at: now, app, what: :uploaded(build, copy changed, canceled) })
 }
 
@@ -43,6 +43,10 @@ pub fn Storefront.appeal(edit self, app: AppId, now: Minute) {
 }
 
 pub fn Storefront.receive(edit self, envelope: Envelope, now: Minute) {
+  if envelope.message is :update(file) | :finished(file) {
+    for opinion in file.opinions { @note_if_late(file.app, opinion, now) }
+  }
+
   _ = @replica.receive(envelope, now)
   if envelope.message is :finished(file) and envelope.from is :office(office) {
     @answer(office, file.app, file.docket.version(), now)
@@ -54,11 +58,28 @@ pub fn Storefront.flush(edit self, now: Minute) -> List<Envelope> { @replica.flu
 
 pub fn Storefront.take_events(edit self) -> List<Event> { replace(edit @events, []) }
 
+// An opinion is late if it took as long as a silence does, or if events have overtaken it.
+fn Storefront.note_if_late(edit self, app: AppId, opinion: Opinion, now: Minute) {
+  file = @replica.file(app)
+  if file.opinions.has(opinion) { return }
+  fate: Fate = if not file.docket.counts(@roster, opinion) {
+    :canceled
+  } else if file.docket.is_open() {
+    :counts
+  } else {
+    :missed_decision
+  }
+
+  if fate != :counts or now - opinion.given_at >= silence_timeout {
+    @events.push(Event { at: now, app, what: :late_opinion(opinion, fate) })
+  }
+}
+
 // Returns why a request that an office made at this version can't be granted, if it can't.
 fn staleness(file: CaseFile, office: OfficeId, version: Size) -> Staleness? {
   docket = file.docket
-  if docket.build_at(version) != docket.build_at(docket.version()) {
-    :newer_build(docket.build_at(docket.version()))
+  if docket.build_at(version) != docket.current_build() {
+    :newer_build(docket.current_build())
   } else if version != docket.version() {
     :already_decided
   } else if file.custody.holder != office {

@@ -35,7 +35,11 @@ test "a request that crossed a new build is turned down" {
   var store = new_store()
   store.upload(app, ["ui"], 1)
   for _ in 0..2 { store.hear(lisbon, :finished(finished_file())) }
-  expect store.happenings() == [:uploaded(2, ["ui"], []), :late_request(lisbon, :newer_build(2))]
+  expect store.happenings() == [
+    :uploaded(2, ["ui"], []),
+    :late_opinion(opinion(ana, wording), :canceled),
+    :late_request(lisbon, :newer_build(2)),
+  ]
 }
 
 test "an office that has lost the case can't close it" {
