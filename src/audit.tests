@@ -1,0 +1,184 @@
+// Checks whole runs against the rules in NOTES.md. The auditor sees the scenario and the trace, and
+// works from build numbers and times. It calls none of the nodes' rules.
+import ./case_file { AppId }
+import ./clock { Minute, minutes_per_day }
+import ./docket { CheckId, Decision, Opinion }
+import ./events { Event }
+import ./random_scenarios { random_scenario }
+import ./report { report }
+import ./scenario { App, Scenario }
+import ./simulation
+import ./staff { Check, Reviewer, ReviewerId }
+
+data Work { reviewer: ReviewerId, check: CheckId, build: Int, began: Minute }
+data Appeal { at: Minute, build: Int, rejection: Decision }
+
+type Auditor {
+  scenario: read Scenario,
+  app: read App,
+  changes: List<List<Text>> = [],  // What builds 2, 3 and so on changed.
+  begun: List<Work> = [],
+  finished: List<(Work, Opinion)> = [],
+  appeals: List<Appeal> = [],
+  standing: Decision? = none,
+}
+
+fn can_do(reviewer: Reviewer, check: Check) -> Bool {
+  reviewer.languages.has(check.language) and reviewer.specialties.has(check.specialty)
+}
+
+fn Auditor.check(self, id: CheckId) -> read Check { @app.checks[Int(id)] }
+
+fn Auditor.is_unchanged_since(self, build: Int, id: CheckId) -> Bool {
+  @changes[build - 1..].all(changed => changed.all(part => not @check(id).covers.has(part)))
+}
+
+// Returns the appeals of this check that no build has made moot.
+fn Auditor.appeals_of(self, id: CheckId) -> List<Appeal> {
+  @appeals.filter(appeal => {
+    @is_unchanged_since(appeal.build, id)
+      and appeal.rejection.opinions.any(given => given.check == id and given.verdict == :objection)
+  })
+}
+
+fn Auditor.observe(edit self, event: Event) {
+  match event.what {
+    :uploaded(_, changed, _) => {
+      @changes.push(changed)
+      @standing = none
+    }
+    :appealed(_) => {
+      rejection = @standing.take() else panic("an appeal was allowed without a decision")
+      expect not rejection.is_approved
+      @appeals.push(Appeal { at: event.at, build: @changes.size + 1, rejection })
+    }
+    :appeal_refused => expect @standing?.is_approved != false
+    :started(reviewer, check, build) =>
+      @begun.push(Work { reviewer, check, build, began: event.at })
+    :finished(opinion) => {
+      work = @begun.last_where(work => work.reviewer == opinion.reviewer) else panic("never begun")
+      expect work.check == opinion.check and event.at == work.began + @check(work.check).minutes
+      @finished.push((work, opinion))
+    }
+    :decided(_, build, decision) => {
+      expect @standing is none and build == @changes.size + 1
+      @audit_decision(decision)
+      @standing = decision
+    }
+    else => {}
+  }
+}
+
+fn Auditor.audit_decision(self, decision: Decision) {
+  for opinion in decision.opinions {
+    (work, _) = @finished.first_where(((_, given)) => given == opinion) else panic("never given")
+    expect opinion.verdict == @app.verdict(work.check, work.reviewer, work.build)
+    expect can_do(@scenario.roster.reviewers[work.reviewer], @check(work.check))
+    expect @is_unchanged_since(work.build, work.check)
+    for appeal in @appeals_of(work.check) {
+      expect work.began > appeal.at
+      expect appeal.rejection.opinions.all(given => given.reviewer != work.reviewer)
+    }
+  }
+
+  for at, check in @app.checks {
+    reviewers =
+      decision.opinions.filter(given => Int(given.check) == at).map(given => given.reviewer)
+    expect Set.of(reviewers).size == reviewers.size
+    expect reviewers.size >= opinions_needed(check)
+  }
+
+  expect decision.is_approved == decision.opinions.all(given => given.verdict == :pass)
+}
+
+fn opinions_needed(check: Check) -> Int {
+  if check.needs_second_opinion { 2 } else { 1 }
+}
+
+// For a check under appeal, this counts only people who have never given an opinion on the app.
+fn Auditor.has_enough_staff(self) -> Bool {
+  roster = @scenario.roster
+  every at, check in @app.checks {
+    roster.reviewer_ids().count(id => {
+      can_do(roster.reviewers[id], check)
+        and roster.reviewers[id].shift.length >= check.minutes
+        and (@appeals_of(CheckId(at)).is_empty()
+          or @finished.all(((work, _)) => work.reviewer != id))
+    }) >= opinions_needed(check)
+  }
+}
+
+// People work on one thing at a time, in their shifts, and not while they're away.
+fn audit_hours(scenario: Scenario, events: [Event]) {
+  var busy_until = Map<ReviewerId, Minute>()
+  for event in events {
+    if event.what is :stopped(id, _, _) { busy_until[id] = event.at }
+    :started(id, check, _) = event.what else continue
+    expect (busy_until.get(id) else 0) <= event.at
+    end = event.at + scenario.app(event.app).checks[Int(check)].minutes
+    busy_until[id] = end
+
+    shift = scenario.roster.reviewers[id].shift
+    expect every time in event.at..end {
+      (time - shift.start).floor_mod(minutes_per_day) < shift.length
+    }
+
+    last_move = scenario.timeline.last_where(cue => {
+      cue.at <= event.at and (cue.action == :leave(id) or cue.action == :come_back(id))
+    })
+
+    expect last_move?.action != :leave(id)
+  }
+}
+
+fn audit(scenario: Scenario) {
+  outcome = simulation.run(scenario)
+  audit_hours(scenario, outcome.events)
+  for at, app in scenario.apps {
+    var auditor = Auditor { scenario, app }
+    events = outcome.events.filter(event => event.app == AppId(at))
+    for event in events { auditor.observe(event) }
+
+    file = outcome.files[at]
+    expect events[0].what is :submitted(_) and file.docket.submitted_at == events[0].at
+    expect auditor.finished.all(((_, opinion)) => file.opinions.has(opinion))
+    if auditor.has_enough_staff() { expect auditor.standing is not none }
+    expect report(scenario, outcome, [AppId(at)]).contains("still OPEN")
+      == (auditor.standing is none)
+  }
+}
+
+test "every rule holds, whatever happens" (seed: Int) {
+  set_time_limit(120s)
+  audit(random_scenario(seed))
+}
+
+// An audit of runs in which nothing much happens would pass too.
+test "the random scenarios reach the rare cases" {
+  set_time_limit(120s)
+  var traces = ""
+  for seed in 0..200 {
+    scenario = random_scenario(seed)
+    audit(scenario)
+    apps = List.filled_by(scenario.apps.size, at => AppId(at))
+    traces.add(report(scenario, simulation.run(scenario), apps))
+  }
+
+  for phrase in [
+    "APPROVED",
+    "REJECTED",
+    "appeal of",
+    "which cancels",
+    "has left",
+    "takes the case",
+    "a newer one stands",
+    "and still counts",
+    "canceled meanwhile",
+    "after the decision",
+    "the store has build",
+    "there already was one",
+    "but the case has moved",
+  ] {
+    expect traces.contains(phrase)
+  }
+}

@@ -1,0 +1,108 @@
+// Makes up small, eventful scenarios. Few skills and parts, and a short timeline, make things
+// collide.
+import random { Rng }
+import ./case_file { AppId }
+import ./clock { Shift, minutes_per_day }
+import ./docket { CheckId }
+import ./network { Conditions }
+import ./scenario { Action, App, Cue, Flaw, Scenario }
+import ./staff { Check, OfficeId, Reviewer, ReviewerId, Roster }
+
+const languages: List<Text> = ["en", "ja"]
+const specialties: List<Text> = ["privacy", "payments"]
+const parts: List<Text> = ["ui", "sdk", "text"]
+
+// At the end of its timeline every office is restored, and everyone is back.
+pub fn random_scenario(seed: Int) -> Scenario {
+  var rng = random.new(seed)
+  roster = random_roster(edit rng)
+  apps = List.filled_by(rng.between(1, 4), at => random_app(edit rng, "app{at}", roster))
+  network = Conditions {
+    max_delay: one_of(edit rng, [1, 3, 20, 90]),
+    loss: one_of(edit rng, [0, 10, 40]),
+    repeats: one_of(edit rng, [0, 20]),
+    seed,
+  }
+
+  var scenario = Scenario { network, roster, apps }
+  for at in 0..apps.size {
+    office = OfficeId(rng.below(roster.offices.size))
+    scenario.timeline.push(Cue { at: rng.below(60), action: :submit(AppId(at), office) })
+  }
+
+  end = one_of(edit rng, [6 * 60, minutes_per_day])
+  for _ in 0..rng.below(40) {
+    scenario.timeline.push(Cue {
+      at: rng.between(60, end),
+      action: random_action(edit rng, scenario),
+    })
+  }
+
+  for id in roster.office_ids() {
+    scenario.timeline.push(Cue { at: end, action: :restore(id) })
+  }
+
+  for id in roster.reviewer_ids() {
+    scenario.timeline.push(Cue { at: end, action: :come_back(id) })
+  }
+
+  scenario.timeline.sort_by(cue => cue.at)
+  scenario
+}
+
+fn one_of<T: Copy>(edit rng: Rng, items: [T]) -> T { items[rng.below(items.size)] }
+
+fn some_of(edit rng: Rng, items: [Text]) -> List<Text> {
+  count = rng.between(1, 2)
+  rng.sample(items, count)
+}
+
+fn random_roster(edit rng: Rng) -> Roster {
+  offices = List.filled_by(rng.between(1, 4), at => "office{at}")
+  reviewers = List.filled_by(rng.between(2, 12), at => Reviewer {
+    name: "reviewer{at}",
+    office: OfficeId(rng.below(offices.size)),
+    languages: some_of(edit rng, languages),
+    specialties: some_of(edit rng, specialties),
+    shift: Shift {
+      start: 60 * rng.below(24),
+      length: one_of(edit rng, [60, 8 * 60, 16 * 60, minutes_per_day]),
+    },
+  })
+
+  Roster { offices, reviewers }
+}
+
+fn random_app(edit rng: Rng, name: Str, roster: Roster) -> App {
+  checks = List.filled_by(rng.between(1, 3), at => Check {
+    name: "check{at}",
+    language: one_of(edit rng, languages),
+    specialty: one_of(edit rng, specialties),
+    covers: some_of(edit rng, parts),
+    minutes: one_of(edit rng, [1, 15, 60, 90]),
+    needs_second_opinion: rng.chance(0.4),
+  })
+
+  flaws = List.filled_by(rng.below(3), _ => Flaw {
+    check: CheckId(rng.below(checks.size)),
+    seen_by: roster.reviewer_ids().filter(_ => rng.chance(0.6)),
+    builds: if rng.chance(0.5) { none } else { [rng.between(1, 2)] },
+  })
+
+  App { name, checks, flaws }
+}
+
+fn random_action(edit rng: Rng, scenario: Scenario) -> Action {
+  app = AppId(rng.below(scenario.apps.size))
+  office = OfficeId(rng.below(scenario.roster.offices.size))
+  reviewer = ReviewerId(rng.below(scenario.roster.reviewers.size))
+  match rng.below(12) {
+    0 | 1 => :build(app, parts.filter(_ => rng.chance(0.3)))
+    2..=4 => :appeal(app)
+    5 => :leave(reviewer)
+    6 => :come_back(reviewer)
+    7 | 8 => :silence(office)
+    9 => :slow(office, rng.between(10, 240))
+    else => :restore(office)
+  }
+}
