@@ -135,26 +135,33 @@ fn Office.stop_unwanted_work(edit self, app: AppId, now: Minute) {
   )
 }
 
-fn Office.is_free(self, id: ReviewerId, now: Minute, minutes: Int) -> Bool {
+fn Office.is_idle(self, id: ReviewerId, now: Minute) -> Bool {
+  @can_start_now(id, 1, now) and not @tasks.any(task => task.reviewer == id)
+}
+
+// Returns whether this is one of the office's own people, at work and with that much time left.
+fn Office.can_start_now(self, id: ReviewerId, minutes: Int, now: Minute) -> Bool {
   reviewer = @roster.reviewers[id]
-  reviewer.office == @id
-    and reviewer.shift.has_room(now, minutes)
-    and not @away.has(id)
-    and not @tasks.any(task => task.reviewer == id)
+  reviewer.office == @id and reviewer.shift.has_room(now, minutes) and not @away.has(id)
 }
 
 // Goes through the queue in order, so the case that has waited longest gets the first pick.
 fn Office.assign_work(edit self, now: Minute) {
+  if @queue.cases.is_empty() { return }
+  var idle = @roster.reviewer_ids().filter(id => @is_idle(id, now))
   for waiting in @queue.cases {
+    if idle.is_empty() { return }
     for need in waiting.needs {
       under_way = @tasks.count(task => task.app == waiting.app and task.check == need.check)
       for _ in under_way..need.missing {
-        reviewer = need.candidates.first_where(id => @is_free(id, now, need.minutes)) else break
-        task = @new_task(reviewer, waiting.app, need, now)
+        at = idle.find_where(
+          id => need.candidates.has(id) and @can_start_now(id, need.minutes, now)
+        ) else break
+        task = @new_task(idle.remove(at), waiting.app, need, now)
         @events.push(Event {
           at: now,
           app: task.app,
-          what: :started(reviewer, task.check, task.build),
+          what: :started(task.reviewer, task.check, task.build),
         })
 
         @tasks.push(task)
@@ -178,6 +185,12 @@ fn Office.new_task(self, reviewer: ReviewerId, app: AppId, need: Need, now: Minu
 fn Office.hand_over_cases(edit self, now: Minute) {
   transfers = @queue.cases.filter_map(waiting => {
     if @tasks.any(task => task.app == waiting.app) { return none }
+
+    // Nobody could be sooner than that, and in a backlog it's true of most cases.
+    could_start_here =
+      waiting.needs.any(need => need.candidates.any(id => @can_start_now(id, need.minutes, now)))
+    if could_start_here { return none }
+
     opening = try soonest_opening(
       waiting.needs,
       (id, minutes) => @earliest_start(id, minutes, now),
