@@ -95,12 +95,30 @@ fn opinions_needed(check: Check) -> Int {
   if check.needs_second_opinion { 2 } else { 1 }
 }
 
+fn is_away(scenario: Scenario, id: ReviewerId, time: Minute) -> Bool {
+  last_move = scenario.timeline.last_where(cue => {
+    cue.at <= time and (cue.action == :leave(id) or cue.action == :come_back(id))
+  })
+
+  last_move?.action == :leave(id)
+}
+
+fn ends_cut_off(scenario: Scenario, id: ReviewerId) -> Bool {
+  office = scenario.roster.reviewers[id].office
+  last_change = scenario.timeline.last_where(
+    cue => cue.action == :silence(office) or cue.action == :restore(office)
+  )
+  last_change?.action == :silence(office)
+}
+
 // For a check under appeal, this counts only people who have never given an opinion on the app.
 fn Auditor.has_enough_staff(self) -> Bool {
   roster = @scenario.roster
   every at, check in @app.checks {
     roster.reviewer_ids().count(id => {
       can_do(roster.reviewers[id], check)
+        and not ends_cut_off(@scenario, id)
+        and not is_away(@scenario, id, Int.max_value())
         and roster.reviewers[id].shift.length >= check.minutes
         and (@appeals_of(CheckId(at)).is_empty()
           or @finished.all(((work, _)) => work.reviewer != id))
@@ -123,11 +141,7 @@ fn audit_hours(scenario: Scenario, events: [Event]) {
       (time - shift.start).floor_mod(minutes_per_day) < shift.length
     }
 
-    last_move = scenario.timeline.last_where(cue => {
-      cue.at <= event.at and (cue.action == :leave(id) or cue.action == :come_back(id))
-    })
-
-    expect last_move?.action != :leave(id)
+    expect not is_away(scenario, id, event.at)
   }
 }
 
@@ -141,7 +155,9 @@ fn audit(scenario: Scenario) {
 
     file = outcome.files[at]
     expect events[0].what is :submitted(_) and file.docket.submitted_at == events[0].at
-    expect auditor.finished.all(((_, opinion)) => file.opinions.has(opinion))
+    expect auditor.finished.all(
+      ((_, opinion)) => file.opinions.has(opinion) or ends_cut_off(scenario, opinion.reviewer)
+    )
     if auditor.has_enough_staff() { expect auditor.standing is not none }
     expect report(scenario, outcome, [AppId(at)]).contains("still OPEN")
       == (auditor.standing is none)

@@ -12,7 +12,7 @@ const languages: List<Text> = ["en", "ja"]
 const specialties: List<Text> = ["privacy", "payments"]
 const parts: List<Text> = ["ui", "sdk", "text"]
 
-// At the end of its timeline every office is restored, and everyone is back.
+// The timeline ends by saying of each office and reviewer whether they're back or gone for good.
 pub fn random_scenario(seed: Int) -> Scenario {
   var rng = random.new(seed)
   roster = random_roster(edit rng)
@@ -39,11 +39,17 @@ pub fn random_scenario(seed: Int) -> Scenario {
   }
 
   for id in roster.office_ids() {
-    scenario.timeline.push(Cue { at: end, action: :restore(id) })
+    scenario.timeline.push(Cue {
+      at: end,
+      action: if rng.chance(0.8) { :restore(id) } else { :silence(id) },
+    })
   }
 
   for id in roster.reviewer_ids() {
-    scenario.timeline.push(Cue { at: end, action: :come_back(id) })
+    scenario.timeline.push(Cue {
+      at: end,
+      action: if rng.chance(0.9) { :come_back(id) } else { :leave(id) },
+    })
   }
 
   scenario.timeline.sort_by(cue => cue.at)
