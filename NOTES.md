@@ -16,3 +16,20 @@ SPEC.md is a short brief. These are the readings that were chosen where it could
 5. A finished check is never lost in a transfer. A new build cancels just the checks that cover what it changed.
 6. A build gets one decision, and one more for each appeal, even if two offices both think that they hold the case.
 7. No case is stranded: while an office that can be reached has the right people, the case gets decided.
+
+## Other rules
+- A decision waits for every check, even after an objection, so that the developer learns of all the problems at once.
+- An objection carries over to a new build unless that build changes a part that its check covers.
+- An appealed check needs as many fresh opinions as it did at first. Checks that passed aren't reopened.
+- Someone whose opinion on a check came too late for the rejection doesn't hear that check's appeal either.
+- A rejection on appeal can be appealed again, and the earlier reviewers of that check stay barred. A build that changes what the check covers makes it a fresh review, which anyone qualified may do.
+- An appeal of a case that's open or approved is refused, and isn't kept for later.
+- New builds and appeals keep the original waiting time too. Cases submitted in the same minute go in the order that their apps were declared.
+- A reviewer has one shift, every day, and only starts a check that fits in what's left of it. An interrupted check starts again from the beginning.
+- A reviewer finishes a check even if the case has been taken from their office, unless the office hears that it's canceled or decided.
+- A case moves for skills, shifts, departures and silence, but not because its office is busy.
+- An office takes over cases only while it can hear the store. A silent office loses none of what it knew.
+- The trace calls an opinion late if it takes 30 minutes to reach the store, or arrives after it was canceled or the case was decided. News of a build is late after 30 minutes.
+- A scenario is refused if an app has no checks or is never submitted, or if a build changes a part that no check covers, which is probably a misspelling.
+- A run ends once the timeline is over and nobody has worked for two days, plus eight times the slowest message's delay.
+- `--app` only picks what's printed. The other apps still compete for reviewers.

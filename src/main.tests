@@ -51,6 +51,18 @@ test "each app is traced, and then summed up" with scenarios {
   })
 }
 
+const example: [u8] = embed "../examples/three-offices.txt"
+
+test "the example ends as its comment says, whatever the network does" with scenarios {
+  seed = each(0..20)
+  with_tool(() => {
+    output = run_command("--seed {seed}", input: example).stdout
+    for row in ["maps    approved  2", "chess   approved  1", "ledger  open      1"] {
+      expect output.contains(row)
+    }
+  })
+}
+
 test "--app picks one trace" with scenarios {
   with_tool(() => {
     output = run_command("two_apps --app chess").stdout
