@@ -60,7 +60,11 @@ pub fn Docket.decision(self) -> read Decision? {
   decision
 }
 
-pub fn Docket.is_open(self) -> Bool { @decision() is none }
+pub fn Docket.is_open(self) -> Bool {
+  claim result == (@entries.last() is not some(:decision(_)))
+
+  @decision() is none
+}
 
 fn Entry.changes(self, check: Check) -> Bool {
   self is :build(changed) and changed.any(part => check.covers.has(part))

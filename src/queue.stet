@@ -44,6 +44,9 @@ pub fn Queue.put(edit self, file: CaseFile, roster: Roster) {
     if waiting.app == file.app { waiting.since == file.docket.submitted_at }
   }
 
+  claim every waiting in @cases { waiting.app == file.app or (old @cases).has(waiting) }
+  claim every waiting in old @cases { waiting.app == file.app or @cases.has(waiting) }
+
   @remove(file.app)
   new = Waiting { app: file.app, since: file.docket.submitted_at, needs: needs_of(file, roster) }
   place = @cases.find_where(other => new.is_ahead_of(other)) else @cases.size
