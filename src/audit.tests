@@ -4,7 +4,8 @@ import ./case_file { AppId }
 import ./clock { Minute, minutes_per_day }
 import ./docket { CheckId, Decision, Opinion }
 import ./events { Event }
-import ./random_scenarios { random_scenario }
+import ./office_audit { OfficeAuditor }
+import ./random_scenarios { crowded_scenario, random_scenario }
 import ./report { report }
 import ./scenario { App, Scenario }
 import ./simulation
@@ -145,8 +146,16 @@ fn audit_hours(scenario: Scenario, events: [Event]) {
   }
 }
 
+// Runs the scenario with an auditor beside each node.
+fn run_with_auditors(scenario: Scenario) -> simulation.Outcome {
+  var offices = scenario.roster.office_ids().map(id => OfficeAuditor(scenario, id))
+  simulation.run_watched(scenario, (now, arrived, events) => {
+    for edit office in offices { office.observe(now, arrived, events) }
+  })
+}
+
 fn audit(scenario: Scenario) {
-  outcome = simulation.run(scenario)
+  outcome = run_with_auditors(scenario)
   audit_hours(scenario, outcome.events)
   for at, app in scenario.apps {
     var auditor = Auditor { scenario, app }
@@ -167,6 +176,11 @@ fn audit(scenario: Scenario) {
 test "every rule holds, whatever happens" (seed: Int) {
   set_time_limit(120s)
   audit(random_scenario(seed))
+}
+
+test "every rule holds when the offices have a backlog" (seed: Int) {
+  set_time_limit(120s)
+  audit(crowded_scenario(seed))
 }
 
 // An audit of runs in which nothing much happens would pass too.

@@ -12,11 +12,17 @@ const languages: List<Text> = ["en", "ja"]
 const specialties: List<Text> = ["privacy", "payments"]
 const parts: List<Text> = ["ui", "sdk", "text"]
 
+pub fn random_scenario(seed: Int) -> Scenario { scenario_with(1, 4, seed) }
+
+// Has enough apps that they queue for the reviewers, and that some are submitted in one minute.
+pub fn crowded_scenario(seed: Int) -> Scenario { scenario_with(6, 20, seed) }
+
 // The timeline ends by saying of each office and reviewer whether they're back or gone for good.
-pub fn random_scenario(seed: Int) -> Scenario {
+fn scenario_with(min_apps: Int, max_apps: Int, seed: Int) -> Scenario {
   var rng = random.new(seed)
   roster = random_roster(edit rng)
-  apps = List.filled_by(rng.between(1, 4), at => random_app(edit rng, "app{at}", roster))
+  apps =
+    List.filled_by(rng.between(min_apps, max_apps), at => random_app(edit rng, "app{at}", roster))
   network = Conditions {
     max_delay: one_of(edit rng, [1, 3, 20, 90]),
     loss: one_of(edit rng, [0, 10, 40]),

@@ -2,6 +2,7 @@
 import ./case_file { AppId, CaseFile }
 import ./clock { Minute, minutes_per_day }
 import ./events { Event }
+import ./messages { Envelope }
 import ./network { Network }
 import ./office { Office }
 import ./scenario { Action, Scenario }
@@ -19,6 +20,11 @@ type World { network: Network, store: Storefront, offices: List<Office>, events:
 
 // Runs until the timeline is over and nobody has had work for long enough that nobody will.
 pub fn run(scenario: Scenario) -> Outcome {
+  run_watched(scenario, (_, _, _) => {})
+}
+
+// The same, and after each minute it shows `watch` the messages that arrived and what happened.
+pub fn run_watched(scenario: Scenario, watch: fn(Minute, [Envelope], [Event])) -> Outcome {
   roster = scenario.roster
   var world = World {
     network: Network(scenario.network),
@@ -35,7 +41,10 @@ pub fn run(scenario: Scenario) -> Outcome {
       next_cue += 1
     }
 
-    world.exchange_messages(now)
+    arrived = world.network.deliver(now)
+    first_event = world.events.size
+    world.exchange_messages(arrived, now)
+    watch(now, arrived, world.events[first_event..])
     if world.offices.any(office => not office.tasks.is_empty()) {
       last_active = max(last_active, now)
     }
@@ -84,8 +93,8 @@ fn World.perform(edit self, scenario: Scenario, action: Action, now: Minute) {
   }
 }
 
-fn World.exchange_messages(edit self, now: Minute) {
-  for envelope in @network.deliver(now) {
+fn World.exchange_messages(edit self, arrived: [Envelope], now: Minute) {
+  for envelope in arrived {
     match envelope.to {
       :store => @store.receive(envelope, now)
       :office(id) => @office(id).receive(envelope, now)
