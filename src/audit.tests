@@ -10,6 +10,8 @@ import ./report { report }
 import ./scenario { App, Scenario }
 import ./simulation
 import ./staff { Check, Reviewer, ReviewerId }
+import ./store_audit { StoreAuditor }
+import ./views { View }
 
 data Work { reviewer: ReviewerId, check: CheckId, build: Int, began: Minute }
 data Appeal { at: Minute, build: Int, rejection: Decision }
@@ -149,9 +151,34 @@ fn audit_hours(scenario: Scenario, events: [Event]) {
 // Runs the scenario with an auditor beside each node.
 fn run_with_auditors(scenario: Scenario) -> simulation.Outcome {
   var offices = scenario.roster.office_ids().map(id => OfficeAuditor(scenario, id))
-  simulation.run_watched(scenario, (now, arrived, events) => {
+  var store = StoreAuditor(scenario)
+  outcome = simulation.run_watched(scenario, (now, arrived, events) => {
+    store.observe(now, arrived, events)
     for edit office in offices { office.observe(now, arrived, events) }
   })
+
+  for at, view in store.views {
+    file = outcome.files[at]
+    expect file.docket.entries == view.history and file.opinions == view.opinions
+    expect file.custody == view.custody
+    if view.is_open() { audit_open_case(scenario, view) }
+  }
+
+  outcome
+}
+
+// A case that's left open has had all the work that anyone within reach could do, appeals included.
+fn audit_open_case(scenario: Scenario, view: View) {
+  unfinished = view.check_ids().filter(check => view.missing(check) > 0)
+  for id in scenario.roster.reviewer_ids() {
+    if ends_cut_off(scenario, id) { continue }
+    expect not unfinished.is_empty()
+    if is_away(scenario, id, Int.max_value()) { continue }
+    for check in unfinished {
+      expect not view.may_begin(id, check)
+        or scenario.roster.reviewers[id].shift.length < view.checks[Int(check)].minutes
+    }
+  }
 }
 
 fn audit(scenario: Scenario) {

@@ -83,6 +83,8 @@ pub fn View.counts(self, opinion: Opinion) -> Bool {
   @is_wanted(opinion.check, opinion.version) and @is_eligible(opinion.reviewer, opinion.check)
 }
 
+pub fn View.counted(self) -> List<Opinion> { @opinions.filter(opinion => @counts(opinion)) }
+
 pub fn View.may_begin(self, reviewer: ReviewerId, id: CheckId) -> Bool {
   @is_eligible(reviewer, id) and not @opinions.any(given => {
     given.reviewer == reviewer and given.check == id and given.version >= @standing(id).changed_at
