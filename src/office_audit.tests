@@ -1,14 +1,15 @@
-// Watches one office through a run, and judges the work that it hands out by what it has been told.
-import ./case_file { AppId }
+// Watches one office through a run, and judges what it does by what it has been told.
+import ./case_file { AppId, CaseFile }
 import ./clock { Minute, minutes_per_day }
-import ./docket { CheckId }
-import ./events { Event }
-import ./messages { Envelope }
+import ./docket { CheckId, Opinion }
+import ./events { Event, Happening, Interruption }
+import ./messages { Envelope, Node }
 import ./scenario { Scenario }
 import ./staff { OfficeId, ReviewerId }
 import ./views { View, cues_at }
 
 data Job { app: AppId, check: CheckId }
+data Work { job: Job, version: Size, build: Int, ends_at: Minute }
 
 pub type OfficeAuditor {
   scenario: read Scenario,
@@ -17,7 +18,9 @@ pub type OfficeAuditor {
   views: List<View>,
   heard_of: Set<AppId> = Set(),
   away: Set<ReviewerId> = Set(),
-  jobs: Map<ReviewerId, Job> = Map(),
+  work: Map<ReviewerId, Work> = Map(),
+  last_heard: Map<Node, Minute> = Map(),
+  expected: List<(AppId, Happening)> = [],
 }
 
 pub fn OfficeAuditor.new(scenario: Scenario, id: OfficeId) -> OfficeAuditor {
@@ -32,37 +35,129 @@ pub fn OfficeAuditor.new(scenario: Scenario, id: OfficeId) -> OfficeAuditor {
 
 // Goes through a minute in the order that the office does.
 pub fn OfficeAuditor.observe(edit self, now: Minute, arrived: [Envelope], events: [Event]) {
-  for event in events {
-    if event.what is :finished(opinion) and @staff.has(opinion.reviewer) {
-      @views[Int(event.app)].opinions.push(opinion)
-      _ = @jobs.swap_remove(opinion.reviewer)
+  @finish_work(now)
+  for cue in cues_at(@scenario, now) {
+    if cue.action is :leave(reviewer) {
+      @away.add(reviewer)
+      @stop(:left, (other, _) => other == reviewer)
     }
 
-    if event.what is :stopped(reviewer, _, _) { _ = @jobs.swap_remove(reviewer) }
-  }
-
-  for cue in cues_at(@scenario, now) {
-    if cue.action is :leave(reviewer) { @away.add(reviewer) }
     if cue.action is :come_back(reviewer) { @away.swap_remove(reviewer) }
   }
 
   for envelope in arrived {
-    if envelope.to == :office(@id) and envelope.message is :update(file) {
-      @heard_of.add(file.app)
-      @views[Int(file.app)].learn(file.value)
+    if envelope.to == :office(@id) {
+      @last_heard[envelope.from] = now
+      if envelope.message is :update(file) { @receive(file.value, now) }
+    }
+
+    if envelope.from == :office(@id) and envelope.message is :update(file) | :finished(file) {
+      @views[Int(file.app)].audit_copy(file.value, envelope.sent_at)
     }
   }
 
-  for event in events {
-    if event.what is :took_over(by, _, _, _) and by == @id { @views[Int(event.app)].move(@id, now) }
-  }
+  done = events.filter(event => @is_foreseen(event.what)).map(event => (event.app, event.what))
+  expect done == replace(edit @expected, [])
 
+  @audit_takeovers(now, events)
   @audit_assignments(now, events)
-  for event in events {
-    if event.what is :handed_over(from, to, _, _) and from == @id {
-      expect @holds(event.app)
-      @views[Int(event.app)].move(to, now)
+  @audit_handovers(now, events)
+}
+
+// The office has no choice in these, so the auditor works them out for itself.
+fn OfficeAuditor.is_foreseen(self, what: Happening) -> Bool {
+  match what {
+    :finished(opinion) => @staff.has(opinion.reviewer)
+    :stopped(reviewer, _, _) => @staff.has(reviewer)
+    :received(by, _) | :heard_of_build(by, _) | :heard_of_takeover(by, _) => by == @id
+    else => false
+  }
+}
+
+fn OfficeAuditor.finish_work(edit self, now: Minute) {
+  for reviewer, work in @work {
+    if work.ends_at != now { continue }
+    Job { app, check } = work.job
+    verdict = @scenario.app(app).verdict(check, reviewer, work.build)
+    opinion = Opinion { check, reviewer, verdict, version: work.version, given_at: now }
+    @views[Int(app)].add(opinion, now)
+    @expected.push((app, :finished(opinion)))
+  }
+
+  @work.retain((_, work) => work.ends_at != now)
+}
+
+fn OfficeAuditor.stop(edit self, reason: Interruption, is_chosen: fn(ReviewerId, Work) -> Bool) {
+  for reviewer, work in @work {
+    if is_chosen(reviewer, work) {
+      @expected.push((work.job.app, :stopped(reviewer, work.job.check, reason)))
     }
+  }
+
+  @work.retain((reviewer, work) => not is_chosen(reviewer, work))
+}
+
+fn OfficeAuditor.receive(edit self, file: CaseFile, now: Minute) {
+  app = file.app
+  before = copy @views[Int(app)]
+  @views[Int(app)].learn(file, now)
+  view = copy @views[Int(app)]
+
+  was_known = not @heard_of.add(app)
+  if was_known and before.custody.holder == @id {
+    if view.build() > before.build() { @expected.push((app, :heard_of_build(@id, view.build()))) }
+    if view.custody.holder != @id {
+      @expected.push((app, :heard_of_takeover(@id, view.custody.holder)))
+    }
+  }
+
+  if view.custody != before.custody and view.custody.holder == @id {
+    @expected.push((app, :received(@id, view.counted())))
+  }
+
+  // Work goes on unless the case is decided, or a build or an appeal cancels that very check.
+  @stop(:decided, (_, work) => work.job.app == app and not view.is_open())
+  @stop(
+    :canceled,
+    (_, work) => work.job.app == app and not view.is_wanted(work.job.check, work.version),
+  )
+}
+
+fn OfficeAuditor.heard_at(self, node: Node) -> Minute { @last_heard.get(node) else 0 }
+
+// A case is taken only from its holder, once that's silent, by an office that can hear the store.
+fn OfficeAuditor.audit_takeovers(edit self, now: Minute, events: [Event]) {
+  for event in events {
+    :took_over(by, from, last_heard, finished) = event.what else continue
+    if by != @id { continue }
+    expect last_heard == @heard_at(:office(from)) and now - last_heard >= 30
+    expect now - @heard_at(:store) < 30
+
+    edit view = @views[Int(event.app)]
+    expect @heard_of.has(event.app) and view.is_open() and view.custody.holder == from
+    expect finished == view.counted()
+    view.move(@id, now)
+  }
+}
+
+// A case is sent only where there's someone for an unfinished check, and not from under a reviewer.
+fn OfficeAuditor.audit_handovers(edit self, now: Minute, events: [Event]) {
+  roster = @scenario.roster
+  for event in events {
+    :handed_over(from, to, check, start) = event.what else continue
+    if from != @id { continue }
+    expect @holds(event.app) and @work.all((_, work) => work.job.app != event.app)
+    expect now - @heard_at(:office(to)) < 30 and start > now
+
+    view = @views[Int(event.app)]
+    expect view.missing(check) > 0
+    expect roster.reviewer_ids().any(id => {
+      roster.reviewers[id].office == to
+        and view.may_begin(id, check)
+        and view.checks[Int(check)].minutes <= @minutes_left(id, start)
+    })
+
+    @views[Int(event.app)].move(to, now)
   }
 }
 
@@ -80,8 +175,10 @@ fn OfficeAuditor.audit_assignments(edit self, now: Minute, events: [Event]) {
     // Nobody begins a check that the office knows to be finished, or that others have in hand.
     job = Job { app: event.app, check }
     expect @is_free(reviewer) and @holds(job.app) and @could_take(reviewer, job, now)
-    expect build == @views[Int(job.app)].build()
-    @jobs[reviewer] = job
+    view = @views[Int(job.app)]
+    expect build == view.build()
+    ends_at = now + view.checks[Int(check)].minutes
+    @work[reviewer] = Work { job, version: view.history.size, build, ends_at }
     begun.push((reviewer, job.app))
   }
 
@@ -101,7 +198,7 @@ fn OfficeAuditor.rank(self, app: AppId) -> (Minute, Int) {
 }
 
 fn OfficeAuditor.is_free(self, reviewer: ReviewerId) -> Bool {
-  not @away.has(reviewer) and not @jobs.has(reviewer)
+  not @away.has(reviewer) and not @work.has(reviewer)
 }
 
 fn OfficeAuditor.minutes_left(self, reviewer: ReviewerId, now: Minute) -> Int {
@@ -114,7 +211,7 @@ fn OfficeAuditor.could_take(self, reviewer: ReviewerId, job: Job, now: Minute) -
   view = @views[Int(job.app)]
   view.checks[Int(job.check)].minutes <= @minutes_left(reviewer, now)
     and view.may_begin(reviewer, job.check)
-    and @jobs.count((_, other) => other == job) < view.missing(job.check)
+    and @work.count((_, work) => work.job == job) < view.missing(job.check)
 }
 
 // Returns the office's cases that have a check which this reviewer could begin.

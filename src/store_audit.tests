@@ -29,6 +29,7 @@ pub fn StoreAuditor.observe(edit self, now: Minute, arrived: [Envelope], events:
     view = @views[Int(file.app)]
     expect file.docket.entries == view.history.first_items(file.docket.entries.size)
     expect file.docket.submitted_at == view.submitted_at and file.docket.checks == view.checks
+    if envelope.from == :store { view.audit_copy(file.value, envelope.sent_at) }
 
     if envelope.to != :store { continue }
     @receive(file.value, now)
@@ -89,7 +90,7 @@ fn StoreAuditor.receive(edit self, file: CaseFile, now: Minute) {
     }
   }
 
-  view.learn(file)
+  view.learn(file, now)
 }
 
 // A request that isn't out of date is granted at once, on every valid opinion that has arrived.

@@ -13,6 +13,7 @@ pub data View {
   custody: Custody,
   history: List<Entry> = [],
   opinions: List<Opinion> = [],
+  learned_at: Map<Opinion, Minute> = Map(),
 }
 
 // Returns the case as the scenario submits it.
@@ -31,9 +32,20 @@ pub fn View.new(scenario: Scenario, app: Int) -> View {
   panic("every app is submitted")
 }
 
-pub fn View.learn(edit self, file: CaseFile) {
+pub fn View.add(edit self, opinion: Opinion, now: Minute) {
+  if @learned_at.has(opinion) { return }
+  @opinions.push(opinion)
+  @learned_at[opinion] = now
+}
+
+// A copy that the node sends has every opinion that it knew of by then, and no other.
+pub fn View.audit_copy(self, file: CaseFile, sent_at: Minute) {
+  expect file.opinions == @opinions.filter(opinion => @learned_at[opinion] <= sent_at)
+}
+
+pub fn View.learn(edit self, file: CaseFile, now: Minute) {
   if file.docket.entries.size > @history.size { @history = file.docket.entries }
-  for opinion in file.opinions { @opinions.push_unique(opinion) }
+  for opinion in file.opinions { @add(opinion, now) }
   if file.custody > @custody { @custody = file.custody }
 }
 
