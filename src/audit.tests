@@ -210,6 +210,10 @@ test "every rule holds when the offices have a backlog" (seed: Int) {
   audit(crowded_scenario(seed))
 }
 
+test "a scenario in which an office once took a case over while it couldn't hear the store" {
+  audit(crowded_scenario(-8081))
+}
+
 // An audit of runs in which nothing much happens would pass too.
 test "the random scenarios reach the rare cases" {
   set_time_limit(120s)

@@ -224,11 +224,11 @@ fn Office.earliest_start(self, id: ReviewerId, minutes: Int, now: Minute) -> Min
 
 // Returns the lost offices whose cases fall to this one. Those go to the next office on the roster
 // that isn't lost, so that offices which agree on who's lost don't compete for them.
-fn Office.lost_predecessors(self) -> List<OfficeId> {
+fn Office.lost_predecessors(self, now: Minute) -> List<OfficeId> {
   var lost = List<OfficeId>()
   for distance in 1..@roster.offices.size {
     office = OfficeId((Int(@id) - distance).floor_mod(@roster.offices.size))
-    if not @replica.is_lost(office) { break }
+    if not @replica.is_lost(office, now) { break }
     lost.push(office)
   }
 
@@ -238,7 +238,7 @@ fn Office.lost_predecessors(self) -> List<OfficeId> {
 // The old holder isn't asked, and may still be at work. That can waste effort, but what it finishes
 // is merged in later, and the store won't let it close the case.
 fn Office.take_over_cases(edit self, now: Minute) {
-  lost = @lost_predecessors()
+  lost = @lost_predecessors(now)
   if lost.is_empty() { return }
   for app in @held_elsewhere.keys() {
     from = @replica.file(app).custody.holder

@@ -1,6 +1,7 @@
 import ./case_file { CaseFile }
 import ./clock { Shift }
 import ./fixtures { ana, lisbon, new_file, opinion, privacy, roster, rui, tokyo, wording }
+import ./messages { Message }
 
 fn Office.hear(edit self, file: CaseFile, now: Minute) {
   @receive(
@@ -92,4 +93,26 @@ test "nobody begins what they can't finish in their shift" {
   office.hear(new_file(), 0)
   _ = office.run(0)
   expect office.happenings() == [:started(rui, privacy, 1), :started(ana, wording, 1)]
+}
+
+test "an office that no longer hears the store takes nothing, even from one that it knew was lost" {
+  var staff = roster()
+  staff.offices.push("austin")
+  var office = Office(tokyo, staff)
+  for now in 0..=40 by 5 {
+    office.receive(
+      Envelope { from: :store, to: :office(tokyo), sent_at: now, message: :heartbeat([]) },
+      now,
+    )
+  }
+
+  // Austin passes on a case that Lisbon holds, 29 or 30 minutes after the store's last heartbeat.
+  now = each(69, 70)
+  message: Message = :update(Frozen.of(new_file()))
+  office.receive(
+    Envelope { from: :office(OfficeId(2)), to: :office(tokyo), sent_at: now, message },
+    now,
+  )
+  _ = office.run(now)
+  expect office.happenings().any(what => what is :took_over(_, _, _, _)) == (now == 69)
 }

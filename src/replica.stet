@@ -94,10 +94,11 @@ pub fn Replica.has_just_changed(self, app: AppId) -> Bool { @just_changed.has(ap
 
 pub fn Replica.is_silent(self, node: Node, now: Minute) -> Bool { @peer(node).is_silent(now) }
 
-// Returns whether another office has been silent while the store could be heard throughout. An
-// office that's cut off hears nobody, and mustn't conclude that all the others are gone.
-pub fn Replica.is_lost(self, office: OfficeId) -> Bool {
+// Returns whether another office has been silent while the store could be heard throughout, and
+// still can. An office that's cut off hears nobody, and mustn't conclude that the others are gone.
+pub fn Replica.is_lost(self, office: OfficeId, now: Minute) -> Bool {
   store = @peer(:store)
+  if store.is_silent(now) { return false }
   store.last_heard - max(store.in_contact_since, @peer(:office(office)).last_heard)
     >= silence_timeout
 }
