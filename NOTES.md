@@ -7,6 +7,7 @@ SPEC.md is a short brief. These are the readings that were chosen where it could
 - **What if two opinions disagree?** The check fails, and the developer may appeal. There's no tie-breaker.
 - **Which build is current while messages are under way?** The last one that the store received. The store is a node that never goes silent, and only it publishes decisions.
 - **What if an objection arrives after an approval?** The approval stays, and the trace shows the late objection. It counts against the next build, unless that build cancels it.
+- **Can an office be reached if nearly all its messages are lost?** Not for rule 7. It takes over a case only after hearing the store steadily for 30 minutes, and the run may end first. In a trial with one silent office, that left the case open in no run of 200 at `loss 80%`, in 8 at 85% and in 68 at 90%. The trace then says who "could give" the missing opinion, and a later cue in the timeline gives the offices more time.
 
 ## Rules that must always hold
 1. Nobody supplies both opinions on a check.

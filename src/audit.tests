@@ -4,10 +4,11 @@ import ./case_file { AppId }
 import ./clock { Minute, minutes_per_day }
 import ./docket { CheckId, Decision, Opinion }
 import ./events { Event }
+import ./network { Conditions }
 import ./office_audit { OfficeAuditor }
-import ./random_scenarios { crowded_scenario, random_scenario }
+import ./random_scenarios { crowded_scenario, random_scenario, stormy_scenario }
 import ./report { report }
-import ./scenario { App, Scenario }
+import ./scenario { App, Cue, Scenario }
 import ./simulation
 import ./staff { Check, Reviewer, ReviewerId }
 import ./store_audit { StoreAuditor }
@@ -208,6 +209,23 @@ test "every rule holds, whatever happens" (seed: Int) {
 test "every rule holds when the offices have a backlog" (seed: Int) {
   set_time_limit(120s)
   audit(crowded_scenario(seed))
+}
+
+test "every rule holds on a very poor network" (seed: Int) {
+  set_time_limit(120s)
+  audit(stormy_scenario(seed))
+}
+
+// An office then seldom hears the store for long enough to take a case over, so a run may end
+// first, as seed -461 would. A last cue on day 30 keeps it going. See the open question in
+// NOTES.md.
+test "every rule holds when nine messages in ten are lost, given time" {
+  set_time_limit(120s)
+  var scenario = random_scenario(each(-461, 0, 1, 2, 3, 4, 5, 6))
+  scenario.network = Conditions { ..scenario.network, max_delay: 3, loss: 90 }
+  last = copy scenario.timeline.last() else panic("the timeline has submissions")
+  scenario.timeline.push(Cue { ..last, at: 29 * minutes_per_day })
+  audit(scenario)
 }
 
 test "a scenario in which an office once took a case over while it couldn't hear the store" {

@@ -17,6 +17,18 @@ pub fn random_scenario(seed: Int) -> Scenario { scenario_with(1, 4, seed) }
 // Has enough apps that they queue for the reviewers, and that some are submitted in one minute.
 pub fn crowded_scenario(seed: Int) -> Scenario { scenario_with(6, 20, seed) }
 
+// Has a network that loses most messages, or that takes longer than a shift to deliver them.
+pub fn stormy_scenario(seed: Int) -> Scenario {
+  var rng = random.new(seed)
+  network = one_of(edit rng, [
+    Conditions { max_delay: 20, loss: 70, seed },
+    Conditions { max_delay: 600, loss: 10, repeats: 50, seed },
+    Conditions { min_delay: 800, max_delay: 900, seed },
+  ])
+
+  Scenario { ..scenario_with(1, 4, rng.below(1_000_000_000)), network }
+}
+
 // The timeline ends by saying of each office and reviewer whether they're back or gone for good.
 fn scenario_with(min_apps: Int, max_apps: Int, seed: Int) -> Scenario {
   var rng = random.new(seed)
