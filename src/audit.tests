@@ -1,5 +1,6 @@
-// Checks whole runs against the rules in NOTES.md. The auditor sees the scenario and the trace, and
-// works from build numbers and times. It calls none of the nodes' rules.
+// Checks whole runs against the rules in NOTES.md. The auditor in this file sees the scenario and
+// the events, and works from build numbers and times. Three more watch the offices, the store and
+// the printed report. None of them calls the nodes' rules.
 import ./case_file { AppId }
 import ./clock { Minute, minutes_per_day }
 import ./docket { CheckId, Decision, Opinion }
@@ -12,7 +13,8 @@ import ./scenario { App, Cue, Scenario }
 import ./simulation
 import ./staff { Check, Reviewer, ReviewerId }
 import ./store_audit { StoreAuditor }
-import ./views { View }
+import ./trace_audit { audit_report }
+import ./views { View, ends_cut_off, is_away }
 
 data Work { reviewer: ReviewerId, check: CheckId, build: Int, began: Minute }
 data Appeal { at: Minute, build: Int, rejection: Decision }
@@ -99,22 +101,6 @@ fn opinions_needed(check: Check) -> Int {
   if check.needs_second_opinion { 2 } else { 1 }
 }
 
-fn is_away(scenario: Scenario, id: ReviewerId, time: Minute) -> Bool {
-  last_move = scenario.timeline.last_where(cue => {
-    cue.at <= time and (cue.action == :leave(id) or cue.action == :come_back(id))
-  })
-
-  last_move?.action == :leave(id)
-}
-
-fn ends_cut_off(scenario: Scenario, id: ReviewerId) -> Bool {
-  office = scenario.roster.reviewers[id].office
-  last_change = scenario.timeline.last_where(
-    cue => cue.action == :silence(office) or cue.action == :restore(office)
-  )
-  last_change?.action == :silence(office)
-}
-
 // For a check under appeal, this counts only people who have never given an opinion on the app.
 fn Auditor.has_enough_staff(self) -> Bool {
   roster = @scenario.roster
@@ -149,7 +135,7 @@ fn audit_hours(scenario: Scenario, events: [Event]) {
   }
 }
 
-// Runs the scenario with an auditor beside each node.
+// Runs the scenario with an auditor beside each node, and then has one read the report.
 fn run_with_auditors(scenario: Scenario) -> simulation.Outcome {
   var offices = scenario.roster.office_ids().map(id => OfficeAuditor(scenario, id))
   var store = StoreAuditor(scenario)
@@ -165,6 +151,8 @@ fn run_with_auditors(scenario: Scenario) -> simulation.Outcome {
     if view.is_open() { audit_open_case(scenario, view) }
   }
 
+  apps = List.filled_by(scenario.apps.size, at => AppId(at))
+  audit_report(report(scenario, outcome, apps), scenario, outcome.events, store.views)
   outcome
 }
 
@@ -257,6 +245,10 @@ test "the random scenarios reach the rare cases" {
     "the store has build",
     "there already was one",
     "but the case has moved",
+    "receives it, with 1 opinion",
+    "late: office0 hears of build",
+    "has too short a shift",
+    "is in a silent office",
   ] {
     expect traces.contains(phrase)
   }

@@ -116,3 +116,19 @@ pub fn cues_at(scenario: Scenario, now: Minute) -> [Cue] {
     timeline.partition_point(cue => cue.at < now)..timeline.partition_point(cue => cue.at <= now)
   ]
 }
+
+pub fn is_away(scenario: Scenario, id: ReviewerId, time: Minute) -> Bool {
+  last_move = scenario.timeline.last_where(cue => {
+    cue.at <= time and (cue.action == :leave(id) or cue.action == :come_back(id))
+  })
+
+  last_move?.action == :leave(id)
+}
+
+pub fn ends_cut_off(scenario: Scenario, id: ReviewerId) -> Bool {
+  office = scenario.roster.reviewers[id].office
+  last_change = scenario.timeline.last_where(
+    cue => cue.action == :silence(office) or cue.action == :restore(office)
+  )
+  last_change?.action == :silence(office)
+}

@@ -1,0 +1,224 @@
+// Reads the printed report, and checks each line against the scenario and the audited events. It
+// reads times and durations back from the text, and calls none of the code that wrote them.
+import ./case_file { AppId }
+import ./clock { Minute }
+import ./docket { CheckId, Opinion }
+import ./events { Event }
+import ./scenario { Scenario }
+import ./staff { OfficeId, ReviewerId }
+import ./views { View, ends_cut_off, is_away }
+
+// `views` is what the store knows at the end.
+pub fn audit_report(text: Str, scenario: Scenario, events: [Event], views: [View]) {
+  sections = text.split_text("\n\n").list()
+  expect sections.size == scenario.apps.size + 1
+  rows = sections[scenario.apps.size].lines().map(row => row.words().list().join(" "))
+  expect rows.size == scenario.apps.size + 1
+
+  for at, app in scenario.apps {
+    var reader = Reader { scenario, view: views[at], lines: sections[at].lines() }
+    expect reader.next() == app.name
+    for event in events {
+      if event.app == AppId(at) { reader.read_event(event) }
+    }
+
+    if reader.view.is_open() { reader.read_unfinished_work() }
+    expect reader.lines == []
+    expect rows[at + 1] == "{app.name} {reader.summary()}"
+  }
+}
+
+type Reader {
+  scenario: read Scenario,
+  view: read View,
+  lines: List<Str>,  // Those of one app that haven't been read yet.
+  uploads: Map<Int, Minute> = Map(),
+  builds_begun: Map<ReviewerId, Int> = Map(),
+  // How each opinion is cited, by the lines that told of it.
+  citations: Map<Opinion, Text> = Map(),
+  status: Text = "open",
+  decided_at: Text = "-",
+}
+
+fn number(text: Str) -> Int { text.to_int() else panic("expected a number") }
+
+// Reads "day 2 09:05".
+fn read_time(text: Str) -> Minute {
+  ["day", day, time] = text.words().list()[..] else panic("expected a time")
+  expect time.size == 5 and number(time[..2]) < 24 and number(time[3..]) < 60
+  ((number(day) - 1) * 24 + number(time[..2])) * 60 + number(time[3..])
+}
+
+// Reads "59m" or "25h05m".
+fn read_duration(text: Str) -> Int {
+  (hours, some(minutes)) = text.trim_suffix("m").cut('h') else return number(text.trim_suffix("m"))
+  expect number(minutes) < 60
+  number(hours) * 60 + number(minutes)
+}
+
+// Returns what's between these two texts, which have to begin and end the sentence.
+fn between(start: Str, end: Str, sentence: Str) -> Text {
+  expect sentence.starts_with(start) and sentence.ends_with(end)
+  sentence[start.size..sentence.size - end.size]
+}
+
+fn counted(opinions: Int) -> Text {
+  if opinions == 1 { "1 opinion" } else { "{opinions} opinions" }
+}
+
+fn Reader.next(edit self) -> Text { @lines.remove(0).trim() }
+
+fn Reader.office(self, id: OfficeId) -> Text { @scenario.roster.offices[id] }
+
+fn Reader.person(self, id: ReviewerId) -> Text {
+  reviewer = @scenario.roster.reviewers[id]
+  "{reviewer.name} ({@office(reviewer.office)})"
+}
+
+fn Reader.check(self, id: CheckId) -> Text { @view.checks[Int(id)].name }
+
+fn Reader.checks(self, opinions: [Opinion]) -> Text {
+  ids = @view.check_ids().filter(id => opinions.any(opinion => opinion.check == id))
+  ids.map(id => @check(id)).join(", ")
+}
+
+fn Reader.read_event(edit self, event: Event) {
+  line = @next()
+  (time, some(sentence)) = line.cut_text("  ") else panic("expected a time and a sentence")
+  expect read_time(time) == event.at
+  @read_sentence(sentence, event)
+  match event.what {
+    :started(reviewer, _, build) => @builds_begun[reviewer] = build
+    :finished(opinion) => {
+      verdict = if opinion.verdict == :pass { "pass" } else { "objection" }
+      by = "{verdict} by {@person(opinion.reviewer)} on build {@builds_begun[opinion.reviewer]}"
+      @citations[opinion] = "{@check(opinion.check)}: {by}, {time}"
+    }
+    :decided(_, _, decision) => {
+      grounds = decision.opinions.map(_ => @next())
+      expect grounds.sorted() == decision.opinions.map(opinion => copy @citations[opinion]).sorted()
+      @status = if decision.is_approved { "approved" } else { "rejected" }
+      @decided_at = time
+    }
+    :uploaded(build, _, _) => @uploads[build] = event.at
+    else => {}
+  }
+}
+
+fn Reader.read_sentence(self, sentence: Str, event: Event) {
+  waited = event.at - @view.submitted_at
+  match event.what {
+    :submitted(to) => expect sentence == "build 1 is submitted to {@office(to)}"
+    :uploaded(build, changed, canceled) => {
+      parts = if changed == [] { "nothing" } else { changed.join(", ") }
+      effect = between("build {build} changes {parts}", "", sentence)
+      expect effect == if canceled == [] { "" } else { ", which cancels {@checks(canceled)}" }
+    }
+    :appealed(rejection) => {
+      failed = @checks(rejection.opinions.filter(opinion => opinion.verdict == :objection))
+      barred = between("appeal of {failed}, which can't go to ", "", sentence)
+      expect Set.of(barred.split_text(", ").map(name => Text(name)))
+        == Set.of(rejection.opinions.map(given => copy @view.reviewers[Int(given.reviewer)].name))
+    }
+    :appeal_refused => expect sentence.starts_with("an appeal is refused")
+    :started(reviewer, check, build) =>
+      expect sentence == "{@person(reviewer)} starts {@check(check)} on build {build}"
+    :stopped(reviewer, check, reason) => expect between(
+      "{@person(reviewer)} stops {@check(check)}: ",
+      "",
+      sentence,
+    ).contains(reason.name)
+    :finished(opinion) => {
+      verb = between("{@person(opinion.reviewer)} ", " {@check(opinion.check)}", sentence)
+      expect verb == if opinion.verdict == :objection { "objects to" } else { "passes" }
+    }
+    :handed_over(from, to, check, start) => {
+      transfer = "{@office(from)} transfers the case to {@office(to)}"
+      expect read_time(between("{transfer}, which could start {@check(check)} at ", "", sentence))
+        == start
+    }
+    :received(by, finished) => {
+      start = "{@office(by)} receives it, with {counted(finished.size)} and "
+      expect read_duration(between(start, " of waiting", sentence)) == waited
+    }
+    :took_over(by, from, last_heard, finished) => {
+      rest = between(
+        "{@office(by)} takes the case from {@office(from)} (silent since ",
+        " of waiting",
+        sentence,
+      )
+      (since, some(duration)) = rest.cut_text("), with {counted(finished.size)} and ")
+        else panic("expected the number of opinions")
+      expect read_time(since) == last_heard and read_duration(duration) == waited
+    }
+    :decided(by, build, decision) => {
+      verdict = if decision.is_approved { "APPROVED" } else { "REJECTED" }
+      start = "build {build} is {verdict}, closed by {@office(by)} after "
+      expect read_duration(between(start, "", sentence)) == waited
+    }
+    :heard_of_build(by, build) => {
+      news = "{@office(by)} hears of build {build}"
+      delay = event.at - @uploads[build]
+      if delay >= 30 {
+        expect read_duration(between("late: {news} after ", "", sentence)) == delay
+      } else {
+        expect sentence == news
+      }
+    }
+    :heard_of_takeover(by, holder) =>
+      expect sentence == "late: {@office(by)} hears that the case has moved to {@office(holder)}"
+    :late_transfer(to, sent_at) => {
+      end = " reaches {@office(to)}, but a newer one stands"
+      expect read_time(between("late: the transfer of ", end, sentence)) == sent_at
+    }
+    :late_opinion(opinion, fate) => expect between(
+      "late: {@citations[opinion]}, reaches the store ",
+      "",
+      sentence,
+    )
+      == match fate {
+        :counts => "and still counts"
+        :canceled => "but was canceled meanwhile"
+        :missed_decision => "after the decision"
+      }
+    :late_request(from, reason) => expect between(
+      "late: {@office(from)} asks for a decision, but ",
+      "",
+      sentence,
+    )
+      == match reason {
+        :already_decided => "there already was one"
+        :newer_build(build) => "the store has build {build}"
+        :moved_to(holder) => "the case has moved to {@office(holder)}"
+      }
+  }
+}
+
+fn Reader.read_unfinished_work(edit self) {
+  expect @next() == "still OPEN at {@office(@view.custody.holder)}"
+  for check in @view.check_ids() {
+    if @view.missing(check) == 0 { continue }
+    line = @next()
+    who = between("{@check(check)} needs {counted(@view.missing(check))}: ", "", line)
+    people = @scenario.roster.reviewer_ids().filter(id => @view.may_begin(id, check))
+    expect who
+      == if people == [] {
+        "nobody is qualified and independent"
+      } else {
+        people.map(id => "{@person(id)} {@obstacle(id, check)}").join("; ")
+      }
+  }
+}
+
+fn Reader.obstacle(self, id: ReviewerId, check: CheckId) -> Text {
+  if @view.reviewers[Int(id)].shift.length < @view.checks[Int(check)].minutes {
+    return "has too short a shift"
+  }
+
+  if is_away(@scenario, id, Int.max_value()) { return "has left" }
+  if ends_cut_off(@scenario, id) { "is in a silent office" } else { "could give one" }
+}
+
+fn Reader.summary(self) -> Text {
+  if @view.is_open() { "open {@view.build()} -" } else { "{@status} {@view.build()} {@decided_at}" }
+}
