@@ -1,7 +1,7 @@
 // Everything that travels with a case. Each node has its own copy. Copies can be merged in any
 // order and any number of times, which is why a late or repeated message can't do harm.
 import ./clock { Minute }
-import ./docket { Decision, Docket, Opinion }
+import ./docket { Decision, Docket, Entry, Opinion, is_fair, is_ready, is_valid }
 import ./staff { OfficeId, Roster }
 
 pub type AppId = distinct Int
@@ -23,21 +23,35 @@ pub type CaseFile {
   claim every method {
     @app == old @app and @docket.submitted_at == old @docket.submitted_at
   }
+  // Its checklist stays as it is, and its docket is only added to.
+  claim every method {
+    @docket.checks == old @docket.checks and is_prefix(old @docket.entries, @docket.entries)
+  }
   claim every method {
     every opinion in old @opinions { @opinions.has(opinion) }
   }
 
+pub spec fn is_prefix(start: [Entry], whole: [Entry]) -> Bool {
+  start.size <= whole.size and whole[..start.size] == start
+}
+
 pub fn CaseFile.new(app: AppId, take docket: Docket, first_office: OfficeId) -> CaseFile {
+  claim result.app == app and result.docket == old docket and result.custody.holder == first_office
+  claim result.opinions.is_empty()
+
   custody = Custody { term: 0, since: docket.submitted_at, holder: first_office }
   CaseFile { app, docket, custody }
 }
 
 pub fn CaseFile.counted_opinions(self, roster: Roster) -> List<Opinion> {
+  claim result == @opinions.filter(opinion => is_valid(@docket, roster, opinion))
+
   @opinions.filter(opinion => @docket.counts(roster, opinion))
 }
 
 pub fn CaseFile.add_opinion(edit self, opinion: Opinion) {
   claim @opinions == old @opinions + [opinion]
+  claim @docket == old @docket and @custody == old @custody
 
   @opinions.push(opinion)
 }
@@ -56,6 +70,16 @@ pub fn CaseFile.merge(edit self, other: CaseFile) -> Bool {
   claim every opinion in @opinions { (old @opinions).has(opinion) or other.opinions.has(opinion) }
   claim @custody == if other.custody > old @custody { other.custody } else { old @custody }
 
+  // Newer builds, decisions and appeals arrive, and an older copy undoes none.
+  claim if is_prefix(old @docket.entries, other.docket.entries) {
+    @docket.entries == other.docket.entries
+  }
+
+  claim if other.docket.entries.size <= (old @docket.entries).size { @docket == old @docket }
+
+  // A node passes on only news, so no change may go unreported.
+  claim result == (self != old self)
+
   has_new_entries = @docket.catch_up(other.docket)
   new_opinions = other.opinions.filter(opinion => not @opinions.has(opinion))
   @opinions.extend(new_opinions)
@@ -66,8 +90,38 @@ pub fn CaseFile.merge(edit self, other: CaseFile) -> Bool {
 
 // The rest are for the store alone, since `merge` relies on a docket having one writer.
 
-pub fn CaseFile.add_build(edit self, take changed: List<Text>) { @docket.add_build(changed) }
+pub fn CaseFile.add_build(edit self, take changed: List<Text>) {
+  claim @docket.entries == old @docket.entries + [:build(old changed)]
+  claim @opinions == old @opinions and @custody == old @custody
 
-pub fn CaseFile.appeal(edit self) -> Bool { @docket.appeal() }
+  @docket.add_build(changed)
+}
 
-pub fn CaseFile.decide(edit self, roster: Roster) -> Decision? { @docket.decide(roster, @opinions) }
+pub fn CaseFile.appeal(edit self) -> Bool {
+  claim if (old @docket.entries).last() is some(:decision(rejection))
+      and not rejection.is_approved {
+    result and @docket.entries == old @docket.entries + [:appeal(rejection)]
+  } else {
+    not result and @docket == old @docket
+  }
+
+  claim @opinions == old @opinions and @custody == old @custody
+
+  @docket.appeal()
+}
+
+// Decides the case on all the opinions in this copy, if it's open and they finish every check.
+pub fn CaseFile.decide(edit self, roster: Roster) -> Decision? {
+  claim (result is not none)
+    == ((old @docket).is_open() and is_ready(old @docket, roster, @opinions))
+  claim if result is some(decision) {
+    is_fair(old @docket, roster, @opinions, decision)
+      and @docket.entries == old @docket.entries + [:decision(decision)]
+  } else {
+    @docket == old @docket
+  }
+
+  claim @opinions == old @opinions and @custody == old @custody
+
+  @docket.decide(roster, @opinions)
+}

@@ -42,6 +42,9 @@ pub type Docket {
   }
 
 pub fn Docket.new(submitted_at: Minute, take checks: List<Check>) -> Docket {
+  claim result.submitted_at == submitted_at and result.checks == old checks
+  claim result.entries.is_empty()
+
   Docket { submitted_at, checks }
 }
 
@@ -143,9 +146,7 @@ pub fn Docket.opinions_missing(self, id: CheckId, counted: [Opinion]) -> Int {
 // Returns what these opinions add up to, or none if some check is unfinished.
 pub fn Docket.judge(self, roster: Roster, opinions: [Opinion]) -> Decision? {
   claim if result is some(decision) { is_fair(self, roster, opinions, decision) }
-  claim (result is not none) == every at, check in @checks {
-    is_finished(check, at, opinions.filter(opinion => is_valid(self, roster, opinion)))
-  }
+  claim (result is not none) == is_ready(self, roster, opinions)
 
   counted = opinions.filter(opinion => @counts(roster, opinion))
   for id: CheckId, _ in @checks {
@@ -165,6 +166,8 @@ pub fn Docket.decide(edit self, roster: Roster, opinions: [Opinion]) -> Decision
   } else {
     @entries == old @entries
   }
+
+  claim (result is not none) == ((old self).is_open() and is_ready(old self, roster, opinions))
 
   if not @is_open() { return none }
   decision = try @judge(roster, opinions)
@@ -205,7 +208,7 @@ pub fn Docket.catch_up(edit self, other: Docket) -> Bool {
   true
 }
 
-// The rest of this file states the rules for the claims above. It calls none of the code.
+// The rest of this file states the rules, for claims to use. It calls none of the code.
 
 // None of these entries is a build that changed a part that the check covers.
 spec fn is_untouched(check: Check, entries: [Entry]) -> Bool {
@@ -218,7 +221,7 @@ spec fn is_untouched(check: Check, entries: [Entry]) -> Bool {
 
 // The opinion is from someone qualified, and is about the current build. If its check has been
 // appealed, it was begun after the appeal, by someone who had no part in the rejection.
-spec fn is_valid(docket: Docket, roster: Roster, opinion: Opinion) -> Bool {
+pub spec fn is_valid(docket: Docket, roster: Roster, opinion: Opinion) -> Bool {
   check = docket.checks.get(Int(opinion.check)) else return false
   reviewer = roster.reviewers.get(Int(opinion.reviewer)) else return false
   reviewer.languages.has(check.language)
@@ -238,7 +241,7 @@ spec fn is_valid(docket: Docket, roster: Roster, opinion: Opinion) -> Bool {
 }
 
 // The check at this position has an opinion, and if it needs two, they're from different people.
-spec fn is_finished(check: Check, at: Int, opinions: [Opinion]) -> Bool {
+pub spec fn is_finished(check: Check, at: Int, opinions: [Opinion]) -> Bool {
   any first in opinions {
     Int(first.check) == at
       and if check.needs_second_opinion {
@@ -249,9 +252,21 @@ spec fn is_finished(check: Check, at: Int, opinions: [Opinion]) -> Bool {
   }
 }
 
+// The valid ones among these opinions finish every check.
+pub spec fn is_ready(docket: Docket, roster: Roster, opinions: [Opinion]) -> Bool {
+  every at, check in docket.checks {
+    is_finished(check, at, opinions.filter(opinion => is_valid(docket, roster, opinion)))
+  }
+}
+
 // The decision rests on all the valid opinions and no others, they finish every check, and it's an
 // approval exactly if none of them objects.
-spec fn is_fair(docket: Docket, roster: Roster, opinions: [Opinion], decision: Decision) -> Bool {
+pub spec fn is_fair(
+  docket: Docket,
+  roster: Roster,
+  opinions: [Opinion],
+  decision: Decision,
+) -> Bool {
   (every opinion in decision.opinions {
     opinions.has(opinion) and is_valid(docket, roster, opinion)
   })
