@@ -27,7 +27,7 @@ fn Peer.is_silent(self, now: Minute) -> Bool { now - @last_heard >= silence_time
 pub type Replica {
   node: Node,
   peers: Map<Node, Peer>,
-  files: Map<AppId, Frozen<CaseFile>> = Map(),
+  pub readonly files: Map<AppId, Frozen<CaseFile>> = Map(),
   just_changed: Set<AppId> = Set(),
   outbox: List<(Node, Message)> = [],
 }
@@ -144,5 +144,11 @@ fn Replica.spread(edit self, app: AppId, now: Minute, except: Node? = none) {
   @just_changed.add(app)
   for node, edit peer in @peers {
     if node != except { peer.unconfirmed[app] = now }
+  }
+}
+
+pub spec fn keeps_other_cases(before: Replica, after: Replica, app: AppId) -> Bool {
+  every other: AppId {
+    other == app or after.files.get(other) == before.files.get(other)
   }
 }
