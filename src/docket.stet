@@ -80,6 +80,8 @@ fn Entry.appeals(self, id: CheckId) -> Bool {
 // Returns whether work on a check that began at `version` is still wanted. A build cancels the
 // checks that cover what it changed, and an appeal sets aside the ones that failed.
 pub fn Docket.still_applies(self, id: CheckId, version: Size) -> Bool {
+  claim result == is_wanted(self, id, version)
+
   check = @checks.get(Int(id)) else return false
   version <= @entries.size
     and not @entries[version..].any(entry => entry.changes(check) or entry.appeals(id))
@@ -125,6 +127,9 @@ pub fn Docket.may_review(
       }
   }
 
+  // And nobody is turned away without a reason.
+  claim result == may_begin(self, roster, reviewer, id, opinions)
+
   roster.is_qualified(reviewer, @checks[id])
     and not @is_barred(reviewer, id)
     and not opinions.any(given => {
@@ -135,6 +140,9 @@ pub fn Docket.may_review(
 // Returns how many more people have to give an opinion on a check, given the opinions that count.
 pub fn Docket.opinions_missing(self, id: CheckId, counted: [Opinion]) -> Int {
   claim (result == 0) == is_finished(@checks[id], Int(id), counted)
+  claim 0 <= result <= 2
+  claim (result == 2)
+    == (@checks[id].needs_second_opinion and every opinion in counted { opinion.check != id })
 
   needs_second = @checks[id].needs_second_opinion
   first = counted.first_where(opinion => opinion.check == id)
@@ -178,6 +186,15 @@ pub fn Docket.decide(edit self, roster: Roster, opinions: [Opinion]) -> Decision
 pub fn Docket.add_build(edit self, take changed: List<Text>) {
   claim @entries == old @entries + [:build(old changed)]
 
+  // It cancels the finished checks that cover what it changed, keeps the rest and revives none.
+  claim every roster: Roster, opinion: Opinion {
+    if opinion.version <= (old @entries).size and @checks.get(Int(opinion.check)) is some(check) {
+      is_valid(self, roster, opinion)
+        == (is_valid(old self, roster, opinion)
+          and every part in old changed { not check.covers.has(part) })
+    }
+  }
+
   @entries.push(:build(changed))
 }
 
@@ -187,6 +204,18 @@ pub fn Docket.appeal(edit self) -> Bool {
     result and @entries == old @entries + [:appeal(rejection)]
   } else {
     not result and @entries == old @entries
+  }
+
+  // Nothing that anyone behind the rejection says of a failed check counts now, whenever they say
+  // it, and the checks that passed aren't reopened.
+  claim if result and (old @entries).last() is some(:decision(rejection)) {
+    every roster: Roster, opinion: Opinion {
+      if rejection.objected_to(opinion.check) {
+        if rejection.involved(opinion.reviewer) { not is_valid(self, roster, opinion) }
+      } else if is_valid(old self, roster, opinion) {
+        is_valid(self, roster, opinion)
+      }
+    }
   }
 
   rejection = @decision() else return false
@@ -236,6 +265,43 @@ pub spec fn is_valid(docket: Docket, roster: Roster, opinion: Opinion) -> Bool {
           and is_untouched(check, docket.entries[at..]) {
         opinion.version > at
           and every earlier in rejection.opinions { earlier.reviewer != opinion.reviewer }
+      }
+    }
+}
+
+// Since this version, no build has changed what the check covers, and the check hasn't been
+// appealed.
+pub spec fn is_wanted(docket: Docket, id: CheckId, version: Size) -> Bool {
+  check = docket.checks.get(Int(id)) else return false
+  version <= docket.entries.size
+    and is_untouched(check, docket.entries[version..])
+    and every entry in docket.entries[version..] {
+      if entry is :appeal(rejection) {
+        every given in rejection.opinions { given.check != id or given.verdict == :pass }
+      }
+    }
+}
+
+// An opinion that the reviewer began now would be valid, and a build has changed the check's parts
+// since any that they gave before.
+pub spec fn may_begin(
+  docket: Docket,
+  roster: Roster,
+  reviewer: ReviewerId,
+  id: CheckId,
+  opinions: [Opinion],
+) -> Bool {
+  check = docket.checks.get(Int(id)) else return false
+  is_valid(docket, roster, Opinion {
+    check: id,
+    reviewer,
+    verdict: :pass,
+    version: docket.entries.size,
+  })
+    and every given in opinions {
+      if given.check == id and given.reviewer == reviewer {
+        given.version <= docket.entries.size
+          and not is_untouched(check, docket.entries[given.version..])
       }
     }
 }
