@@ -1,13 +1,36 @@
 // An office's open cases, longest waiting first, each with the work that it still needs.
 import ./case_file { AppId, CaseFile }
 import ./clock { Minute }
-import ./docket { CheckId }
+import ./docket { CheckId, Opinion, is_finished, is_valid, may_begin }
 import ./staff { ReviewerId, Roster }
 
 // An unfinished check, and everyone who may work on it, in any office.
 pub data Need { check: CheckId, minutes: Int, missing: Int, candidates: List<ReviewerId> }
 
+pub spec fn valid_opinions(file: CaseFile, roster: Roster) -> [Opinion] {
+  file.opinions.filter(opinion => is_valid(file.docket, roster, opinion))
+}
+
+// The check is unfinished, and the need has its length, what it lacks and all who may begin it.
+pub spec fn is_needed(need: Need, file: CaseFile, roster: Roster) -> Bool {
+  check = file.docket.checks.get(Int(need.check)) else return false
+  valid = valid_opinions(file, roster)
+  lacks_both = check.needs_second_opinion and every opinion in valid { opinion.check != need.check }
+  not is_finished(check, Int(need.check), valid)
+    and need.minutes == check.minutes
+    and need.missing == (if lacks_both { 2 } else { 1 })
+    and every id: ReviewerId {
+      need.candidates.has(id) == may_begin(file.docket, roster, id, need.check, file.opinions)
+    }
+}
+
 pub fn needs_of(file: CaseFile, roster: Roster) -> List<Need> {
+  claim every need in result { is_needed(need, file, roster) }
+  claim every at, check in file.docket.checks {
+    is_finished(check, at, valid_opinions(file, roster))
+      or any need in result { Int(need.check) == at }
+  }
+
   counted = file.counted_opinions(roster)
   var needs = List<Need>()
   for id: CheckId, check in file.docket.checks {
@@ -33,6 +56,15 @@ pub type Queue { pub readonly cases: List<Waiting> = [] }
   claim every later in 0..@cases.size {
     every earlier in 0..later { @cases[earlier].since <= @cases[later].since }
   }
+  // A tie goes to the app that was declared first, and no case is there twice.
+  claim every later in 0..@cases.size {
+    every earlier in 0..later {
+      @cases[earlier].app != @cases[later].app
+        and if @cases[earlier].since == @cases[later].since {
+          @cases[earlier].app < @cases[later].app
+        }
+    }
+  }
 
 pub fn Queue.new() -> Queue { Queue {} }
 
@@ -41,7 +73,9 @@ pub fn Queue.put(edit self, file: CaseFile, roster: Roster) {
   // Its place depends on when it was submitted, and not on when it came to this office.
   claim any waiting in @cases { waiting.app == file.app }
   claim every waiting in @cases {
-    if waiting.app == file.app { waiting.since == file.docket.submitted_at }
+    if waiting.app == file.app {
+      waiting.since == file.docket.submitted_at and waiting.needs == needs_of(file, roster)
+    }
   }
 
   claim every waiting in @cases { waiting.app == file.app or (old @cases).has(waiting) }
