@@ -6,7 +6,7 @@ import ./docket { CheckId, Opinion, Verdict }
 import ./events { Event, Happening, Interruption }
 import ./messages { Envelope }
 import ./outlook { Outlook, soonest_opening }
-import ./queue { Need, Queue }
+import ./queue { Need, Queue, needs_of }
 import ./replica { Replica, is_heartbeat_due }
 import ./staff { OfficeId, ReviewerId, Roster }
 
@@ -32,6 +32,39 @@ pub type Office {
   arrivals: Set<(AppId, Custody)> = Set(),  // The transfers that are already in the trace.
   events: List<Event> = [],
 }
+  claim every app, file in @replica.files { file.app == app }
+
+  // The queue is never out of date. It has the open cases that the office holds, each with the time
+  // that it was submitted and with what it needs by all that the office knows.
+  claim every waiting in @queue.cases {
+    @replica.files.get(waiting.app) is some(file)
+      and file.custody.holder == @id
+      and file.docket.is_open()
+      and waiting.since == file.docket.submitted_at
+      and waiting.needs == needs_of(file.value, @roster)
+  }
+  claim every app, file in @replica.files {
+    if file.custody.holder == @id and file.docket.is_open() {
+      any waiting in @queue.cases { waiting.app == app }
+    }
+  }
+
+  // No open case is overlooked when its holder goes silent.
+  claim every app: AppId {
+    @held_elsewhere.has(app)
+      == (@replica.files.get(app) is some(file)
+        and file.custody.holder != @id
+        and file.docket.is_open())
+  }
+
+  // Whatever an office does or hears, each case keeps its waiting time and its finished checks.
+  claim every method {
+    every app, before in old @replica.files {
+      @replica.files.get(app) is some(after)
+        and after.docket.submitted_at == before.docket.submitted_at
+        and every opinion in before.opinions { after.opinions.has(opinion) }
+    }
+  }
 
 pub fn Office.new(id: OfficeId, roster: Roster) -> Office {
   Office { id, roster, replica: Replica(:office(id), roster), outlook: Outlook(roster) }
@@ -49,8 +82,8 @@ pub fn Office.finish_work(edit self, now: Minute, verdict_of: fn(Task) -> Verdic
     }
 
     @replica.change(task.app, now, file => file.add_opinion(opinion))
+    requeue(edit @queue, edit @held_elsewhere, @replica.file(task.app).value, @id, @roster)
     @record(now, task.app, :finished(opinion))
-    @requeue(task.app)
   }
 }
 
@@ -71,12 +104,13 @@ pub fn Office.receive(edit self, envelope: Envelope, now: Minute) {
 
   if envelope.message is :update(file) { @note_news(file.value, now) }
   is_news = @replica.receive(envelope, now)
+  if is_news and envelope.message is :update(file) | :finished(file) {
+    requeue(edit @queue, edit @held_elsewhere, @replica.file(file.app).value, @id, @roster)
+  }
+
   if envelope.message is :update(file) {
     @note_arrival(file.app, file.custody, now)
-    if is_news {
-      @stop_unwanted_work(file.app, now)
-      @requeue(file.app)
-    }
+    if is_news { @stop_unwanted_work(file.app, now) }
   }
 }
 
@@ -95,20 +129,31 @@ fn Office.record(edit self, now: Minute, app: AppId, take what: Happening) {
   @events.push(Event { at: now, app, what })
 }
 
-// Keeps the queue to the open cases that this office holds. Call it after each change to a file.
-fn Office.requeue(edit self, app: AppId) {
-  file = @replica.file(app).value
-  if file.custody.holder == @id and file.docket.is_open() {
-    @queue.put(file, @roster)
+// Keeps the queue to the open cases that an office holds. Call it after each change to a file. It
+// isn't a method, since the office's claims don't hold until it returns.
+fn requeue(
+  edit queue: Queue,
+  edit held_elsewhere: Set<AppId>,
+  file: CaseFile,
+  office: OfficeId,
+  roster: Roster,
+) {
+  if file.custody.holder == office and file.docket.is_open() {
+    queue.put(file, roster)
   } else {
-    @queue.remove(app)
+    queue.remove(file.app)
   }
 
-  if file.custody.holder != @id and file.docket.is_open() {
-    @held_elsewhere.add(app)
+  if file.custody.holder != office and file.docket.is_open() {
+    held_elsewhere.add(file.app)
   } else {
-    @held_elsewhere.swap_remove(app)
+    held_elsewhere.swap_remove(file.app)
   }
+}
+
+fn Office.transfer(edit self, app: AppId, to: OfficeId, now: Minute) {
+  @replica.change(app, now, file => file.transfer(to, now))
+  requeue(edit @queue, edit @held_elsewhere, @replica.file(app).value, @id, @roster)
 }
 
 fn Office.take_tasks(edit self, is_chosen: fn(Task) -> Bool) -> List<Task> {
@@ -201,9 +246,8 @@ fn Office.hand_over_cases(edit self, now: Minute) {
   })
 
   for (app, opening) in transfers {
-    @replica.change(app, now, file => file.transfer(opening.office, now))
+    @transfer(app, opening.office, now)
     @record(now, app, :handed_over(@id, opening.office, opening.check, opening.start))
-    @requeue(app)
   }
 }
 
@@ -243,7 +287,7 @@ fn Office.take_over_cases(edit self, now: Minute) {
   for app in @held_elsewhere.keys() {
     from = @replica.file(app).custody.holder
     if not lost.has(from) { continue }
-    @replica.change(app, now, file => file.transfer(@id, now))
+    @transfer(app, @id, now)
     file = copy @replica.file(app)
     @arrivals.add((app, file.custody))
     @record(
@@ -251,7 +295,6 @@ fn Office.take_over_cases(edit self, now: Minute) {
       app,
       :took_over(@id, from, @replica.last_heard(from), file.counted_opinions(@roster)),
     )
-    @requeue(app)
   }
 }
 
