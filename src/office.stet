@@ -1,14 +1,16 @@
 // The rules that each office follows. An office knows the roster, the time, its own people and the
 // messages that have reached it, and nothing else.
 import ./case_file { AppId, CaseFile, Custody }
-import ./clock { Minute }
-import ./docket { CheckId, Opinion, Verdict }
+import ./clock { Minute, minutes_per_day }
+import ./docket { CheckId, Opinion, Verdict, is_finished, may_begin }
 import ./events { Event, Happening, Interruption }
 import ./messages { Envelope }
 import ./outlook { Outlook, soonest_opening }
-import ./queue { Need, Queue, needs_of }
+import ./queue { Need, Queue, Waiting, needs_of, valid_opinions }
 import ./replica { Replica, is_heartbeat_due }
 import ./staff { OfficeId, ReviewerId, Roster }
+
+part assignment
 
 // An opinion that someone is working on.
 pub data Task {
@@ -178,52 +180,6 @@ fn Office.stop_unwanted_work(edit self, app: AppId, now: Minute) {
     :canceled,
     task => task.app == app and not file.docket.still_applies(task.check, task.version),
   )
-}
-
-fn Office.is_idle(self, id: ReviewerId, now: Minute) -> Bool {
-  @can_start_now(id, 1, now) and not @tasks.any(task => task.reviewer == id)
-}
-
-// Returns whether this is one of the office's own people, at work and with that much time left.
-fn Office.can_start_now(self, id: ReviewerId, minutes: Int, now: Minute) -> Bool {
-  reviewer = @roster.reviewers[id]
-  reviewer.office == @id and reviewer.shift.has_room(now, minutes) and not @away.has(id)
-}
-
-// Goes through the queue in order, so the case that has waited longest gets the first pick.
-fn Office.assign_work(edit self, now: Minute) {
-  if @queue.cases.is_empty() { return }
-  var idle = @roster.reviewer_ids().filter(id => @is_idle(id, now))
-  for waiting in @queue.cases {
-    if idle.is_empty() { return }
-    for need in waiting.needs {
-      under_way = @tasks.count(task => task.app == waiting.app and task.check == need.check)
-      for _ in under_way..need.missing {
-        at = idle.find_where(
-          id => need.candidates.has(id) and @can_start_now(id, need.minutes, now)
-        ) else break
-        task = @new_task(idle.remove(at), waiting.app, need, now)
-        @events.push(Event {
-          at: now,
-          app: task.app,
-          what: :started(task.reviewer, task.check, task.build),
-        })
-
-        @tasks.push(task)
-      }
-    }
-  }
-}
-
-fn Office.new_task(self, reviewer: ReviewerId, app: AppId, need: Need, now: Minute) -> Task {
-  file = @replica.file(app)
-  if not file.docket.may_review(@roster, reviewer, need.check, file.opinions) {
-    panic("the queue is brought up to date whenever a file changes")
-  }
-
-  version = file.docket.version()
-  build = file.docket.build_at(version)
-  Task { reviewer, app, check: need.check, version, build, ends_at: now + need.minutes }
 }
 
 // Passes on each case that nobody here is working on, if another office could get to it sooner.

@@ -1,0 +1,224 @@
+// How an office chooses who works on what.
+part of office
+
+fn Office.is_idle(self, id: ReviewerId, now: Minute) -> Bool {
+  @can_start_now(id, 1, now) and not @tasks.any(task => task.reviewer == id)
+}
+
+// Returns whether this is one of the office's own people, at work and with that much time left.
+fn Office.can_start_now(self, id: ReviewerId, minutes: Int, now: Minute) -> Bool {
+  reviewer = @roster.reviewers[id]
+  reviewer.office == @id and reviewer.shift.has_room(now, minutes) and not @away.has(id)
+}
+
+fn Office.assign_work(edit self, now: Minute) {
+  claim @tasks == old @tasks + (old self).plan_work(now)
+
+  plan = @plan_work(now)
+  for task in plan {
+    @record(now, task.app, :started(task.reviewer, task.check, task.build))
+  }
+
+  @tasks.extend(plan)
+}
+
+// Goes through the queue in order, so the case that has waited longest gets the first pick.
+fn Office.plan_work(self, now: Minute) -> List<Task> {
+  claim every task in result {
+    is_free(self, task.reviewer, now)
+      and any waiting in @queue.cases { is_for(self, task, waiting, now) }
+  }
+
+  claim every waiting in @queue.cases { has_its_turn(self, waiting, result, now) }
+
+  // By all that the office knows, nobody's time is wasted on a finished check or a decided case,
+  // and nobody is unqualified, barred or asked for a second opinion on their own work.
+  claim every task in result {
+    @replica.files.get(task.app) is some(file)
+      and file.docket.is_open()
+      and file.docket.checks.get(Int(task.check)) is some(check)
+      and not is_finished(check, Int(task.check), valid_opinions(file.value, @roster))
+      and may_begin(file.docket, @roster, task.reviewer, task.check, file.opinions)
+  }
+
+  if @queue.cases.is_empty() { return [] }
+  var plan = List<Task>(), idle = @roster.reviewer_ids().filter(id => @is_idle(id, now))
+  for at, waiting in @queue.cases {
+    invariant every id in idle { is_free(self, id, now) }
+    invariant every id: ReviewerId {
+      if is_free(self, id, now) {
+        idle.has(id) or any task in plan { task.reviewer == id }
+      }
+    }
+
+    invariant every task in plan {
+      is_free(self, task.reviewer, now)
+        and any earlier in @queue.cases[..at] { is_for(self, task, earlier, now) }
+    }
+
+    invariant every later in @queue.cases[at..] {
+      every task in plan { not is_behind(self, task.app, later) }
+    }
+
+    invariant every earlier in @queue.cases[..at] { has_its_turn(self, earlier, plan, now) }
+
+    if idle.is_empty() { break }
+    plan.append(@staff_case(edit idle, waiting, now))
+  }
+
+  plan
+}
+
+// Takes people off the idle list for each of a case's needs, and returns their tasks.
+fn Office.staff_case(
+  self,
+  edit idle: List<ReviewerId>,
+  waiting: Waiting,
+  now: Minute,
+) -> List<Task> {
+  claim are_taken_from(old idle, idle, result)
+  claim every task in result { is_for(self, task, waiting, now) }
+  claim every need in waiting.needs { is_staffed(self, waiting.app, need, result, idle, now) }
+
+  var tasks = List<Task>()
+  for at, need in waiting.needs {
+    invariant are_taken_from(old idle, idle, tasks)
+    invariant every task in tasks { is_for(self, task, waiting, now) }
+    invariant every done in waiting.needs[..at] {
+      is_staffed(self, waiting.app, done, tasks, idle, now)
+    }
+
+    tasks.append(@staff_need(edit idle, waiting.app, need, now))
+  }
+
+  tasks
+}
+
+fn Office.staff_need(
+  self,
+  edit idle: List<ReviewerId>,
+  app: AppId,
+  need: Need,
+  now: Minute,
+) -> List<Task> {
+  claim are_taken_from(old idle, idle, result)
+  claim every task in result {
+    task.app == app and task.check == need.check and fits(self, task.reviewer, need, now)
+  }
+
+  claim is_staffed(self, app, need, result, idle, now)
+
+  // No more people are put on a check than it lacks.
+  claim result.is_empty() or under_way(@tasks, app, need) + result.size <= need.missing
+
+  var tasks = List<Task>()
+  in_hand = @tasks.count(task => task.app == app and task.check == need.check)
+  for count in in_hand..need.missing {
+    invariant are_taken_from(old idle, idle, tasks) and tasks.size == count - in_hand
+    invariant every task in tasks {
+      task.app == app and task.check == need.check and fits(self, task.reviewer, need, now)
+    }
+
+    at = idle.find_where(id => need.candidates.has(id) and @can_start_now(id, need.minutes, now))
+      else break
+    tasks.push(@new_task(idle.remove(at), app, need, now))
+  }
+
+  tasks
+}
+
+fn Office.new_task(self, reviewer: ReviewerId, app: AppId, need: Need, now: Minute) -> Task {
+  claim result.reviewer == reviewer and result.app == app and result.check == need.check
+
+  // Its opinion will be judged by the builds and appeals that came after this version.
+  claim @replica.files.get(app) is some(file) and result.version == file.docket.entries.size
+
+  file = @replica.file(app)
+  if not file.docket.may_review(@roster, reviewer, need.check, file.opinions) {
+    panic("the queue is brought up to date whenever a file changes")
+  }
+
+  version = file.docket.version()
+  build = file.docket.build_at(version)
+  Task { reviewer, app, check: need.check, version, build, ends_at: now + need.minutes }
+}
+
+// The rest of this file states the rules, for claims to use.
+
+// The reviewer is one of the office's own, hasn't left, and has that much of their shift to go.
+spec fn has_time(office: Office, id: ReviewerId, minutes: Int, now: Minute) -> Bool {
+  reviewer = office.roster.reviewers.get(Int(id)) else return false
+  shift = reviewer.shift
+  minutes_gone = (now - shift.start).floor_mod(minutes_per_day)
+  reviewer.office == office.id
+    and not office.away.has(id)
+    and (shift.length == minutes_per_day or minutes_gone + minutes <= shift.length)
+}
+
+spec fn is_free(office: Office, id: ReviewerId, now: Minute) -> Bool {
+  has_time(office, id, 1, now) and every task in office.tasks { task.reviewer != id }
+}
+
+spec fn fits(office: Office, id: ReviewerId, need: Need, now: Minute) -> Bool {
+  need.candidates.has(id) and has_time(office, id, need.minutes, now)
+}
+
+// The task is for something that this case needs, by someone who may do it and has the time.
+spec fn is_for(office: Office, task: Task, waiting: Waiting, now: Minute) -> Bool {
+  task.app == waiting.app and any need in waiting.needs {
+    need.check == task.check and fits(office, task.reviewer, need, now)
+  }
+}
+
+spec fn under_way(tasks: [Task], app: AppId, need: Need) -> Int {
+  tasks.count(task => task.app == app and task.check == need.check)
+}
+
+// Even with these new tasks, fewer people are on the check than it lacks.
+spec fn is_short(office: Office, app: AppId, need: Need, new: [Task]) -> Bool {
+  under_way(office.tasks, app, need) + under_way(new, app, need) < need.missing
+}
+
+// The app was submitted after the waiting one, or in the same minute and was declared later.
+spec fn is_behind(office: Office, app: AppId, waiting: Waiting) -> Bool {
+  file = office.replica.files.get(app) else return true
+  file.docket.submitted_at > waiting.since
+    or (file.docket.submitted_at == waiting.since and app > waiting.app)
+}
+
+// If the plan leaves one of this case's checks short, then everyone who was free and could have
+// begun it has been given a case that has waited at least as long.
+spec fn has_its_turn(office: Office, waiting: Waiting, plan: [Task], now: Minute) -> Bool {
+  every need in waiting.needs {
+    every id: ReviewerId {
+      if is_short(office, waiting.app, need, plan)
+          and is_free(office, id, now)
+          and fits(office, id, need, now) {
+        any task in plan {
+          task.reviewer == id and not is_behind(office, task.app, waiting)
+        }
+      }
+    }
+  }
+}
+
+// The check has all the people that it lacks, or none of those who are still idle could begin it.
+spec fn is_staffed(
+  office: Office,
+  app: AppId,
+  need: Need,
+  new: [Task],
+  idle: [ReviewerId],
+  now: Minute,
+) -> Bool {
+  not is_short(office, app, need, new) or every id in idle { not fits(office, id, need, now) }
+}
+
+// Those who were idle before are the ones who still are, and the ones who have these tasks.
+spec fn are_taken_from(before: [ReviewerId], after: [ReviewerId], tasks: [Task]) -> Bool {
+  (every id in after { before.has(id) })
+    and (every task in tasks { before.has(task.reviewer) })
+    and every id in before {
+      after.has(id) or any task in tasks { task.reviewer == id }
+    }
+}
