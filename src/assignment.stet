@@ -102,9 +102,7 @@ fn Office.staff_need(
   now: Minute,
 ) -> List<Task> {
   claim are_taken_from(old idle, idle, result)
-  claim every task in result {
-    task.app == app and task.check == need.check and fits(self, task.reviewer, need, now)
-  }
+  claim every task in result { meets(self, task, app, need, now) }
 
   claim is_staffed(self, app, need, result, idle, now)
 
@@ -115,9 +113,7 @@ fn Office.staff_need(
   in_hand = @tasks.count(task => task.app == app and task.check == need.check)
   for count in in_hand..need.missing {
     invariant are_taken_from(old idle, idle, tasks) and tasks.size == count - in_hand
-    invariant every task in tasks {
-      task.app == app and task.check == need.check and fits(self, task.reviewer, need, now)
-    }
+    invariant every task in tasks { meets(self, task, app, need, now) }
 
     at = idle.find_where(id => need.candidates.has(id) and @can_start_now(id, need.minutes, now))
       else break
@@ -163,11 +159,17 @@ spec fn fits(office: Office, id: ReviewerId, need: Need, now: Minute) -> Bool {
   need.candidates.has(id) and has_time(office, id, need.minutes, now)
 }
 
-// The task is for something that this case needs, by someone who may do it and has the time.
+// The task is for this need, by someone who may do it and has the time, on the latest known build.
+spec fn meets(office: Office, task: Task, app: AppId, need: Need, now: Minute) -> Bool {
+  file = office.replica.files.get(app) else return false
+  task.app == app
+    and task.check == need.check
+    and task.version == file.docket.entries.size
+    and fits(office, task.reviewer, need, now)
+}
+
 spec fn is_for(office: Office, task: Task, waiting: Waiting, now: Minute) -> Bool {
-  task.app == waiting.app and any need in waiting.needs {
-    need.check == task.check and fits(office, task.reviewer, need, now)
-  }
+  any need in waiting.needs { meets(office, task, waiting.app, need, now) }
 }
 
 spec fn under_way(tasks: [Task], app: AppId, need: Need) -> Int {

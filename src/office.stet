@@ -2,7 +2,7 @@
 // messages that have reached it, and nothing else.
 import ./case_file { AppId, CaseFile, Custody }
 import ./clock { Minute, minutes_per_day }
-import ./docket { CheckId, Opinion, Verdict, is_finished, may_begin }
+import ./docket { CheckId, Opinion, Verdict, is_finished, is_wanted, may_begin }
 import ./events { Event, Happening, Interruption }
 import ./messages { Envelope }
 import ./outlook { Outlook, soonest_opening }
@@ -74,7 +74,14 @@ pub fn Office.new(id: OfficeId, roster: Roster) -> Office {
 
 // Records the opinions that are due. `verdict_of` stands for what a reviewer finds.
 pub fn Office.finish_work(edit self, now: Minute, verdict_of: fn(Task) -> Verdict) {
-  for task in @take_tasks(task => task.ends_at <= now) {
+  claim every task in old @tasks {
+    if task.ends_at <= now { is_on_file(@replica, task) }
+  }
+
+  due = @take_tasks(task => task.ends_at <= now)
+  for at, task in due {
+    invariant every done in due[..at] { is_on_file(@replica, done) }
+
     opinion = Opinion {
       check: task.check,
       reviewer: task.reviewer,
@@ -89,6 +96,15 @@ pub fn Office.finish_work(edit self, now: Minute, verdict_of: fn(Task) -> Verdic
   }
 }
 
+// The case has an opinion for this task, and it's dated from the version at which the work began.
+spec fn is_on_file(replica: Replica, task: Task) -> Bool {
+  replica.files.get(task.app) is some(file) and any opinion in file.opinions {
+    opinion.check == task.check
+      and opinion.reviewer == task.reviewer
+      and opinion.version == task.version
+  }
+}
+
 // What the reviewer was doing goes back to the queue, for someone else to do from the start.
 pub fn Office.reviewer_leaves(edit self, reviewer: ReviewerId, now: Minute) {
   @away.push_unique(reviewer)
@@ -100,6 +116,12 @@ pub fn Office.reviewer_returns(edit self, reviewer: ReviewerId) {
 }
 
 pub fn Office.receive(edit self, envelope: Envelope, now: Minute) {
+  // The finished checks that travel with a case are all taken in.
+  claim if envelope.message is :update(sent) {
+    @replica.files.get(sent.app) is some(file)
+      and every opinion in sent.opinions { file.opinions.has(opinion) }
+  }
+
   if envelope.message is :heartbeat(away) and envelope.from is :office(sender) {
     @outlook.note_heartbeat(sender, envelope.sent_at, away, now)
   }
@@ -173,6 +195,13 @@ fn Office.interrupt(edit self, now: Minute, reason: Interruption, is_chosen: fn(
 // Losing a case isn't a reason to stop, since the opinion will follow it. Otherwise a poor network
 // could move a case so often that nothing was ever finished.
 fn Office.stop_unwanted_work(edit self, app: AppId, now: Minute) {
+  claim @replica.files.get(app) is some(file) and every task: Task {
+    @tasks.has(task)
+      == ((old @tasks).has(task)
+        and (task.app != app
+          or (file.docket.is_open() and is_wanted(file.docket, task.check, task.version))))
+  }
+
   file = copy @replica.file(app)
   @interrupt(now, :decided, task => task.app == app and not file.docket.is_open())
   @interrupt(
