@@ -81,15 +81,7 @@ fn Office.staff_case(
   claim every need in waiting.needs { is_staffed(self, waiting.app, need, result, idle, now) }
 
   var tasks = List<Task>()
-  for at, need in waiting.needs {
-    invariant are_taken_from(old idle, idle, tasks)
-    invariant every task in tasks { is_for(self, task, waiting, now) }
-    invariant every done in waiting.needs[..at] {
-      is_staffed(self, waiting.app, done, tasks, idle, now)
-    }
-
-    tasks.append(@staff_need(edit idle, waiting.app, need, now))
-  }
+  for need in waiting.needs { tasks.append(@staff_need(edit idle, waiting.app, need, now)) }
 
   tasks
 }
