@@ -70,6 +70,14 @@ test "--app picks one trace" with scenarios {
   })
 }
 
+test "--app leaves the other apps to compete for the reviewers" with scenarios {
+  with_tool(() => {
+    rivals = two_apps.replace("language ja", "language en")
+    output = run_command("--app chess", input: rivals).stdout
+    expect output.contains("day 1 09:31  ana (lisbon) starts menus")
+  })
+}
+
 test "a seed repeats a run, and --seed replaces the scenario's" with scenarios {
   with_tool(() => {
     noisy = two_apps + "network delay 1m-20m loss 30%"

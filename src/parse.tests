@@ -69,6 +69,9 @@ test "each mistake is reported with its line" {
   expect mistake_in("objection ads") == "6: no check 'ads' is declared above"
   expect mistake_in("network delay 5m-2m") == "6: the shorter delay has to come first"
   expect mistake_in("network\nnetwork") == "7: there's already a 'network' line"
+  expect mistake_in("network seed x") == "6: expected a number but found 'x'"
+  expect mistake_in("check ads language en specialty ads covers nothing takes 5m")
+    == "6: 'nothing' can't be the name of a part"
   expect mistake_in("day 0") == "6: expected a number from 1 to 1000000 but found '0'"
   expect mistake_in("10:00 leave rui") == "6: no reviewer 'rui' is declared above"
   expect mistake_in("10:00 build maps changes skd") == "6: no check of 'maps' covers 'skd'"

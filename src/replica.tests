@@ -53,3 +53,17 @@ test "updates for a silent node wait until it's heard again" {
   _ = replica.receive(receipt(sent_at: 0), 33)
   expect recipients(replica.updates(35)) == [:office(tokyo)]
 }
+
+test "an office is lost only after 30 minutes in which the store was never quiet for over 15" {
+  (heard_at, is_lost) =
+    each(([15, 30], true), ([15, 29], false), ([16, 30], false), ([14, 30], false))
+  var replica = new_replica(lisbon)
+  for now in heard_at {
+    _ = replica.receive(
+      Envelope { from: :store, to: :office(lisbon), sent_at: 0, message: :heartbeat([]) },
+      now,
+    )
+  }
+
+  expect replica.is_lost(tokyo, 30) == is_lost
+}

@@ -159,3 +159,28 @@ test "a transfer that was overtaken doesn't move the case" {
   )
   expect text.contains("late: the transfer of day 1 09:10 reaches austin, but a newer one stands")
 }
+
+test "only the next office on the roster takes over" {
+  third = "office austin\nreviewer joe speaks en knows privacy\n"
+  text = trace(third + one_check + "01:00 silence lisbon\n13:00 submit maps to lisbon")
+  expect text.contains("13:01  tokyo takes the case") and not text.contains("austin")
+}
+
+test "a case stays where it is if another office could start no sooner" {
+  third = "office austin\nreviewer joe speaks en knows privacy works 08:00-16:00\n"
+  text = trace(third + one_check + "06:00 submit maps to {each("lisbon", "austin")}")
+  expect text.contains("09:01  build 1 is APPROVED") and not text.contains("transfers")
+}
+
+test "a case isn't moved because its office is busy" {
+  other = one_check.replace("maps", "chess") + "12:50 submit chess to lisbon\n"
+  text = trace(one_check + other + "13:00 submit maps to lisbon")
+  expect text.contains("13:51  ana (lisbon) starts") and not text.contains("transfers")
+}
+
+test "an objection that missed an approval counts against the next build, unless that cancels it" {
+  late = split + "objection policy by ana builds 1\n15:00 restore lisbon\n"
+  expect trace(late).contains("build 1 is APPROVED") and not trace(late).contains("REJECTED")
+  expect trace(late + "16:00 build maps changes nothing").contains("build 2 is REJECTED")
+  expect trace(late + "16:00 build maps changes sdk").contains("build 2 is APPROVED")
+}
