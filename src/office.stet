@@ -116,6 +116,11 @@ pub fn Office.reviewer_returns(edit self, reviewer: ReviewerId) {
 }
 
 pub fn Office.receive(edit self, envelope: Envelope, now: Minute) {
+  // A case that's new here arrives as it was sent, with its original waiting time.
+  claim if envelope.message is :update(sent) and not (old @replica).files.has(sent.app) {
+    @replica.files.get(sent.app) == sent
+  }
+
   // The finished checks that travel with a case are all taken in.
   claim if envelope.message is :update(sent) {
     @replica.files.get(sent.app) is some(file)
