@@ -72,7 +72,7 @@ src/case_file.stet).
 One office holds a case at a time. It gives unfinished checks to its own people, oldest case first.
 When nobody there is working on a case and another office could start sooner, it transfers the case.
 When an office has been silent for 30 minutes, the next one on the roster takes its cases
-(src/office.stet).
+(src/office.stet, src/assignment.stet).
 
 So two offices can both think that they hold a case. That may waste work, but can't decide it twice:
 the holder has to ask the store, which refuses if it knows of a newer build, holder or decision, and
@@ -80,23 +80,73 @@ judges the opinions itself (src/storefront.stet, src/docket.stet).
 
 ## What's proved, and what's tested
 
-Proved, for any docket (an app's record of builds, decisions and appeals) and any opinions:
+The proofs are about one node at a time, given what it has been told, and about calls that don't
+panic. Whatever depends on the network, or on several nodes together, is only tested.
 
-- A decision is recorded only when every check is finished, and a check that needs two opinions has
-  them from two people. It's an approval exactly if no opinion that counts is an objection.
+### Proved
+
+Of a case and its docket, which is its record of builds, decisions and appeals:
+
 - An opinion counts exactly if its reviewer has the language and the specialty, no later build
   changed a part that its check covers, and, if the check is under appeal, it was begun after the
   appeal by someone who had no part in the rejection.
+- A decision is recorded only when every check is finished, and a check that needs two opinions has
+  them from two people. It's an approval exactly if no opinion that counts is an objection.
 - A decided case isn't decided again until a build or an appeal reopens it, and only a rejection can
-  be appealed.
-- No transfer, merge or other change to a case file alters its submission time or drops an opinion.
-- An office's queue is in order of submission time.
+  be appealed. An appeal leaves the checks that passed alone.
+- A build cancels the opinions on the checks that cover what it changed, and no others.
+- No transfer, merge or other change to a case file alters its submission time or its checklist,
+  drops an opinion or rewrites its docket. Merging a copy whose docket goes further brings in the
+  newer builds, decisions and appeals.
 
-Checked each time that work is assigned: as far as the office knows, the reviewer is qualified, isn't
-barred by an appeal and has no opinion on that check already.
+Of the store:
 
-Everything else is only tested, including that the nodes feed those rules the right facts, that work
-is handed out in the queue's order, that finished checks reach the other offices, that a case gets
-decided whenever the right people can be reached, and that the trace tells it truly.
-src/audit.tests checks hundreds of random scenarios with an auditor that shares none of the nodes'
-rules, and test/large.sh runs 5,000 submissions through the built program.
+- It records each submission and build as it's given, and an appeal exactly if a rejection stands.
+  It keeps every opinion that it's sent.
+- It decides a case exactly if the office that holds it asks, and has seen the whole docket. The
+  decision uses every valid opinion that has reached the store. Any other message leaves the docket
+  as it was. This supposes that no office's docket is ahead of the store's, which is only tested.
+
+Of an office:
+
+- Its queue has just the open cases that it holds, by submission time and then in the order that the
+  apps were declared. What the queue says that each one needs is never out of date.
+- When it hands out work, the oldest case comes first. If a check is left short of people, everyone
+  who was free and could have begun it has been given a case that has waited at least as long.
+- It never begins a check that it knows to be finished, or on a case that it knows to be decided. The
+  reviewer was free, has time left in their shift, is qualified, isn't barred by an appeal, and has
+  given no opinion on that check since its parts last changed.
+- Work that's finished goes on file, dated from the build that was known when it began. The office
+  takes in every opinion in an update, and never drops one or changes a case's submission time.
+- The step that stops work on news of a case stops it exactly if the case is decided or that check
+  is canceled.
+
+### Checked at run time
+
+The store panics if a request that it would grant is for a case that's decided or unfinished. That no
+office makes such a request is only tested.
+
+### Only tested
+
+- That the scenario is read correctly, and that the simulation gives each node its cues and messages.
+- That an office takes each of those steps when it should, gives nobody two tasks at once, and puts
+  no more people on a check than it lacks.
+- That finished checks, builds and decisions reach the other nodes, and so that a case keeps its
+  place in the queue from one office to the next.
+- When a case is transferred or taken over, and that it gets decided whenever the right people can
+  be reached. On a network that loses nearly everything, the run may end first (see NOTES.md).
+- All that the trace says.
+
+src/audit.tests runs hundreds of random scenarios, including crowded ones and ones on very poor
+networks, past auditors that share none of the nodes' rules:
+
+| File in src/ | What it checks |
+|-|-|
+| audit.tests | Each decision against the work that was really done, people's hours, and that no case is stranded |
+| office_audit.tests | Each office's choices in each minute, by the messages that had reached it |
+| store_audit.tests | All that the store does, against a plain model |
+| trace_audit.tests | Each printed line, including waiting times, grounds and the summary |
+
+The auditors check that a transfer goes to an office that has someone for the case. That it's the
+office which could start soonest is tested on fixed scenarios. test/large.sh runs 5,000 submissions
+through the built program.
