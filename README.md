@@ -113,9 +113,9 @@ Of an office:
   apps were declared. What the queue says that each one needs is never out of date.
 - When it hands out work, the oldest case comes first. If a check is left short of people, everyone
   who was free and could have begun it has been given a case that has waited at least as long.
-- It never begins a check that it knows to be finished, or on a case that it knows to be decided. The
-  reviewer was free, has time left in their shift, is qualified, isn't barred by an appeal, and has
-  given no opinion on that check since its parts last changed.
+- That step never hands out a check that the office knows to be finished, or one of a decided case.
+  The reviewer was free, has time left in their shift, is qualified, isn't barred by an appeal, and
+  has given no opinion on that check since its parts last changed.
 - Work that's finished goes on file, dated from the build that was known when it began. The office
   takes in every opinion in an update, and never drops one or changes a case's submission time.
 - The step that stops work on news of a case stops it exactly if the case is decided or that check

@@ -23,6 +23,8 @@ pub fn Storefront.new(roster: Roster) -> Storefront {
 pub fn Storefront.submit(edit self, app: AppId, checks: [Check], office: OfficeId, now: Minute) {
   // The waiting time starts now, and the case has the app's whole checklist.
   claim @replica.files.get(app) is some(file)
+    and file.app == app
+    and file.custody.holder == office
     and file.docket.submitted_at == now
     and file.docket.checks == checks
     and file.docket.entries.is_empty()
