@@ -86,6 +86,14 @@ test "each mistake is reported with its line" {
   expect parse(check) fails Mistake { message: "expected an 'app' line before this one", .. }
 }
 
+test "a '#' inside a word doesn't drop the rest of the line" {
+  expect mistake_in("check ads language en specialty privacy takes 5m covers screen#2 opinions 2")
+    == "6: expected a space before the '#' in 'screen#2', or a name without one"
+  expect mistake_in("reviewer rui speaks en knows c# works 09:00-17:00")
+    == "6: expected a space before the '#' in 'c#', or a name without one"
+  expect mistake_in("reviewer rui speaks en knows c #c# isn't a specialty") == "none"
+}
+
 test "damaged text is read or refused, and never panics" (position: u16, new_byte: u8?) {
   var input = copy (preamble + "network delay 1m-2m loss 5%\nday 2\n10:00 slow lisbon by 1h").bytes
   at = Int(position) % input.size
