@@ -100,3 +100,25 @@ test "damaged text is read or refused, and never panics" (position: u16, new_byt
   if new_byte is some(byte) { input[at] = byte } else { input.truncate(at) }
   _ = parse(input.utf8_lossy()) catch _ { return }
 }
+
+// Nothing that's in a word may hide the words after it, and a stray word shows if they were read.
+test "a line is read to its end, whatever its words contain" {
+  line = each(
+    "network delay 1m-2m loss 5%",
+    "office tokyo",
+    "reviewer rui speaks pt,en knows ads works 09:00-17:00",
+    "check ads language en takes 5m specialty ads covers ui,text opinions 2",
+    "objection policy by ana builds 1,2",
+    "day 2",
+    "10:00 build maps changes sdk",
+  )
+  expect mistake_in(line) == "none"
+
+  for at in 1..=line.size {
+    if line[at - 1] == ' ' { continue }
+    for code in 0..256 {
+      odd_line = "{line[..at]}{Char(u8(code))}{line[at..]} stray"
+      expect (odd_line, mistake_in(odd_line)) != (odd_line, "none")
+    }
+  }
+}
