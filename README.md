@@ -50,8 +50,9 @@ its trace says what it's waiting for.
       12:00 build maps changes sdk
 
 A check needs one opinion unless it says `opinions 2`. Every opinion is a pass unless an `objection`
-line says otherwise. Declare a name before you use it. Days and durations go up to 1,000,000, and a
-run takes time in proportion to the days that it simulates. These can follow a time:
+line says otherwise. Declare a name before you use it. A word that begins with `#` starts a comment,
+and a `#` inside a word is refused. Days and durations go up to 1,000,000, and a run takes time in
+proportion to the days that it simulates. These can follow a time:
 
 | Action | What happens |
 |-|-|

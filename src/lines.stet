@@ -11,9 +11,19 @@ pub data Mistake { line_number: Int, message: Text }
 pub type Line { pub readonly number: Int, words: List<Text> }
 
 pub fn Line.new(number: Int, text: Str) -> Line {
-  line = Line { number, words: text.cut('#').0.words().map(word => Text(word)) }
-  if line.words.any(word => word.chars.any(char => char.is_unsafe_to_print())) {
-    fail line.mistake("the line has a control character")
+  var line = Line { number, words: [] }
+  for word in text.words() {
+    if word.starts_with("#") { break }
+    if word.chars.any(char => char.is_unsafe_to_print()) {
+      fail line.mistake("the line has a control character")
+    }
+
+    // It could be meant as part of a name or as a comment, and a wrong guess would go unnoticed.
+    if word.has('#') {
+      fail line.mistake("expected a space before the '#' in '{word}', or a name without one")
+    }
+
+    line.words.push(word)
   }
 
   line
