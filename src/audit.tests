@@ -249,6 +249,8 @@ test "the random scenarios reach the rare cases" {
     "late: office0 hears of build",
     "has too short a shift",
     "is in a silent office",
+    "hasn't reached the store",
+    "every check is finished",
   ] {
     expect traces.contains(phrase)
   }

@@ -6,7 +6,7 @@ import ./docket { CheckId, Opinion }
 import ./events { Event }
 import ./scenario { Scenario }
 import ./staff { OfficeId, ReviewerId }
-import ./views { View, ends_cut_off, is_away }
+import ./views { View, ends_cut_off, ends_silent, is_away }
 
 // `views` is what the store knows at the end.
 pub fn audit_report(text: Str, scenario: Scenario, events: [Event], views: [View]) {
@@ -194,19 +194,37 @@ fn Reader.read_sentence(self, sentence: Str, event: Event) {
   }
 }
 
+// There's always a reason, and it agrees with all the work that the lines above told of.
 fn Reader.read_unfinished_work(edit self) {
-  expect @next() == "still OPEN at {@office(@view.custody.holder)}"
-  for check in @view.check_ids() {
-    if @view.missing(check) == 0 { continue }
+  holder = @view.custody.holder
+  expect @next() == "still OPEN at {@office(holder)}"
+  expect @lines != []
+
+  unfinished = @view.check_ids().filter(check => @view.missing(check) > 0)
+  if unfinished == [] {
+    expect between("every check is finished, but ", "", @next())
+      == if ends_silent(@scenario, holder) {
+        "{@office(holder)} is silent"
+      } else {
+        "the run ended first"
+      }
+  }
+
+  var whole_story = copy @view
+  for opinion, _ in @citations { whole_story.add(opinion, opinion.given_at) }
+  for check in unfinished {
     line = @next()
     who = between("{@check(check)} needs {counted(@view.missing(check))}: ", "", line)
-    people = @scenario.roster.reviewer_ids().filter(id => @view.may_begin(id, check))
-    expect who
-      == if people == [] {
-        "nobody is qualified and independent"
-      } else {
-        people.map(id => "{@person(id)} {@obstacle(id, check)}").join("; ")
+    stuck = whole_story.counted().filter(given => given.check == check and not @view.opinions.has(given))
+    people = @scenario.roster.reviewer_ids().filter_map(id => {
+      if stuck.any(given => given.reviewer == id) {
+        return "{@person(id)} gave one that hasn't reached the store"
       }
+
+      if whole_story.may_begin(id, check) { "{@person(id)} {@obstacle(id, check)}" } else { none }
+    })
+
+    expect who == if people == [] { "nobody is qualified and independent" } else { people.join("; ") }
   }
 }
 
@@ -216,7 +234,8 @@ fn Reader.obstacle(self, id: ReviewerId, check: CheckId) -> Text {
   }
 
   if is_away(@scenario, id, Int.max_value()) { return "has left" }
-  if ends_cut_off(@scenario, id) { "is in a silent office" } else { "could give one" }
+  if ends_cut_off(@scenario, id) { return "is in a silent office" }
+  "could give one, but the run ended first"
 }
 
 fn Reader.summary(self) -> Text {

@@ -126,7 +126,10 @@ pub fn is_away(scenario: Scenario, id: ReviewerId, time: Minute) -> Bool {
 }
 
 pub fn ends_cut_off(scenario: Scenario, id: ReviewerId) -> Bool {
-  office = scenario.roster.reviewers[id].office
+  ends_silent(scenario, scenario.roster.reviewers[id].office)
+}
+
+pub fn ends_silent(scenario: Scenario, office: OfficeId) -> Bool {
   last_change = scenario.timeline.last_where(
     cue => cue.action == :silence(office) or cue.action == :restore(office)
   )
