@@ -7,7 +7,7 @@ SPEC.md is a short brief. These are the readings that were chosen where it could
 - **What if two opinions disagree?** The check fails, and the developer may appeal. There's no tie-breaker.
 - **Which build is current while messages are under way?** The last one that the store received. The store is a node that never goes silent, and only it publishes decisions.
 - **What if an objection arrives after an approval?** The approval stays, and the trace shows the late objection. It counts against the next build, unless that build cancels it.
-- **Can an office be reached if nearly all its messages are lost?** Not for rule 7. It takes over a case only after hearing the store steadily for 30 minutes, and the run may end first. In a trial with one silent office, that left the case open in no run of 200 at `loss 80%`, in 8 at 85% and in 68 at 90%. The trace then says who "could give" the missing opinion, and a later cue in the timeline gives the offices more time.
+- **Can an office be reached if nearly all its messages are lost?** Not for rule 7. It takes over a case only after hearing the store steadily for 30 minutes, and the run may end first. In a trial with one silent office, that left the case open in no run of 200 at `loss 80%`, in 8 at 85% and in 68 at 90%. The trace then says that "the run ended first", and a later cue in the timeline gives the offices more time.
 
 ## Rules that must always hold
 1. Nobody supplies both opinions on a check.
@@ -31,6 +31,7 @@ SPEC.md is a short brief. These are the readings that were chosen where it could
 - A case moves for skills, shifts, departures and silence, but not because its office is busy.
 - An office takes over cases only while it can hear the store. A silent office loses none of what it knew.
 - The trace calls an opinion late if it takes 30 minutes to reach the store, or arrives after it was canceled or the case was decided. News of a build is late after 30 minutes.
+- An open case's trace says what the store lacks, and why each person hasn't supplied it. An opinion that's stuck in a silent office is named as such.
 - A scenario is refused if an app has no checks or is never submitted, or if a build changes a part that no check covers, which is probably a misspelling.
 - A run ends once the timeline is over and nobody has worked for two days, plus eight times the slowest message's delay.
 - `--app` only picks what's printed. The other apps still compete for reviewers.

@@ -224,7 +224,9 @@ test "a scenario in which an office once took a case over while it couldn't hear
 test "the random scenarios reach the rare cases" {
   set_time_limit(120s)
   var traces = ""
-  for seed in 0..200 {
+
+  // Seed 745 is the first that leaves a case open with every check finished.
+  for seed in List.filled_by(200, at => at) + [745] {
     scenario = random_scenario(seed)
     audit(scenario)
     apps = List.filled_by(scenario.apps.size, at => AppId(at))

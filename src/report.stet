@@ -158,12 +158,27 @@ fn Story.grounds(self, decision: Decision) -> List<Text> {
   in_order.map(opinion => @opinion_text(opinion))
 }
 
-// Says what an open case is waiting for at the end, as far as the store knows.
+// Says what the store is waiting for at the end, if the case is still open.
 fn Story.unfinished_work(self, outcome: Outcome) -> Text {
   if not @file.docket.is_open() { return "" }
-  var text = "  still OPEN at {@office(@file.custody.holder)}\n"
-  for need in needs_of(@file, @roster) {
-    candidates = need.candidates.map(id => @person(id) + @obstacle(id, need, outcome))
+  holder = @file.custody.holder
+  var text = "  still OPEN at {@office(holder)}\n"
+  needs = needs_of(@file, @roster)
+  if needs.is_empty() {
+    why = if outcome.silent.has(holder) {
+      "{@office(holder)} is silent"
+    } else {
+      "the run ended first"
+    }
+
+    text.add("    every check is finished, but {why}\n")
+  }
+
+  // Some of these may never have reached the store.
+  given = @events.filter_map(event => if event.what is :finished(opinion) { opinion } else { none })
+  for need in needs {
+    candidates =
+      need.candidates.filter_map(id => "{@person(id)} {try @obstacle(id, need, given, outcome)}")
     who = if candidates.is_empty() {
       "nobody is qualified and independent"
     } else {
@@ -178,16 +193,25 @@ fn Story.unfinished_work(self, outcome: Outcome) -> Text {
   text
 }
 
-fn Story.obstacle(self, id: ReviewerId, need: Need, outcome: Outcome) -> Str {
+// Returns why the store has no opinion from one of its candidates, or none if they can't be one.
+fn Story.obstacle(self, id: ReviewerId, need: Need, given: [Opinion], outcome: Outcome) -> Str? {
+  docket = @file.docket
+  own = given.filter(opinion => opinion.reviewer == id and opinion.check == need.check)
+  if own.any(opinion => docket.counts(@roster, opinion)) {
+    return "gave one that hasn't reached the store"
+  }
+
+  if not docket.may_review(@roster, id, need.check, own) { return none }
+
   reviewer = @roster.reviewers[id]
   if not reviewer.shift.has_room(reviewer.shift.start, need.minutes) {
-    " has too short a shift"
+    "has too short a shift"
   } else if outcome.away.has(id) {
-    " has left"
+    "has left"
   } else if outcome.silent.has(reviewer.office) {
-    " is in a silent office"
+    "is in a silent office"
   } else {
-    " could give one"
+    "could give one, but the run ended first"
   }
 }
 

@@ -215,7 +215,8 @@ fn Reader.read_unfinished_work(edit self) {
   for check in unfinished {
     line = @next()
     who = between("{@check(check)} needs {counted(@view.missing(check))}: ", "", line)
-    stuck = whole_story.counted().filter(given => given.check == check and not @view.opinions.has(given))
+    stuck =
+      whole_story.counted().filter(given => given.check == check and not @view.opinions.has(given))
     people = @scenario.roster.reviewer_ids().filter_map(id => {
       if stuck.any(given => given.reviewer == id) {
         return "{@person(id)} gave one that hasn't reached the store"
@@ -224,7 +225,8 @@ fn Reader.read_unfinished_work(edit self) {
       if whole_story.may_begin(id, check) { "{@person(id)} {@obstacle(id, check)}" } else { none }
     })
 
-    expect who == if people == [] { "nobody is qualified and independent" } else { people.join("; ") }
+    expect who
+      == if people == [] { "nobody is qualified and independent" } else { people.join("; ") }
   }
 }
 
