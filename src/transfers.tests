@@ -160,6 +160,23 @@ test "a transfer that was overtaken doesn't move the case" {
   expect text.contains("late: the transfer of day 1 09:10 reaches austin, but a newer one stands")
 }
 
+// While Lisbon is cut off, Tokyo takes the case and sends it on. Lisbon then sends it too.
+test "a transfer can lose to an earlier one, and the trace says which" {
+  third = "office austin\nreviewer joe speaks en knows privacy\n"
+  cues = "09:00 submit maps to lisbon\n09:10 silence lisbon\n09:40 leave ana\n10:00 restore lisbon"
+  expect trace(third + one_check + cues)
+    .lines()
+    .has(
+      "10:02  late: the transfer of day 1 10:01 reaches austin, but the move to austin at day 1 09:36 stands"
+    )
+}
+
+test "a transfer that arrives after the decision is late, and adds no waiting" {
+  text = trace(split + "12:36 leave ana\n15:00 restore lisbon")
+  expect text.contains("13:37  build 1 is APPROVED") and not text.contains("receives it")
+  expect text.contains("15:02  late: the transfer of day 1 15:01 reaches tokyo after the decision")
+}
+
 test "only the next office on the roster takes over" {
   third = "office austin\nreviewer joe speaks en knows privacy\n"
   text = trace(third + one_check + "01:00 silence lisbon\n13:00 submit maps to lisbon")
