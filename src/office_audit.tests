@@ -1,5 +1,5 @@
 // Watches one office through a run, and judges what it does by what it has been told.
-import ./case_file { AppId, CaseFile }
+import ./case_file { AppId, CaseFile, Custody }
 import ./clock { Minute, minutes_per_day }
 import ./docket { CheckId, Opinion }
 import ./events { Event, Happening, Interruption }
@@ -17,6 +17,7 @@ pub type OfficeAuditor {
   staff: List<ReviewerId>,
   views: List<View>,
   heard_of: Set<AppId> = Set(),
+  moves_here: Set<(AppId, Custody)> = Set(),
   away: Set<ReviewerId> = Set(),
   work: Map<ReviewerId, Work> = Map(),
   last_heard: Map<Node, Minute> = Map(),
@@ -70,6 +71,7 @@ fn OfficeAuditor.is_foreseen(self, what: Happening) -> Bool {
     :finished(opinion) => @staff.has(opinion.reviewer)
     :stopped(reviewer, _, _) => @staff.has(reviewer)
     :received(by, _) | :heard_of_build(by, _) | :heard_of_takeover(by, _) => by == @id
+    :late_transfer(to, _) => to == @id
     else => false
   }
 }
@@ -111,8 +113,14 @@ fn OfficeAuditor.receive(edit self, file: CaseFile, now: Minute) {
     }
   }
 
-  if view.custody != before.custody and view.custody.holder == @id {
-    @expected.push((app, :received(@id, view.counted())))
+  // Each transfer to this office is traced once, and as an arrival only if it brings an open case.
+  sent = file.custody
+  if sent.holder == @id and sent.term > 0 and @moves_here.add((app, sent)) {
+    if view.custody == sent and view.is_open() {
+      @expected.push((app, :received(@id, view.counted())))
+    } else {
+      @expected.push((app, :late_transfer(@id, sent.since)))
+    }
   }
 
   // Work goes on unless the case is decided, or a build or an appeal cancels that very check.
@@ -137,6 +145,7 @@ fn OfficeAuditor.audit_takeovers(edit self, now: Minute, events: [Event]) {
     expect @heard_of.has(event.app) and view.is_open() and view.custody.holder == from
     expect finished == view.counted()
     view.move(@id, now)
+    @moves_here.add((event.app, view.custody))
   }
 }
 

@@ -34,6 +34,7 @@ type Reader {
   lines: List<Str>,  // Those of one app that haven't been read yet.
   uploads: Map<Int, Minute> = Map(),
   builds_begun: Map<ReviewerId, Int> = Map(),
+  moves: List<(Text, Minute)> = [],  // Where and when the case was transferred or taken over.
   // How each opinion is cited, by the lines that told of it.
   citations: Map<Opinion, Text> = Map(),
   status: Text = "open",
@@ -101,6 +102,7 @@ fn Reader.read_event(edit self, event: Event) {
       @decided_at = time
     }
     :uploaded(build, _, _) => @uploads[build] = event.at
+    :handed_over(_, to, _, _) | :took_over(to, _, _, _) => @moves.push((@office(to), event.at))
     else => {}
   }
 }
@@ -168,8 +170,18 @@ fn Reader.read_sentence(self, sentence: Str, event: Event) {
     :heard_of_takeover(by, holder) =>
       expect sentence == "late: {@office(by)} hears that the case has moved to {@office(holder)}"
     :late_transfer(to, sent_at) => {
-      end = " reaches {@office(to)}, but a newer one stands"
-      expect read_time(between("late: the transfer of ", end, sentence)) == sent_at
+      (sent, some(why)) = between("late: the transfer of ", "", sentence).cut_text(" reaches {@office(to)}")
+        else panic("expected the office")
+      expect read_time(sent) == sent_at and @moves.has((@office(to), sent_at))
+
+      // What it lost to is something that the lines above told of.
+      if why == " after the decision" {
+        expect @decided_at != "-"
+      } else {
+        (holder, some(time)) = between(", but the move to ", " stands", why).cut_text(" at ")
+          else panic("expected an office and a time")
+        expect @moves.has((Text(holder), read_time(time)))
+      }
     }
     :late_opinion(opinion, fate) => expect between(
       "late: {@citations[opinion]}, reaches the store ",
