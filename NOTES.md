@@ -30,7 +30,7 @@ SPEC.md is a short brief. These are the readings that were chosen where it could
 - A reviewer finishes a check even if the case has been taken from their office, unless the office hears that it's canceled or decided.
 - A case moves for skills, shifts, departures and silence, but not because its office is busy.
 - An office takes over cases only while it can hear the store. A silent office loses none of what it knew.
-- The trace calls an opinion late if it takes 30 minutes to reach the store, or arrives after it was canceled or the case was decided. News of a build is late after 30 minutes.
+- The trace calls an opinion late if it takes 30 minutes to reach the store, or arrives after it was canceled or the case was decided. News of a build is late after 30 minutes. A transfer is late if the office that it reaches knows that the case is decided, or that another move stands.
 - An open case's trace says what the store lacks, and why each person hasn't supplied it. An opinion that's stuck in a silent office is named as such.
 - A scenario is refused if an app has no checks or is never submitted, or if a build changes a part that no check covers, which is probably a misspelling.
 - A run ends once the timeline is over and nobody has worked for two days, plus eight times the slowest message's delay.

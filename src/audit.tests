@@ -240,7 +240,8 @@ test "the random scenarios reach the rare cases" {
     "which cancels",
     "has left",
     "takes the case",
-    "a newer one stands",
+    "but the move to",
+    "reaches office1 after the decision",
     "and still counts",
     "canceled meanwhile",
     "after the decision",

@@ -1,5 +1,5 @@
 // What the nodes record for the trace. No node reads any of it.
-import ./case_file { AppId }
+import ./case_file { AppId, Custody }
 import ./clock { Minute }
 import ./docket { CheckId, Decision, Opinion }
 import ./staff { OfficeId, ReviewerId }
@@ -20,12 +20,15 @@ pub type Happening =
   | decided(by: OfficeId, build: Int, decision: Decision)
   | heard_of_build(by: OfficeId, build: Int)
   | heard_of_takeover(by: OfficeId, holder: OfficeId)
-  | late_transfer(to: OfficeId, sent_at: Minute)
+  | late_transfer(to: OfficeId, sent_at: Minute, lost_to: Setback)
   | late_opinion(Opinion, Fate)
   | late_request(from: OfficeId, reason: Staleness)
 
 // Why a reviewer didn't finish a check.
 pub type Interruption = left | canceled | decided
+
+// What made a transfer pointless by the time that it arrived. The other move may be an earlier one.
+pub type Setback = other_move(Custody) | decision
 
 // What became of an opinion that reached the store late.
 pub type Fate = counts | canceled | missed_decision

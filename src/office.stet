@@ -315,9 +315,11 @@ fn Office.note_news(edit self, other: CaseFile, now: Minute) {
 fn Office.note_arrival(edit self, app: AppId, custody: Custody, now: Minute) {
   if custody.holder != @id or custody.term == 0 or not @arrivals.add((app, custody)) { return }
   file = copy @replica.file(app)
-  if file.custody == custody {
-    @record(now, app, :received(@id, file.counted_opinions(@roster)))
+  if file.custody != custody {
+    @record(now, app, :late_transfer(@id, custody.since, :other_move(file.custody)))
+  } else if not file.docket.is_open() {
+    @record(now, app, :late_transfer(@id, custody.since, :decision))
   } else {
-    @record(now, app, :late_transfer(@id, custody.since))
+    @record(now, app, :received(@id, file.counted_opinions(@roster)))
   }
 }

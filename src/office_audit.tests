@@ -2,7 +2,7 @@
 import ./case_file { AppId, CaseFile, Custody }
 import ./clock { Minute, minutes_per_day }
 import ./docket { CheckId, Opinion }
-import ./events { Event, Happening, Interruption }
+import ./events { Event, Happening, Interruption, Setback }
 import ./messages { Envelope, Node }
 import ./scenario { Scenario }
 import ./staff { OfficeId, ReviewerId }
@@ -71,7 +71,7 @@ fn OfficeAuditor.is_foreseen(self, what: Happening) -> Bool {
     :finished(opinion) => @staff.has(opinion.reviewer)
     :stopped(reviewer, _, _) => @staff.has(reviewer)
     :received(by, _) | :heard_of_build(by, _) | :heard_of_takeover(by, _) => by == @id
-    :late_transfer(to, _) => to == @id
+    :late_transfer(to, _, _) => to == @id
     else => false
   }
 }
@@ -119,7 +119,8 @@ fn OfficeAuditor.receive(edit self, file: CaseFile, now: Minute) {
     if view.custody == sent and view.is_open() {
       @expected.push((app, :received(@id, view.counted())))
     } else {
-      @expected.push((app, :late_transfer(@id, sent.since)))
+      lost_to: Setback = if view.custody == sent { :decision } else { :other_move(view.custody) }
+      @expected.push((app, :late_transfer(@id, sent.since, lost_to)))
     }
   }
 

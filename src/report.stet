@@ -97,7 +97,14 @@ fn Story.describe(self, event: Event) -> Text {
     :heard_of_build(office, build) => @hearing_of_build(office, build, event.at)
     :heard_of_takeover(office, holder) =>
       "late: {@office(office)} hears that the case has moved to {@office(holder)}"
-    :late_transfer(office, sent_at) => "late: the transfer of {format_time(sent_at)} reaches {@office(office)}, but a newer one stands"
+    :late_transfer(office, sent_at, lost_to) => {
+      arrival = "late: the transfer of {format_time(sent_at)} reaches {@office(office)}"
+      match lost_to {
+        :decision => "{arrival} after the decision"
+        :other_move(move) =>
+          "{arrival}, but the move to {@office(move.holder)} at {format_time(move.since)} stands"
+      }
+    }
     :late_opinion(opinion, fate) => {
       "late: {@opinion_text(opinion)}, reaches the store {fate_text(fate)}"
     }

@@ -169,18 +169,20 @@ fn Reader.read_sentence(self, sentence: Str, event: Event) {
     }
     :heard_of_takeover(by, holder) =>
       expect sentence == "late: {@office(by)} hears that the case has moved to {@office(holder)}"
-    :late_transfer(to, sent_at) => {
-      (sent, some(why)) = between("late: the transfer of ", "", sentence).cut_text(" reaches {@office(to)}")
+    :late_transfer(to, sent_at, lost_to) => {
+      (sent, some(why)) = between("late: the transfer of ", "", sentence)
+          .cut_text(" reaches {@office(to)}")
         else panic("expected the office")
       expect read_time(sent) == sent_at and @moves.has((@office(to), sent_at))
 
       // What it lost to is something that the lines above told of.
-      if why == " after the decision" {
-        expect @decided_at != "-"
-      } else {
+      if lost_to is :other_move(move) {
         (holder, some(time)) = between(", but the move to ", " stands", why).cut_text(" at ")
           else panic("expected an office and a time")
-        expect @moves.has((Text(holder), read_time(time)))
+        expect holder == @office(move.holder) and read_time(time) == move.since
+        expect @moves.has((Text(holder), move.since))
+      } else {
+        expect why == " after the decision" and @decided_at != "-"
       }
     }
     :late_opinion(opinion, fate) => expect between(

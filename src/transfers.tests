@@ -157,7 +157,9 @@ test "a transfer that was overtaken doesn't move the case" {
   text = trace(
     third + one_check + "09:00 submit maps to lisbon\n09:10 slow lisbon by 3h\n09:10 leave ana"
   )
-  expect text.contains("late: the transfer of day 1 09:10 reaches austin, but a newer one stands")
+  expect text.contains(
+    "late: the transfer of day 1 09:10 reaches austin, but the move to austin at day 1 09:36 stands"
+  )
 }
 
 // While Lisbon is cut off, Tokyo takes the case and sends it on. Lisbon then sends it too.
