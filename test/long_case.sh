@@ -30,3 +30,17 @@ expect_quick_approval() {
 
 scenario 200 20 > in
 expect_quick_approval "many builds" 200
+
+scenario 1000 4 > in
+expect_quick_approval "years of builds" 1000
+
+scenario 10 300 > in
+expect_quick_approval "a long checklist" 10
+
+# Two offices then work on the case at once, so the copies get their opinions in different orders.
+scenario 150 20 > in
+awk 'BEGIN {
+  for (day = 1; day <= 150; day++)
+    printf "day %d\n09:10 silence o%d\n15:00 restore o%d\n", day, 1 + day % 2, 1 + day % 2
+}' >> in
+expect_quick_approval "daily takeovers" 150
