@@ -51,8 +51,7 @@ its trace says what it's waiting for.
 
 A check needs one opinion unless it says `opinions 2`. Every opinion is a pass unless an `objection`
 line says otherwise. Declare a name before you use it. A word that begins with `#` starts a comment,
-and a `#` inside a word is refused. Days and durations go up to 1,000,000, and a run takes time in
-proportion to the days that it simulates. These can follow a time:
+and a `#` inside a word is refused. Days and durations go up to 1,000,000. These can follow a time:
 
 | Action | What happens |
 |-|-|
@@ -63,6 +62,11 @@ proportion to the days that it simulates. These can follow a time:
 | `silence OFFICE` | Every message to or from it is lost. Its people keep working. |
 | `slow OFFICE by 2h` | Every message to or from it takes that much longer. |
 | `restore OFFICE` | It's neither silent nor slow. |
+
+A run takes time in proportion to the days that it simulates, and most take a second or less. Three
+things cost more: an app with hundreds of builds (seconds), messages that take days (seconds, and a
+gigabyte for 500 apps), and a backlog of thousands of cases, which all move at each change of shift
+(half a minute for 5,000).
 
 ## The rules that the nodes follow
 
@@ -150,4 +154,4 @@ networks, past auditors that share none of the nodes' rules:
 
 The auditors check that a transfer goes to an office that has someone for the case. That it's the
 office which could start soonest is tested on fixed scenarios. test/large.sh runs 5,000 submissions
-through the built program.
+through the built program, and test/long_case.sh times single apps with long histories.

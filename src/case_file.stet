@@ -63,6 +63,32 @@ pub fn CaseFile.transfer(edit self, to: OfficeId, now: Minute) {
   @custody = Custody { term: @custody.term + 1, since: now, holder: to }
 }
 
+// Returns the opinions that another copy has and this one lacks.
+pub fn CaseFile.opinions_new_in(self, other: CaseFile) -> List<Opinion> {
+  claim result == other.opinions.filter(opinion => not @opinions.has(opinion))
+
+  var new = List<Opinion>()
+  for at, opinion in other.opinions {
+    if not has_near(@opinions, opinion, at) { new.push(opinion) }
+  }
+
+  new
+}
+
+// Searches outward from a position. Every copy of a case has its opinions in nearly the same order,
+// and searching from the start for each one, in every message, would make a long case take minutes.
+fn has_near(opinions: [Opinion], wanted: Opinion, at: Size) -> Bool {
+  claim result == opinions.has(wanted)
+
+  for distance in 0..=max(at, opinions.size) {
+    if opinions.get(at + distance) == wanted or opinions.get(at - distance) == wanted {
+      return true
+    }
+  }
+
+  false
+}
+
 // Takes in what another copy knows, and returns whether any of it was news.
 pub fn CaseFile.merge(edit self, other: CaseFile) -> Bool {
   require other.app == @app
@@ -81,7 +107,7 @@ pub fn CaseFile.merge(edit self, other: CaseFile) -> Bool {
   claim result == (self != old self)
 
   has_new_entries = @docket.catch_up(other.docket)
-  new_opinions = other.opinions.filter(opinion => not @opinions.has(opinion))
+  new_opinions = @opinions_new_in(other)
   @opinions.extend(new_opinions)
   has_moved = other.custody > @custody
   if has_moved { @custody = other.custody }

@@ -36,8 +36,9 @@ pub fn needs_of(file: CaseFile, roster: Roster) -> List<Need> {
   for id: CheckId, check in file.docket.checks {
     missing = file.docket.opinions_missing(id, counted)
     if missing == 0 { continue }
-    candidates = roster.reviewer_ids()
-      .filter(reviewer => file.docket.may_review(roster, reviewer, id, file.opinions))
+    given = file.opinions.filter(opinion => opinion.check == id)
+    candidates =
+      roster.reviewer_ids().filter(reviewer => file.docket.may_review(roster, reviewer, id, given))
     needs.push(Need { check: id, minutes: check.minutes, missing, candidates })
   }
 

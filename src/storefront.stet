@@ -107,7 +107,9 @@ pub fn Storefront.receive(edit self, envelope: Envelope, now: Minute) {
   }
 
   if envelope.message is :update(file) | :finished(file) {
-    for opinion in file.opinions { @note_if_late(file.app, opinion, now) }
+    for opinion in @replica.file(file.app).opinions_new_in(file.value) {
+      @note_if_late(file.app, opinion, now)
+    }
   }
 
   _ = @replica.receive(envelope, now)
@@ -124,7 +126,6 @@ pub fn Storefront.take_events(edit self) -> List<Event> { replace(edit @events, 
 // An opinion is late if it took as long as a silence does, or if events have overtaken it.
 fn Storefront.note_if_late(edit self, app: AppId, opinion: Opinion, now: Minute) {
   file = @replica.file(app)
-  if file.opinions.has(opinion) { return }
   fate: Fate = if not file.docket.counts(@roster, opinion) {
     :canceled
   } else if file.docket.is_open() {
