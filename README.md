@@ -107,7 +107,7 @@ Of a case and its docket, which is its record of builds, decisions and appeals:
 Of the store:
 
 - It records each submission and build as it's given, and an appeal exactly if a rejection stands.
-  It keeps every opinion that it's sent.
+  It takes in every opinion that it's sent, and never drops one.
 - It decides a case exactly if the office that holds it asks, and has seen the whole docket. The
   decision uses every valid opinion that has reached the store. Any other message leaves the docket
   as it was. This supposes that no office's docket is ahead of the store's, which is only tested.
@@ -121,8 +121,9 @@ Of an office:
 - That step never hands out a check that the office knows to be finished, or one of a decided case.
   The reviewer was free, has time left in their shift, is qualified, isn't barred by an appeal, and
   has given no opinion on that check since its parts last changed.
-- Work that's finished goes on file, dated from the build that was known when it began. The office
-  takes in every opinion in an update, and never drops one or changes a case's submission time.
+- Work that's finished goes on file with the reviewer's verdict, dated from the build that was known
+  when it began. The office takes in every opinion in an update, and never drops one or changes a
+  case's submission time.
 - The step that stops work on news of a case stops it exactly if the case is decided or that check
   is canceled.
 
@@ -136,6 +137,7 @@ office makes such a request is only tested.
 - That the scenario is read correctly, and that the simulation gives each node its cues and messages.
 - That an office takes each of those steps when it should, gives nobody two tasks at once, and puts
   no more people on a check than it lacks.
+- That every opinion on file comes from work that was really done, and took its full time.
 - That finished checks, builds and decisions reach the other nodes, and so that a case keeps its
   place in the queue from one office to the next.
 - When a case is transferred or taken over, and that it gets decided whenever the right people can

@@ -75,12 +75,12 @@ pub fn Office.new(id: OfficeId, roster: Roster) -> Office {
 // Records the opinions that are due. `verdict_of` stands for what a reviewer finds.
 pub fn Office.finish_work(edit self, now: Minute, verdict_of: fn(Task) -> Verdict) {
   claim every task in old @tasks {
-    if task.ends_at <= now { is_on_file(@replica, task) }
+    if task.ends_at <= now { is_on_file(@replica, task, verdict_of(task)) }
   }
 
   due = @take_tasks(task => task.ends_at <= now)
   for at, task in due {
-    invariant every done in due[..at] { is_on_file(@replica, done) }
+    invariant every done in due[..at] { is_on_file(@replica, done, verdict_of(done)) }
 
     opinion = Opinion {
       check: task.check,
@@ -96,11 +96,12 @@ pub fn Office.finish_work(edit self, now: Minute, verdict_of: fn(Task) -> Verdic
   }
 }
 
-// The case has an opinion for this task, and it's dated from the version at which the work began.
-spec fn is_on_file(replica: Replica, task: Task) -> Bool {
+// The case has this verdict for the task, dated from the version at which the work began.
+spec fn is_on_file(replica: Replica, task: Task, verdict: Verdict) -> Bool {
   replica.files.get(task.app) is some(file) and any opinion in file.opinions {
     opinion.check == task.check
       and opinion.reviewer == task.reviewer
+      and opinion.verdict == verdict
       and opinion.version == task.version
   }
 }

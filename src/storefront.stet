@@ -16,6 +16,15 @@ pub type Storefront {
 }
   claim every method { @roster == old @roster }
 
+  // Whatever the store does, each case keeps its waiting time and its finished checks.
+  claim every method {
+    every app, before in old @replica.files {
+      @replica.files.get(app) is some(after)
+        and after.docket.submitted_at == before.docket.submitted_at
+        and every opinion in before.opinions { after.opinions.has(opinion) }
+    }
+  }
+
 pub fn Storefront.new(roster: Roster) -> Storefront {
   Storefront { roster, replica: Replica(:store, roster) }
 }
