@@ -4,10 +4,12 @@
 SPEC.md is a short brief. These are the readings that were chosen where it could mean several things.
 
 - **Whose decision is a rejection?** Everyone whose opinion counted in it, even if they passed another check. None of them may hear its appeal, so a small staff can leave an appeal unheard.
+- **Does a new build free people to hear an appeal?** It can, in two ways. A build that changes the appealed part makes it a fresh review, so the objector may be the one who rejects it again. And if an objection carries over to a second rejection, someone whose pass counted only in the first may hear the appeal. The alternative is to bar everyone who ever had a part in rejecting the app, which leaves more cases unheard.
 - **What if two opinions disagree?** The check fails, and the developer may appeal. There's no tie-breaker.
 - **Which build is current while messages are under way?** The last one that the store received. The store is a node that never goes silent, and only it publishes decisions.
-- **What if an objection arrives after an approval?** The approval stays, and the trace shows the late objection. It counts against the next build, unless that build cancels it.
-- **Can an office be reached if nearly all its messages are lost?** Not for rule 7. It takes over a case only after hearing the store steadily for 30 minutes, and the run may end first. In a trial with one silent office, that left the case open in no run of 200 at `loss 80%`, in 8 at 85% and in 68 at 90%. The trace then says that "the run ended first", and a later cue in the timeline gives the offices more time.
+- **What if an objection arrives after an approval?** The approval stays, and the trace shows the late objection. It counts against the next build, unless that build cancels it. The summary just says `approved`. The alternative is to reopen the case.
+- **Can an office be reached if nearly all its messages are lost?** Not for rule 7. It takes over a case only after hearing the store steadily for 30 minutes, and the run may end first. In a trial with one silent office, that left the case open in no run of 200 at `loss 80%`, in 8 at 85% and in 68 at 90%. At 99%, most runs leave it open even with no office silent. The trace then says that "the run ended first", and a later cue in the timeline gives the offices more time. The alternative is to run until such a case is decided, which could take practically forever.
+- **Should a backlog move with the shifts?** It does: every waiting case goes to whichever office is open, and one office can be swamped while another is idle. With 5,000 apps in a day, the trace has 700,000 lines. The alternative is for offices to report their load, and to move only what could be started.
 
 ## Rules that must always hold
 1. Nobody supplies both opinions on a check.
