@@ -3,13 +3,8 @@
 ## Open questions
 SPEC.md is a short brief. These are the readings that were chosen where it could mean several things.
 
-- **Whose decision is a rejection?** Everyone whose opinion counted in it, even if they passed another check. None of them may hear its appeal, so a small staff can leave an appeal unheard.
-- **Does a new build free people to hear an appeal?** It can, in two ways. A build that changes the appealed part makes it a fresh review, so the objector may be the one who rejects it again. And if an objection carries over to a second rejection, someone whose pass counted only in the first may hear the appeal. The alternative is to bar everyone who ever had a part in rejecting the app, which leaves more cases unheard.
-- **What if two opinions disagree?** The check fails, and the developer may appeal. There's no tie-breaker.
-- **Which build is current while messages are under way?** The last one that the store received. The store is a node that never goes silent, and only it publishes decisions.
-- **What if an objection arrives after an approval?** The approval stays, and the trace shows the late objection. It counts against the next build, unless that build cancels it. The summary just says `approved`. The alternative is to reopen the case.
 - **Can an office be reached if nearly all its messages are lost?** Not for rule 7. It takes over a case only after hearing the store steadily for 30 minutes, and the run may end first. In a trial with one silent office, that left the case open in no run of 200 at `loss 80%`, in 8 at 85% and in 68 at 90%. At 99%, most runs leave it open even with no office silent. The trace then says that "the run ended first", and a later cue in the timeline gives the offices more time. The alternative is to run until such a case is decided, which could take practically forever.
-- **Should a backlog move with the shifts?** It does: every waiting case goes to whichever office is open, and one office can be swamped while another is idle. With 5,000 apps in a day, the trace has 700,000 lines. The alternative is for offices to report their load, and to move only what could be started.
+- **Should a backlog move with the shifts?** It does: every waiting case goes to whichever office is open, and one office can be swamped while another is idle. With 5,000 apps in a day, the trace has 700,000 lines. The alternative is for offices to report their load, and to move only what could be started. The owner has said to leave it as it is for now.
 
 ## Rules that must always hold
 1. Nobody supplies both opinions on a check.
@@ -19,13 +14,20 @@ SPEC.md is a short brief. These are the readings that were chosen where it could
 5. A finished check is never lost in a transfer. A new build cancels just the checks that cover what it changed.
 6. A build gets one decision, and one more for each appeal, even if two offices both think that they hold the case.
 7. No case is stranded: while an office that can be reached has the right people, the case gets decided.
+8. The summary says `approved` only if nobody has finished an objection that counts for the current build.
 
 ## Other rules
+- The current build is the last one that the store received. The store is a node that never goes silent, and only it publishes decisions.
+- If two opinions disagree, the check fails, and the developer may appeal. There's no tie-breaker.
+- A rejection is the decision of everyone whose opinion counted in it, even if they passed another check. None of them may hear its appeal, so a small staff can leave an appeal unheard.
 - A decision waits for every check, even after an objection, so that the developer learns of all the problems at once.
 - An objection carries over to a new build unless that build changes a part that its check covers.
 - An appealed check needs as many fresh opinions as it did at first. Checks that passed aren't reopened.
 - Someone whose opinion on a check came too late for the rejection doesn't hear that check's appeal either.
-- A rejection on appeal can be appealed again, and the earlier reviewers of that check stay barred. A build that changes what the check covers makes it a fresh review, which anyone qualified may do.
+- A rejection on appeal can be appealed again, and the earlier reviewers of that check stay barred. A build that changes what the check covers makes it a fresh review, which anyone qualified may do, even the objector.
+- If an objection carries over to a new build and is rejected again, someone whose pass counted only in the first rejection may hear the appeal of the second.
+- An objection that arrives after an approval doesn't reopen the case. The trace shows it as late, and it counts against the next build, unless that build cancels it.
+- An app is disputed if it's approved when the run ends, and someone has finished an objection that no build has canceled and no appeal has set aside, whether or not it has reached the store. The summary says `disputed`, and the trace ends with those objections, in the checklist's order, then by time, then in the order that the reviewers were declared. It's still approved, and can't be appealed.
 - An appeal of a case that's open or approved is refused, and isn't kept for later.
 - New builds and appeals keep the original waiting time too. Cases submitted in the same minute go in the order that their apps were declared.
 - A reviewer has one shift, every day, and only starts a check that fits in what's left of it. An interrupted check starts again from the beginning.
