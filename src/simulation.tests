@@ -38,6 +38,37 @@ test "the run waits for the next shift, a slow message or a far-off cue" {
   expect decisions(one_office + "network delay 100h").size == 1
 }
 
+const lossy_pair = """
+  office lisbon
+    reviewer ana speaks en knows privacy
+  office tokyo
+    reviewer ken speaks en knows privacy
+  app maps
+    check policy language en specialty privacy covers sdk takes 1h
+  09:00 submit maps to lisbon
+  network loss 90%
+  """
+
+fn at(day: Int, hour: Int, minute: Int) -> Minute {
+  (day - 1) * minutes_per_day + 60 * hour + minute
+}
+
+test "the run waits for a takeover that a lossy network holds up for days" {
+  expect decisions(lossy_pair + " seed 5\n08:00 silence lisbon") == [(at(5, 4, 21), true)]
+}
+
+test "the run waits for a finished case to be closed" {
+  cues = "day 2\n09:00 silence lisbon\n10:00 build maps changes nothing"
+  expect decisions(lossy_pair + " seed 6\n{cues}") == [(at(1, 10, 6), true), (at(4, 19, 36), true)]
+}
+
+test "the run waits for an opinion even if another check will keep the case open" {
+  korean = "check terms language ko specialty privacy covers text takes 1h"
+  outcome = run(parse(lossy_pair + " seed 5\n08:00 silence lisbon\n{korean}"))
+  expect outcome.files[0].docket.is_open()
+  expect outcome.files[0].opinions.map(opinion => opinion.given_at) == [at(5, 3, 21)]
+}
+
 test "the run ends even if a case can't be decided" {
   expect decisions(one_office + "network loss 100%").is_empty()
 }
