@@ -7,14 +7,16 @@ import ./docket { CheckId, Decision, Opinion }
 import ./events { Event }
 import ./network { Conditions }
 import ./office_audit { OfficeAuditor }
-import ./random_scenarios { crowded_scenario, random_scenario, stormy_scenario }
+import ./random_scenarios {
+  crowded_scenario, nearly_dead_scenario, random_scenario, stormy_scenario,
+}
 import ./report { report }
 import ./scenario { App, Cue, Scenario }
 import ./simulation
 import ./staff { Check, Reviewer, ReviewerId }
 import ./store_audit { StoreAuditor }
 import ./trace_audit { audit_report }
-import ./views { View, ends_cut_off, is_away }
+import ./views { View, ends_cut_off, ends_silent, is_away }
 
 data Work { reviewer: ReviewerId, check: CheckId, build: Int, began: Minute }
 data Appeal { at: Minute, build: Int, rejection: Decision }
@@ -159,10 +161,14 @@ fn run_with_auditors(scenario: Scenario) -> simulation.Outcome {
 // A case that's left open has had all the work that anyone within reach could do, appeals included.
 fn audit_open_case(scenario: Scenario, view: View) {
   unfinished = view.check_ids().filter(check => view.missing(check) > 0)
+
+  // It takes no reviewer to close a case.
+  if unfinished.is_empty() {
+    expect scenario.roster.office_ids().all(id => ends_silent(scenario, id))
+  }
+
   for id in scenario.roster.reviewer_ids() {
-    if ends_cut_off(scenario, id) { continue }
-    expect not unfinished.is_empty()
-    if is_away(scenario, id, Int.max_value()) { continue }
+    if ends_cut_off(scenario, id) or is_away(scenario, id, Int.max_value()) { continue }
     for check in unfinished {
       expect not view.may_begin(id, check)
         or scenario.roster.reviewers[id].shift.length < view.checks[Int(check)].minutes
@@ -204,16 +210,31 @@ test "every rule holds on a very poor network" (seed: Int) {
   audit(stormy_scenario(seed))
 }
 
-// An office then seldom hears the store for long enough to take a case over, so a run may end
-// first, as seed -461 would. A last cue on day 30 keeps it going. See the open question in
-// NOTES.md.
-test "every rule holds when nine messages in ten are lost, given time" {
+test "every rule holds on a nearly dead network" (seed: Int) {
+  set_time_limit(120s)
+  audit(nearly_dead_scenario(seed))
+}
+
+// An office then seldom hears the store for long enough to take a case over, as with seed -461.
+test "every rule holds when nine messages in ten are lost" {
   set_time_limit(120s)
   var scenario = random_scenario(each(-461, 0, 1, 2, 3, 4, 5, 6))
   scenario.network = Conditions { ..scenario.network, max_delay: 3, loss: 90 }
-  last = copy scenario.timeline.last() else panic("the timeline has submissions")
-  scenario.timeline.push(Cue { ..last, at: 29 * minutes_per_day })
   audit(scenario)
+}
+
+// This needs no model of who could do what. The late cue repeats the last one, to no effect.
+test "more time changes no event, and decides no more cases" (seed: Int) {
+  set_time_limit(120s)
+  var scenario = nearly_dead_scenario(seed)
+  outcome = simulation.run(scenario)
+
+  last = copy scenario.timeline.last() else panic("the timeline has submissions")
+  expect last.action is :leave(_) | :come_back(_) | :silence(_)
+  scenario.timeline.push(Cue { ..last, at: 20 * minutes_per_day })
+  longer = simulation.run(scenario)
+  expect longer.events.first_items(outcome.events.size) == outcome.events
+  expect longer.files.map(file => file.docket) == outcome.files.map(file => file.docket)
 }
 
 test "a scenario in which an office once took a case over while it couldn't hear the store" {

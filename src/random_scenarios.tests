@@ -29,6 +29,20 @@ pub fn stormy_scenario(seed: Int) -> Scenario {
   Scenario { ..scenario_with(1, 4, rng.below(1_000_000_000)), network }
 }
 
+// Loses so many messages that a takeover can take days. The first app is sent to an office that
+// goes silent for good, before or soon after it arrives.
+pub fn nearly_dead_scenario(seed: Int) -> Scenario {
+  var rng = random.new(seed)
+  var scenario = scenario_with(1, 2, rng.below(1_000_000_000))
+  scenario.network.loss = one_of(edit rng, [80, 90, 90, 90])
+
+  :submit(_, dead) = copy scenario.timeline[0].action else panic("the submissions come first")
+  scenario.timeline.retain(cue => cue.action != :restore(dead))
+  scenario.timeline.push(Cue { at: one_of(edit rng, [0, 0, 120]), action: :silence(dead) })
+  scenario.timeline.sort_by(cue => cue.at)
+  scenario
+}
+
 // The timeline ends by saying of each office and reviewer whether they're back or gone for good.
 fn scenario_with(min_apps: Int, max_apps: Int, seed: Int) -> Scenario {
   var rng = random.new(seed)

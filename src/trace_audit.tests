@@ -216,12 +216,8 @@ fn Reader.read_unfinished_work(edit self) {
 
   unfinished = @view.check_ids().filter(check => @view.missing(check) > 0)
   if unfinished == [] {
-    expect between("every check is finished, but ", "", @next())
-      == if ends_silent(@scenario, holder) {
-        "{@office(holder)} is silent"
-      } else {
-        "the run ended first"
-      }
+    expect ends_silent(@scenario, holder)
+    expect @next() == "every check is finished, but {@office(holder)} is silent"
   }
 
   var whole_story = copy @view
@@ -250,8 +246,8 @@ fn Reader.obstacle(self, id: ReviewerId, check: CheckId) -> Text {
   }
 
   if is_away(@scenario, id, Int.max_value()) { return "has left" }
-  if ends_cut_off(@scenario, id) { return "is in a silent office" }
-  "could give one, but the run ended first"
+  expect ends_cut_off(@scenario, id)
+  "is in a silent office"
 }
 
 fn Reader.summary(self) -> Text {
