@@ -51,7 +51,9 @@ its trace says what it's waiting for.
 
 A check needs one opinion unless it says `opinions 2`. Every opinion is a pass unless an `objection`
 line says otherwise. Declare a name before you use it. A word that begins with `#` starts a comment,
-and a `#` inside a word is refused. Days and durations go up to 1,000,000. These can follow a time:
+and a `#` inside a word is refused. Days and durations go up to 1,000,000. `repeats` goes up to
+100%, but `loss` only to 90%, since a run could take practically forever above that. These can
+follow a time:
 
 | Action | What happens |
 |-|-|

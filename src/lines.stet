@@ -83,8 +83,11 @@ pub fn Line.count(self, text: Str) -> Int {
     else fail @mistake("expected a number from 1 to {max_number} but found '{text}'")
 }
 
-pub fn Line.percent(self, text: Str) -> Percent {
-  parse_percent(text) else fail @mistake("expected 0% to 100% but found '{text}'")
+pub fn Line.percent(self, text: Str, limit: Percent = 100) -> Percent {
+  claim if succeeds { result <= limit }
+
+  if parse_percent(text) is some(percent) and percent <= limit { return percent }
+  fail @mistake("expected 0% to {limit}% but found '{text}'")
 }
 
 // Returns a number of minutes, which is at least 1.

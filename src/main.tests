@@ -91,6 +91,11 @@ test "each failure has its message and exit code" with scenarios {
   with_tool(() => {
     expect run_command("", input: "\noffice")
       == CommandResult { exit_code: 1, stderr: "reviews: line 2: expected the office's name\n" }
+    expect run_command("", input: "network loss 91%\n" + two_apps) == CommandResult {
+      exit_code: 1,
+      stderr: "reviews: line 1: expected 0% to 90% but found '91%'\n",
+    }
+
     expect run_command("x")
       == CommandResult { exit_code: 2, stderr: "reviews: \"x\": no such file or folder\n" }
     expect run_command("two_apps --app x")

@@ -6,10 +6,15 @@ import ./staff { OfficeId }
 
 pub type Percent = Int where 0 <= it <= 100
 
+// A run waits for the messages that a case needs, which above this could take practically forever.
+pub const max_loss = 90
+
+pub type Loss = Percent where it <= max_loss
+
 pub data Conditions {
   min_delay: Int = 1,
   max_delay: Int = 1,
-  loss: Percent = 0,
+  loss: Loss = 0,
   repeats: Percent = 0,
   seed: Int = 1,
 } where 1 <= min_delay <= max_delay

@@ -22,7 +22,7 @@ test "delays fill their range, and no more" {
 test "messages are lost and repeated about as often as asked" {
   expect 650 < after_many_pings(Conditions { loss: 30 }).sum() < 750
   expect 1250 < after_many_pings(Conditions { repeats: 30 }).sum() < 1350
-  expect after_many_pings(Conditions { loss: 100 }).sum() == 0
+  expect 70 < after_many_pings(Conditions { loss: 90 }).sum() < 130
 }
 
 test "a silent office neither sends nor receives until it's restored" {

@@ -3,7 +3,7 @@ import ./case_file { AppId }
 import ./clock { Minute, Shift, minutes_per_day }
 import ./docket { CheckId }
 import ./lines { Line, Mistake, parse_time_of_day }
-import ./network { Conditions }
+import ./network { Conditions, max_loss }
 import ./scenario { Action, App, Cue, Flaw, Scenario }
 import ./staff { Check, OfficeId, Reviewer, ReviewerId }
 
@@ -98,7 +98,7 @@ fn Parser.read_network(edit self, edit line: Line) {
     network = Conditions { min_delay, max_delay }
   }
 
-  if line.optional_field("loss") is some(text) { network.loss = line.percent(text) }
+  if line.optional_field("loss") is some(text) { network.loss = line.percent(text, max_loss) }
   if line.optional_field("repeats") is some(text) { network.repeats = line.percent(text) }
   if line.optional_field("seed") is some(text) {
     network.seed = text.to_int() else fail line.mistake("expected a number but found '{text}'")

@@ -86,6 +86,15 @@ test "each mistake is reported with its line" {
   expect parse(check) fails Mistake { message: "expected an 'app' line before this one", .. }
 }
 
+test "a loss goes up to 90%, and repeats to 100%" {
+  expect parse(preamble + "network loss 90% repeats 100%").network
+    == Conditions { loss: 90, repeats: 100 }
+  expect mistake_in("network repeats 101%") == "6: expected 0% to 100% but found '101%'"
+
+  loss = each("91%", "100%", "101%")
+  expect mistake_in("network loss {loss}") == "6: expected 0% to 90% but found '{loss}'"
+}
+
 test "a '#' inside a word doesn't drop the rest of the line" {
   expect mistake_in("check ads language en specialty privacy takes 5m covers screen#2 opinions 2")
     == "6: expected a space before the '#' in 'screen#2', or a name without one"

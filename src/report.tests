@@ -35,8 +35,3 @@ test "an appeal isn't said to wait for someone whose stuck opinion bars them fro
   expect reasons(tokyo + "objection policy by ken\n12:10 silence lisbon\n15:00 appeal maps")
     == ["policy needs 1 opinion: nobody is qualified and independent"]
 }
-
-test "a case that only the network held up says that the run ended first" {
-  expect reasons("network loss 100%")
-    == ["policy needs 1 opinion: ana (lisbon) could give one, but the run ended first"]
-}

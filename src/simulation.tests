@@ -70,5 +70,11 @@ test "the run waits for an opinion even if another check will keep the case open
 }
 
 test "the run ends even if a case can't be decided" {
-  expect decisions(one_office + "network loss 100%").is_empty()
+  obstacle = each(
+    "08:00 silence lisbon\n08:00 silence tokyo",
+    "08:00 silence lisbon\n08:00 leave ken",
+    "08:00 leave ana\n08:00 leave ken",
+    "check terms language ko specialty privacy covers text takes 1h",
+  )
+  expect decisions(lossy_pair + "\n" + obstacle).is_empty()
 }
