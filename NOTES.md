@@ -3,7 +3,6 @@
 ## Open questions
 SPEC.md is a short brief. These are the readings that were chosen where it could mean several things.
 
-- **Can an office be reached if nearly all its messages are lost?** Not for rule 7. It takes over a case only after hearing the store steadily for 30 minutes, and the run may end first. In a trial with one silent office, that left the case open in no run of 200 at `loss 80%`, in 8 at 85% and in 68 at 90%. At 99%, most runs leave it open even with no office silent. The trace then says that "the run ended first", and a later cue in the timeline gives the offices more time. The alternative is to run until such a case is decided, which could take practically forever.
 - **Should a backlog move with the shifts?** It does: every waiting case goes to whichever office is open, and one office can be swamped while another is idle. With 5,000 apps in a day, the trace has 700,000 lines. The alternative is for offices to report their load, and to move only what could be started. The owner has said to leave it as it is for now.
 
 ## Rules that must always hold
@@ -13,7 +12,7 @@ SPEC.md is a short brief. These are the readings that were chosen where it could
 4. A transferred case keeps its original waiting time, and so its place in the queue.
 5. A finished check is never lost in a transfer. A new build cancels just the checks that cover what it changed.
 6. A build gets one decision, and one more for each appeal, even if two offices both think that they hold the case.
-7. No case is stranded: while an office that can be reached has the right people, the case gets decided.
+7. Every run ends, and no case is stranded: if the offices that aren't silent could finish it, it gets decided.
 8. The summary says `approved` only if nobody has finished an objection that counts for the current build.
 
 ## Other rules
@@ -37,5 +36,5 @@ SPEC.md is a short brief. These are the readings that were chosen where it could
 - The trace calls an opinion late if it takes 30 minutes to reach the store, or arrives after it was canceled or the case was decided. News of a build is late after 30 minutes. A transfer is late if the office that it reaches knows that the case is decided, or that another move stands.
 - An open case's trace says what the store lacks, and why each person hasn't supplied it. An opinion that's stuck in a silent office is named as such.
 - A scenario is refused if an app has no checks or is never submitted, or if a build changes a part that no check covers, which is probably a misspelling.
-- A run ends once the timeline is over and nobody has worked for two days, plus eight times the slowest message's delay.
+- A run ends once the timeline is over and nobody has worked for two days, plus eight times the slowest message's delay. If offices that aren't silent could then still get a missing opinion to the store, or get a finished case closed, it goes on for that long again, as often as it takes.
 - `--app` only picks what's printed. The other apps still compete for reviewers.

@@ -129,10 +129,19 @@ Of an office:
 - The step that stops work on news of a case stops it exactly if the case is decided or that check
   is canceled.
 
+Of the end of a run:
+
+- The test that keeps a run going is met by a case exactly if it's open, and either every check is
+  finished and some office isn't silent, or an unfinished check can still get an opinion. That is,
+  the store lacks a valid one that's on hand, or someone may begin it who hasn't left, isn't in a
+  silent office and has a long enough shift. Finding what's on hand in the offices that aren't
+  silent, and making that test before a run ends, are only tested.
+
 ### Checked at run time
 
 The store panics if a request that it would grant is for a case that's decided or unfinished. That no
-office makes such a request is only tested.
+office makes such a request is only tested. The report panics if a case was left open though someone
+could still have given it a missing opinion.
 
 ### Only tested
 
@@ -142,12 +151,12 @@ office makes such a request is only tested.
 - That every opinion on file comes from work that was really done, and took its full time.
 - That finished checks, builds and decisions reach the other nodes, and so that a case keeps its
   place in the queue from one office to the next.
-- When a case is transferred or taken over, and that it gets decided whenever the right people can
-  be reached. On a network that loses nearly everything, the run may end first (see NOTES.md).
+- When a case is transferred or taken over, that it gets decided whenever the right people can be
+  reached, and so that every run ends. On a lossy network, how long that takes is a matter of chance.
 - All that the trace says.
 
-src/audit.tests runs hundreds of random scenarios, including crowded ones and ones on very poor
-networks, past auditors that share none of the nodes' rules:
+src/audit.tests runs hundreds of random scenarios, including crowded ones and ones that lose up to
+90% of their messages, past auditors that share none of the nodes' rules:
 
 | File in src/ | What it checks |
 |-|-|

@@ -153,6 +153,11 @@ pub fn Office.step(edit self, now: Minute) -> List<Envelope> {
   @replica.flush(now, @away)
 }
 
+pub fn Office.opinions_on(self, app: AppId) -> List<Opinion> {
+  file = @replica.files.get(app) else return []
+  file.opinions
+}
+
 pub fn Office.take_events(edit self) -> List<Event> { replace(edit @events, []) }
 
 fn Office.record(edit self, now: Minute, app: AppId, take what: Happening) {

@@ -4,6 +4,7 @@ import ./case_file { AppId, CaseFile }
 import ./clock { Minute, format_duration, format_time }
 import ./docket { CheckId, Decision, Opinion }
 import ./events { Event, Fate, Interruption, Staleness }
+import ./prospects { Absences, Obstacle }
 import ./queue { Need, needs_of }
 import ./replica { silence_timeout }
 import ./scenario { Scenario }
@@ -23,7 +24,7 @@ pub fn report(scenario: Scenario, outcome: Outcome, apps: [AppId]) -> Text {
       events: events[Int(app)],
     }
 
-    text.add("{name}\n{story.trace()}{story.unfinished_work(outcome)}\n")
+    text.add("{name}\n{story.trace()}{story.unfinished_work(outcome.absences)}\n")
     summary.push([name] + story.summary())
   }
 
@@ -166,26 +167,20 @@ fn Story.grounds(self, decision: Decision) -> List<Text> {
 }
 
 // Says what the store is waiting for at the end, if the case is still open.
-fn Story.unfinished_work(self, outcome: Outcome) -> Text {
+fn Story.unfinished_work(self, absences: Absences) -> Text {
   if not @file.docket.is_open() { return "" }
   holder = @file.custody.holder
   var text = "  still OPEN at {@office(holder)}\n"
   needs = needs_of(@file, @roster)
   if needs.is_empty() {
-    why = if outcome.silent.has(holder) {
-      "{@office(holder)} is silent"
-    } else {
-      "the run ended first"
-    }
-
-    text.add("    every check is finished, but {why}\n")
+    text.add("    every check is finished, but {@office(holder)} is silent\n")
   }
 
   // Some of these may never have reached the store.
   given = @events.filter_map(event => if event.what is :finished(opinion) { opinion } else { none })
   for need in needs {
     candidates =
-      need.candidates.filter_map(id => "{@person(id)} {try @obstacle(id, need, given, outcome)}")
+      need.candidates.filter_map(id => "{@person(id)} {try @obstacle(id, need, given, absences)}")
     who = if candidates.is_empty() {
       "nobody is qualified and independent"
     } else {
@@ -201,7 +196,7 @@ fn Story.unfinished_work(self, outcome: Outcome) -> Text {
 }
 
 // Returns why the store has no opinion from one of its candidates, or none if they can't be one.
-fn Story.obstacle(self, id: ReviewerId, need: Need, given: [Opinion], outcome: Outcome) -> Str? {
+fn Story.obstacle(self, id: ReviewerId, need: Need, given: [Opinion], absences: Absences) -> Str? {
   docket = @file.docket
   own = given.filter(opinion => opinion.reviewer == id and opinion.check == need.check)
   if own.any(opinion => docket.counts(@roster, opinion)) {
@@ -210,16 +205,15 @@ fn Story.obstacle(self, id: ReviewerId, need: Need, given: [Opinion], outcome: O
 
   if not docket.may_review(@roster, id, need.check, own) { return none }
 
-  reviewer = @roster.reviewers[id]
-  if not reviewer.shift.has_room(reviewer.shift.start, need.minutes) {
-    "has too short a shift"
-  } else if outcome.away.has(id) {
-    "has left"
-  } else if outcome.silent.has(reviewer.office) {
-    "is in a silent office"
-  } else {
-    "could give one, but the run ended first"
-  }
+  obstacle = absences.obstacle(@roster, id, need.minutes)
+    else panic("a run goes on while someone could give a missing opinion")
+  obstacle_text(obstacle)
+}
+
+table obstacle_text(obstacle: Obstacle) -> Str {
+  :short_shift   => "has too short a shift"
+  :left          => "has left"
+  :silent_office => "is in a silent office"
 }
 
 fn Story.summary(self) -> List<Text> {

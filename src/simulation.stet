@@ -5,20 +5,20 @@ import ./events { Event }
 import ./messages { Envelope }
 import ./network { Network }
 import ./office { Office }
+import ./prospects { Absences, can_advance }
 import ./scenario { Action, Scenario }
-import ./staff { OfficeId, ReviewerId }
+import ./staff { OfficeId, Roster }
 import ./storefront { Storefront }
 
 pub data Outcome {
   events: List<Event>,
   files: List<CaseFile>,  // The store's copies at the end, in the order of the scenario's apps.
-  away: List<ReviewerId>,
-  silent: List<OfficeId>,
+  absences: Absences,
 }
 
 type World { network: Network, store: Storefront, offices: List<Office>, events: List<Event> = [] }
 
-// Runs until the timeline is over and nobody has had work for long enough that nobody will.
+// Runs until the timeline is over, nobody has had work for a while, and no case can advance.
 pub fn run(scenario: Scenario) -> Outcome {
   run_watched(scenario, (_, _, _) => {})
 }
@@ -49,13 +49,15 @@ pub fn run_watched(scenario: Scenario, watch: fn(Minute, [Envelope], [Event])) -
       last_active = max(last_active, now)
     }
 
+    // Lost messages can hold a case up for any length of time, so it may need another quiet period.
+    if now == last_active + quiet_period and world.has_work_left(roster) { last_active = now }
+
     now += 1
   }
 
   Outcome {
     files: List.filled_by(scenario.apps.size, at => copy world.store.replica.file(AppId(at)).value),
-    away: world.offices.flat_map(office => office.away),
-    silent: roster.office_ids().filter(id => world.network.is_silent(id)),
+    absences: world.absences(roster),
     events: take world.events,
   }
 }
@@ -69,6 +71,22 @@ fn quiet_period(scenario: Scenario) -> Int {
 }
 
 fn World.office(self, id: OfficeId) -> edit Office { @offices[Int(id)] }
+
+fn World.absences(self, roster: Roster) -> Absences {
+  Absences {
+    away: @offices.flat_map(office => office.away),
+    silent: roster.office_ids().filter(id => @network.is_silent(id)),
+  }
+}
+
+fn World.has_work_left(self, roster: Roster) -> Bool {
+  absences = @absences(roster)
+  reachable = roster.office_ids().filter(id => not absences.silent.has(id))
+  @store.replica.files.any((app, file) => {
+    on_hand = reachable.flat_map(id => @office(id).opinions_on(app))
+    can_advance(file.value, on_hand, roster, absences)
+  })
+}
 
 // This comes first in a minute, so that someone who leaves just as they finish has still finished.
 fn World.finish_work(edit self, scenario: Scenario, now: Minute) {

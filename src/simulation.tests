@@ -69,6 +69,17 @@ test "the run waits for an opinion even if another check will keep the case open
   expect outcome.files[0].opinions.map(opinion => opinion.given_at) == [at(5, 3, 21)]
 }
 
+fn last_minute(text: Str) -> Minute {
+  var last = 0
+  _ = run_watched(parse(text), (now, _, _) => { last = now })
+  last
+}
+
+test "a run with nothing left to wait for ends two days and eight delays after the last work" {
+  hopeless = each("", "check terms language ko specialty privacy covers text takes 1h")
+  expect last_minute(one_office + hopeless) == at(3, 9, 29) + 8
+}
+
 test "the run ends even if a case can't be decided" {
   obstacle = each(
     "08:00 silence lisbon\n08:00 silence tokyo",

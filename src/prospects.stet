@@ -1,0 +1,90 @@
+// What can still become of a case once the timeline is over. This takes a view of every node at
+// once, so it's for ending a run and for explaining the end, and no node uses it.
+import ./case_file { CaseFile }
+import ./clock { minutes_per_day }
+import ./docket { CheckId, Opinion, is_finished, is_ready, is_valid, may_begin }
+import ./queue { needs_of, valid_opinions }
+import ./staff { OfficeId, ReviewerId, Roster }
+
+// The people and the offices that no cue will bring back.
+pub data Absences { away: List<ReviewerId> = [], silent: List<OfficeId> = [] }
+
+pub type Obstacle = short_shift | left | silent_office
+
+// Returns why work of this length can never get from a reviewer to the store, if it can't.
+pub fn Absences.obstacle(self, roster: Roster, id: ReviewerId, minutes: Int) -> Obstacle? {
+  claim (result is none) == is_available(self, roster, id, minutes)
+
+  reviewer = roster.reviewers[id]
+  if not reviewer.shift.has_room(reviewer.shift.start, minutes) {
+    :short_shift
+  } else if @away.has(id) {
+    :left
+  } else if @silent.has(reviewer.office) {
+    :silent_office
+  } else {
+    none
+  }
+}
+
+// Returns whether the offices that aren't silent could still get the store an opinion that its copy
+// of a case is missing, or get the case closed. `on_hand` has the opinions in their own copies.
+pub fn can_advance(file: CaseFile, on_hand: [Opinion], roster: Roster, absences: Absences) -> Bool {
+  // No case is given up on while something can be done for it, and no other is waited for.
+  claim result
+    == (file.docket.is_open()
+      and if is_ready(file.docket, roster, file.opinions) {
+        any at in 0..roster.offices.size { not absences.silent.has(OfficeId(at)) }
+      } else {
+        any at, check in file.docket.checks {
+          not is_finished(check, at, valid_opinions(file, roster))
+            and is_obtainable(CheckId(at), file, on_hand, roster, absences)
+        }
+      })
+
+  if not file.docket.is_open() { return false }
+
+  // Any office can take a finished case over and close it, even if it has no reviewers.
+  needs = needs_of(file, roster)
+  if needs.is_empty() {
+    return roster.office_ids().any(id => not absences.silent.has(id))
+  }
+
+  unsent = on_hand.filter(
+    opinion => not file.opinions.has(opinion) and file.docket.counts(roster, opinion)
+  )
+  needs.any(need => {
+    unsent.any(opinion => opinion.check == need.check)
+      or need.candidates.any(id => absences.obstacle(roster, id, need.minutes) is none)
+  })
+}
+
+// The rest of this file states the rules, for claims to use.
+
+// The reviewer hasn't left, isn't in a silent office, and has a shift that's long enough.
+spec fn is_available(absences: Absences, roster: Roster, id: ReviewerId, minutes: Int) -> Bool {
+  reviewer = roster.reviewers.get(Int(id)) else return false
+  not absences.away.has(id)
+    and not absences.silent.has(reviewer.office)
+    and (reviewer.shift.length == minutes_per_day or minutes <= reviewer.shift.length)
+}
+
+// An office has a valid opinion on the check that the file lacks, or someone could yet give one.
+spec fn is_obtainable(
+  id: CheckId,
+  file: CaseFile,
+  on_hand: [Opinion],
+  roster: Roster,
+  absences: Absences,
+) -> Bool {
+  check = file.docket.checks.get(Int(id)) else return false
+  (any opinion in on_hand {
+    opinion.check == id
+      and not file.opinions.has(opinion)
+      and is_valid(file.docket, roster, opinion)
+  })
+    or any reviewer: ReviewerId {
+      may_begin(file.docket, roster, reviewer, id, file.opinions)
+        and is_available(absences, roster, reviewer, check.minutes)
+    }
+}
