@@ -33,6 +33,13 @@ With no file it reads standard input. It exits with 1 for a mistake in the scena
 option or an unreadable file, and 3 if output was lost. A case that's left open isn't an error, and
 its trace says what it's waiting for.
 
+An app can be approved over an objection, such as one that was made in a silent office. The approval
+stands, but until a build cancels that objection or an appeal sets it aside, the summary says
+`disputed`, and the trace ends with:
+
+      approved, but DISPUTED
+        policy: objection by ana (lisbon) on build 1, day 1 10:01
+
 ## Scenarios
 
     network delay 1m-3m loss 5% repeats 2% seed 7   # optional, as is each field
@@ -136,6 +143,9 @@ Of the end of a run:
   the store lacks a valid one that's on hand, or someone may begin it who hasn't left, isn't in a
   silent office and has a long enough shift. Finding what's on hand in the offices that aren't
   silent, and making that test before a run ends, are only tested.
+- An approved app's status is `disputed` exactly if one of its events is a finished objection that
+  counts by the store's docket, and is otherwise `approved`. Open and rejected apps are just that.
+  That the events have all the finished work, and that the status is printed, are only tested.
 
 ### Checked at run time
 

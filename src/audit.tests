@@ -257,6 +257,7 @@ test "the random scenarios reach the rare cases" {
   for phrase in [
     "APPROVED",
     "REJECTED",
+    "DISPUTED",
     "appeal of",
     "which cancels",
     "has left",

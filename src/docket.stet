@@ -183,6 +183,21 @@ pub fn Docket.decide(edit self, roster: Roster, opinions: [Opinion]) -> Decision
   decision
 }
 
+// Returns the objections among these opinions that stand against an approval of the current build.
+pub fn Docket.disputes(self, roster: Roster, opinions: [Opinion]) -> List<Opinion> {
+  claim every opinion: Opinion {
+    result.has(opinion)
+      == (@entries.last() is some(:decision(decision))
+        and decision.is_approved
+        and opinions.has(opinion)
+        and opinion.verdict == :objection
+        and is_valid(self, roster, opinion))
+  }
+
+  if @decision()?.is_approved != true { return [] }
+  opinions.filter(opinion => opinion.verdict == :objection and @counts(roster, opinion))
+}
+
 pub fn Docket.add_build(edit self, take changed: List<Text>) {
   claim @entries == old @entries + [:build(old changed)]
 

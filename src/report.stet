@@ -2,7 +2,7 @@
 import unicode
 import ./case_file { AppId, CaseFile }
 import ./clock { Minute, format_duration, format_time }
-import ./docket { CheckId, Decision, Opinion }
+import ./docket { CheckId, Decision, Opinion, is_valid }
 import ./events { Event, Fate, Interruption, Staleness }
 import ./prospects { Absences, Obstacle }
 import ./queue { Need, needs_of }
@@ -24,7 +24,9 @@ pub fn report(scenario: Scenario, outcome: Outcome, apps: [AppId]) -> Text {
       events: events[Int(app)],
     }
 
-    text.add("{name}\n{story.trace()}{story.unfinished_work(outcome.absences)}\n")
+    text.add(
+      "{name}\n{story.trace()}{story.unfinished_work(outcome.absences)}{story.dispute_notice()}\n"
+    )
     summary.push([name] + story.summary())
   }
 
@@ -47,6 +49,11 @@ fn Story.checks_of(self, opinions: [Opinion]) -> Text {
   var ids = opinions.map(opinion => opinion.check).sorted()
   ids.dedup()
   ids.map(id => @check(id)).join(", ")
+}
+
+// Returns every opinion that was finished. Some of them may never have reached the store.
+fn Story.all_opinions(self) -> List<Opinion> {
+  @events.filter_map(event => if event.what is :finished(opinion) { opinion } else { none })
 }
 
 fn Story.trace(self) -> Text {
@@ -176,8 +183,7 @@ fn Story.unfinished_work(self, absences: Absences) -> Text {
     text.add("    every check is finished, but {@office(holder)} is silent\n")
   }
 
-  // Some of these may never have reached the store.
-  given = @events.filter_map(event => if event.what is :finished(opinion) { opinion } else { none })
+  given = @all_opinions()
   for need in needs {
     candidates =
       need.candidates.filter_map(id => "{@person(id)} {try @obstacle(id, need, given, absences)}")
@@ -216,9 +222,39 @@ table obstacle_text(obstacle: Obstacle) -> Str {
   :silent_office => "is in a silent office"
 }
 
+fn Story.disputes(self) -> List<Opinion> { @file.docket.disputes(@roster, @all_opinions()) }
+
+// Lists the objections that the app went out over, if there are any.
+fn Story.dispute_notice(self) -> Text {
+  objections =
+    @disputes().sorted_by(opinion => (Int(opinion.check), opinion.given_at, Int(opinion.reviewer)))
+  if objections.is_empty() { return "" }
+  "  approved, but DISPUTED\n"
+    + objections.map(opinion => "    {@opinion_text(opinion)}\n").join("")
+}
+
+fn Story.final_status(self) -> Str {
+  // An approval hides no objection, wherever that is, and nothing else is called disputed.
+  claim result == match @file.docket.entries.last() {
+    some(:decision(decision)) if not decision.is_approved => "rejected"
+    some(:decision(_)) => if has_standing_objection(self) { "disputed" } else { "approved" }
+    else => "open"
+  }
+
+  if @disputes().is_empty() { status(@file.docket.decision()) } else { "disputed" }
+}
+
+spec fn has_standing_objection(story: Story) -> Bool {
+  any event in story.events {
+    event.what is :finished(opinion)
+      and opinion.verdict == :objection
+      and is_valid(story.file.docket, story.roster, opinion)
+  }
+}
+
 fn Story.summary(self) -> List<Text> {
   docket = @file.docket
   decided = @events.last_where(event => event.what is :decided(_, _, _))
   when = if not docket.is_open() and decided is some(event) { format_time(event.at) } else { "-" }
-  [status(docket.decision()), "{docket.current_build()}", when]
+  [@final_status(), "{docket.current_build()}", when]
 }

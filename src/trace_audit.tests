@@ -23,6 +23,7 @@ pub fn audit_report(text: Str, scenario: Scenario, events: [Event], views: [View
     }
 
     if reader.view.is_open() { reader.read_unfinished_work() }
+    if not reader.view.is_open() and reader.status == "approved" { reader.read_dispute() }
     expect reader.lines == []
     expect rows[at + 1] == "{app.name} {reader.summary()}"
   }
@@ -208,6 +209,33 @@ fn Reader.read_sentence(self, sentence: Str, event: Event) {
   }
 }
 
+// Returns what the store would know if all the work that the lines above told of had reached it.
+fn Reader.whole_story(self) -> View {
+  var view = copy @view
+  for opinion, _ in @citations { view.add(opinion, opinion.given_at) }
+  view
+}
+
+// An approval is followed by each objection that counts, by check, then time, then reviewer.
+fn Reader.read_dispute(edit self) {
+  objections = @whole_story().counted().filter(given => given.verdict == :objection)
+  if objections == [] { return }
+  @status = "disputed"
+  expect @next() == "approved, but DISPUTED"
+
+  for check in @view.check_ids() {
+    for time in Set.of(objections.map(given => given.given_at)).keys().sorted() {
+      for id in @scenario.roster.reviewer_ids() {
+        for given in objections {
+          if (given.check, given.given_at, given.reviewer) == (check, time, id) {
+            expect @next() == @citations[given]
+          }
+        }
+      }
+    }
+  }
+}
+
 // There's always a reason, and it agrees with all the work that the lines above told of.
 fn Reader.read_unfinished_work(edit self) {
   holder = @view.custody.holder
@@ -220,10 +248,9 @@ fn Reader.read_unfinished_work(edit self) {
     expect @next() == "every check is finished, but {@office(holder)} is silent"
   }
 
-  var whole_story = copy @view
-  for opinion, _ in @citations { whole_story.add(opinion, opinion.given_at) }
   for check in unfinished {
     line = @next()
+    whole_story = @whole_story()
     who = between("{@check(check)} needs {counted(@view.missing(check))}: ", "", line)
     stuck =
       whole_story.counted().filter(given => given.check == check and not @view.opinions.has(given))
