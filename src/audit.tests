@@ -231,7 +231,8 @@ test "more time changes no event, and decides no more cases" (seed: Int) {
 
   last = copy scenario.timeline.last() else panic("the timeline has submissions")
   expect last.action is :leave(_) | :come_back(_) | :silence(_)
-  scenario.timeline.push(Cue { ..last, at: 20 * minutes_per_day })
+  last_event = outcome.events.last() else panic("the submissions are traced")
+  scenario.timeline.push(Cue { ..last, at: last_event.at + 20 * minutes_per_day })
   longer = simulation.run(scenario)
   expect longer.events.first_items(outcome.events.size) == outcome.events
   expect longer.files.map(file => file.docket) == outcome.files.map(file => file.docket)
