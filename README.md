@@ -138,11 +138,11 @@ Of an office:
 
 Of the end of a run:
 
-- The test that keeps a run going is met by a case exactly if it's open, and either every check is
-  finished and some office isn't silent, or an unfinished check can still get an opinion. That is,
-  the store lacks a valid one that's on hand, or someone may begin it who hasn't left, isn't in a
-  silent office and has a long enough shift. Finding what's on hand in the offices that aren't
-  silent, and making that test before a run ends, are only tested.
+- A case counts as worth waiting for exactly if it's open, and either every check is finished and
+  some office isn't silent, or an unfinished check can still get an opinion. That means that an
+  office has a valid one which the store lacks, or that someone may begin it who hasn't left, isn't
+  in a silent office and has a long enough shift. Gathering the opinions of the offices that aren't
+  silent, and that a run does wait for such a case, are only tested.
 - An approved app's status is `disputed` exactly if one of its events is a finished objection that
   counts by the store's docket, and is otherwise `approved`. Open and rejected apps are just that.
   That the events have all the finished work, and that the status is printed, are only tested.
