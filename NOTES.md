@@ -1,11 +1,13 @@
 # Notes
 
 ## Open questions
-SPEC.md is a short brief. These are the readings that were chosen where it could mean several things.
+SPEC.md is a short brief. These are the readings that were chosen where it or a ticket could mean several things.
 
-- **Should a backlog move with the shifts?** It does: every waiting case goes to whichever office is open, and one office can be swamped while another is idle. With 5,000 apps in a day, the trace has 700,000 lines. The alternative is for offices to report their load, and to move only what could be started. The owner has said to leave it as it is for now.
+- **With `--share`, is work in a silent office still under way?** No. The ticket has it count until its opinion or a newer heartbeat comes, but from an office that stays silent neither does, and a case that was taken over by an office without the skills would never move again. That breaks rule 7, so the work stops counting while its office is silent. The price is that a check may be done twice, as after any takeover.
 
 ## Rules that must always hold
+They hold with or without `--share`, on any network.
+
 1. Nobody supplies both opinions on a check.
 2. Nobody hears an appeal of their own decision.
 3. An app is approved only if every check has passed, is valid for the current build, and was done by someone qualified.
@@ -14,6 +16,7 @@ SPEC.md is a short brief. These are the readings that were chosen where it could
 6. A build gets one decision, and one more for each appeal, even if two offices both think that they hold the case.
 7. Every run ends, and no case is stranded: if the offices that aren't silent could finish it, it gets decided.
 8. The summary says `approved` only if nobody has finished an objection that counts for the current build.
+9. With `--share`, an office transfers a case only for a reviewer who, by all that it has heard, is ready for it and isn't reserved by an older case.
 
 ## Other rules
 - The current build is the last one that the store received. The store is a node that never goes silent, and only it publishes decisions.
@@ -31,10 +34,13 @@ SPEC.md is a short brief. These are the readings that were chosen where it could
 - New builds and appeals keep the original waiting time too. Cases submitted in the same minute go in the order that their apps were declared.
 - A reviewer has one shift, every day, and only starts a check that fits in what's left of it. An interrupted check starts again from the beginning.
 - A reviewer finishes a check even if the case has been taken from their office, unless the office hears that it's canceled or decided.
-- A case moves for skills, shifts, departures and silence, but not because its office is busy.
+- Without `--share`, a case moves for skills, shifts, departures and silence, but not because its office is busy. With it, a case moves just when someone elsewhere can start it, and otherwise stays where it is, even overnight.
+- With `--share`, someone who is working on a check isn't ready for its second opinion.
+- With `--share`, work that another office reported stays under way past its end, and even if a build has canceled it, until that reviewer's opinion on the check or a newer heartbeat arrives.
+- With `--share`, a slow line is passed over if one of the holder's people who hasn't left could begin in any minute from this one to the arrival time. An office that has sent no heartbeat yet is taken to be a minute away.
 - An office takes over cases only while it can hear the store. A silent office loses none of what it knew.
 - The trace calls an opinion late if it takes 30 minutes to reach the store, or arrives after it was canceled or the case was decided. News of a build is late after 30 minutes. A transfer is late if the office that it reaches knows that the case is decided, or that another move stands.
 - An open case's trace says what the store lacks, and why each person hasn't supplied it. An opinion that's stuck in a silent office is named as such.
 - A scenario is refused if an app has no checks or is never submitted, or if a build changes a part that no check covers, which is probably a misspelling.
 - A run ends once the timeline is over and nobody has worked for two days, plus eight times the slowest message's delay. If offices that aren't silent could then still get a missing opinion to the store, or get a finished case closed, it goes on for that long again, as often as it takes.
-- `--app` only picks what's printed. The other apps still compete for reviewers.
+- `--app` only picks what's printed. The other apps still compete for reviewers, and `--totals` covers them all.
