@@ -40,6 +40,18 @@ stands, but until a build cancels that objection or an appeal sets it aside, the
       approved, but DISPUTED
         policy: objection by ana (lisbon) on build 1, day 1 10:01
 
+`--totals` adds this after the summary, and covers every app even with `--app`:
+
+    office  opinions  transfers
+    lisbon  8         32
+    austin  32        0
+    first decisions: 40, median wait 2h03m, longest 4h03m
+
+`opinions` counts all that an office's people finished, even those that never counted. `transfers`
+counts those that it made, and no takeovers. A wait runs from an app's submission to its first
+decision, and apps that never had one are left out. For an even number of waits, the median is the
+lower of the middle two.
+
 ## Scenarios
 
     network delay 1m-3m loss 5% repeats 2% seed 7   # optional, as is each field
@@ -163,7 +175,7 @@ could still have given it a missing opinion.
   place in the queue from one office to the next.
 - When a case is transferred or taken over, that it gets decided whenever the right people can be
   reached, and so that every run ends. On a lossy network, how long that takes is a matter of chance.
-- All that the trace says.
+- All that the trace and the totals say.
 
 src/audit.tests runs hundreds of random scenarios, including crowded ones and ones that lose up to
 90% of their messages, past auditors that share none of the nodes' rules:

@@ -1,4 +1,4 @@
-// reviews [FILE] [--app NAME] [--seed N]
+// reviews [FILE] [--app NAME] [--seed N] [--totals]
 import cli
 import io
 import system
@@ -6,12 +6,14 @@ import ./case_file { AppId }
 import ./parse { parse }
 import ./report { report }
 import ./simulation
+import ./totals { totals }
 
 // Simulates app review offices, and traces each decision. Reads standard input if there's no FILE.
 data Options {
   file: cli.File?,
-  app: Text?,  // trace only this app
-  seed: Int?,  // use this seed for the network, in place of the scenario's
+  app: Text?,    // trace only this app
+  seed: Int?,    // use this seed for the network, in place of the scenario's
+  totals: Bool,  // add up each office's work, and the waits of all the apps
 }
 
 Options is cli.Cli { file as "FILE", app as "--app NAME" }
@@ -42,7 +44,9 @@ fn run(options: Options) {
     }
   }
 
-  output = report(scenario, simulation.run(scenario), apps)
+  outcome = simulation.run(scenario)
+  var output = report(scenario, outcome, apps)
+  if options.totals { output.add("\n{totals(scenario.roster, outcome)}") }
   io.with_stdout(add => add(output)) catch e {
     fail Failure { exit_code: 3, message: "the output is incomplete: {e.text()}" }
   }

@@ -78,6 +78,72 @@ test "--app leaves the other apps to compete for the reviewers" with scenarios {
   })
 }
 
+test "--totals follows the summary, and covers every app even with --app" with scenarios {
+  input = """
+    office lisbon
+      reviewer ana speaks en knows privacy works 09:00-17:00
+    office tokyo
+      reviewer ken speaks en knows privacy works 09:00-17:00
+    app maps
+      check policy language en specialty privacy covers sdk takes 1h
+      objection policy by ana
+    app chess
+      check policy language en specialty privacy covers sdk takes 1h
+    app ledger
+      check policy language ko specialty privacy covers sdk takes 1h
+    day 1
+      09:00 submit maps to lisbon
+      09:00 submit chess to lisbon
+      09:00 submit ledger to tokyo
+      12:00 appeal maps
+    """
+
+  expected = """
+    maps
+      day 1 09:00  build 1 is submitted to lisbon
+      day 1 09:01  ana (lisbon) starts policy on build 1
+      day 1 10:01  ana (lisbon) objects to policy
+      day 1 10:02  build 1 is REJECTED, closed by lisbon after 1h02m
+                     policy: objection by ana (lisbon) on build 1, day 1 10:01
+      day 1 12:00  appeal of policy, which can't go to ana
+      day 1 12:01  lisbon transfers the case to tokyo, which could start policy at day 1 12:02
+      day 1 12:02  tokyo receives it, with 0 opinions and 3h02m of waiting
+      day 1 12:02  ken (tokyo) starts policy on build 1
+      day 1 13:02  ken (tokyo) passes policy
+      day 1 13:03  build 1 is APPROVED, closed by tokyo after 4h03m
+                     policy: pass by ken (tokyo) on build 1, day 1 13:02
+
+    chess
+      day 1 09:00  build 1 is submitted to lisbon
+      day 1 10:01  ana (lisbon) starts policy on build 1
+      day 1 11:01  ana (lisbon) passes policy
+      day 1 11:02  build 1 is APPROVED, closed by lisbon after 2h02m
+                     policy: pass by ana (lisbon) on build 1, day 1 11:01
+
+    ledger
+      day 1 09:00  build 1 is submitted to tokyo
+      still OPEN at tokyo
+        policy needs 1 opinion: nobody is qualified and independent
+
+    app     status    build  decided
+    maps    approved  1      day 1 13:03
+    chess   approved  1      day 1 11:02
+    ledger  open      1      -
+
+    office  opinions  transfers
+    lisbon  2         1
+    tokyo   1         0
+    first decisions: 2, median wait 1h02m, longest 2h02m
+
+    """
+
+  with_tool(() => {
+    expect run_command("--totals", input: input) == CommandResult { stdout: expected }
+    (_, some(ending)) = expected.cut_text("\n\noffice") else panic("the totals are there")
+    expect run_command("--totals --app ledger", input: input).stdout.ends_with(ending)
+  })
+}
+
 test "a seed repeats a run, and --seed replaces the scenario's" with scenarios {
   with_tool(() => {
     noisy = two_apps + "network delay 1m-20m loss 30%"
