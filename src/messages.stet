@@ -1,12 +1,19 @@
 // What the nodes say to each other.
 import ./case_file { AppId, CaseFile }
 import ./clock { Minute }
+import ./docket { CheckId }
 import ./staff { OfficeId, ReviewerId }
 
 pub type Node = store | office(OfficeId)
 
+// A check that someone is working on.
+pub data Work { reviewer: ReviewerId, app: AppId, check: CheckId, ends_at: Minute }
+
+// Which of a node's people have left, and if the offices share work, what the others are doing.
+pub data Status { away: List<ReviewerId> = [], work: List<Work> = [] }
+
 pub type Message =
-  | heartbeat(away: List<ReviewerId>)     // The sender is alive, and these of its people have left.
+  | heartbeat(Status)                     // The sender is alive.
   | update(Frozen<CaseFile>)              // The sender's whole copy of a case.
   | receipt(app: AppId, sent_at: Minute)  // The update that was sent at that time has arrived.
   | finished(Frozen<CaseFile>)            // The holder asks the store for a decision.

@@ -1,7 +1,8 @@
 import ./fixtures { lisbon, tokyo }
+import ./messages { Status }
 
 fn ping(from: OfficeId, to: OfficeId, sent_at: Minute = 0) -> Envelope {
-  Envelope { from: :office(from), to: :office(to), sent_at, message: :heartbeat([]) }
+  Envelope { from: :office(from), to: :office(to), sent_at, message: :heartbeat(Status {}) }
 }
 
 // Returns how many messages arrive in each of the first six minutes.

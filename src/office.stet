@@ -4,7 +4,7 @@ import ./case_file { AppId, CaseFile, Custody }
 import ./clock { Minute, minutes_per_day }
 import ./docket { CheckId, Opinion, Verdict, is_finished, is_wanted, may_begin }
 import ./events { Event, Happening, Interruption }
-import ./messages { Envelope }
+import ./messages { Envelope, Status, Work }
 import ./outlook { Outlook, soonest_opening }
 import ./queue { Need, Queue, Waiting, needs_of, valid_opinions }
 import ./replica { Replica, is_heartbeat_due }
@@ -25,6 +25,7 @@ pub data Task {
 pub type Office {
   id: OfficeId,
   roster: Roster,
+  is_sharing: Bool,
   replica: Replica,
   queue: Queue = Queue(),
   pub readonly tasks: List<Task> = [],
@@ -68,8 +69,8 @@ pub type Office {
     }
   }
 
-pub fn Office.new(id: OfficeId, roster: Roster) -> Office {
-  Office { id, roster, replica: Replica(:office(id), roster), outlook: Outlook(roster) }
+pub fn Office.new(id: OfficeId, roster: Roster, is_sharing: Bool = false) -> Office {
+  Office { id, roster, is_sharing, replica: Replica(:office(id), roster), outlook: Outlook(roster) }
 }
 
 // Records the opinions that are due. `verdict_of` stands for what a reviewer finds.
@@ -128,8 +129,8 @@ pub fn Office.receive(edit self, envelope: Envelope, now: Minute) {
       and every opinion in sent.opinions { file.opinions.has(opinion) }
   }
 
-  if envelope.message is :heartbeat(away) and envelope.from is :office(sender) {
-    @outlook.note_heartbeat(sender, envelope.sent_at, away, now)
+  if envelope.message is :heartbeat(status) and envelope.from is :office(sender) {
+    @outlook.note_heartbeat(sender, envelope.sent_at, status, now)
   }
 
   if envelope.message is :update(file) { @note_news(file.value, now) }
@@ -150,7 +151,7 @@ pub fn Office.step(edit self, now: Minute) -> List<Envelope> {
   @assign_work(now)
   @hand_over_cases(now)
   @request_decisions(now)
-  @replica.flush(now, @away)
+  @replica.flush(now, @status())
 }
 
 pub fn Office.opinions_on(self, app: AppId) -> List<Opinion> {
@@ -159,6 +160,18 @@ pub fn Office.opinions_on(self, app: AppId) -> List<Opinion> {
 }
 
 pub fn Office.take_events(edit self) -> List<Event> { replace(edit @events, []) }
+
+fn Office.status(self) -> Status {
+  if not @is_sharing { return Status { away: @away } }
+  work = @tasks.map(task => Work {
+    reviewer: task.reviewer,
+    app: task.app,
+    check: task.check,
+    ends_at: task.ends_at,
+  })
+
+  Status { away: @away, work }
+}
 
 fn Office.record(edit self, now: Minute, app: AppId, take what: Happening) {
   @events.push(Event { at: now, app, what })
@@ -256,7 +269,7 @@ fn Office.earliest_start(self, id: ReviewerId, minutes: Int, now: Minute) -> Min
   }
 
   report = @outlook.latest(reviewer.office)
-  if report.away.has(id) or @replica.is_silent(:office(reviewer.office), now) { return none }
+  if report.status.away.has(id) or @replica.is_silent(:office(reviewer.office), now) { return none }
 
   // Without the transit time, a case could keep arriving just too late for a shift, forever.
   reviewer.shift.next_start(now + report.transit, minutes)

@@ -101,7 +101,7 @@ test "an office that no longer hears the store takes nothing, even from one that
   var office = Office(tokyo, staff)
   for now in 0..=40 by 5 {
     office.receive(
-      Envelope { from: :store, to: :office(tokyo), sent_at: now, message: :heartbeat([]) },
+      Envelope { from: :store, to: :office(tokyo), sent_at: now, message: :heartbeat(Status {}) },
       now,
     )
   }
@@ -115,4 +115,19 @@ test "an office that no longer hears the store takes nothing, even from one that
   )
   _ = office.run(now)
   expect office.happenings().any(what => what is :took_over(_, _, _, _)) == (now == 69)
+}
+
+test "a heartbeat tells of the work in hand, including what has just begun, if work is shared" {
+  is_sharing = each(false, true)
+  var office = Office(lisbon, roster(), is_sharing)
+  office.hear(new_file(), 5)
+  office.reviewer_leaves(ana, 5)
+  work: List<Work> = [Work { reviewer: rui, app: AppId(0), check: privacy, ends_at: 35 }]
+  status = Status { away: [ana], work: if is_sharing { work } else { [] } }
+  expect office.step(5).has(Envelope {
+    from: :office(lisbon),
+    to: :office(tokyo),
+    sent_at: 5,
+    message: :heartbeat(status),
+  })
 }

@@ -1,11 +1,12 @@
 // What an office has heard of the other offices, and where a case would be worked on soonest.
 import ./clock { Minute }
 import ./docket { CheckId }
+import ./messages { Status }
 import ./queue { Need }
 import ./staff { OfficeId, ReviewerId, Roster }
 
 // What a heartbeat said, and how many minutes it took to arrive.
-pub data Report { sent_at: Minute = 0, transit: Int = 1, away: List<ReviewerId> = [] }
+pub data Report { sent_at: Minute = 0, transit: Int = 1, status: Status = Status {} }
 
 pub type Outlook { reports: List<Report> }
 
@@ -19,13 +20,11 @@ pub fn Outlook.note_heartbeat(
   edit self,
   from: OfficeId,
   sent_at: Minute,
-  away: [ReviewerId],
+  status: Status,
   now: Minute,
 ) {
   edit report = @reports[Int(from)]
-  if sent_at >= report.sent_at {
-    report = Report { sent_at, transit: now - sent_at, away: copy away }
-  }
+  if sent_at >= report.sent_at { report = Report { sent_at, transit: now - sent_at, status } }
 }
 
 // A time at which an office could start a check.
@@ -57,7 +56,8 @@ pub fn soonest_opening(
 test "a heartbeat that was overtaken is ignored" {
   tokyo = OfficeId(0)
   var outlook = Outlook(Roster { offices: ["tokyo"] })
-  outlook.note_heartbeat(tokyo, 10, [ReviewerId(3)], 12)
-  outlook.note_heartbeat(tokyo, 5, [], 13)
-  expect outlook.latest(tokyo) == Report { sent_at: 10, transit: 2, away: [ReviewerId(3)] }
+  status = Status { away: [ReviewerId(3)] }
+  outlook.note_heartbeat(tokyo, 10, status, 12)
+  outlook.note_heartbeat(tokyo, 5, Status {}, 13)
+  expect outlook.latest(tokyo) == Report { sent_at: 10, transit: 2, status }
 }

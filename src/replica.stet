@@ -2,8 +2,8 @@
 // on each change until every other node has confirmed it, and notices who has gone silent.
 import ./case_file { AppId, CaseFile }
 import ./clock { Minute }
-import ./messages { Envelope, Message, Node }
-import ./staff { OfficeId, ReviewerId, Roster }
+import ./messages { Envelope, Message, Node, Status }
+import ./staff { OfficeId, Roster }
 
 // The minutes between heartbeats, and between tries of a message that hasn't been confirmed.
 const heartbeat_interval = 5
@@ -108,9 +108,9 @@ pub fn Replica.last_heard(self, office: OfficeId) -> Minute { @peer(:office(offi
 pub fn Replica.send(edit self, to: Node, take message: Message) { @outbox.push((to, message)) }
 
 // Returns what to send in this minute. Call it once, after the minute's last change.
-pub fn Replica.flush(edit self, now: Minute, away: [ReviewerId]) -> List<Envelope> {
+pub fn Replica.flush(edit self, now: Minute, status: Status) -> List<Envelope> {
   for node, peer in @peers {
-    if is_heartbeat_due(now) { @outbox.push((node, :heartbeat(copy away))) }
+    if is_heartbeat_due(now) { @outbox.push((node, :heartbeat(status))) }
     if peer.is_silent(now) { continue }
 
     due = if is_heartbeat_due(now) {

@@ -4,7 +4,7 @@ import ./case_file { AppId, CaseFile }
 import ./clock { Minute }
 import ./docket { Docket, Opinion, is_fair }
 import ./events { Event, Fate, Staleness }
-import ./messages { Envelope }
+import ./messages { Envelope, Status }
 import ./replica { Replica, keeps_other_cases, silence_timeout }
 import ./staff { Check, OfficeId, Roster }
 
@@ -128,7 +128,7 @@ pub fn Storefront.receive(edit self, envelope: Envelope, now: Minute) {
 }
 
 // Returns what to send in this minute.
-pub fn Storefront.flush(edit self, now: Minute) -> List<Envelope> { @replica.flush(now, []) }
+pub fn Storefront.flush(edit self, now: Minute) -> List<Envelope> { @replica.flush(now, Status {}) }
 
 pub fn Storefront.take_events(edit self) -> List<Event> { replace(edit @events, []) }
 
