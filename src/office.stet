@@ -1,6 +1,7 @@
 // The rules that each office follows. An office knows the roster, the time, its own people and the
 // messages that have reached it, and nothing else.
 import ./case_file { AppId, CaseFile, Custody }
+import ./caseload { Caseload }
 import ./clock { Minute, minutes_per_day }
 import ./docket { CheckId, Opinion, Verdict, is_finished, is_wanted, may_begin }
 import ./events { Event, Happening, Interruption }
@@ -25,12 +26,12 @@ pub data Task {
 pub type Office {
   id: OfficeId,
   roster: Roster,
-  is_sharing: Bool,
   replica: Replica,
   queue: Queue = Queue(),
   pub readonly tasks: List<Task> = [],
   pub readonly away: List<ReviewerId> = [],
   held_elsewhere: Set<AppId> = Set(),  // The open cases that aren't in the queue.
+  caseload: Caseload?,                 // Only an office that shares work keeps one.
   outlook: Outlook,
   arrivals: Set<(AppId, Custody)> = Set(),  // The transfers that are already in the trace.
   events: List<Event> = [],
@@ -70,7 +71,13 @@ pub type Office {
   }
 
 pub fn Office.new(id: OfficeId, roster: Roster, is_sharing: Bool = false) -> Office {
-  Office { id, roster, is_sharing, replica: Replica(:office(id), roster), outlook: Outlook(roster) }
+  Office {
+    id,
+    roster,
+    replica: Replica(:office(id), roster),
+    caseload: if is_sharing { Caseload() } else { none },
+    outlook: Outlook(roster),
+  }
 }
 
 // Records the opinions that are due. `verdict_of` stands for what a reviewer finds.
@@ -92,7 +99,14 @@ pub fn Office.finish_work(edit self, now: Minute, verdict_of: fn(Task) -> Verdic
     }
 
     @replica.change(task.app, now, file => file.add_opinion(opinion))
-    requeue(edit @queue, edit @held_elsewhere, @replica.file(task.app).value, @id, @roster)
+    requeue(
+      edit @queue,
+      edit @held_elsewhere,
+      edit @caseload,
+      @replica.file(task.app).value,
+      @id,
+      @roster,
+    )
     @record(now, task.app, :finished(opinion))
   }
 }
@@ -136,7 +150,14 @@ pub fn Office.receive(edit self, envelope: Envelope, now: Minute) {
   if envelope.message is :update(file) { @note_news(file.value, now) }
   is_news = @replica.receive(envelope, now)
   if is_news and envelope.message is :update(file) | :finished(file) {
-    requeue(edit @queue, edit @held_elsewhere, @replica.file(file.app).value, @id, @roster)
+    requeue(
+      edit @queue,
+      edit @held_elsewhere,
+      edit @caseload,
+      @replica.file(file.app).value,
+      @id,
+      @roster,
+    )
   }
 
   if envelope.message is :update(file) {
@@ -162,7 +183,7 @@ pub fn Office.opinions_on(self, app: AppId) -> List<Opinion> {
 pub fn Office.take_events(edit self) -> List<Event> { replace(edit @events, []) }
 
 fn Office.status(self) -> Status {
-  if not @is_sharing { return Status { away: @away } }
+  if @caseload is none { return Status { away: @away } }
   work = @tasks.map(task => Work {
     reviewer: task.reviewer,
     app: task.app,
@@ -182,6 +203,7 @@ fn Office.record(edit self, now: Minute, app: AppId, take what: Happening) {
 fn requeue(
   edit queue: Queue,
   edit held_elsewhere: Set<AppId>,
+  edit caseload: Caseload?,
   file: CaseFile,
   office: OfficeId,
   roster: Roster,
@@ -197,11 +219,13 @@ fn requeue(
   } else {
     held_elsewhere.swap_remove(file.app)
   }
+
+  if edit caseload is some(known) { known.update(file, roster) }
 }
 
 fn Office.transfer(edit self, app: AppId, to: OfficeId, now: Minute) {
   @replica.change(app, now, file => file.transfer(to, now))
-  requeue(edit @queue, edit @held_elsewhere, @replica.file(app).value, @id, @roster)
+  requeue(edit @queue, edit @held_elsewhere, edit @caseload, @replica.file(app).value, @id, @roster)
 }
 
 fn Office.take_tasks(edit self, is_chosen: fn(Task) -> Bool) -> List<Task> {
