@@ -1,4 +1,4 @@
-// reviews [FILE] [--app NAME] [--seed N] [--totals]
+// reviews [FILE] [--app NAME] [--seed N] [--share] [--totals]
 import cli
 import io
 import system
@@ -13,6 +13,7 @@ data Options {
   file: cli.File?,
   app: Text?,    // trace only this app
   seed: Int?,    // use this seed for the network, in place of the scenario's
+  share: Bool,   // move a case just when someone in another office can start it
   totals: Bool,  // add up each office's work, and the waits of all the apps
 }
 
@@ -36,6 +37,7 @@ fn run(options: Options) {
   }
 
   if options.seed is some(seed) { scenario.network.seed = seed }
+  scenario.is_sharing = options.share
   var apps = List.filled_by(scenario.apps.size, at => AppId(at))
   if options.app is some(name) {
     apps.retain(id => scenario.app(id).name == name)

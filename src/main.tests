@@ -144,6 +144,41 @@ test "--totals follows the summary, and covers every app even with --app" with s
   })
 }
 
+test "--share spreads forty cases over twelve people, and one trace shows it" with scenarios {
+  person = "speaks en knows privacy works 09:00-17:00"
+  var input = "office lisbon\nreviewer ana {person}\nreviewer rui {person}\noffice austin\n"
+  for number in 1..=10 { input.add("reviewer r{number} {person}\n") }
+  for number in 1..=40 {
+    input.add("app a{number}\ncheck policy language en specialty privacy covers sdk takes 1h\n")
+    input.add("09:00 submit a{number} to lisbon\n")
+  }
+
+  expected = """
+    a40
+      day 1 09:00  build 1 is submitted to lisbon
+      day 1 12:01  lisbon transfers the case to austin, which could start policy at day 1 12:02
+      day 1 12:02  austin receives it, with 0 opinions and 3h02m of waiting
+      day 1 12:02  r2 (austin) starts policy on build 1
+      day 1 13:02  r2 (austin) passes policy
+      day 1 13:03  build 1 is APPROVED, closed by austin after 4h03m
+                     policy: pass by r2 (austin) on build 1, day 1 13:02
+
+    app  status    build  decided
+    a40  approved  1      day 1 13:03
+
+    office  opinions  transfers
+    lisbon  8         32
+    austin  32        0
+    first decisions: 40, median wait 2h03m, longest 4h03m
+
+    """
+
+  with_tool(() => {
+    expect run_command("--share --totals --app a40", input: input)
+      == CommandResult { stdout: expected }
+  })
+}
+
 test "a seed repeats a run, and --seed replaces the scenario's" with scenarios {
   with_tool(() => {
     noisy = two_apps + "network delay 1m-20m loss 30%"

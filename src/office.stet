@@ -9,9 +9,10 @@ import ./messages { Envelope, Status, Work }
 import ./outlook { Outlook, soonest_opening }
 import ./queue { Need, Queue, Waiting, needs_of, valid_opinions }
 import ./replica { Replica, is_heartbeat_due }
+import ./reservations { Reservation, Survey }
 import ./staff { OfficeId, ReviewerId, Roster }
 
-part assignment
+part assignment, sharing
 
 // An opinion that someone is working on.
 pub data Task {
@@ -170,7 +171,7 @@ pub fn Office.receive(edit self, envelope: Envelope, now: Minute) {
 pub fn Office.step(edit self, now: Minute) -> List<Envelope> {
   @take_over_cases(now)
   @assign_work(now)
-  @hand_over_cases(now)
+  if @caseload is none { @hand_over_cases(now) } else { @share_cases(now) }
   @request_decisions(now)
   @replica.flush(now, @status())
 }

@@ -1,6 +1,6 @@
 import ./case_file { CaseFile }
 import ./clock { Shift }
-import ./fixtures { ana, lisbon, new_file, opinion, privacy, roster, rui, tokyo, wording }
+import ./fixtures { ana, ken, lisbon, new_file, opinion, privacy, roster, rui, tokyo, wording }
 import ./messages { Message }
 
 fn Office.hear(edit self, file: CaseFile, now: Minute) {
@@ -130,4 +130,23 @@ test "a heartbeat tells of the work in hand, including what has just begun, if w
     sent_at: 5,
     message: :heartbeat(status),
   })
+}
+
+test "reported work is under way until its own opinion or a newer heartbeat comes" {
+  var office = Office(lisbon, roster(), is_sharing: true), file = new_file()
+  work = Work { reviewer: ken, app: file.app, check: wording, ends_at: 20 }
+  office.outlook.note_heartbeat(tokyo, 15, Status { work: [work] }, 16)
+  file.add_opinion(Opinion { ..opinion(ken, wording), given_at: 10 })
+  file.add_build(["ui"])
+  office.hear(file, 16)
+  expect office.survey(25).work == [work]
+
+  if each(false, true) {
+    file.add_opinion(Opinion { ..opinion(ken, wording, version: 1), given_at: 20 })
+    office.hear(file, 25)
+  } else {
+    office.outlook.note_heartbeat(tokyo, 20, Status {}, 25)
+  }
+
+  expect office.survey(25).work == []
 }

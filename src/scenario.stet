@@ -37,6 +37,7 @@ pub data Scenario {
   roster: Roster = Roster {},
   apps: List<App> = [],
   timeline: List<Cue> = [],  // In order of time. Each app is submitted once, before its other cues.
+  is_sharing: Bool = false,  // Whether the offices follow the rules of --share.
 }
 
 pub fn Scenario.app(self, id: AppId) -> edit App { @apps[Int(id)] }

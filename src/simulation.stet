@@ -29,7 +29,7 @@ pub fn run_watched(scenario: Scenario, watch: fn(Minute, [Envelope], [Event])) -
   var world = World {
     network: Network(scenario.network),
     store: Storefront(roster),
-    offices: roster.office_ids().map(id => Office(id, roster)),
+    offices: roster.office_ids().map(id => Office(id, roster, scenario.is_sharing)),
   }
 
   quiet_period = quiet_period(scenario)
