@@ -215,6 +215,28 @@ test "every rule holds on a nearly dead network" (seed: Int) {
   audit(nearly_dead_scenario(seed))
 }
 
+fn sharing(take scenario: Scenario) -> Scenario { Scenario { ..scenario, is_sharing: true } }
+
+test "every rule holds when work is shared" (seed: Int) {
+  set_time_limit(120s)
+  audit(sharing(random_scenario(seed)))
+}
+
+test "every rule holds when a backlog is shared" (seed: Int) {
+  set_time_limit(120s)
+  audit(sharing(crowded_scenario(seed)))
+}
+
+test "every rule holds when work is shared on a very poor network" (seed: Int) {
+  set_time_limit(120s)
+  audit(sharing(stormy_scenario(seed)))
+}
+
+test "every rule holds when work is shared on a nearly dead network" (seed: Int) {
+  set_time_limit(120s)
+  audit(sharing(nearly_dead_scenario(seed)))
+}
+
 // An office then seldom hears the store for long enough to take a case over, as with seed -461.
 test "every rule holds when nine messages in ten are lost" {
   set_time_limit(120s)

@@ -3,8 +3,9 @@ import ./case_file { AppId, CaseFile, Custody }
 import ./clock { Minute, minutes_per_day }
 import ./docket { CheckId, Opinion }
 import ./events { Event, Happening, Interruption, Setback }
-import ./messages { Envelope, Node }
+import ./messages { Envelope, Node, Status }
 import ./scenario { Scenario }
+import ./sharing_audit { Heard, Model }
 import ./staff { OfficeId, ReviewerId }
 import ./views { View, cues_at }
 
@@ -21,6 +22,8 @@ pub type OfficeAuditor {
   away: Set<ReviewerId> = Set(),
   work: Map<ReviewerId, Work> = Map(),
   last_heard: Map<Node, Minute> = Map(),
+  heartbeats: List<Heard>,                // The latest from each office.
+  statuses: Map<Minute, Status> = Map(),  // What each of its own has to say, by when it's sent.
   expected: List<(AppId, Happening)> = [],
 }
 
@@ -31,6 +34,7 @@ pub fn OfficeAuditor.new(scenario: Scenario, id: OfficeId) -> OfficeAuditor {
     id,
     staff: roster.reviewer_ids().filter(reviewer => roster.reviewers[reviewer].office == id),
     views: List.filled_by(scenario.apps.size, app => View(scenario, app)),
+    heartbeats: roster.offices.map(_ => Heard {}),
   }
 }
 
@@ -52,6 +56,8 @@ pub fn OfficeAuditor.observe(edit self, now: Minute, arrived: [Envelope], events
       if envelope.message is :update(file) { @receive(file.value, now) }
     }
 
+    if @scenario.is_sharing { @note_heartbeat(envelope, now) }
+
     if envelope.from == :office(@id) and envelope.message is :update(file) | :finished(file) {
       @views[Int(file.app)].audit_copy(file.value, envelope.sent_at)
     }
@@ -62,6 +68,7 @@ pub fn OfficeAuditor.observe(edit self, now: Minute, arrived: [Envelope], events
 
   @audit_takeovers(now, events)
   @audit_assignments(now, events)
+  if @scenario.is_sharing { @audit_sharing(now, events) }
   @audit_handovers(now, events)
 }
 
@@ -169,6 +176,40 @@ fn OfficeAuditor.audit_handovers(edit self, now: Minute, events: [Event]) {
 
     @views[Int(event.app)].move(to, now)
   }
+}
+
+fn OfficeAuditor.note_heartbeat(edit self, envelope: Envelope, now: Minute) {
+  (:office(from), :heartbeat(status)) = (envelope.from, envelope.message) else return
+  sent_at = envelope.sent_at
+  if from == @id {
+    expect Set.of(status.away) == Set.of(@statuses[sent_at].away)
+    expect Set.of(status.work) == Set.of(@statuses[sent_at].work)
+  } else if envelope.to == :office(@id) and sent_at >= @heartbeats[Int(from)].sent_at {
+    @heartbeats[Int(from)] = Heard { sent_at, took: now - sent_at, status }
+  }
+}
+
+// With --share the office has no choice in its transfers, so they have to be just the model's.
+fn OfficeAuditor.audit_sharing(edit self, now: Minute, events: [Event]) {
+  status = Status {
+    away: @staff.filter(id => @away.has(id)),
+    work: @work.map((reviewer, work) => messages.Work {
+      reviewer,
+      app: work.job.app,
+      check: work.job.check,
+      ends_at: work.ends_at,
+    }),
+  }
+
+  if now % 5 == 0 { @statuses[now] = status }
+  @heartbeats[Int(@id)] = Heard { status }
+
+  roster = @scenario.roster
+  silent = roster.office_ids().filter(id => id != @id and now - @heard_at(:office(id)) >= 30)
+  model = Model { roster, home: @id, now, heard: @heartbeats, silent, views: @views }
+  made = events.filter(event => event.what is :handed_over(from, _, _, _) and from == @id)
+  expect made.map(event => (event.app, event.what))
+    == if @heard_of.any(app => @holds(app)) { model.transfers(@heard_of.keys()) } else { [] }
 }
 
 fn OfficeAuditor.holds(self, app: AppId) -> Bool {

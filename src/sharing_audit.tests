@@ -1,0 +1,110 @@
+// A slow, plain model of the rules for --share, written from the ticket's words. It knows only what
+// one office's auditor does, and calls none of the nodes' rules.
+import ./case_file { AppId }
+import ./clock { Minute, minutes_per_day }
+import ./docket { CheckId }
+import ./events { Happening }
+import ./messages { Status, Work }
+import ./staff { OfficeId, ReviewerId, Roster }
+import ./views { View }
+
+// An office's latest heartbeat. The office that's being audited has its own, which took a minute.
+pub data Heard { sent_at: Minute = 0, took: Int = 1, status: Status = Status {} }
+
+pub data Model {
+  roster: read Roster,
+  home: OfficeId,
+  now: Minute,
+  heard: [Heard],  // By office.
+  silent: List<OfficeId>,
+  views: [View],  // By app.
+}
+
+data Pick { reviewer: ReviewerId, check: CheckId }
+
+// Returns the transfers that the office has to make in this minute, given the apps that it knows.
+pub fn Model.transfers(self, known: [AppId]) -> List<(AppId, Happening)> {
+  var reserved = List<ReviewerId>(), transfers = List<(AppId, Happening)>()
+  for app in known.sorted_by(app => (@views[Int(app)].submitted_at, Int(app))) {
+    view = @views[Int(app)]
+    holder = view.custody.holder
+    if not view.is_open() or @silent.has(holder) { continue }
+
+    var offices: List<OfficeId> = [holder]
+    if @under_way(app) == [] {
+      others = @roster.office_ids().filter(id => id != holder and not @is_passed_over(id, view))
+      offices.append(others.sorted_by(id => (@arrival(id), Int(id))))
+    }
+
+    for office in offices {
+      picks = @picks(app, office, reserved)
+      first = picks.first() else continue
+      reserved.extend(picks.map(pick => pick.reviewer))
+      if holder == @home and office != @home {
+        transfers.push((app, :handed_over(@home, office, first.check, @arrival(office))))
+      }
+
+      break
+    }
+  }
+
+  transfers
+}
+
+fn Model.arrival(self, office: OfficeId) -> Minute { @now + @heard[Int(office)].took }
+
+fn Model.under_way(self, app: AppId) -> List<Work> {
+  @roster.office_ids().filter(id => not @silent.has(id)).flat_map(id => {
+    @heard[Int(id)].status.work.filter(work => {
+      work.app == app and not @views[Int(app)].opinions.any(given => {
+        (given.reviewer, given.check) == (work.reviewer, work.check)
+          and given.given_at >= work.ends_at
+      })
+    })
+  })
+}
+
+fn Model.could_begin(self, id: ReviewerId, view: View, check: CheckId, time: Minute) -> Bool {
+  reviewer = @roster.reviewers[id]
+  end = (time - reviewer.shift.start).floor_mod(minutes_per_day) + view.checks[Int(check)].minutes
+  (reviewer.shift.length == minutes_per_day or end <= reviewer.shift.length)
+    and not @heard[Int(reviewer.office)].status.away.has(id)
+    and view.may_begin(id, check)
+}
+
+fn Model.staff(self, office: OfficeId) -> List<ReviewerId> {
+  @roster.reviewer_ids().filter(id => @roster.reviewers[id].office == office)
+}
+
+fn Model.picks(self, app: AppId, office: OfficeId, reserved: [ReviewerId]) -> List<Pick> {
+  if @silent.has(office) { return [] }
+  (view, arrival) = (@views[Int(app)], @arrival(office))
+  var picks = List<Pick>()
+  for check in view.check_ids() {
+    on_it = @under_way(app).filter(work => work.check == check).map(work => work.reviewer)
+    ready = @staff(office).filter(id => {
+      not reserved.has(id)
+        and picks.all(pick => pick.reviewer != id)
+        and not on_it.has(id)
+        and @heard[Int(office)].status.work.all(
+          work => work.reviewer != id or work.ends_at <= arrival
+        )
+        and @could_begin(id, view, check, arrival)
+    })
+
+    for reviewer in ready.first_items(max(view.missing(check) - on_it.size, 0)) {
+      picks.push(Pick { reviewer, check })
+    }
+  }
+
+  picks
+}
+
+fn Model.is_passed_over(self, office: OfficeId, view: View) -> Bool {
+  @heard[Int(office)].took >= 30 and view.check_ids().any(check => {
+    view.missing(check) > 0 and @staff(view.custody.holder).any(id => {
+      view.may_begin(id, check)
+        and any time in @now..=@arrival(office) { @could_begin(id, view, check, time) }
+    })
+  })
+}
