@@ -1,10 +1,33 @@
 // All the open cases that an office knows of, oldest first, whoever holds them.
+import bitset { BitSet }
 import ./case_file { AppId, CaseFile }
 import ./clock { Minute }
 import ./queue { Need, needs_of }
 import ./staff { OfficeId, Roster }
 
-pub data OpenCase { app: AppId, since: Minute, holder: OfficeId, needs: List<Need> }
+pub data OpenCase {
+  app: AppId,
+  since: Minute,
+  holder: OfficeId,
+  needs: List<Need>,
+  candidates: BitSet,  // Those of all its needs, so that most cases can be ruled out at a glance.
+}
+
+pub fn OpenCase.new(file: CaseFile, roster: Roster) -> OpenCase {
+  needs = needs_of(file, roster)
+  var candidates = BitSet()
+  for need in needs {
+    for id in need.candidates { candidates.add(Int(id)) }
+  }
+
+  OpenCase {
+    app: file.app,
+    since: file.docket.submitted_at,
+    holder: file.custody.holder,
+    needs,
+    candidates,
+  }
+}
 
 // Cases that were submitted in the same minute go in the order of their ids, as in a queue.
 fn OpenCase.is_ahead_of(self, since: Minute, app: AppId) -> Bool {
@@ -26,6 +49,6 @@ pub fn Caseload.update(edit self, file: CaseFile, roster: Roster) {
     return
   }
 
-  case = OpenCase { app, since, holder: file.custody.holder, needs: needs_of(file, roster) }
+  case = OpenCase(file, roster)
   if is_listed { @cases[place] = case } else { @cases.insert(place, case) }
 }

@@ -13,7 +13,7 @@ pub data Work { reviewer: ReviewerId, app: AppId, check: CheckId, ends_at: Minut
 pub data Status { away: List<ReviewerId> = [], work: List<Work> = [] }
 
 pub type Message =
-  | heartbeat(Status)                     // The sender is alive.
+  | heartbeat(Frozen<Status>)             // The sender is alive.
   | update(Frozen<CaseFile>)              // The sender's whole copy of a case.
   | receipt(app: AppId, sent_at: Minute)  // The update that was sent at that time has arrived.
   | finished(Frozen<CaseFile>)            // The holder asks the store for a decision.

@@ -2,7 +2,12 @@ import ./fixtures { lisbon, tokyo }
 import ./messages { Status }
 
 fn ping(from: OfficeId, to: OfficeId, sent_at: Minute = 0) -> Envelope {
-  Envelope { from: :office(from), to: :office(to), sent_at, message: :heartbeat(Status {}) }
+  Envelope {
+    from: :office(from),
+    to: :office(to),
+    sent_at,
+    message: :heartbeat(Frozen.of(Status {})),
+  }
 }
 
 // Returns how many messages arrive in each of the first six minutes.

@@ -101,7 +101,12 @@ test "an office that no longer hears the store takes nothing, even from one that
   var office = Office(tokyo, staff)
   for now in 0..=40 by 5 {
     office.receive(
-      Envelope { from: :store, to: :office(tokyo), sent_at: now, message: :heartbeat(Status {}) },
+      Envelope {
+        from: :store,
+        to: :office(tokyo),
+        sent_at: now,
+        message: :heartbeat(Frozen.of(Status {})),
+      },
       now,
     )
   }
@@ -128,14 +133,14 @@ test "a heartbeat tells of the work in hand, including what has just begun, if w
     from: :office(lisbon),
     to: :office(tokyo),
     sent_at: 5,
-    message: :heartbeat(status),
+    message: :heartbeat(Frozen.of(status)),
   })
 }
 
 test "reported work is under way until its own opinion or a newer heartbeat comes" {
   var office = Office(lisbon, roster(), is_sharing: true), file = new_file()
   work = Work { reviewer: ken, app: file.app, check: wording, ends_at: 20 }
-  office.outlook.note_heartbeat(tokyo, 15, Status { work: [work] }, 16)
+  office.outlook.note_heartbeat(tokyo, 15, Frozen.of(Status { work: [work] }), 16)
   file.add_opinion(Opinion { ..opinion(ken, wording), given_at: 10 })
   file.add_build(["ui"])
   office.hear(file, 16)
@@ -145,7 +150,7 @@ test "reported work is under way until its own opinion or a newer heartbeat come
     file.add_opinion(Opinion { ..opinion(ken, wording, version: 1), given_at: 20 })
     office.hear(file, 25)
   } else {
-    office.outlook.note_heartbeat(tokyo, 20, Status {}, 25)
+    office.outlook.note_heartbeat(tokyo, 20, Frozen.of(Status {}), 25)
   }
 
   expect office.survey(25).work == []

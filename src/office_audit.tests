@@ -185,7 +185,7 @@ fn OfficeAuditor.note_heartbeat(edit self, envelope: Envelope, now: Minute) {
     expect Set.of(status.away) == Set.of(@statuses[sent_at].away)
     expect Set.of(status.work) == Set.of(@statuses[sent_at].work)
   } else if envelope.to == :office(@id) and sent_at >= @heartbeats[Int(from)].sent_at {
-    @heartbeats[Int(from)] = Heard { sent_at, took: now - sent_at, status }
+    @heartbeats[Int(from)] = Heard { sent_at, took: now - sent_at, status: status.value }
   }
 }
 

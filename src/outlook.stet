@@ -6,7 +6,11 @@ import ./queue { Need }
 import ./staff { OfficeId, ReviewerId, Roster }
 
 // What a heartbeat said, and how many minutes it took to arrive.
-pub data Report { sent_at: Minute = 0, transit: Int = 1, status: Status = Status {} }
+pub data Report {
+  sent_at: Minute = 0,
+  transit: Int = 1,
+  status: Frozen<Status> = Frozen.of(Status {}),
+}
 
 pub type Outlook { reports: List<Report> }
 
@@ -20,7 +24,7 @@ pub fn Outlook.note_heartbeat(
   edit self,
   from: OfficeId,
   sent_at: Minute,
-  status: Status,
+  status: Frozen<Status>,
   now: Minute,
 ) {
   edit report = @reports[Int(from)]
@@ -56,8 +60,8 @@ pub fn soonest_opening(
 test "a heartbeat that was overtaken is ignored" {
   tokyo = OfficeId(0)
   var outlook = Outlook(Roster { offices: ["tokyo"] })
-  status = Status { away: [ReviewerId(3)] }
+  status = Frozen.of(Status { away: [ReviewerId(3)] })
   outlook.note_heartbeat(tokyo, 10, status, 12)
-  outlook.note_heartbeat(tokyo, 5, Status {}, 13)
+  outlook.note_heartbeat(tokyo, 5, Frozen.of(Status {}), 13)
   expect outlook.latest(tokyo) == Report { sent_at: 10, transit: 2, status }
 }

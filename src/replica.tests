@@ -60,7 +60,12 @@ test "an office is lost only after 30 minutes in which the store was never quiet
   var replica = new_replica(lisbon)
   for now in heard_at {
     _ = replica.receive(
-      Envelope { from: :store, to: :office(lisbon), sent_at: 0, message: :heartbeat(Status {}) },
+      Envelope {
+        from: :store,
+        to: :office(lisbon),
+        sent_at: 0,
+        message: :heartbeat(Frozen.of(Status {})),
+      },
       now,
     )
   }

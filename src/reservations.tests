@@ -1,19 +1,19 @@
 import ./clock { Shift }
 import ./fixtures { ana, ken, lisbon, mei, new_file, privacy, roster, rui, tokyo, wording }
-import ./queue { needs_of }
 
 // The first cases of a day, all at Lisbon. Each needs two opinions on privacy and one on wording.
 fn cases(count: Size) -> List<OpenCase> {
-  needs = needs_of(new_file(), roster())
-  List.filled_by(count, at => OpenCase { app: AppId(at), since: at, holder: lisbon, needs })
+  List.filled_by(count, at => OpenCase(new_file(at), roster()))
 }
 
 fn survey(staff: Roster) -> Survey {
-  Survey { roster: staff, now: 100, arrivals: List.filled(staff.offices.size, 101) }
+  Survey { roster: staff, home: lisbon, now: 100, arrivals: List.filled(staff.offices.size, 101) }
 }
 
 fn Survey.picks(self, count: Size) -> List<(Int, ReviewerId, CheckId)> {
-  @reserve(cases(count)).map(made => (Int(made.app), made.reviewer, made.check))
+  var pool = @pool(), reservations = List<Reservation>()
+  for case in cases(count) { reservations.append(@reserve_for(edit pool, case)) }
+  reservations.map(made => (Int(made.app), made.reviewer, made.check))
 }
 
 // Ana and Rui are at work on a case that isn't among those above.

@@ -23,7 +23,15 @@ fn Office.plan_reservations(self, now: Minute) -> List<Reservation> {
 
 fn Office.survey(self, now: Minute) -> Survey {
   own = @status()
-  var survey = Survey { roster: @roster, now, arrivals: [], away: own.away, work: own.work }
+  var survey = Survey {
+    roster: @roster,
+    home: @id,
+    now,
+    arrivals: [],
+    away: own.away,
+    work: own.work,
+  }
+
   for office in @roster.office_ids() {
     if office == @id {
       survey.arrivals.push(now + 1)
