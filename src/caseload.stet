@@ -34,7 +34,10 @@ fn OpenCase.is_ahead_of(self, since: Minute, app: AppId) -> Bool {
   @since < since or (@since == since and @app < app)
 }
 
-pub type Caseload { pub readonly cases: List<OpenCase> = [] }
+pub type Caseload {
+  pub readonly cases: List<OpenCase> = [],
+  pub readonly longest_check: Int = 0,  // No need of any case takes more minutes.
+}
 
 pub fn Caseload.new() -> Caseload { Caseload {} }
 
@@ -50,5 +53,6 @@ pub fn Caseload.update(edit self, file: CaseFile, roster: Roster) {
   }
 
   case = OpenCase(file, roster)
+  for need in case.needs { @longest_check = max(@longest_check, need.minutes) }
   if is_listed { @cases[place] = case } else { @cases.insert(place, case) }
 }

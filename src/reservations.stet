@@ -1,7 +1,7 @@
 // Which case each reviewer is to start next, as one office sees it in one minute.
 import bitset { BitSet }
 import ./case_file { AppId }
-import ./caseload { OpenCase }
+import ./caseload { Caseload, OpenCase }
 import ./clock { Minute }
 import ./docket { CheckId }
 import ./messages { Work }
@@ -34,14 +34,15 @@ type Pool {
 // Returns the reservations of the oldest case first, and each case's in the order of its checklist.
 // It stops once none of the home office's cases could reserve elsewhere, since the rest can't lead
 // to a transfer, and a backlog is too long to go through every minute.
-pub fn Survey.reserve(self, cases: [OpenCase]) -> List<Reservation> {
+pub fn Survey.reserve(self, caseload: Caseload) -> List<Reservation> {
+  Caseload { cases, longest_check } = caseload
   var pool = @pool(), reservations = List<Reservation>()
-  var end = @end_of_movable(pool, cases)
+  var end = @end_of_movable(pool, cases, longest_check)
   for at, case in cases {
     if at >= end { break }
     if not case.candidates.has_any(pool.free) { continue }
     made = @reserve_for(edit pool, case)
-    if not made.is_empty() { end = @end_of_movable(pool, cases[..end]) }
+    if not made.is_empty() { end = @end_of_movable(pool, cases[..end], longest_check) }
     reservations.append(made)
   }
 
@@ -50,14 +51,27 @@ pub fn Survey.reserve(self, cases: [OpenCase]) -> List<Reservation> {
 
 // Returns the position after the last of the home office's cases that could reserve elsewhere. As
 // people are reserved, a case can cease to be one of those, but none can become one.
-fn Survey.end_of_movable(self, pool: Pool, cases: [OpenCase]) -> Size {
+fn Survey.end_of_movable(self, pool: Pool, cases: [OpenCase], longest_check: Int) -> Size {
   others =
     pool.nearest_first.filter(id => pool.free.has(Int(id)) and @roster.office_of(id) != @home)
   if others.is_empty() { return 0 }
   elsewhere = Pool { free: BitSet.of(others.map(id => Int(id))), nearest_first: others }
+
+  // Slow lines are passed over for a case that has a candidate on hand, so it needs no closer look.
+  var near = BitSet(), on_hand = BitSet()
+  for id: ReviewerId, reviewer in @roster.reviewers {
+    if reviewer.office != @home {
+      if pool.free.has(Int(id)) and not @is_slow(reviewer.office) { near.add(Int(id)) }
+    } else if reviewer.shift.has_room(@now, longest_check) and not @away.has(id) {
+      on_hand.add(Int(id))
+    }
+  }
+
   last = cases.find_last_where(case => {
     case.holder == @home
-      and case.candidates.has_any(elsewhere.free)
+      and case.candidates.has_any(
+        if case.candidates.has_any(on_hand) { near } else { elsewhere.free }
+      )
       and @destination(elsewhere, case) is not none
   }) else return 0
 
@@ -65,6 +79,8 @@ fn Survey.end_of_movable(self, pool: Pool, cases: [OpenCase]) -> Size {
 }
 
 fn Survey.arrival(self, office: OfficeId) -> Minute { @arrivals[Int(office)] }
+
+fn Survey.is_slow(self, office: OfficeId) -> Bool { @arrival(office) - @now >= slow_transit }
 
 fn Survey.pool(self) -> Pool {
   var free = BitSet()
@@ -142,12 +158,11 @@ fn Survey.destination(self, pool: Pool, case: OpenCase) -> OfficeId? {
 
 // Being busy is no reason to use a slow line.
 fn Survey.is_passed_over(self, case: OpenCase, office: OfficeId) -> Bool {
-  arrival = @arrival(office)
-  arrival - @now >= slow_transit and case.needs.any(need => need.candidates.any(id => {
+  @is_slow(office) and case.needs.any(need => need.candidates.any(id => {
     reviewer = @roster.reviewers[id]
     reviewer.office == case.holder
       and not @away.has(id)
       and reviewer.shift.next_start(@now, need.minutes) is some(start)
-      and start <= arrival
+      and start <= @arrival(office)
   }))
 }

@@ -18,7 +18,7 @@ fn Office.share_cases(edit self, now: Minute) {
 fn Office.plan_reservations(self, now: Minute) -> List<Reservation> {
   caseload = @caseload else panic("an office that shares work keeps a caseload")
   if @queue.cases.is_empty() { return [] }
-  @survey(now).reserve(caseload.cases)
+  @survey(now).reserve(caseload)
 }
 
 fn Office.survey(self, now: Minute) -> Survey {

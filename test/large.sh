@@ -30,12 +30,21 @@ scenario() {
   }'
 }
 
+# Takes the number of apps and of days, and then any options.
 expect_all_approved() {
-  scenario "$1" "$2" > in
-  "$PROGRAM" in > out
+  apps=$1
+  scenario "$apps" "$2" > in
+  shift 2
+  "$PROGRAM" in "$@" > out
   approved=$(grep -c '^a[0-9]* *approved ' out)
-  [ "$approved" = "$1" ] || { echo "only $approved of $1 apps were approved"; exit 1; }
+  [ "$approved" = "$apps" ] || { echo "only $approved of $apps apps were approved"; exit 1; }
 }
 
 expect_all_approved 5000 30  # A steady month.
 expect_all_approved 1000 1   # A backlog of several days.
+expect_all_approved 5000 30 --share
+
+# A shared backlog doesn't move with the shifts, so there are fewer transfers than opinions.
+expect_all_approved 5000 1 --share --totals
+awk '/^o[0-9] +[0-9]+ +[0-9]+$/ { opinions += $2; transfers += $3 }
+  END { exit !(0 < transfers && transfers < opinions) }' out || { tail -8 out; exit 1; }
