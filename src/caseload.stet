@@ -38,12 +38,30 @@ pub type Caseload {
   pub readonly cases: List<OpenCase> = [],
   pub readonly longest_check: Int = 0,  // No need of any case takes more minutes.
 }
+  // The oldest case is first, and no case is there twice.
+  claim every later in 0..@cases.size {
+    every earlier in 0..later {
+      @cases[earlier].app != @cases[later].app
+        and @cases[earlier].is_ahead_of(@cases[later].since, @cases[later].app)
+    }
+  }
 
 pub fn Caseload.new() -> Caseload { Caseload {} }
 
 // Adds a case, brings it up to date, or drops it if it's decided. Every office does this for every
 // change to any case, so it mustn't go through the whole list.
 pub fn Caseload.update(edit self, file: CaseFile, roster: Roster) {
+  proved require every case in @cases {
+    if case.app == file.app { case.since == file.docket.submitted_at }
+  }
+
+  claim file.docket.is_open() == any case in @cases { case.app == file.app }
+  claim every case in @cases {
+    if case.app == file.app { describes(case, file, roster) } else { (old @cases).has(case) }
+  }
+
+  claim every case in old @cases { case.app == file.app or @cases.has(case) }
+
   (app, since) = (file.app, file.docket.submitted_at)
   place = @cases.partition_point(other => other.is_ahead_of(since, app))
   is_listed = @cases.get(place)?.app == app
@@ -55,4 +73,11 @@ pub fn Caseload.update(edit self, file: CaseFile, roster: Roster) {
   case = OpenCase(file, roster)
   for need in case.needs { @longest_check = max(@longest_check, need.minutes) }
   if is_listed { @cases[place] = case } else { @cases.insert(place, case) }
+}
+
+pub spec fn describes(case: OpenCase, file: CaseFile, roster: Roster) -> Bool {
+  file.docket.is_open()
+    and case.since == file.docket.submitted_at
+    and case.holder == file.custody.holder
+    and case.needs == needs_of(file, roster)
 }

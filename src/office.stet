@@ -1,7 +1,7 @@
 // The rules that each office follows. An office knows the roster, the time, its own people and the
 // messages that have reached it, and nothing else.
 import ./case_file { AppId, CaseFile, Custody }
-import ./caseload { Caseload }
+import ./caseload { Caseload, describes }
 import ./clock { Minute, minutes_per_day }
 import ./docket { CheckId, Opinion, Verdict, is_finished, is_wanted, may_begin }
 import ./events { Event, Happening, Interruption }
@@ -60,6 +60,20 @@ pub type Office {
       == (@replica.files.get(app) is some(file)
         and file.custody.holder != @id
         and file.docket.is_open())
+  }
+
+  // Nor is the caseload ever out of date. It has every open case, whoever holds it.
+  claim if @caseload is some(caseload) {
+    every case in caseload.cases {
+      @replica.files.get(case.app) is some(file) and describes(case, file.value, @roster)
+    }
+  }
+  claim if @caseload is some(caseload) {
+    every app, file in @replica.files {
+      if file.docket.is_open() {
+        any case in caseload.cases { case.app == app }
+      }
+    }
   }
 
   // Whatever an office does or hears, each case keeps its waiting time and its finished checks.
@@ -209,6 +223,12 @@ fn requeue(
   office: OfficeId,
   roster: Roster,
 ) {
+  proved require if caseload is some(known) {
+    every case in known.cases {
+      if case.app == file.app { case.since == file.docket.submitted_at }
+    }
+  }
+
   if file.custody.holder == office and file.docket.is_open() {
     queue.put(file, roster)
   } else {

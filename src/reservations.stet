@@ -2,7 +2,7 @@
 import bitset { BitSet }
 import ./case_file { AppId }
 import ./caseload { Caseload, OpenCase }
-import ./clock { Minute }
+import ./clock { Minute, minutes_per_day }
 import ./docket { CheckId }
 import ./messages { Work }
 import ./queue { Need }
@@ -35,10 +35,22 @@ type Pool {
 // It stops once none of the home office's cases could reserve elsewhere, since the rest can't lead
 // to a transfer, and a backlog is too long to go through every minute.
 pub fn Survey.reserve(self, caseload: Caseload) -> List<Reservation> {
+  claim every made in result {
+    any case in caseload.cases { is_ready_for(self, made, case) }
+  }
+
+  claim are_distinct(result)
+
   Caseload { cases, longest_check } = caseload
   var pool = @pool(), reservations = List<Reservation>()
   var end = @end_of_movable(pool, cases, longest_check)
   for at, case in cases {
+    invariant is_sound(self, pool) and are_distinct(reservations)
+    invariant every made in reservations {
+      not pool.free.has(Int(made.reviewer))
+        and any earlier in cases[..at] { is_ready_for(self, made, earlier) }
+    }
+
     if at >= end { break }
     if not case.candidates.has_any(pool.free) { continue }
     made = @reserve_for(edit pool, case)
@@ -83,6 +95,8 @@ fn Survey.arrival(self, office: OfficeId) -> Minute { @arrivals[Int(office)] }
 fn Survey.is_slow(self, office: OfficeId) -> Bool { @arrival(office) - @now >= slow_transit }
 
 fn Survey.pool(self) -> Pool {
+  claim is_sound(self, result)
+
   var free = BitSet()
   for at, reviewer in @roster.reviewers {
     if not @silent.has(reviewer.office) and reviewer.shift.has_room(@arrival(reviewer.office), 1) {
@@ -111,6 +125,11 @@ fn Survey.can_take(self, pool: Pool, id: ReviewerId, need: Need) -> Bool {
 }
 
 fn Survey.reserve_for(self, edit pool: Pool, case: OpenCase) -> List<Reservation> {
+  claim are_drawn_from(old pool, pool, result)
+  claim if is_sound(self, old pool) {
+    every made in result { is_ready_for(self, made, case) }
+  }
+
   if @silent.has(case.holder) { return [] }
   at_holder = @reserve_at(edit pool, case, case.holder)
   if not at_holder.is_empty() { return at_holder }
@@ -120,6 +139,11 @@ fn Survey.reserve_for(self, edit pool: Pool, case: OpenCase) -> List<Reservation
 
 // Picks people as an office does when it hands out work: check by check, in the roster's order.
 fn Survey.reserve_at(self, edit pool: Pool, case: OpenCase, office: OfficeId) -> List<Reservation> {
+  claim are_drawn_from(old pool, pool, result)
+  claim if is_sound(self, old pool) {
+    every one in result { is_ready_for(self, one, case) }
+  }
+
   var made = List<Reservation>()
   for need in case.needs {
     // They're still candidates, since their opinions aren't in, but none may give a second.
@@ -165,4 +189,59 @@ fn Survey.is_passed_over(self, case: OpenCase, office: OfficeId) -> Bool {
       and reviewer.shift.next_start(@now, need.minutes) is some(start)
       and start <= @arrival(office)
   }))
+}
+
+// The rest of this file states the rules, for claims to use.
+
+// The reviewer hasn't left, isn't in a silent office, and will have ended their work in time.
+spec fn is_free(survey: Survey, id: ReviewerId) -> Bool {
+  reviewer = survey.roster.reviewers.get(Int(id)) else return false
+  arrival = survey.arrivals.get(Int(reviewer.office)) else return false
+  not survey.away.has(id) and not survey.silent.has(reviewer.office) and every work in survey.work {
+    if work.reviewer == id { work.ends_at <= arrival }
+  }
+}
+
+spec fn is_sound(survey: Survey, pool: Pool) -> Bool {
+  every id: ReviewerId {
+    if pool.free.has(Int(id)) { is_free(survey, id) }
+  }
+}
+
+// At their office's arrival time, the reviewer will be free and could begin a check that the case
+// needs. They aren't already working on it.
+pub spec fn is_ready_for(survey: Survey, made: Reservation, case: OpenCase) -> Bool {
+  reviewer = survey.roster.reviewers.get(Int(made.reviewer)) else return false
+  shift = reviewer.shift
+  minutes_gone = (made.start - shift.start).floor_mod(minutes_per_day)
+  made.app == case.app
+    and survey.arrivals.get(Int(reviewer.office)) == made.start
+    and is_free(survey, made.reviewer)
+    and (every work in survey.work {
+      work.reviewer != made.reviewer or work.app != made.app or work.check != made.check
+    })
+    and any need in case.needs {
+      need.check == made.check
+        and need.candidates.has(made.reviewer)
+        and (shift.length == minutes_per_day or minutes_gone + need.minutes <= shift.length)
+    }
+}
+
+// Nobody is reserved twice.
+pub spec fn are_distinct(reservations: [Reservation]) -> Bool {
+  every later in 0..reservations.size {
+    every earlier in 0..later {
+      reservations[earlier].reviewer != reservations[later].reviewer
+    }
+  }
+}
+
+// These reservations are for different people, who were free and are now the only ones who aren't.
+spec fn are_drawn_from(before: Pool, after: Pool, reservations: [Reservation]) -> Bool {
+  are_distinct(reservations)
+    and (every made in reservations { before.free.has(Int(made.reviewer)) })
+    and every id: ReviewerId {
+      after.free.has(Int(id))
+        == (before.free.has(Int(id)) and every made in reservations { made.reviewer != id })
+    }
 }
