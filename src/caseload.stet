@@ -14,6 +14,8 @@ pub data OpenCase {
 }
 
 pub fn OpenCase.new(file: CaseFile, roster: Roster) -> OpenCase {
+  claim is_well_formed(result)
+
   needs = needs_of(file, roster)
   var candidates = BitSet()
   for need in needs {
@@ -38,6 +40,8 @@ pub type Caseload {
   pub readonly cases: List<OpenCase> = [],
   pub readonly longest_check: Int = 0,  // No need of any case takes more minutes.
 }
+  claim every case in @cases { is_well_formed(case) }
+
   // The oldest case is first, and no case is there twice.
   claim every later in 0..@cases.size {
     every earlier in 0..later {
@@ -80,4 +84,11 @@ pub spec fn describes(case: OpenCase, file: CaseFile, roster: Roster) -> Bool {
     and case.since == file.docket.submitted_at
     and case.holder == file.custody.holder
     and case.needs == needs_of(file, roster)
+}
+
+// Each need lacks someone, and the case's candidates include those of every need.
+pub spec fn is_well_formed(case: OpenCase) -> Bool {
+  every need in case.needs {
+    need.missing > 0 and every id in need.candidates { case.candidates.has(Int(id)) }
+  }
 }

@@ -1,8 +1,8 @@
 // Which case each reviewer is to start next, as one office sees it in one minute.
 import bitset { BitSet }
 import ./case_file { AppId }
-import ./caseload { Caseload, OpenCase }
-import ./clock { Minute, minutes_per_day }
+import ./caseload { Caseload, OpenCase, is_well_formed }
+import ./clock { Minute, Shift, minutes_per_day }
 import ./docket { CheckId }
 import ./messages { Work }
 import ./queue { Need }
@@ -41,6 +41,9 @@ pub fn Survey.reserve(self, caseload: Caseload) -> List<Reservation> {
 
   claim are_distinct(result)
 
+  // Nobody goes to a case while an older one that they could have begun is left with nobody.
+  claim every made in result { waits_its_turn(self, made, caseload.cases, result) }
+
   Caseload { cases, longest_check } = caseload
   var pool = @pool(), reservations = List<Reservation>()
   var end = @end_of_movable(pool, cases, longest_check)
@@ -51,9 +54,26 @@ pub fn Survey.reserve(self, caseload: Caseload) -> List<Reservation> {
         and any earlier in cases[..at] { is_ready_for(self, made, earlier) }
     }
 
+    invariant is_in_order(self, pool)
+    invariant every made in reservations { waits_its_turn(self, made, cases, reservations) }
+    invariant every earlier in cases[..at] {
+      (any made in reservations { made.app == earlier.app }) or has_no_use_for(self, earlier, pool)
+    }
+
     if at >= end { break }
     if not case.candidates.has_any(pool.free) { continue }
+    spec before = pool
     made = @reserve_for(edit pool, case)
+    prove every id: ReviewerId {
+      if pool.free.has(Int(id)) { before.free.has(Int(id)) }
+    }
+
+    prove every earlier in cases[..at] {
+      if has_no_use_for(self, earlier, before) { has_no_use_for(self, earlier, pool) }
+    }
+
+    prove every one in made { one.app == case.app }
+    prove if made.is_empty() { has_no_use_for(self, case, pool) } else { made[0].app == case.app }
     if not made.is_empty() { end = @end_of_movable(pool, cases[..end], longest_check) }
     reservations.append(made)
   }
@@ -95,7 +115,7 @@ fn Survey.arrival(self, office: OfficeId) -> Minute { @arrivals[Int(office)] }
 fn Survey.is_slow(self, office: OfficeId) -> Bool { @arrival(office) - @now >= slow_transit }
 
 fn Survey.pool(self) -> Pool {
-  claim is_sound(self, result)
+  claim is_sound(self, result) and is_in_order(self, result)
 
   var free = BitSet()
   for at, reviewer in @roster.reviewers {
@@ -130,6 +150,11 @@ fn Survey.reserve_for(self, edit pool: Pool, case: OpenCase) -> List<Reservation
     every made in result { is_ready_for(self, made, case) }
   }
 
+  claim pool.nearest_first == old pool.nearest_first
+  claim if result.is_empty() and is_in_order(self, old pool) and is_well_formed(case) {
+    has_no_use_for(self, case, pool)
+  }
+
   if @silent.has(case.holder) { return [] }
   at_holder = @reserve_at(edit pool, case, case.holder)
   if not at_holder.is_empty() { return at_holder }
@@ -142,6 +167,15 @@ fn Survey.reserve_at(self, edit pool: Pool, case: OpenCase, office: OfficeId) ->
   claim are_drawn_from(old pool, pool, result)
   claim if is_sound(self, old pool) {
     every one in result { is_ready_for(self, one, case) }
+  }
+
+  claim pool.nearest_first == old pool.nearest_first
+  claim if result.is_empty() and not has_work(self, case) and is_well_formed(case) {
+    every id: ReviewerId {
+      if pool.free.has(Int(id)) and @roster.reviewers.get(Int(id))?.office == office {
+        not fits(self, id, case)
+      }
+    }
   }
 
   var made = List<Reservation>()
@@ -165,6 +199,18 @@ fn Survey.reserve_at(self, edit pool: Pool, case: OpenCase, office: OfficeId) ->
 
 // Returns the other office that a case would try, if it reserved nobody where it is.
 fn Survey.destination(self, pool: Pool, case: OpenCase) -> OfficeId? {
+  claim if result is some(office) {
+    not has_work(self, case) and any id in pool.nearest_first {
+      pool.free.has(Int(id)) and @roster.office_of(id) == office and fits(self, id, case)
+    }
+  }
+
+  claim if result is none and is_in_order(self, pool) and is_well_formed(case) {
+    every id in pool.nearest_first {
+      if pool.free.has(Int(id)) and wants(self, case, id) { @roster.office_of(id) == case.holder }
+    }
+  }
+
   for id in pool.nearest_first {
     if not case.candidates.has(Int(id)) or not pool.free.has(Int(id)) { continue }
     office = @roster.office_of(id)
@@ -182,6 +228,8 @@ fn Survey.destination(self, pool: Pool, case: OpenCase) -> OfficeId? {
 
 // Being busy is no reason to use a slow line.
 fn Survey.is_passed_over(self, case: OpenCase, office: OfficeId) -> Bool {
+  claim result == is_needless(self, case, @arrival(office))
+
   @is_slow(office) and case.needs.any(need => need.candidates.any(id => {
     reviewer = @roster.reviewers[id]
     reviewer.office == case.holder
@@ -192,6 +240,11 @@ fn Survey.is_passed_over(self, case: OpenCase, office: OfficeId) -> Bool {
 }
 
 // The rest of this file states the rules, for claims to use.
+
+spec fn has_time(shift: Shift, start: Minute, minutes: Int) -> Bool {
+  shift.length == minutes_per_day
+    or (start - shift.start).floor_mod(minutes_per_day) + minutes <= shift.length
+}
 
 // The reviewer hasn't left, isn't in a silent office, and will have ended their work in time.
 spec fn is_free(survey: Survey, id: ReviewerId) -> Bool {
@@ -212,8 +265,6 @@ spec fn is_sound(survey: Survey, pool: Pool) -> Bool {
 // needs. They aren't already working on it.
 pub spec fn is_ready_for(survey: Survey, made: Reservation, case: OpenCase) -> Bool {
   reviewer = survey.roster.reviewers.get(Int(made.reviewer)) else return false
-  shift = reviewer.shift
-  minutes_gone = (made.start - shift.start).floor_mod(minutes_per_day)
   made.app == case.app
     and survey.arrivals.get(Int(reviewer.office)) == made.start
     and is_free(survey, made.reviewer)
@@ -223,7 +274,7 @@ pub spec fn is_ready_for(survey: Survey, made: Reservation, case: OpenCase) -> B
     and any need in case.needs {
       need.check == made.check
         and need.candidates.has(made.reviewer)
-        and (shift.length == minutes_per_day or minutes_gone + need.minutes <= shift.length)
+        and has_time(reviewer.shift, made.start, need.minutes)
     }
 }
 
@@ -243,5 +294,83 @@ spec fn are_drawn_from(before: Pool, after: Pool, reservations: [Reservation]) -
     and every id: ReviewerId {
       after.free.has(Int(id))
         == (before.free.has(Int(id)) and every made in reservations { made.reviewer != id })
+    }
+}
+
+spec fn has_work(survey: Survey, case: OpenCase) -> Bool {
+  any work in survey.work { work.app == case.app }
+}
+
+// The reviewer may begin one of the case's needs, and has the time from their office's arrival.
+spec fn fits(survey: Survey, id: ReviewerId, case: OpenCase) -> Bool {
+  reviewer = survey.roster.reviewers.get(Int(id)) else return false
+  arrival = survey.arrivals.get(Int(reviewer.office)) else return false
+  any need in case.needs {
+    need.candidates.has(id) and has_time(reviewer.shift, arrival, need.minutes)
+  }
+}
+
+// The line is slow, and by this arrival time one of the holder's people could begin on the case.
+spec fn is_needless(survey: Survey, case: OpenCase, arrival: Minute) -> Bool {
+  arrival - survey.now >= 30 and any need in case.needs {
+    any id in need.candidates {
+      survey.roster.reviewers.get(Int(id)) is some(reviewer)
+        and reviewer.office == case.holder
+        and not survey.away.has(id)
+        and (has_time(reviewer.shift, survey.now, need.minutes)
+          or (need.minutes <= reviewer.shift.length
+            and survey.now + (reviewer.shift.start - survey.now).floor_mod(minutes_per_day)
+              <= arrival))
+    }
+  }
+}
+
+// The case has nobody at work on it, and could have this reviewer without a needless slow line.
+spec fn wants(survey: Survey, case: OpenCase, id: ReviewerId) -> Bool {
+  reviewer = survey.roster.reviewers.get(Int(id)) else return false
+  fits(survey, id, case)
+    and not survey.silent.has(case.holder)
+    and not has_work(survey, case)
+    and (reviewer.office == case.holder or not is_needless(survey, case, arrival_of(survey, id)))
+}
+
+spec fn has_no_use_for(survey: Survey, case: OpenCase, pool: Pool) -> Bool {
+  every id: ReviewerId {
+    if pool.free.has(Int(id)) { not wants(survey, case, id) }
+  }
+}
+
+// Every older case that wants this reviewer has reserved someone.
+spec fn waits_its_turn(
+  survey: Survey,
+  made: Reservation,
+  cases: [OpenCase],
+  all: [Reservation],
+) -> Bool {
+  every at, case in cases {
+    if case.app == made.app {
+      every older in cases[..at] {
+        if wants(survey, older, made.reviewer) {
+          any other in all { other.app == older.app }
+        }
+      }
+    }
+  }
+}
+
+spec fn arrival_of(survey: Survey, id: ReviewerId) -> Minute {
+  reviewer = survey.roster.reviewers.get(Int(id)) else return 0
+  survey.arrivals.get(Int(reviewer.office)) else 0
+}
+
+spec fn is_in_order(survey: Survey, pool: Pool) -> Bool {
+  (every id: ReviewerId {
+    if pool.free.has(Int(id)) { pool.nearest_first.has(id) }
+  })
+    and every later in 0..pool.nearest_first.size {
+      every earlier in 0..later {
+        arrival_of(survey, pool.nearest_first[earlier])
+          <= arrival_of(survey, pool.nearest_first[later])
+      }
     }
 }

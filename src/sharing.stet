@@ -3,6 +3,12 @@ part of office
 
 // Passes on each of its own cases that reserves someone in another office.
 fn Office.share_cases(edit self, now: Minute) {
+  // No other case moves, and none goes to any other office.
+  claim every app, before in old @replica.files {
+    @replica.files.get(app) is some(after)
+      and is_as_planned(before.value, after.value, (old self).plan_reservations(now), @id, @roster)
+  }
+
   for reservation in @plan_reservations(now) {
     Reservation { app, reviewer, check, start } = reservation
     to = @roster.office_of(reviewer)
@@ -16,12 +22,27 @@ fn Office.share_cases(edit self, now: Minute) {
 }
 
 fn Office.plan_reservations(self, now: Minute) -> List<Reservation> {
+  // By all that the office knows, the check is unfinished and the reviewer may begin it.
+  claim every made in result {
+    @replica.files.get(made.app) is some(file)
+      and file.docket.is_open()
+      and file.docket.checks.get(Int(made.check)) is some(check)
+      and not is_finished(check, Int(made.check), valid_opinions(file.value, @roster))
+      and may_begin(file.docket, @roster, made.reviewer, made.check, file.opinions)
+      and @roster.reviewers.get(Int(made.reviewer)) is some(reviewer)
+      and reviewer.shift.has_room(made.start, check.minutes)
+      and if reviewer.office != @id { is_reported_free(self, made, reviewer.office, now) }
+  }
+
   caseload = @caseload else panic("an office that shares work keeps a caseload")
   if @queue.cases.is_empty() { return [] }
   @survey(now).reserve(caseload)
 }
 
 fn Office.survey(self, now: Minute) -> Survey {
+  claim result.roster == @roster and result.arrivals.size == @roster.offices.size
+  claim every at in 0..@roster.offices.size { is_surveyed(self, result, OfficeId(at), now) }
+
   own = @status()
   var survey = Survey {
     roster: @roster,
@@ -64,4 +85,44 @@ fn Office.has_opinion_from(self, work: Work, now: Minute) -> Bool {
         and opinion.check == work.check
         and opinion.given_at >= work.ends_at
     })
+}
+
+// The rest of this file states the rules, for claims to use.
+
+// The case stayed where it was, or it left its holder for the office of someone that it reserved.
+spec fn is_as_planned(
+  before: CaseFile,
+  after: CaseFile,
+  plan: [Reservation],
+  home: OfficeId,
+  roster: Roster,
+) -> Bool {
+  after.custody == before.custody
+    or (before.custody.holder == home and any made in plan {
+      made.app == before.app
+        and roster.reviewers.get(Int(made.reviewer))?.office == after.custody.holder
+    })
+}
+
+// The reviewer's office isn't silent. By its latest heartbeat they haven't left, and their work is
+// over or will be by the start, which is as far off as that heartbeat took.
+spec fn is_reported_free(office: Office, made: Reservation, other: OfficeId, now: Minute) -> Bool {
+  report = office.outlook.latest(other)
+  not office.replica.is_silent(:office(other), now)
+    and made.start == now + report.transit
+    and not report.status.away.has(made.reviewer)
+    and every work in report.status.work {
+      if work.reviewer == made.reviewer { work.ends_at <= max(now, made.start) }
+    }
+}
+
+// The survey leaves out nothing that could keep someone in another office from being ready.
+spec fn is_surveyed(office: Office, survey: Survey, other: OfficeId, now: Minute) -> Bool {
+  if other == office.id { return true }
+  report = office.outlook.latest(other)
+  survey.arrivals.get(Int(other)) == now + report.transit
+    and (survey.silent.has(other)
+      or (not office.replica.is_silent(:office(other), now)
+        and (every id in report.status.away { survey.away.has(id) })
+        and every work in report.status.work { work.ends_at <= now or survey.work.has(work) }))
 }
