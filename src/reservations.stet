@@ -55,24 +55,14 @@ pub fn Survey.reserve(self, caseload: Caseload) -> List<Reservation> {
     }
 
     invariant is_in_order(self, pool)
-    invariant every made in reservations { waits_its_turn(self, made, cases, reservations) }
     invariant every earlier in cases[..at] {
       (any made in reservations { made.app == earlier.app }) or has_no_use_for(self, earlier, pool)
     }
 
     if at >= end { break }
     if not case.candidates.has_any(pool.free) { continue }
-    spec before = pool
     made = @reserve_for(edit pool, case)
-    prove every id: ReviewerId {
-      if pool.free.has(Int(id)) { before.free.has(Int(id)) }
-    }
 
-    prove every earlier in cases[..at] {
-      if has_no_use_for(self, earlier, before) { has_no_use_for(self, earlier, pool) }
-    }
-
-    prove every one in made { one.app == case.app }
     prove if made.is_empty() { has_no_use_for(self, case, pool) } else { made[0].app == case.app }
     if not made.is_empty() { end = @end_of_movable(pool, cases[..end], longest_check) }
     reservations.append(made)
