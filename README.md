@@ -5,7 +5,8 @@ network, and traces each decision through its reviewers, transfers and late mess
 
     stet build
     tmp/main examples/three-offices.txt
-    tmp/main examples/three-offices.txt --seed 12     # the same day, with other delays and losses
+    tmp/main examples/three-offices.txt --seed 12          # with other delays and losses
+    tmp/main examples/three-offices.txt --share --totals   # busy offices pass work on; add it up
     tmp/main examples/three-offices.txt --app chess
 
 The last of those prints:
@@ -87,7 +88,8 @@ follow a time:
 A run takes time in proportion to the days that it simulates, and most take a second or less. Three
 things cost more: an app with hundreds of builds (seconds), messages that take days (seconds, and a
 gigabyte for 500 apps), and a backlog of thousands of cases, which all move at each change of shift
-(half a minute for 5,000).
+(half a minute or more for 5,000). With `--share` they stay put, and that run is several times
+faster.
 
 ## The rules that the nodes follow
 
@@ -103,6 +105,29 @@ When an office has been silent for 30 minutes, the next one on the roster takes 
 So two offices can both think that they hold a case. That may waste work, but can't decide it twice:
 the holder has to ask the store, which refuses if it knows of a newer build, holder or decision, and
 judges the opinions itself (src/storefront.stet, src/docket.stet).
+
+### Sharing work
+
+`--share` replaces the rule for transfers, so that a case moves just when someone can start it.
+Handing out work and takeovers stay the same (src/sharing.stet, src/reservations.stet).
+
+1. A heartbeat also says which check of which case each reviewer is working on, and when it ends.
+   That work is under way until its opinion or a newer heartbeat arrives, or its office goes silent.
+2. Another office's *arrival time* is now plus the time that its latest heartbeat took. An office's
+   own is the next minute. A reviewer is *ready* for a check if, at their office's arrival time,
+   their work will have ended and they could begin it. Nobody is ready who has left or is in a
+   silent office.
+3. Every minute, after handing out its own work, an office goes through all the open cases that it
+   knows of, oldest first, apart from those of silent offices. Each *reserves* the ready reviewers
+   that its holder would give it, for the missing opinions that aren't under way. Nobody is reserved
+   twice, and each minute starts afresh.
+4. A case that reserves nobody there, and has no work under way, reserves at one other office: of
+   those with someone for it, the one with the earliest arrival time, and then the first on the
+   roster.
+5. An office whose latest heartbeat took 30 minutes or more is passed over if one of the holder's
+   people, busy or not, could begin one of those opinions by that office's arrival time.
+6. An office transfers each of its own cases that reserved someone elsewhere. Every other case stays
+   where it is, even overnight.
 
 ## What's proved, and what's tested
 
@@ -148,6 +173,19 @@ Of an office:
 - The step that stops work on news of a case stops it exactly if the case is decided or that check
   is canceled.
 
+Of an office with `--share`, besides all of that:
+
+- Its list of open cases has every one that it knows of, oldest first, and is never out of date.
+- The step that shares work moves only the office's own cases, and each only to the office of a
+  reviewer that it reserved. Nobody is reserved twice in a minute.
+- A reviewer who's reserved may begin an unfinished check of that case, and has the time in their
+  shift from the arrival time. If they're in another office, then by the heartbeat that's on record
+  they haven't left and their work will have ended, and their office isn't taken to be silent.
+  Keeping the latest heartbeat, and telling who's silent, are only tested.
+- Nobody is reserved while an older case that they're ready for is left with nobody, unless that
+  case has work under way, is held by a silent office, or passes over their slow line. That an older
+  case gets all the people that it should, and which office it picks, are only tested.
+
 Of the end of a run:
 
 - A case counts as worth waiting for exactly if it's open, and either every check is finished and
@@ -173,20 +211,24 @@ could still have given it a missing opinion.
 - That every opinion on file comes from work that was really done, and took its full time.
 - That finished checks, builds and decisions reach the other nodes, and so that a case keeps its
   place in the queue from one office to the next.
-- When a case is transferred or taken over, that it gets decided whenever the right people can be
-  reached, and so that every run ends. On a lossy network, how long that takes is a matter of chance.
+- When a case is transferred or taken over (with `--share`, that each transfer which is due is
+  made), that it gets decided whenever the right people can be reached, and so that every run ends.
+  On a lossy network, how long that takes is a matter of chance.
 - All that the trace and the totals say.
 
 src/audit.tests runs hundreds of random scenarios, including crowded ones and ones that lose up to
-90% of their messages, past auditors that share none of the nodes' rules:
+90% of their messages, with and without `--share`, past auditors that share none of the nodes'
+rules:
 
 | File in src/ | What it checks |
 |-|-|
 | audit.tests | Each decision against the work that was really done, people's hours, and that no case is stranded |
 | office_audit.tests | Each office's choices in each minute, by the messages that had reached it |
+| sharing_audit.tests | With `--share`, that each minute's transfers are just those of a plain model |
 | store_audit.tests | All that the store does, against a plain model |
 | trace_audit.tests | Each printed line, including waiting times, grounds and the summary |
 
-The auditors check that a transfer goes to an office that has someone for the case. That it's the
-office which could start soonest is tested on fixed scenarios. test/large.sh runs 5,000 submissions
-through the built program, and test/long_case.sh times single apps with long histories.
+Without `--share`, the auditors check that a transfer goes to an office that has someone for the
+case. That it's the office which could start soonest is tested on fixed scenarios. test/large.sh
+runs 5,000 submissions through the built program, and test/long_case.sh times single apps with long
+histories.
