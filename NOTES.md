@@ -3,10 +3,10 @@
 ## Open questions
 SPEC.md is a short brief. These are the readings that were chosen where it or a ticket could mean several things.
 
-- **With `--share`, is work in a silent office still under way?** No. The ticket has it count until its opinion or a newer heartbeat comes, but from an office that stays silent neither does, and a case that was taken over by an office without the skills would never move again. That breaks rule 7, so the work stops counting while its office is silent. The price is that a check may be done twice, as after any takeover.
+- **Does a visitor remember what they did in another office?** No. An office goes only by the opinions that have reached it, since a case would otherwise be stranded behind an opinion in a silent office (rule 7). So after a takeover, someone may repeat their own check in another office. Both opinions are listed, and either can object, but they're one person's, so a second opinion still has to come from someone else. For the same reason, someone whose opinion came too late for a rejection may hear its appeal, in an office that hasn't heard of that opinion.
 
 ## Rules that must always hold
-They hold with or without `--share`, on any network.
+They hold with or without `--share`, on any network. Someone who visits other offices is one person in all of them.
 
 1. Nobody supplies both opinions on a check.
 2. Nobody hears an appeal of their own decision.
@@ -16,7 +16,9 @@ They hold with or without `--share`, on any network.
 6. A build gets one decision, and one more for each appeal, even if two offices both think that they hold the case.
 7. Every run ends, and no case is stranded: if the offices that aren't silent could finish it, it gets decided.
 8. The summary says `approved` only if nobody has finished an objection that counts for the current build.
-9. With `--share`, an office transfers a case only for a reviewer who, by all that it has heard, is ready for it and isn't reserved by an older case.
+9. With `--share`, an office transfers a case only for a reviewer who, by all that it has heard, is ready for it and isn't reserved in that shift by an older case.
+10. With `--share`, work in a silent office isn't under way. The price is that a check may be done twice, as after any takeover.
+11. Nobody works on two checks at once, or outside their hours in that office.
 
 ## Other rules
 - The current build is the last one that the store received. The store is a node that never goes silent, and only it publishes decisions.
@@ -25,22 +27,25 @@ They hold with or without `--share`, on any network.
 - A decision waits for every check, even after an objection, so that the developer learns of all the problems at once.
 - An objection carries over to a new build unless that build changes a part that its check covers.
 - An appealed check needs as many fresh opinions as it did at first. Checks that passed aren't reopened.
-- Someone whose opinion on a check came too late for the rejection doesn't hear that check's appeal either.
+- Someone whose opinion on a check came too late for the rejection doesn't hear that check's appeal either, in an office that knows of the opinion.
 - A rejection on appeal can be appealed again, and the earlier reviewers of that check stay barred. A build that changes what the check covers makes it a fresh review, which anyone qualified may do, even the objector.
 - If an objection carries over to a new build and is rejected again, someone whose pass counted only in the first rejection may hear the appeal of the second.
 - An objection that arrives after an approval doesn't reopen the case. The trace shows it as late, and it counts against the next build, unless that build cancels it.
-- An app is disputed if it's approved when the run ends, and someone has finished an objection that no build has canceled and no appeal has set aside, whether or not it has reached the store. The summary says `disputed`, and the trace ends with those objections, in the checklist's order, then by time, then in the order that the reviewers were declared. It's still approved, and can't be appealed.
+- An app is disputed if it's approved when the run ends, and someone has finished an objection that no build has canceled and no appeal has set aside, whether or not it has reached the store. The summary says `disputed`, and the trace ends with those objections, in the checklist's order, then by time, then in the order of the `reviewer` lines, even for a visitor. It's still approved, and can't be appealed.
 - An appeal of a case that's open or approved is refused, and isn't kept for later.
 - New builds and appeals keep the original waiting time too. Cases submitted in the same minute go in the order that their apps were declared.
-- A reviewer has one shift, every day, and only starts a check that fits in what's left of it. An interrupted check starts again from the beginning.
+- A reviewer has one daily shift in their own office, and one in each that they visit. They only start a check that fits in what's left of one shift, even if the next begins at once. An interrupted check starts again from the beginning.
+- For handing out work and for transfers, each shift is like a reviewer who was declared on its line. So with `--share`, two cases may reserve one person, in different shifts.
+- `leave`, `return` and `objection ... by` apply in all of a person's offices. But an office that has seen someone leave takes them to be at work in another, until that one's heartbeat says otherwise.
+- A `visitor` line that both overlaps a shift and repeats an office is refused for the overlap. Hours such as `09:00-09:00` go around the clock, and so overlap every shift.
 - A reviewer finishes a check even if the case has been taken from their office, unless the office hears that it's canceled or decided.
 - Without `--share`, a case moves for skills, shifts, departures and silence, but not because its office is busy. With it, a case moves just when someone elsewhere can start it, and otherwise stays where it is, even overnight.
-- With `--share`, someone who is working on a check isn't ready for its second opinion.
-- With `--share`, work that another office reported stays under way past its end, and even if a build has canceled it, until that reviewer's opinion on the check or a newer heartbeat arrives.
+- With `--share`, someone who is working on a check isn't ready for its second opinion, in any office.
+- With `--share`, work that another office reported stays under way past its end, and even if a build has canceled it, until that reviewer's opinion on the check or a newer heartbeat arrives, or the office goes silent.
 - With `--share`, a slow line is passed over if one of the holder's people who hasn't left could begin in any minute from this one to the arrival time. An office that has sent no heartbeat yet is taken to be a minute away.
 - An office takes over cases only while it can hear the store. A silent office loses none of what it knew.
 - The trace calls an opinion late if it takes 30 minutes to reach the store, or arrives after it was canceled or the case was decided. News of a build is late after 30 minutes. A transfer is late if the office that it reaches knows that the case is decided, or that another move stands.
-- An open case's trace says what the store lacks, and why each person hasn't supplied it. An opinion that's stuck in a silent office is named as such.
+- An open case's trace says what the store lacks, and why each person hasn't supplied it, with a reason for each shift in the order declared. An opinion that's stuck in a silent office is named as such, for the shift in which it was given.
 - A scenario is refused if an app has no checks or is never submitted, or if a build changes a part that no check covers, which is probably a misspelling.
 - A run ends once the timeline is over and nobody has worked for two days, plus eight times the slowest message's delay. If offices that aren't silent could then still get a missing opinion to the store, or get a finished case closed, it goes on for that long again, as often as it takes.
 - `--app` only picks what's printed. The other apps still compete for reviewers, and `--totals` covers them all.
