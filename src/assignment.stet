@@ -1,14 +1,14 @@
 // How an office chooses who works on what.
 part of office
 
-fn Office.is_idle(self, id: ReviewerId, now: Minute) -> Bool {
-  @can_start_now(id, 1, now) and not @tasks.any(task => task.reviewer == id)
+fn Office.is_idle(self, id: PostId, now: Minute) -> Bool {
+  @can_start_now(id, 1, now) and not @tasks.any(task => task.post == id)
 }
 
 // Returns whether this is one of the office's own people, at work and with that much time left.
-fn Office.can_start_now(self, id: ReviewerId, minutes: Int, now: Minute) -> Bool {
-  reviewer = @roster.reviewers[id]
-  reviewer.office == @id and reviewer.shift.has_room(now, minutes) and not @away.has(id)
+fn Office.can_start_now(self, id: PostId, minutes: Int, now: Minute) -> Bool {
+  post = @roster.posts[id]
+  post.office == @id and post.shift.has_room(now, minutes) and not @away.has(id)
 }
 
 fn Office.assign_work(edit self, now: Minute) {
@@ -16,7 +16,7 @@ fn Office.assign_work(edit self, now: Minute) {
 
   plan = @plan_work(now)
   for task in plan {
-    @record(now, task.app, :started(task.reviewer, task.check, task.build))
+    @record(now, task.app, :started(task.post, task.check, task.build))
   }
 
   @tasks.extend(plan)
@@ -25,7 +25,7 @@ fn Office.assign_work(edit self, now: Minute) {
 // Goes through the queue in order, so the case that has waited longest gets the first pick.
 fn Office.plan_work(self, now: Minute) -> List<Task> {
   claim every task in result {
-    is_free(self, task.reviewer, now)
+    is_free(self, task.post, now)
       and any waiting in @queue.cases { is_for(self, task, waiting, now) }
   }
 
@@ -38,21 +38,21 @@ fn Office.plan_work(self, now: Minute) -> List<Task> {
       and file.docket.is_open()
       and file.docket.checks.get(Int(task.check)) is some(check)
       and not is_finished(check, Int(task.check), valid_opinions(file.value, @roster))
-      and may_begin(file.docket, @roster, task.reviewer, task.check, file.opinions)
+      and is_candidate(file.value, @roster, task.post, task.check)
   }
 
   if @queue.cases.is_empty() { return [] }
-  var plan = List<Task>(), idle = @roster.reviewer_ids().filter(id => @is_idle(id, now))
+  var plan = List<Task>(), idle = @roster.post_ids().filter(id => @is_idle(id, now))
   for at, waiting in @queue.cases {
     invariant every id in idle { is_free(self, id, now) }
-    invariant every id: ReviewerId {
+    invariant every id: PostId {
       if is_free(self, id, now) {
-        idle.has(id) or any task in plan { task.reviewer == id }
+        idle.has(id) or any task in plan { task.post == id }
       }
     }
 
     invariant every task in plan {
-      is_free(self, task.reviewer, now)
+      is_free(self, task.post, now)
         and any earlier in @queue.cases[..at] { is_for(self, task, earlier, now) }
     }
 
@@ -70,12 +70,7 @@ fn Office.plan_work(self, now: Minute) -> List<Task> {
 }
 
 // Takes people off the idle list for each of a case's needs, and returns their tasks.
-fn Office.staff_case(
-  self,
-  edit idle: List<ReviewerId>,
-  waiting: Waiting,
-  now: Minute,
-) -> List<Task> {
+fn Office.staff_case(self, edit idle: List<PostId>, waiting: Waiting, now: Minute) -> List<Task> {
   claim are_taken_from(old idle, idle, result)
   claim every task in result { is_for(self, task, waiting, now) }
   claim every need in waiting.needs { is_staffed(self, waiting.app, need, result, idle, now) }
@@ -88,7 +83,7 @@ fn Office.staff_case(
 
 fn Office.staff_need(
   self,
-  edit idle: List<ReviewerId>,
+  edit idle: List<PostId>,
   app: AppId,
   need: Need,
   now: Minute,
@@ -115,39 +110,39 @@ fn Office.staff_need(
   tasks
 }
 
-fn Office.new_task(self, reviewer: ReviewerId, app: AppId, need: Need, now: Minute) -> Task {
-  claim result.reviewer == reviewer and result.app == app and result.check == need.check
+fn Office.new_task(self, post: PostId, app: AppId, need: Need, now: Minute) -> Task {
+  claim result.post == post and result.app == app and result.check == need.check
 
   // Its opinion will be judged by the builds and appeals that came after this version.
   claim @replica.files.get(app) is some(file) and result.version == file.docket.entries.size
 
   file = @replica.file(app)
-  if not file.docket.may_review(@roster, reviewer, need.check, file.opinions) {
+  if not file.docket.may_review(@roster, @roster.reviewer_of(post), need.check, file.opinions) {
     panic("the queue is brought up to date whenever a file changes")
   }
 
   version = file.docket.version()
   build = file.docket.build_at(version)
-  Task { reviewer, app, check: need.check, version, build, ends_at: now + need.minutes }
+  Task { post, app, check: need.check, version, build, ends_at: now + need.minutes }
 }
 
 // The rest of this file states the rules, for claims to use.
 
 // The reviewer is one of the office's own, hasn't left, and has that much of their shift to go.
-spec fn has_time(office: Office, id: ReviewerId, minutes: Int, now: Minute) -> Bool {
-  reviewer = office.roster.reviewers.get(Int(id)) else return false
-  shift = reviewer.shift
+spec fn has_time(office: Office, id: PostId, minutes: Int, now: Minute) -> Bool {
+  post = office.roster.posts.get(Int(id)) else return false
+  shift = post.shift
   minutes_gone = (now - shift.start).floor_mod(minutes_per_day)
-  reviewer.office == office.id
+  post.office == office.id
     and not office.away.has(id)
     and (shift.length == minutes_per_day or minutes_gone + minutes <= shift.length)
 }
 
-spec fn is_free(office: Office, id: ReviewerId, now: Minute) -> Bool {
-  has_time(office, id, 1, now) and every task in office.tasks { task.reviewer != id }
+spec fn is_free(office: Office, id: PostId, now: Minute) -> Bool {
+  has_time(office, id, 1, now) and every task in office.tasks { task.post != id }
 }
 
-spec fn fits(office: Office, id: ReviewerId, need: Need, now: Minute) -> Bool {
+spec fn fits(office: Office, id: PostId, need: Need, now: Minute) -> Bool {
   need.candidates.has(id) and has_time(office, id, need.minutes, now)
 }
 
@@ -157,7 +152,7 @@ spec fn meets(office: Office, task: Task, app: AppId, need: Need, now: Minute) -
   task.app == app
     and task.check == need.check
     and task.version == file.docket.entries.size
-    and fits(office, task.reviewer, need, now)
+    and fits(office, task.post, need, now)
 }
 
 spec fn is_for(office: Office, task: Task, waiting: Waiting, now: Minute) -> Bool {
@@ -184,13 +179,11 @@ spec fn is_behind(office: Office, app: AppId, waiting: Waiting) -> Bool {
 // begun it has been given a case that has waited at least as long.
 spec fn has_its_turn(office: Office, waiting: Waiting, plan: [Task], now: Minute) -> Bool {
   every need in waiting.needs {
-    every id: ReviewerId {
+    every id: PostId {
       if is_short(office, waiting.app, need, plan)
           and is_free(office, id, now)
           and fits(office, id, need, now) {
-        any task in plan {
-          task.reviewer == id and not is_behind(office, task.app, waiting)
-        }
+        any task in plan { task.post == id and not is_behind(office, task.app, waiting) }
       }
     }
   }
@@ -202,17 +195,17 @@ spec fn is_staffed(
   app: AppId,
   need: Need,
   new: [Task],
-  idle: [ReviewerId],
+  idle: [PostId],
   now: Minute,
 ) -> Bool {
   not is_short(office, app, need, new) or every id in idle { not fits(office, id, need, now) }
 }
 
 // Those who were idle before are the ones who still are, and the ones who have these tasks.
-spec fn are_taken_from(before: [ReviewerId], after: [ReviewerId], tasks: [Task]) -> Bool {
+spec fn are_taken_from(before: [PostId], after: [PostId], tasks: [Task]) -> Bool {
   (every id in after { before.has(id) })
-    and (every task in tasks { before.has(task.reviewer) })
+    and (every task in tasks { before.has(task.post) })
     and every id in before {
-      after.has(id) or any task in tasks { task.reviewer == id }
+      after.has(id) or any task in tasks { task.post == id }
     }
 }

@@ -13,12 +13,12 @@ import ./random_scenarios {
 import ./report { report }
 import ./scenario { App, Cue, Scenario }
 import ./simulation
-import ./staff { Check, Reviewer, ReviewerId }
+import ./staff { Check, Post, Reviewer, ReviewerId }
 import ./store_audit { StoreAuditor }
 import ./trace_audit { audit_report }
-import ./views { View, ends_cut_off, ends_silent, is_away }
+import ./views { View, ends_silent, is_away }
 
-data Work { reviewer: ReviewerId, check: CheckId, build: Int, began: Minute }
+data Work { post: Post, check: CheckId, build: Int, began: Minute }
 data Appeal { at: Minute, build: Int, rejection: Decision }
 
 type Auditor {
@@ -61,10 +61,12 @@ fn Auditor.observe(edit self, event: Event) {
       @appeals.push(Appeal { at: event.at, build: @changes.size + 1, rejection })
     }
     :appeal_refused => expect @standing?.is_approved != false
-    :started(reviewer, check, build) =>
-      @begun.push(Work { reviewer, check, build, began: event.at })
+    :started(id, check, build) =>
+      @begun.push(Work { post: @scenario.roster.posts[id], check, build, began: event.at })
     :finished(opinion) => {
-      work = @begun.last_where(work => work.reviewer == opinion.reviewer) else panic("never begun")
+      work = @begun.last_where(
+        work => (work.post.reviewer, work.post.office) == (opinion.reviewer, opinion.office)
+      ) else panic("never begun")
       expect work.check == opinion.check and event.at == work.began + @check(work.check).minutes
       @finished.push((work, opinion))
     }
@@ -80,12 +82,12 @@ fn Auditor.observe(edit self, event: Event) {
 fn Auditor.audit_decision(self, decision: Decision) {
   for opinion in decision.opinions {
     (work, _) = @finished.first_where(((_, given)) => given == opinion) else panic("never given")
-    expect opinion.verdict == @app.verdict(work.check, work.reviewer, work.build)
-    expect can_do(@scenario.roster.reviewers[work.reviewer], @check(work.check))
+    expect opinion.verdict == @app.verdict(work.check, work.post.reviewer, work.build)
+    expect can_do(@scenario.roster.reviewers[work.post.reviewer], @check(work.check))
     expect @is_unchanged_since(work.build, work.check)
     for appeal in @appeals_of(work.check) {
       expect work.began > appeal.at
-      expect appeal.rejection.opinions.all(given => given.reviewer != work.reviewer)
+      expect appeal.rejection.opinions.all(given => given.reviewer != work.post.reviewer)
     }
   }
 
@@ -107,14 +109,16 @@ fn opinions_needed(check: Check) -> Int {
 fn Auditor.has_enough_staff(self) -> Bool {
   roster = @scenario.roster
   every at, check in @app.checks {
-    roster.reviewer_ids().count(id => {
-      can_do(roster.reviewers[id], check)
-        and not ends_cut_off(@scenario, id)
-        and not is_away(@scenario, id, Int.max_value())
-        and roster.reviewers[id].shift.length >= check.minutes
+    able = roster.posts.filter(post => {
+      can_do(roster.reviewers[post.reviewer], check)
+        and not ends_silent(@scenario, post.office)
+        and not is_away(@scenario, post.reviewer, Int.max_value())
+        and post.shift.length >= check.minutes
         and (@appeals_of(CheckId(at)).is_empty()
-          or @finished.all(((work, _)) => work.reviewer != id))
-    }) >= opinions_needed(check)
+          or @finished.all(((work, _)) => work.post.reviewer != post.reviewer))
+    })
+
+    Set.of(able.map(post => post.reviewer)).size >= opinions_needed(check)
   }
 }
 
@@ -122,18 +126,21 @@ fn Auditor.has_enough_staff(self) -> Bool {
 fn audit_hours(scenario: Scenario, events: [Event]) {
   var busy_until = Map<ReviewerId, Minute>()
   for event in events {
-    if event.what is :stopped(id, _, _) { busy_until[id] = event.at }
-    :started(id, check, _) = event.what else continue
-    expect (busy_until.get(id) else 0) <= event.at
-    end = event.at + scenario.app(event.app).checks[Int(check)].minutes
-    busy_until[id] = end
+    if event.what is :stopped(id, _, _) {
+      busy_until[scenario.roster.posts[id].reviewer] = event.at
+    }
 
-    shift = scenario.roster.reviewers[id].shift
+    :started(id, check, _) = event.what else continue
+    Post { reviewer, shift, .. } = scenario.roster.posts[id]
+    expect (busy_until.get(reviewer) else 0) <= event.at
+    end = event.at + scenario.app(event.app).checks[Int(check)].minutes
+    busy_until[reviewer] = end
+
     expect every time in event.at..end {
       (time - shift.start).floor_mod(minutes_per_day) < shift.length
     }
 
-    expect not is_away(scenario, id, event.at)
+    expect not is_away(scenario, reviewer, event.at)
   }
 }
 
@@ -167,11 +174,12 @@ fn audit_open_case(scenario: Scenario, view: View) {
     expect scenario.roster.office_ids().all(id => ends_silent(scenario, id))
   }
 
-  for id in scenario.roster.reviewer_ids() {
-    if ends_cut_off(scenario, id) or is_away(scenario, id, Int.max_value()) { continue }
+  for post in scenario.roster.posts {
+    if ends_silent(scenario, post.office) { continue }
+    if is_away(scenario, post.reviewer, Int.max_value()) { continue }
     for check in unfinished {
-      expect not view.may_begin(id, check)
-        or scenario.roster.reviewers[id].shift.length < view.checks[Int(check)].minutes
+      expect not view.may_begin(post.reviewer, check)
+        or post.shift.length < view.checks[Int(check)].minutes
     }
   }
 }
@@ -187,7 +195,7 @@ fn audit(scenario: Scenario) {
     file = outcome.files[at]
     expect events[0].what is :submitted(_) and file.docket.submitted_at == events[0].at
     expect auditor.finished.all(
-      ((_, opinion)) => file.opinions.has(opinion) or ends_cut_off(scenario, opinion.reviewer)
+      ((_, opinion)) => file.opinions.has(opinion) or ends_silent(scenario, opinion.office)
     )
     if auditor.has_enough_staff() { expect auditor.standing is not none }
     expect report(scenario, outcome, [AppId(at)]).contains("still OPEN")

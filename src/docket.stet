@@ -1,7 +1,7 @@
 // An app's official record, and the rules that say which opinions count and what they add up to.
 // Only the store adds to a docket. The offices hold copies, which may be behind.
 import ./clock { Minute }
-import ./staff { Check, ReviewerId, Roster }
+import ./staff { Check, OfficeId, ReviewerId, Roster }
 
 pub type CheckId = index of Docket.checks
 pub type Verdict = pass | objection
@@ -10,6 +10,7 @@ pub type Verdict = pass | objection
 pub data Opinion {
   check: CheckId,
   reviewer: ReviewerId,
+  office: OfficeId,  // Where the work was done, which has no bearing on whether it counts.
   verdict: Verdict,
   version: Size,  // The docket's version when the work began, which says what build was examined.
   given_at: Minute = 0,
@@ -121,10 +122,9 @@ pub fn Docket.may_review(
 ) -> Bool {
   // Whatever they find will count, and it won't be their second opinion that does.
   claim if result {
-    is_valid(self, roster, Opinion { check: id, reviewer, verdict: :pass, version: @entries.size })
-      and every given in opinions {
-        if given.check == id and given.reviewer == reviewer { not is_valid(self, roster, given) }
-      }
+    would_be_valid(self, roster, reviewer, id) and every given in opinions {
+      if given.check == id and given.reviewer == reviewer { not is_valid(self, roster, given) }
+    }
   }
 
   // And nobody is turned away without a reason.
@@ -297,6 +297,17 @@ pub spec fn is_wanted(docket: Docket, id: CheckId, version: Size) -> Bool {
     }
 }
 
+// An opinion that the reviewer began now would be valid. It makes no difference in which office.
+spec fn would_be_valid(docket: Docket, roster: Roster, reviewer: ReviewerId, id: CheckId) -> Bool {
+  is_valid(docket, roster, Opinion {
+    check: id,
+    reviewer,
+    office: OfficeId(0),
+    verdict: :pass,
+    version: docket.entries.size,
+  })
+}
+
 // An opinion that the reviewer began now would be valid, and a build has changed the check's parts
 // since any that they gave before.
 pub spec fn may_begin(
@@ -307,18 +318,12 @@ pub spec fn may_begin(
   opinions: [Opinion],
 ) -> Bool {
   check = docket.checks.get(Int(id)) else return false
-  is_valid(docket, roster, Opinion {
-    check: id,
-    reviewer,
-    verdict: :pass,
-    version: docket.entries.size,
-  })
-    and every given in opinions {
-      if given.check == id and given.reviewer == reviewer {
-        given.version <= docket.entries.size
-          and not is_untouched(check, docket.entries[given.version..])
-      }
+  would_be_valid(docket, roster, reviewer, id) and every given in opinions {
+    if given.check == id and given.reviewer == reviewer {
+      given.version <= docket.entries.size
+        and not is_untouched(check, docket.entries[given.version..])
     }
+  }
 }
 
 // The check at this position has an opinion, and if it needs two, they're from different people.

@@ -2,7 +2,7 @@
 import ./case_file { AppId, Custody }
 import ./clock { Minute }
 import ./docket { CheckId, Decision, Opinion }
-import ./staff { OfficeId, ReviewerId }
+import ./staff { OfficeId, PostId }
 
 pub data Event { at: Minute, app: AppId, what: Happening }
 
@@ -11,8 +11,8 @@ pub type Happening =
   | uploaded(build: Int, changed: List<Text>, canceled: List<Opinion>)
   | appealed(against: Decision)
   | appeal_refused
-  | started(reviewer: ReviewerId, check: CheckId, build: Int)
-  | stopped(reviewer: ReviewerId, check: CheckId, reason: Interruption)
+  | started(post: PostId, check: CheckId, build: Int)
+  | stopped(post: PostId, check: CheckId, reason: Interruption)
   | finished(Opinion)
   | handed_over(from: OfficeId, to: OfficeId, check: CheckId, start: Minute)
   | received(by: OfficeId, finished: List<Opinion>)

@@ -1,7 +1,7 @@
 // A small staff and checklist for the tests of single modules.
 import ./case_file { AppId, CaseFile }
 import ./docket { CheckId, Docket, Opinion, Verdict }
-import ./staff { Check, OfficeId, Reviewer, ReviewerId, Roster }
+import ./staff { Check, OfficeId, Post, PostId, Reviewer, ReviewerId, Roster }
 
 pub const lisbon = OfficeId(0)
 pub const tokyo = OfficeId(1)
@@ -12,22 +12,34 @@ pub const ken = ReviewerId(2)
 pub const mei = ReviewerId(3)
 pub const sho = ReviewerId(4)  // The only one who doesn't speak English.
 
+pub const ana_post = PostId(0)
+pub const rui_post = PostId(1)
+pub const ken_post = PostId(2)
+pub const mei_post = PostId(3)
+
 pub const privacy = CheckId(0)  // It needs two opinions, and covers the part "sdk".
 pub const wording = CheckId(1)  // It needs one, and covers "ui" and "text".
 
-fn reviewer(name: Str, office: OfficeId, language: Str) -> Reviewer {
-  Reviewer { name, office, languages: [language], specialties: ["privacy", "content"] }
+fn reviewer(name: Str, language: Str) -> Reviewer {
+  Reviewer { name, languages: [language], specialties: ["privacy", "content"] }
 }
 
 pub fn roster() -> Roster {
   Roster {
     offices: ["lisbon", "tokyo"],
     reviewers: [
-      reviewer("ana", lisbon, "en"),
-      reviewer("rui", lisbon, "en"),
-      reviewer("ken", tokyo, "en"),
-      reviewer("mei", tokyo, "en"),
-      reviewer("sho", tokyo, "ja"),
+      reviewer("ana", "en"),
+      reviewer("rui", "en"),
+      reviewer("ken", "en"),
+      reviewer("mei", "en"),
+      reviewer("sho", "ja"),
+    ],
+    posts: [
+      Post { reviewer: ana, office: lisbon },
+      Post { reviewer: rui, office: lisbon },
+      Post { reviewer: ken, office: tokyo },
+      Post { reviewer: mei, office: tokyo },
+      Post { reviewer: sho, office: tokyo },
     ],
   }
 }
@@ -64,7 +76,8 @@ pub fn opinion(
   verdict: Verdict = :pass,
   version: Size = 0,
 ) -> Opinion {
-  Opinion { check, reviewer, verdict, version }
+  office = roster().posts[Int(reviewer)].office
+  Opinion { check, reviewer, office, verdict, version }
 }
 
 // Opinions that finish the checklist for the first build.

@@ -2,15 +2,15 @@
 import ./case_file { AppId, CaseFile }
 import ./clock { Minute }
 import ./docket { CheckId }
-import ./staff { OfficeId, ReviewerId }
+import ./staff { OfficeId, PostId }
 
 pub type Node = store | office(OfficeId)
 
 // A check that someone is working on.
-pub data Work { reviewer: ReviewerId, app: AppId, check: CheckId, ends_at: Minute }
+pub data Work { post: PostId, app: AppId, check: CheckId, ends_at: Minute }
 
 // Which of a node's people have left, and if the offices share work, what the others are doing.
-pub data Status { away: List<ReviewerId> = [], work: List<Work> = [] }
+pub data Status { away: List<PostId> = [], work: List<Work> = [] }
 
 pub type Message =
   | heartbeat(Frozen<Status>)             // The sender is alive.

@@ -3,20 +3,20 @@
 import ./case_file { AppId, CaseFile, Custody }
 import ./caseload { Caseload, describes }
 import ./clock { Minute, minutes_per_day }
-import ./docket { CheckId, Opinion, Verdict, is_finished, is_wanted, may_begin }
+import ./docket { CheckId, Opinion, Verdict, is_finished, is_wanted }
 import ./events { Event, Happening, Interruption }
 import ./messages { Envelope, Status, Work }
 import ./outlook { Outlook, soonest_opening }
-import ./queue { Need, Queue, Waiting, needs_of, valid_opinions }
+import ./queue { Need, Queue, Waiting, is_candidate, needs_of, valid_opinions }
 import ./replica { Replica, is_heartbeat_due }
 import ./reservations { Reservation, Survey }
-import ./staff { OfficeId, ReviewerId, Roster }
+import ./staff { OfficeId, PostId, Roster }
 
 part assignment, sharing
 
 // An opinion that someone is working on.
 pub data Task {
-  reviewer: ReviewerId,
+  post: PostId,
   app: AppId,
   check: CheckId,
   version: Size,
@@ -30,7 +30,7 @@ pub type Office {
   replica: Replica,
   queue: Queue = Queue(),
   pub readonly tasks: List<Task> = [],
-  pub readonly away: List<ReviewerId> = [],
+  pub readonly away: List<PostId> = [],
   held_elsewhere: Set<AppId> = Set(),  // The open cases that aren't in the queue.
   caseload: Caseload?,                 // Only an office that shares work keeps one.
   outlook: Outlook,
@@ -98,16 +98,17 @@ pub fn Office.new(id: OfficeId, roster: Roster, is_sharing: Bool = false) -> Off
 // Records the opinions that are due. `verdict_of` stands for what a reviewer finds.
 pub fn Office.finish_work(edit self, now: Minute, verdict_of: fn(Task) -> Verdict) {
   claim every task in old @tasks {
-    if task.ends_at <= now { is_on_file(@replica, task, verdict_of(task)) }
+    if task.ends_at <= now { is_on_file(self, task, verdict_of(task)) }
   }
 
   due = @take_tasks(task => task.ends_at <= now)
   for at, task in due {
-    invariant every done in due[..at] { is_on_file(@replica, done, verdict_of(done)) }
+    invariant every done in due[..at] { is_on_file(self, done, verdict_of(done)) }
 
     opinion = Opinion {
       check: task.check,
-      reviewer: task.reviewer,
+      reviewer: @roster.reviewer_of(task.post),
+      office: @id,
       verdict: verdict_of(task),
       version: task.version,
       given_at: now,
@@ -127,24 +128,23 @@ pub fn Office.finish_work(edit self, now: Minute, verdict_of: fn(Task) -> Verdic
 }
 
 // The case has this verdict for the task, dated from the version at which the work began.
-spec fn is_on_file(replica: Replica, task: Task, verdict: Verdict) -> Bool {
-  replica.files.get(task.app) is some(file) and any opinion in file.opinions {
+spec fn is_on_file(office: Office, task: Task, verdict: Verdict) -> Bool {
+  office.replica.files.get(task.app) is some(file) and any opinion in file.opinions {
     opinion.check == task.check
-      and opinion.reviewer == task.reviewer
+      and office.roster.posts.get(Int(task.post))?.reviewer == opinion.reviewer
+      and opinion.office == office.id
       and opinion.verdict == verdict
       and opinion.version == task.version
   }
 }
 
 // What the reviewer was doing goes back to the queue, for someone else to do from the start.
-pub fn Office.reviewer_leaves(edit self, reviewer: ReviewerId, now: Minute) {
-  @away.push_unique(reviewer)
-  @interrupt(now, :left, task => task.reviewer == reviewer)
+pub fn Office.reviewer_leaves(edit self, post: PostId, now: Minute) {
+  @away.push_unique(post)
+  @interrupt(now, :left, task => task.post == post)
 }
 
-pub fn Office.reviewer_returns(edit self, reviewer: ReviewerId) {
-  @away.retain(other => other != reviewer)
-}
+pub fn Office.reviewer_returns(edit self, post: PostId) { @away.retain(other => other != post) }
 
 pub fn Office.receive(edit self, envelope: Envelope, now: Minute) {
   // A case that's new here arrives as it was sent, with its original waiting time.
@@ -200,7 +200,7 @@ pub fn Office.take_events(edit self) -> List<Event> { replace(edit @events, []) 
 fn Office.status(self) -> Status {
   if @caseload is none { return Status { away: @away } }
   work = @tasks.map(task => Work {
-    reviewer: task.reviewer,
+    post: task.post,
     app: task.app,
     check: task.check,
     ends_at: task.ends_at,
@@ -257,7 +257,7 @@ fn Office.take_tasks(edit self, is_chosen: fn(Task) -> Bool) -> List<Task> {
 
 fn Office.interrupt(edit self, now: Minute, reason: Interruption, is_chosen: fn(Task) -> Bool) {
   for task in @take_tasks(is_chosen) {
-    @record(now, task.app, :stopped(task.reviewer, task.check, reason))
+    @record(now, task.app, :stopped(task.post, task.check, reason))
   }
 }
 
@@ -307,17 +307,17 @@ fn Office.hand_over_cases(edit self, now: Minute) {
 
 // Returns when a reviewer in any office could begin work, as far as this office can tell. Being
 // busy doesn't count, since an office's backlog is its queue's business.
-fn Office.earliest_start(self, id: ReviewerId, minutes: Int, now: Minute) -> Minute? {
-  reviewer = @roster.reviewers[id]
-  if reviewer.office == @id {
-    return if @away.has(id) { none } else { reviewer.shift.next_start(now, minutes) }
+fn Office.earliest_start(self, id: PostId, minutes: Int, now: Minute) -> Minute? {
+  post = @roster.posts[id]
+  if post.office == @id {
+    return if @away.has(id) { none } else { post.shift.next_start(now, minutes) }
   }
 
-  report = @outlook.latest(reviewer.office)
-  if report.status.away.has(id) or @replica.is_silent(:office(reviewer.office), now) { return none }
+  report = @outlook.latest(post.office)
+  if report.status.away.has(id) or @replica.is_silent(:office(post.office), now) { return none }
 
   // Without the transit time, a case could keep arriving just too late for a shift, forever.
-  reviewer.shift.next_start(now + report.transit, minutes)
+  post.shift.next_start(now + report.transit, minutes)
 }
 
 // Returns the lost offices whose cases fall to this one. Those go to the next office on the roster

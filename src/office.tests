@@ -1,6 +1,9 @@
 import ./case_file { CaseFile }
 import ./clock { Shift }
-import ./fixtures { ana, ken, lisbon, new_file, opinion, privacy, roster, rui, tokyo, wording }
+import ./fixtures {
+  ana, ana_post, ken, ken_post, lisbon, new_file, opinion, privacy, roster, rui, rui_post, tokyo,
+  wording,
+}
 import ./messages { Message }
 
 fn Office.hear(edit self, file: CaseFile, now: Minute) {
@@ -23,7 +26,7 @@ fn busy_office() -> Office {
   var office = Office(lisbon, roster())
   office.hear(new_file(), 0)
   _ = office.run(0)
-  expect office.happenings() == [:started(ana, privacy, 1), :started(rui, privacy, 1)]
+  expect office.happenings() == [:started(ana_post, privacy, 1), :started(rui_post, privacy, 1)]
   office
 }
 
@@ -62,10 +65,13 @@ test "a check goes to a colleague when its reviewer leaves" {
   for reviewer in [ana, rui] { file.add_opinion(opinion(reviewer, privacy)) }
   office.hear(file, 0)
   _ = office.run(0)
-  office.reviewer_leaves(ana, 5)
+  office.reviewer_leaves(ana_post, 5)
   _ = office.run(5)
-  expect office.happenings()
-    == [:started(ana, wording, 1), :stopped(ana, wording, :left), :started(rui, wording, 1)]
+  expect office.happenings() == [
+    :started(ana_post, wording, 1),
+    :stopped(ana_post, wording, :left),
+    :started(rui_post, wording, 1),
+  ]
   expect office.tasks[0].ends_at == 15
 }
 
@@ -79,20 +85,20 @@ test "a build stops work only if it changes what's being examined" {
   _ = office.run(6)
   expect office.happenings() == [
     :heard_of_build(lisbon, 3),
-    :stopped(ana, privacy, :canceled),
-    :stopped(rui, privacy, :canceled),
-    :started(ana, privacy, 3),
-    :started(rui, privacy, 3),
+    :stopped(ana_post, privacy, :canceled),
+    :stopped(rui_post, privacy, :canceled),
+    :started(ana_post, privacy, 3),
+    :started(rui_post, privacy, 3),
   ]
 }
 
 test "nobody begins what they can't finish in their shift" {
   var staff = roster()
-  staff.reviewers[ana].shift = Shift { start: 0, length: 29 }
+  staff.posts[ana_post].shift = Shift { start: 0, length: 29 }
   var office = Office(lisbon, staff)
   office.hear(new_file(), 0)
   _ = office.run(0)
-  expect office.happenings() == [:started(rui, privacy, 1), :started(ana, wording, 1)]
+  expect office.happenings() == [:started(rui_post, privacy, 1), :started(ana_post, wording, 1)]
 }
 
 test "an office that no longer hears the store takes nothing, even from one that it knew was lost" {
@@ -126,9 +132,9 @@ test "a heartbeat tells of the work in hand, including what has just begun, if w
   is_sharing = each(false, true)
   var office = Office(lisbon, roster(), is_sharing)
   office.hear(new_file(), 5)
-  office.reviewer_leaves(ana, 5)
-  work: List<Work> = [Work { reviewer: rui, app: AppId(0), check: privacy, ends_at: 35 }]
-  status = Status { away: [ana], work: if is_sharing { work } else { [] } }
+  office.reviewer_leaves(ana_post, 5)
+  work: List<Work> = [Work { post: rui_post, app: AppId(0), check: privacy, ends_at: 35 }]
+  status = Status { away: [ana_post], work: if is_sharing { work } else { [] } }
   expect office.step(5).has(Envelope {
     from: :office(lisbon),
     to: :office(tokyo),
@@ -139,7 +145,7 @@ test "a heartbeat tells of the work in hand, including what has just begun, if w
 
 test "reported work is under way until its own opinion or a newer heartbeat comes" {
   var office = Office(lisbon, roster(), is_sharing: true), file = new_file()
-  work = Work { reviewer: ken, app: file.app, check: wording, ends_at: 20 }
+  work = Work { post: ken_post, app: file.app, check: wording, ends_at: 20 }
   office.outlook.note_heartbeat(tokyo, 15, Frozen.of(Status { work: [work] }), 16)
   file.add_opinion(Opinion { ..opinion(ken, wording), given_at: 10 })
   file.add_build(["ui"])

@@ -6,7 +6,7 @@ import ./events { Event, Happening, Interruption, Setback }
 import ./messages { Envelope, Node, Status }
 import ./scenario { Scenario }
 import ./sharing_audit { Heard, Model }
-import ./staff { OfficeId, ReviewerId }
+import ./staff { OfficeId, PostId, ReviewerId }
 import ./views { View, cues_at }
 
 data Job { app: AppId, check: CheckId }
@@ -15,12 +15,12 @@ data Work { job: Job, version: Size, build: Int, ends_at: Minute }
 pub type OfficeAuditor {
   scenario: read Scenario,
   id: OfficeId,
-  staff: List<ReviewerId>,
+  staff: List<PostId>,
   views: List<View>,
   heard_of: Set<AppId> = Set(),
   moves_here: Set<(AppId, Custody)> = Set(),
   away: Set<ReviewerId> = Set(),
-  work: Map<ReviewerId, Work> = Map(),
+  work: Map<PostId, Work> = Map(),
   last_heard: Map<Node, Minute> = Map(),
   heartbeats: List<Heard>,                // The latest from each office.
   statuses: Map<Minute, Status> = Map(),  // What each of its own has to say, by when it's sent.
@@ -32,7 +32,7 @@ pub fn OfficeAuditor.new(scenario: Scenario, id: OfficeId) -> OfficeAuditor {
   OfficeAuditor {
     scenario,
     id,
-    staff: roster.reviewer_ids().filter(reviewer => roster.reviewers[reviewer].office == id),
+    staff: roster.post_ids().filter(post => roster.posts[post].office == id),
     views: List.filled_by(scenario.apps.size, app => View(scenario, app)),
     heartbeats: roster.offices.map(_ => Heard {}),
   }
@@ -44,7 +44,8 @@ pub fn OfficeAuditor.observe(edit self, now: Minute, arrived: [Envelope], events
   for cue in cues_at(@scenario, now) {
     if cue.action is :leave(reviewer) {
       @away.add(reviewer)
-      @stop(:left, (other, _) => other == reviewer)
+      roster = @scenario.roster
+      @stop(:left, (post, _) => roster.posts[post].reviewer == reviewer)
     }
 
     if cue.action is :come_back(reviewer) { @away.swap_remove(reviewer) }
@@ -72,11 +73,15 @@ pub fn OfficeAuditor.observe(edit self, now: Minute, arrived: [Envelope], events
   @audit_handovers(now, events)
 }
 
+fn OfficeAuditor.reviewer_at(self, post: PostId) -> ReviewerId {
+  @scenario.roster.posts[post].reviewer
+}
+
 // The office has no choice in these, so the auditor works them out for itself.
 fn OfficeAuditor.is_foreseen(self, what: Happening) -> Bool {
   match what {
-    :finished(opinion) => @staff.has(opinion.reviewer)
-    :stopped(reviewer, _, _) => @staff.has(reviewer)
+    :finished(opinion) => opinion.office == @id
+    :stopped(post, _, _) => @staff.has(post)
     :received(by, _) | :heard_of_build(by, _) | :heard_of_takeover(by, _) => by == @id
     :late_transfer(to, _, _) => to == @id
     else => false
@@ -84,11 +89,20 @@ fn OfficeAuditor.is_foreseen(self, what: Happening) -> Bool {
 }
 
 fn OfficeAuditor.finish_work(edit self, now: Minute) {
-  for reviewer, work in @work {
+  for post, work in @work {
     if work.ends_at != now { continue }
     Job { app, check } = work.job
+    reviewer = @reviewer_at(post)
     verdict = @scenario.app(app).verdict(check, reviewer, work.build)
-    opinion = Opinion { check, reviewer, verdict, version: work.version, given_at: now }
+    opinion = Opinion {
+      check,
+      reviewer,
+      office: @id,
+      verdict,
+      version: work.version,
+      given_at: now,
+    }
+
     @views[Int(app)].add(opinion, now)
     @expected.push((app, :finished(opinion)))
   }
@@ -96,14 +110,14 @@ fn OfficeAuditor.finish_work(edit self, now: Minute) {
   @work.retain((_, work) => work.ends_at != now)
 }
 
-fn OfficeAuditor.stop(edit self, reason: Interruption, is_chosen: fn(ReviewerId, Work) -> Bool) {
-  for reviewer, work in @work {
-    if is_chosen(reviewer, work) {
-      @expected.push((work.job.app, :stopped(reviewer, work.job.check, reason)))
+fn OfficeAuditor.stop(edit self, reason: Interruption, is_chosen: fn(PostId, Work) -> Bool) {
+  for post, work in @work {
+    if is_chosen(post, work) {
+      @expected.push((work.job.app, :stopped(post, work.job.check, reason)))
     }
   }
 
-  @work.retain((reviewer, work) => not is_chosen(reviewer, work))
+  @work.retain((post, work) => not is_chosen(post, work))
 }
 
 fn OfficeAuditor.receive(edit self, file: CaseFile, now: Minute) {
@@ -168,9 +182,9 @@ fn OfficeAuditor.audit_handovers(edit self, now: Minute, events: [Event]) {
 
     view = @views[Int(event.app)]
     expect view.missing(check) > 0
-    expect roster.reviewer_ids().any(id => {
-      roster.reviewers[id].office == to
-        and view.may_begin(id, check)
+    expect roster.post_ids().any(id => {
+      roster.posts[id].office == to
+        and view.may_begin(@reviewer_at(id), check)
         and view.checks[Int(check)].minutes <= @minutes_left(id, start)
     })
 
@@ -192,9 +206,9 @@ fn OfficeAuditor.note_heartbeat(edit self, envelope: Envelope, now: Minute) {
 // With --share the office has no choice in its transfers, so they have to be just the model's.
 fn OfficeAuditor.audit_sharing(edit self, now: Minute, events: [Event]) {
   status = Status {
-    away: @staff.filter(id => @away.has(id)),
-    work: @work.map((reviewer, work) => messages.Work {
-      reviewer,
+    away: @staff.filter(id => @away.has(@reviewer_at(id))),
+    work: @work.map((post, work) => messages.Work {
+      post,
       app: work.job.app,
       check: work.job.check,
       ends_at: work.ends_at,
@@ -218,29 +232,29 @@ fn OfficeAuditor.holds(self, app: AppId) -> Bool {
 }
 
 fn OfficeAuditor.audit_assignments(edit self, now: Minute, events: [Event]) {
-  var begun = List<(ReviewerId, AppId)>()
+  var begun = List<(PostId, AppId)>()
   for event in events {
-    :started(reviewer, check, build) = event.what else continue
-    if not @staff.has(reviewer) { continue }
+    :started(post, check, build) = event.what else continue
+    if not @staff.has(post) { continue }
 
     // Nobody begins a check that the office knows to be finished, or that others have in hand.
     job = Job { app: event.app, check }
-    expect @is_free(reviewer) and @holds(job.app) and @could_take(reviewer, job, now)
+    expect @is_free(post) and @holds(job.app) and @could_take(post, job, now)
     view = @views[Int(job.app)]
     expect build == view.build()
     ends_at = now + view.checks[Int(check)].minutes
-    @work[reviewer] = Work { job, version: view.history.size, build, ends_at }
-    begun.push((reviewer, job.app))
+    @work[post] = Work { job, version: view.history.size, build, ends_at }
+    begun.push((post, job.app))
   }
 
   // Nobody is given a case while one that has waited longer could have had them.
-  for (reviewer, app) in begun {
-    expect @cases_for(reviewer, now).filter(other => @rank(other) < @rank(app)) == []
+  for (post, app) in begun {
+    expect @cases_for(post, now).filter(other => @rank(other) < @rank(app)) == []
   }
 
   // And no case waits while someone who could work on it is free.
-  for reviewer in @staff {
-    if @is_free(reviewer) { expect @cases_for(reviewer, now) == [] }
+  for post in @staff {
+    if @is_free(post) { expect @cases_for(post, now) == [] }
   }
 }
 
@@ -248,28 +262,28 @@ fn OfficeAuditor.rank(self, app: AppId) -> (Minute, Int) {
   (@views[Int(app)].submitted_at, Int(app))
 }
 
-fn OfficeAuditor.is_free(self, reviewer: ReviewerId) -> Bool {
-  not @away.has(reviewer) and not @work.has(reviewer)
+fn OfficeAuditor.is_free(self, post: PostId) -> Bool {
+  not @away.has(@reviewer_at(post)) and not @work.has(post)
 }
 
-fn OfficeAuditor.minutes_left(self, reviewer: ReviewerId, now: Minute) -> Int {
-  shift = @scenario.roster.reviewers[reviewer].shift
+fn OfficeAuditor.minutes_left(self, post: PostId, now: Minute) -> Int {
+  shift = @scenario.roster.posts[post].shift
   if shift.length == minutes_per_day { return Int.max_value() }
   shift.length - (now - shift.start).floor_mod(minutes_per_day)
 }
 
-fn OfficeAuditor.could_take(self, reviewer: ReviewerId, job: Job, now: Minute) -> Bool {
+fn OfficeAuditor.could_take(self, post: PostId, job: Job, now: Minute) -> Bool {
   view = @views[Int(job.app)]
-  view.checks[Int(job.check)].minutes <= @minutes_left(reviewer, now)
-    and view.may_begin(reviewer, job.check)
+  view.checks[Int(job.check)].minutes <= @minutes_left(post, now)
+    and view.may_begin(@reviewer_at(post), job.check)
     and @work.count((_, work) => work.job == job) < view.missing(job.check)
 }
 
 // Returns the office's cases that have a check which this reviewer could begin.
-fn OfficeAuditor.cases_for(self, reviewer: ReviewerId, now: Minute) -> List<AppId> {
-  if @minutes_left(reviewer, now) <= 0 { return [] }
+fn OfficeAuditor.cases_for(self, post: PostId, now: Minute) -> List<AppId> {
+  if @minutes_left(post, now) <= 0 { return [] }
   @heard_of.keys().filter(app => {
     @holds(app)
-      and @views[Int(app)].check_ids().any(check => @could_take(reviewer, Job { app, check }, now))
+      and @views[Int(app)].check_ids().any(check => @could_take(post, Job { app, check }, now))
   })
 }

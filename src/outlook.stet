@@ -3,7 +3,7 @@ import ./clock { Minute }
 import ./docket { CheckId }
 import ./messages { Status }
 import ./queue { Need }
-import ./staff { OfficeId, ReviewerId, Roster }
+import ./staff { OfficeId, PostId, Roster }
 
 // What a heartbeat said, and how many minutes it took to arrive.
 pub data Report {
@@ -37,15 +37,15 @@ pub data Opening { office: OfficeId, check: CheckId, start: Minute }
 // Returns the first opening for any of a case's needs. The case's home wins a tie.
 pub fn soonest_opening(
   needs: [Need],
-  earliest_start: fn(ReviewerId, Int) -> Minute?,
+  earliest_start: fn(PostId, Int) -> Minute?,
   roster: Roster,
   home: OfficeId,
 ) -> Opening? {
   var best: Opening? = none
   for need in needs {
-    for reviewer in need.candidates {
-      start = earliest_start(reviewer, need.minutes) else continue
-      office = roster.office_of(reviewer)
+    for post in need.candidates {
+      start = earliest_start(post, need.minutes) else continue
+      office = roster.office_of(post)
       if best is some(other) and (start, office != home) >= (other.start, other.office != home) {
         continue
       }
@@ -60,7 +60,7 @@ pub fn soonest_opening(
 test "a heartbeat that was overtaken is ignored" {
   tokyo = OfficeId(0)
   var outlook = Outlook(Roster { offices: ["tokyo"] })
-  status = Frozen.of(Status { away: [ReviewerId(3)] })
+  status = Frozen.of(Status { away: [PostId(3)] })
   outlook.note_heartbeat(tokyo, 10, status, 12)
   outlook.note_heartbeat(tokyo, 5, Frozen.of(Status {}), 13)
   expect outlook.latest(tokyo) == Report { sent_at: 10, transit: 2, status }

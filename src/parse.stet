@@ -5,7 +5,7 @@ import ./docket { CheckId }
 import ./lines { Line, Mistake, parse_time_of_day }
 import ./network { Conditions, max_loss }
 import ./scenario { Action, App, Cue, Flaw, Scenario }
-import ./staff { Check, OfficeId, Reviewer, ReviewerId }
+import ./staff { Check, OfficeId, Post, Reviewer, ReviewerId }
 
 pub fn parse(text: Str) -> Scenario {
   var parser = Parser {}
@@ -113,7 +113,10 @@ fn Parser.read_reviewer(edit self, edit line: Line) {
   languages = line.list_field("speaks")
   specialties = line.list_field("knows")
   shift = if line.optional_field("works") is some(hours) { line.shift(hours) } else { Shift {} }
-  @scenario.roster.reviewers.push(Reviewer { name, office, languages, specialties, shift })
+
+  edit roster = @scenario.roster
+  roster.posts.push(Post { reviewer: ReviewerId(roster.reviewers.size), office, shift })
+  roster.reviewers.push(Reviewer { name, languages, specialties })
 }
 
 fn Parser.read_check(edit self, edit line: Line) {

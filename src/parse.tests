@@ -17,12 +17,12 @@ test "staff, checks and the network are read" {
   scenario = parse(preamble + "network loss 10% delay 2m-1h seed 7 repeats 5%")
   expect scenario.network
     == Conditions { min_delay: 2, max_delay: 60, loss: 10, repeats: 5, seed: 7 }
-  expect scenario.roster.reviewers == [
-    Reviewer {
-      name: "ana",
+  expect scenario.roster.reviewers
+    == [Reviewer { name: "ana", languages: ["pt", "en"], specialties: ["privacy"] }]
+  expect scenario.roster.posts == [
+    Post {
+      reviewer: ReviewerId(0),
       office: OfficeId(0),
-      languages: ["pt", "en"],
-      specialties: ["privacy"],
       shift: Shift { start: 22 * 60, length: 8 * 60 },
     },
   ]

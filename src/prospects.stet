@@ -2,25 +2,25 @@
 // once, so it's for ending a run and for explaining the end, and no node uses it.
 import ./case_file { CaseFile }
 import ./clock { minutes_per_day }
-import ./docket { CheckId, Opinion, is_finished, is_ready, is_valid, may_begin }
-import ./queue { needs_of, valid_opinions }
-import ./staff { OfficeId, ReviewerId, Roster }
+import ./docket { CheckId, Opinion, is_finished, is_ready, is_valid }
+import ./queue { is_candidate, needs_of, valid_opinions }
+import ./staff { OfficeId, PostId, Roster }
 
 // The people and the offices that no cue will bring back.
-pub data Absences { away: List<ReviewerId> = [], silent: List<OfficeId> = [] }
+pub data Absences { away: List<PostId> = [], silent: List<OfficeId> = [] }
 
 pub type Obstacle = short_shift | left | silent_office
 
 // Returns why work of this length can never get from a reviewer to the store, if it can't.
-pub fn Absences.obstacle(self, roster: Roster, id: ReviewerId, minutes: Int) -> Obstacle? {
+pub fn Absences.obstacle(self, roster: Roster, id: PostId, minutes: Int) -> Obstacle? {
   claim (result is none) == is_available(self, roster, id, minutes)
 
-  reviewer = roster.reviewers[id]
-  if not reviewer.shift.has_room(reviewer.shift.start, minutes) {
+  post = roster.posts[id]
+  if not post.shift.has_room(post.shift.start, minutes) {
     :short_shift
   } else if @away.has(id) {
     :left
-  } else if @silent.has(reviewer.office) {
+  } else if @silent.has(post.office) {
     :silent_office
   } else {
     none
@@ -62,11 +62,11 @@ pub fn can_advance(file: CaseFile, on_hand: [Opinion], roster: Roster, absences:
 // The rest of this file states the rules, for claims to use.
 
 // The reviewer hasn't left, isn't in a silent office, and has a shift that's long enough.
-spec fn is_available(absences: Absences, roster: Roster, id: ReviewerId, minutes: Int) -> Bool {
-  reviewer = roster.reviewers.get(Int(id)) else return false
+spec fn is_available(absences: Absences, roster: Roster, id: PostId, minutes: Int) -> Bool {
+  post = roster.posts.get(Int(id)) else return false
   not absences.away.has(id)
-    and not absences.silent.has(reviewer.office)
-    and (reviewer.shift.length == minutes_per_day or minutes <= reviewer.shift.length)
+    and not absences.silent.has(post.office)
+    and (post.shift.length == minutes_per_day or minutes <= post.shift.length)
 }
 
 // An office has a valid opinion on the check that the file lacks, or someone could yet give one.
@@ -83,8 +83,7 @@ spec fn is_obtainable(
       and not file.opinions.has(opinion)
       and is_valid(file.docket, roster, opinion)
   })
-    or any reviewer: ReviewerId {
-      may_begin(file.docket, roster, reviewer, id, file.opinions)
-        and is_available(absences, roster, reviewer, check.minutes)
+    or any post: PostId {
+      is_candidate(file, roster, post, id) and is_available(absences, roster, post, check.minutes)
     }
 }

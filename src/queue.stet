@@ -2,13 +2,19 @@
 import ./case_file { AppId, CaseFile }
 import ./clock { Minute }
 import ./docket { CheckId, Opinion, is_finished, is_valid, may_begin }
-import ./staff { ReviewerId, Roster }
+import ./staff { PostId, Roster }
 
-// An unfinished check, and everyone who may work on it, in any office.
-pub data Need { check: CheckId, minutes: Int, missing: Int, candidates: List<ReviewerId> }
+// An unfinished check, and the posts of everyone who may work on it, in any office.
+pub data Need { check: CheckId, minutes: Int, missing: Int, candidates: List<PostId> }
 
 pub spec fn valid_opinions(file: CaseFile, roster: Roster) -> [Opinion] {
   file.opinions.filter(opinion => is_valid(file.docket, roster, opinion))
+}
+
+// The reviewer who has this post may begin the check, given their opinions from every office.
+pub spec fn is_candidate(file: CaseFile, roster: Roster, id: PostId, check: CheckId) -> Bool {
+  post = roster.posts.get(Int(id)) else return false
+  may_begin(file.docket, roster, post.reviewer, check, file.opinions)
 }
 
 // The check is unfinished, and the need has its length, what it lacks and all who may begin it.
@@ -19,8 +25,8 @@ pub spec fn is_needed(need: Need, file: CaseFile, roster: Roster) -> Bool {
   not is_finished(check, Int(need.check), valid)
     and need.minutes == check.minutes
     and need.missing == (if lacks_both { 2 } else { 1 })
-    and every id: ReviewerId {
-      need.candidates.has(id) == may_begin(file.docket, roster, id, need.check, file.opinions)
+    and every id: PostId {
+      need.candidates.has(id) == is_candidate(file, roster, id, need.check)
     }
 }
 
@@ -37,8 +43,8 @@ pub fn needs_of(file: CaseFile, roster: Roster) -> List<Need> {
     missing = file.docket.opinions_missing(id, counted)
     if missing == 0 { continue }
     given = file.opinions.filter(opinion => opinion.check == id)
-    candidates =
-      roster.reviewer_ids().filter(reviewer => file.docket.may_review(roster, reviewer, id, given))
+    candidates = roster.post_ids()
+      .filter(post => file.docket.may_review(roster, roster.reviewer_of(post), id, given))
     needs.push(Need { check: id, minutes: check.minutes, missing, candidates })
   }
 

@@ -1,4 +1,4 @@
-import ./fixtures { ana, ken, mei, new_file, opinion, privacy, roster, rui, wording }
+import ./fixtures { ana, ken_post, mei_post, new_file, opinion, privacy, roster, rui_post, wording }
 
 test "cases line up by when they were submitted, whatever order they come in" {
   var queue = Queue()
@@ -15,6 +15,7 @@ test "a case needs only what's unfinished, from those who may do it" {
   var file = new_file()
   file.add_opinion(opinion(ana, privacy))
   file.add_opinion(opinion(ana, wording))
-  expect needs_of(file, roster())
-    == [Need { check: privacy, minutes: 30, missing: 1, candidates: [rui, ken, mei] }]
+  expect needs_of(file, roster()) == [
+    Need { check: privacy, minutes: 30, missing: 1, candidates: [rui_post, ken_post, mei_post] },
+  ]
 }

@@ -6,7 +6,8 @@ import ./clock { Shift, minutes_per_day }
 import ./docket { CheckId }
 import ./network { Conditions }
 import ./scenario { Action, App, Cue, Flaw, Scenario }
-import ./staff { Check, OfficeId, Reviewer, ReviewerId, Roster }
+import ./staff { Check, OfficeId, Post, Reviewer, ReviewerId, Roster }
+import ./views { reviewer_ids }
 
 const languages: List<Text> = ["en", "ja"]
 const specialties: List<Text> = ["privacy", "payments"]
@@ -77,7 +78,7 @@ fn scenario_with(min_apps: Int, max_apps: Int, seed: Int) -> Scenario {
     })
   }
 
-  for id in roster.reviewer_ids() {
+  for id in reviewer_ids(roster) {
     scenario.timeline.push(Cue {
       at: end,
       action: if rng.chance(0.9) { :come_back(id) } else { :leave(id) },
@@ -96,19 +97,24 @@ fn some_of(edit rng: Rng, items: [Text]) -> List<Text> {
 }
 
 fn random_roster(edit rng: Rng) -> Roster {
-  offices = List.filled_by(rng.between(1, 4), at => "office{at}")
-  reviewers = List.filled_by(rng.between(2, 12), at => Reviewer {
-    name: "reviewer{at}",
-    office: OfficeId(rng.below(offices.size)),
-    languages: some_of(edit rng, languages),
-    specialties: some_of(edit rng, specialties),
-    shift: Shift {
+  var roster = Roster { offices: List.filled_by(rng.between(1, 4), at => "office{at}") }
+  for at in 0..rng.between(2, 12) {
+    office = OfficeId(rng.below(roster.offices.size))
+    roster.reviewers.push(Reviewer {
+      name: "reviewer{at}",
+      languages: some_of(edit rng, languages),
+      specialties: some_of(edit rng, specialties),
+    })
+
+    shift = Shift {
       start: 60 * rng.below(24),
       length: one_of(edit rng, [60, 8 * 60, 16 * 60, minutes_per_day]),
-    },
-  })
+    }
 
-  Roster { offices, reviewers }
+    roster.posts.push(Post { reviewer: ReviewerId(at), office, shift })
+  }
+
+  roster
 }
 
 fn random_app(edit rng: Rng, name: Str, roster: Roster) -> App {
@@ -123,7 +129,7 @@ fn random_app(edit rng: Rng, name: Str, roster: Roster) -> App {
 
   flaws = List.filled_by(rng.below(3), _ => Flaw {
     check: CheckId(rng.below(checks.size)),
-    seen_by: roster.reviewer_ids().filter(_ => rng.chance(0.6)),
+    seen_by: reviewer_ids(roster).filter(_ => rng.chance(0.6)),
     builds: if rng.chance(0.5) { none } else { [rng.between(1, 2)] },
   })
 

@@ -9,7 +9,7 @@ import ./queue { Need, needs_of }
 import ./replica { silence_timeout }
 import ./scenario { Scenario }
 import ./simulation { Outcome }
-import ./staff { OfficeId, ReviewerId, Roster }
+import ./staff { OfficeId, PostId, ReviewerId, Roster }
 
 pub fn report(scenario: Scenario, outcome: Outcome, apps: [AppId]) -> Text {
   var events = List.filled(scenario.apps.size, List<Event>())
@@ -38,9 +38,11 @@ type Story { roster: read Roster, file: read CaseFile, events: [Event] }
 
 fn Story.office(self, id: OfficeId) -> Str { @roster.offices[id] }
 
-fn Story.person(self, id: ReviewerId) -> Text {
-  "{@roster.reviewers[id].name} ({@office(@roster.office_of(id))})"
+fn Story.person(self, id: ReviewerId, office: OfficeId) -> Text {
+  "{@roster.reviewers[id].name} ({@office(office)})"
 }
+
+fn Story.post(self, id: PostId) -> Text { @person(@roster.reviewer_of(id), @roster.office_of(id)) }
 
 fn Story.check(self, id: CheckId) -> Str { @file.docket.checks[id].name }
 
@@ -84,13 +86,12 @@ fn Story.describe(self, event: Event) -> Text {
       "appeal of {failed}, which can't go to {barred.map(id => @roster.reviewers[id].name[..]).join(", ")}"
     }
     :appeal_refused => "an appeal is refused, since no rejection stands"
-    :started(reviewer, check, build) =>
-      "{@person(reviewer)} starts {@check(check)} on build {build}"
-    :stopped(reviewer, check, reason) =>
-      "{@person(reviewer)} stops {@check(check)}: {interruption_text(reason)}"
+    :started(post, check, build) => "{@post(post)} starts {@check(check)} on build {build}"
+    :stopped(post, check, reason) =>
+      "{@post(post)} stops {@check(check)}: {interruption_text(reason)}"
     :finished(opinion) => {
       verb = if opinion.verdict == :pass { "passes" } else { "objects to" }
-      "{@person(opinion.reviewer)} {verb} {@check(opinion.check)}"
+      "{@person(opinion.reviewer, opinion.office)} {verb} {@check(opinion.check)}"
     }
     :handed_over(from, to, check, start) => {
       "{@office(from)} transfers the case to {@office(to)}, which could start {@check(check)} at {format_time(start)}"
@@ -163,7 +164,7 @@ fn status(decision: Decision?) -> Str {
 
 fn Story.opinion_text(self, opinion: Opinion) -> Text {
   build = @file.docket.build_at(opinion.version)
-  by = "{opinion.verdict.name} by {@person(opinion.reviewer)}"
+  by = "{opinion.verdict.name} by {@person(opinion.reviewer, opinion.office)}"
   "{@check(opinion.check)}: {by} on build {build}, {format_time(opinion.given_at)}"
 }
 
@@ -186,7 +187,7 @@ fn Story.unfinished_work(self, absences: Absences) -> Text {
   given = @all_opinions()
   for need in needs {
     candidates =
-      need.candidates.filter_map(id => "{@person(id)} {try @obstacle(id, need, given, absences)}")
+      need.candidates.filter_map(id => "{@post(id)} {try @obstacle(id, need, given, absences)}")
     who = if candidates.is_empty() {
       "nobody is qualified and independent"
     } else {
@@ -202,14 +203,15 @@ fn Story.unfinished_work(self, absences: Absences) -> Text {
 }
 
 // Returns why the store has no opinion from one of its candidates, or none if they can't be one.
-fn Story.obstacle(self, id: ReviewerId, need: Need, given: [Opinion], absences: Absences) -> Str? {
+fn Story.obstacle(self, id: PostId, need: Need, given: [Opinion], absences: Absences) -> Str? {
   docket = @file.docket
-  own = given.filter(opinion => opinion.reviewer == id and opinion.check == need.check)
+  post = @roster.posts[id]
+  own = given.filter(opinion => opinion.reviewer == post.reviewer and opinion.check == need.check)
   if own.any(opinion => docket.counts(@roster, opinion)) {
     return "gave one that hasn't reached the store"
   }
 
-  if not docket.may_review(@roster, id, need.check, own) { return none }
+  if not docket.may_review(@roster, post.reviewer, need.check, own) { return none }
 
   obstacle = absences.obstacle(@roster, id, need.minutes)
     else panic("a run goes on while someone could give a missing opinion")

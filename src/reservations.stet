@@ -6,7 +6,7 @@ import ./clock { Minute, Shift, minutes_per_day }
 import ./docket { CheckId }
 import ./messages { Work }
 import ./queue { Need }
-import ./staff { OfficeId, ReviewerId, Roster }
+import ./staff { OfficeId, PostId, Roster }
 
 // A line is slow if the latest heartbeat over it took this many minutes or more.
 const slow_transit = 30
@@ -18,17 +18,17 @@ pub data Survey {
   now: Minute,
   arrivals: List<Minute>,  // When a case that was sent now would be at each office.
   silent: List<OfficeId> = [],
-  away: List<ReviewerId> = [],
+  away: List<PostId> = [],
   work: List<Work> = [],  // All that's under way.
 }
 
 // `start` is the arrival time of the reviewer's office.
-pub data Reservation { app: AppId, reviewer: ReviewerId, check: CheckId, start: Minute }
+pub data Reservation { app: AppId, post: PostId, check: CheckId, start: Minute }
 
 // The people who will be at work, with nothing to do, at their office's arrival time.
 type Pool {
-  nearest_first: List<ReviewerId>,  // By arrival time, and then by office.
-  free: BitSet,                     // Those of them who aren't reserved yet.
+  nearest_first: List<PostId>,  // By arrival time, and then by office.
+  free: BitSet,                 // Those of them who aren't reserved yet.
 }
 
 // Returns the reservations of the oldest case first, and each case's in the order of its checklist.
@@ -50,7 +50,7 @@ pub fn Survey.reserve(self, caseload: Caseload) -> List<Reservation> {
   for at, case in cases {
     invariant is_sound(self, pool) and are_distinct(reservations)
     invariant every made in reservations {
-      not pool.free.has(Int(made.reviewer))
+      not pool.free.has(Int(made.post))
         and any earlier in cases[..at] { is_ready_for(self, made, earlier) }
     }
 
@@ -81,10 +81,10 @@ fn Survey.end_of_movable(self, pool: Pool, cases: [OpenCase], longest_check: Int
 
   // Slow lines are passed over for a case that has a candidate on hand, so it needs no closer look.
   var near = BitSet(), on_hand = BitSet()
-  for id: ReviewerId, reviewer in @roster.reviewers {
-    if reviewer.office != @home {
-      if pool.free.has(Int(id)) and not @is_slow(reviewer.office) { near.add(Int(id)) }
-    } else if reviewer.shift.has_room(@now, longest_check) and not @away.has(id) {
+  for id: PostId, post in @roster.posts {
+    if post.office != @home {
+      if pool.free.has(Int(id)) and not @is_slow(post.office) { near.add(Int(id)) }
+    } else if post.shift.has_room(@now, longest_check) and not @away.has(id) {
       on_hand.add(Int(id))
     }
   }
@@ -108,18 +108,18 @@ fn Survey.pool(self) -> Pool {
   claim is_sound(self, result) and is_in_order(self, result)
 
   var free = BitSet()
-  for at, reviewer in @roster.reviewers {
-    if not @silent.has(reviewer.office) and reviewer.shift.has_room(@arrival(reviewer.office), 1) {
+  for at, post in @roster.posts {
+    if not @silent.has(post.office) and post.shift.has_room(@arrival(post.office), 1) {
       free.add(at)
     }
   }
 
   for id in @away { free.remove(Int(id)) }
   for work in @work {
-    if work.ends_at > @arrival(@roster.office_of(work.reviewer)) { free.remove(Int(work.reviewer)) }
+    if work.ends_at > @arrival(@roster.office_of(work.post)) { free.remove(Int(work.post)) }
   }
 
-  nearest_first = free.list().map(at => ReviewerId(at)).sorted_by(id => {
+  nearest_first = free.list().map(at => PostId(at)).sorted_by(id => {
     office = @roster.office_of(id)
     (@arrival(office), office)
   })
@@ -128,10 +128,10 @@ fn Survey.pool(self) -> Pool {
 }
 
 // Returns whether one of a need's candidates is still free, and will have the time for it.
-fn Survey.can_take(self, pool: Pool, id: ReviewerId, need: Need) -> Bool {
+fn Survey.can_take(self, pool: Pool, id: PostId, need: Need) -> Bool {
   if not pool.free.has(Int(id)) { return false }
-  reviewer = @roster.reviewers[id]
-  reviewer.shift.has_room(@arrival(reviewer.office), need.minutes)
+  post = @roster.posts[id]
+  post.shift.has_room(@arrival(post.office), need.minutes)
 }
 
 fn Survey.reserve_for(self, edit pool: Pool, case: OpenCase) -> List<Reservation> {
@@ -161,8 +161,8 @@ fn Survey.reserve_at(self, edit pool: Pool, case: OpenCase, office: OfficeId) ->
 
   claim pool.nearest_first == old pool.nearest_first
   claim if result.is_empty() and not has_work(self, case) and is_well_formed(case) {
-    every id: ReviewerId {
-      if pool.free.has(Int(id)) and @roster.reviewers.get(Int(id))?.office == office {
+    every id: PostId {
+      if pool.free.has(Int(id)) and @roster.posts.get(Int(id))?.office == office {
         not fits(self, id, case)
       }
     }
@@ -173,14 +173,14 @@ fn Survey.reserve_at(self, edit pool: Pool, case: OpenCase, office: OfficeId) ->
     // They're still candidates, since their opinions aren't in, but none may give a second.
     in_hand = @work.filter(work => work.app == case.app and work.check == need.check)
     for _ in in_hand.size..need.missing {
-      reviewer = need.candidates.first_where(id => {
+      post = need.candidates.first_where(id => {
         @can_take(pool, id, need)
           and @roster.office_of(id) == office
-          and not in_hand.any(work => work.reviewer == id)
+          and not in_hand.any(work => work.post == id)
       }) else break
 
-      pool.free.remove(Int(reviewer))
-      made.push(Reservation { app: case.app, reviewer, check: need.check, start: @arrival(office) })
+      pool.free.remove(Int(post))
+      made.push(Reservation { app: case.app, post, check: need.check, start: @arrival(office) })
     }
   }
 
@@ -221,10 +221,10 @@ fn Survey.is_passed_over(self, case: OpenCase, office: OfficeId) -> Bool {
   claim result == is_needless(self, case, @arrival(office))
 
   @is_slow(office) and case.needs.any(need => need.candidates.any(id => {
-    reviewer = @roster.reviewers[id]
-    reviewer.office == case.holder
+    post = @roster.posts[id]
+    post.office == case.holder
       and not @away.has(id)
-      and reviewer.shift.next_start(@now, need.minutes) is some(start)
+      and post.shift.next_start(@now, need.minutes) is some(start)
       and start <= @arrival(office)
   }))
 }
@@ -237,16 +237,16 @@ spec fn has_time(shift: Shift, start: Minute, minutes: Int) -> Bool {
 }
 
 // The reviewer hasn't left, isn't in a silent office, and will have ended their work in time.
-spec fn is_free(survey: Survey, id: ReviewerId) -> Bool {
-  reviewer = survey.roster.reviewers.get(Int(id)) else return false
-  arrival = survey.arrivals.get(Int(reviewer.office)) else return false
-  not survey.away.has(id) and not survey.silent.has(reviewer.office) and every work in survey.work {
-    if work.reviewer == id { work.ends_at <= arrival }
+spec fn is_free(survey: Survey, id: PostId) -> Bool {
+  post = survey.roster.posts.get(Int(id)) else return false
+  arrival = survey.arrivals.get(Int(post.office)) else return false
+  not survey.away.has(id) and not survey.silent.has(post.office) and every work in survey.work {
+    if work.post == id { work.ends_at <= arrival }
   }
 }
 
 spec fn is_sound(survey: Survey, pool: Pool) -> Bool {
-  every id: ReviewerId {
+  every id: PostId {
     if pool.free.has(Int(id)) { is_free(survey, id) }
   }
 }
@@ -254,36 +254,34 @@ spec fn is_sound(survey: Survey, pool: Pool) -> Bool {
 // At their office's arrival time, the reviewer will be free and could begin a check that the case
 // needs. They aren't already working on it.
 pub spec fn is_ready_for(survey: Survey, made: Reservation, case: OpenCase) -> Bool {
-  reviewer = survey.roster.reviewers.get(Int(made.reviewer)) else return false
+  post = survey.roster.posts.get(Int(made.post)) else return false
   made.app == case.app
-    and survey.arrivals.get(Int(reviewer.office)) == made.start
-    and is_free(survey, made.reviewer)
+    and survey.arrivals.get(Int(post.office)) == made.start
+    and is_free(survey, made.post)
     and (every work in survey.work {
-      work.reviewer != made.reviewer or work.app != made.app or work.check != made.check
+      work.post != made.post or work.app != made.app or work.check != made.check
     })
     and any need in case.needs {
       need.check == made.check
-        and need.candidates.has(made.reviewer)
-        and has_time(reviewer.shift, made.start, need.minutes)
+        and need.candidates.has(made.post)
+        and has_time(post.shift, made.start, need.minutes)
     }
 }
 
 // Nobody is reserved twice.
 pub spec fn are_distinct(reservations: [Reservation]) -> Bool {
   every later in 0..reservations.size {
-    every earlier in 0..later {
-      reservations[earlier].reviewer != reservations[later].reviewer
-    }
+    every earlier in 0..later { reservations[earlier].post != reservations[later].post }
   }
 }
 
 // These reservations are for different people, who were free and are now the only ones who aren't.
 spec fn are_drawn_from(before: Pool, after: Pool, reservations: [Reservation]) -> Bool {
   are_distinct(reservations)
-    and (every made in reservations { before.free.has(Int(made.reviewer)) })
-    and every id: ReviewerId {
+    and (every made in reservations { before.free.has(Int(made.post)) })
+    and every id: PostId {
       after.free.has(Int(id))
-        == (before.free.has(Int(id)) and every made in reservations { made.reviewer != id })
+        == (before.free.has(Int(id)) and every made in reservations { made.post != id })
     }
 }
 
@@ -292,11 +290,11 @@ spec fn has_work(survey: Survey, case: OpenCase) -> Bool {
 }
 
 // The reviewer may begin one of the case's needs, and has the time from their office's arrival.
-spec fn fits(survey: Survey, id: ReviewerId, case: OpenCase) -> Bool {
-  reviewer = survey.roster.reviewers.get(Int(id)) else return false
-  arrival = survey.arrivals.get(Int(reviewer.office)) else return false
+spec fn fits(survey: Survey, id: PostId, case: OpenCase) -> Bool {
+  post = survey.roster.posts.get(Int(id)) else return false
+  arrival = survey.arrivals.get(Int(post.office)) else return false
   any need in case.needs {
-    need.candidates.has(id) and has_time(reviewer.shift, arrival, need.minutes)
+    need.candidates.has(id) and has_time(post.shift, arrival, need.minutes)
   }
 }
 
@@ -304,28 +302,27 @@ spec fn fits(survey: Survey, id: ReviewerId, case: OpenCase) -> Bool {
 spec fn is_needless(survey: Survey, case: OpenCase, arrival: Minute) -> Bool {
   arrival - survey.now >= 30 and any need in case.needs {
     any id in need.candidates {
-      survey.roster.reviewers.get(Int(id)) is some(reviewer)
-        and reviewer.office == case.holder
+      survey.roster.posts.get(Int(id)) is some(post)
+        and post.office == case.holder
         and not survey.away.has(id)
-        and (has_time(reviewer.shift, survey.now, need.minutes)
-          or (need.minutes <= reviewer.shift.length
-            and survey.now + (reviewer.shift.start - survey.now).floor_mod(minutes_per_day)
-              <= arrival))
+        and (has_time(post.shift, survey.now, need.minutes)
+          or (need.minutes <= post.shift.length
+            and survey.now + (post.shift.start - survey.now).floor_mod(minutes_per_day) <= arrival))
     }
   }
 }
 
 // The case has nobody at work on it, and could have this reviewer without a needless slow line.
-spec fn wants(survey: Survey, case: OpenCase, id: ReviewerId) -> Bool {
-  reviewer = survey.roster.reviewers.get(Int(id)) else return false
+spec fn wants(survey: Survey, case: OpenCase, id: PostId) -> Bool {
+  post = survey.roster.posts.get(Int(id)) else return false
   fits(survey, id, case)
     and not survey.silent.has(case.holder)
     and not has_work(survey, case)
-    and (reviewer.office == case.holder or not is_needless(survey, case, arrival_of(survey, id)))
+    and (post.office == case.holder or not is_needless(survey, case, arrival_of(survey, id)))
 }
 
 spec fn has_no_use_for(survey: Survey, case: OpenCase, pool: Pool) -> Bool {
-  every id: ReviewerId {
+  every id: PostId {
     if pool.free.has(Int(id)) { not wants(survey, case, id) }
   }
 }
@@ -340,7 +337,7 @@ spec fn waits_its_turn(
   every at, case in cases {
     if case.app == made.app {
       every older in cases[..at] {
-        if wants(survey, older, made.reviewer) {
+        if wants(survey, older, made.post) {
           any other in all { other.app == older.app }
         }
       }
@@ -348,13 +345,13 @@ spec fn waits_its_turn(
   }
 }
 
-spec fn arrival_of(survey: Survey, id: ReviewerId) -> Minute {
-  reviewer = survey.roster.reviewers.get(Int(id)) else return 0
-  survey.arrivals.get(Int(reviewer.office)) else 0
+spec fn arrival_of(survey: Survey, id: PostId) -> Minute {
+  post = survey.roster.posts.get(Int(id)) else return 0
+  survey.arrivals.get(Int(post.office)) else 0
 }
 
 spec fn is_in_order(survey: Survey, pool: Pool) -> Bool {
-  (every id: ReviewerId {
+  (every id: PostId {
     if pool.free.has(Int(id)) { pool.nearest_first.has(id) }
   })
     and every later in 0..pool.nearest_first.size {

@@ -10,8 +10,8 @@ fn Office.share_cases(edit self, now: Minute) {
   }
 
   for reservation in @plan_reservations(now) {
-    Reservation { app, reviewer, check, start } = reservation
-    to = @roster.office_of(reviewer)
+    Reservation { app, post, check, start } = reservation
+    to = @roster.office_of(post)
 
     // A case leaves with its first reservation, so that's the one in the trace.
     if to != @id and @replica.file(app).custody.holder == @id {
@@ -28,10 +28,10 @@ fn Office.plan_reservations(self, now: Minute) -> List<Reservation> {
       and file.docket.is_open()
       and file.docket.checks.get(Int(made.check)) is some(check)
       and not is_finished(check, Int(made.check), valid_opinions(file.value, @roster))
-      and may_begin(file.docket, @roster, made.reviewer, made.check, file.opinions)
-      and @roster.reviewers.get(Int(made.reviewer)) is some(reviewer)
-      and reviewer.shift.has_room(made.start, check.minutes)
-      and if reviewer.office != @id { is_reported_free(self, made, reviewer.office, now) }
+      and is_candidate(file.value, @roster, made.post, made.check)
+      and @roster.posts.get(Int(made.post)) is some(post)
+      and post.shift.has_room(made.start, check.minutes)
+      and if post.office != @id { is_reported_free(self, made, post.office, now) }
   }
 
   caseload = @caseload else panic("an office that shares work keeps a caseload")
@@ -81,7 +81,7 @@ fn Office.has_opinion_from(self, work: Work, now: Minute) -> Bool {
   work.ends_at <= now
     and @replica.files.get(work.app) is some(file)
     and file.opinions.any(opinion => {
-      opinion.reviewer == work.reviewer
+      opinion.reviewer == @roster.reviewer_of(work.post)
         and opinion.check == work.check
         and opinion.given_at >= work.ends_at
     })
@@ -99,8 +99,7 @@ spec fn is_as_planned(
 ) -> Bool {
   after.custody == before.custody
     or (before.custody.holder == home and any made in plan {
-      made.app == before.app
-        and roster.reviewers.get(Int(made.reviewer))?.office == after.custody.holder
+      made.app == before.app and roster.posts.get(Int(made.post))?.office == after.custody.holder
     })
 }
 
@@ -110,9 +109,9 @@ spec fn is_reported_free(office: Office, made: Reservation, other: OfficeId, now
   report = office.outlook.latest(other)
   not office.replica.is_silent(:office(other), now)
     and made.start == now + report.transit
-    and not report.status.away.has(made.reviewer)
+    and not report.status.away.has(made.post)
     and every work in report.status.work {
-      if work.reviewer == made.reviewer { work.ends_at <= max(now, made.start) }
+      if work.post == made.post { work.ends_at <= max(now, made.start) }
     }
 }
 

@@ -5,7 +5,7 @@ import ./clock { Minute, minutes_per_day }
 import ./docket { CheckId }
 import ./events { Happening }
 import ./messages { Status, Work }
-import ./staff { OfficeId, ReviewerId, Roster }
+import ./staff { OfficeId, PostId, Roster }
 import ./views { View }
 
 // An office's latest heartbeat. The office that's being audited has its own, which took a minute.
@@ -20,11 +20,11 @@ pub data Model {
   views: [View],  // By app.
 }
 
-data Pick { reviewer: ReviewerId, check: CheckId }
+data Pick { post: PostId, check: CheckId }
 
 // Returns the transfers that the office has to make in this minute, given the apps that it knows.
 pub fn Model.transfers(self, known: [AppId]) -> List<(AppId, Happening)> {
-  var reserved = List<ReviewerId>(), transfers = List<(AppId, Happening)>()
+  var reserved = List<PostId>(), transfers = List<(AppId, Happening)>()
   for app in known.sorted_by(app => (@views[Int(app)].submitted_at, Int(app))) {
     view = @views[Int(app)]
     holder = view.custody.holder
@@ -39,7 +39,7 @@ pub fn Model.transfers(self, known: [AppId]) -> List<(AppId, Happening)> {
     for office in offices {
       picks = @picks(app, office, reserved)
       first = picks.first() else continue
-      reserved.extend(picks.map(pick => pick.reviewer))
+      reserved.extend(picks.map(pick => pick.post))
       if holder == @home and office != @home {
         transfers.push((app, :handed_over(@home, office, first.check, @arrival(office))))
       }
@@ -57,43 +57,41 @@ fn Model.under_way(self, app: AppId) -> List<Work> {
   @roster.office_ids().filter(id => not @silent.has(id)).flat_map(id => {
     @heard[Int(id)].status.work.filter(work => {
       work.app == app and not @views[Int(app)].opinions.any(given => {
-        (given.reviewer, given.check) == (work.reviewer, work.check)
+        (given.reviewer, given.check) == (@roster.posts[work.post].reviewer, work.check)
           and given.given_at >= work.ends_at
       })
     })
   })
 }
 
-fn Model.could_begin(self, id: ReviewerId, view: View, check: CheckId, time: Minute) -> Bool {
-  reviewer = @roster.reviewers[id]
-  end = (time - reviewer.shift.start).floor_mod(minutes_per_day) + view.checks[Int(check)].minutes
-  (reviewer.shift.length == minutes_per_day or end <= reviewer.shift.length)
-    and not @heard[Int(reviewer.office)].status.away.has(id)
-    and view.may_begin(id, check)
+fn Model.could_begin(self, id: PostId, view: View, check: CheckId, time: Minute) -> Bool {
+  post = @roster.posts[id]
+  end = (time - post.shift.start).floor_mod(minutes_per_day) + view.checks[Int(check)].minutes
+  (post.shift.length == minutes_per_day or end <= post.shift.length)
+    and not @heard[Int(post.office)].status.away.has(id)
+    and view.may_begin(post.reviewer, check)
 }
 
-fn Model.staff(self, office: OfficeId) -> List<ReviewerId> {
-  @roster.reviewer_ids().filter(id => @roster.reviewers[id].office == office)
+fn Model.staff(self, office: OfficeId) -> List<PostId> {
+  @roster.post_ids().filter(id => @roster.posts[id].office == office)
 }
 
-fn Model.picks(self, app: AppId, office: OfficeId, reserved: [ReviewerId]) -> List<Pick> {
+fn Model.picks(self, app: AppId, office: OfficeId, reserved: [PostId]) -> List<Pick> {
   if @silent.has(office) { return [] }
   (view, arrival) = (@views[Int(app)], @arrival(office))
   var picks = List<Pick>()
   for check in view.check_ids() {
-    on_it = @under_way(app).filter(work => work.check == check).map(work => work.reviewer)
+    on_it = @under_way(app).filter(work => work.check == check).map(work => work.post)
     ready = @staff(office).filter(id => {
       not reserved.has(id)
-        and picks.all(pick => pick.reviewer != id)
+        and picks.all(pick => pick.post != id)
         and not on_it.has(id)
-        and @heard[Int(office)].status.work.all(
-          work => work.reviewer != id or work.ends_at <= arrival
-        )
+        and @heard[Int(office)].status.work.all(work => work.post != id or work.ends_at <= arrival)
         and @could_begin(id, view, check, arrival)
     })
 
-    for reviewer in ready.first_items(max(view.missing(check) - on_it.size, 0)) {
-      picks.push(Pick { reviewer, check })
+    for post in ready.first_items(max(view.missing(check) - on_it.size, 0)) {
+      picks.push(Pick { post, check })
     }
   }
 
@@ -103,7 +101,7 @@ fn Model.picks(self, app: AppId, office: OfficeId, reserved: [ReviewerId]) -> Li
 fn Model.is_passed_over(self, office: OfficeId, view: View) -> Bool {
   @heard[Int(office)].took >= 30 and view.check_ids().any(check => {
     view.missing(check) > 0 and @staff(view.custody.holder).any(id => {
-      view.may_begin(id, check)
+      view.may_begin(@roster.posts[id].reviewer, check)
         and any time in @now..=@arrival(office) { @could_begin(id, view, check, time) }
     })
   })

@@ -91,10 +91,9 @@ fn World.has_work_left(self, roster: Roster) -> Bool {
 // This comes first in a minute, so that someone who leaves just as they finish has still finished.
 fn World.finish_work(edit self, scenario: Scenario, now: Minute) {
   for edit office in @offices {
-    office.finish_work(
-      now,
-      task => scenario.app(task.app).verdict(task.check, task.reviewer, task.build),
-    )
+    office.finish_work(now, task => {
+      scenario.app(task.app).verdict(task.check, scenario.roster.reviewer_of(task.post), task.build)
+    })
   }
 }
 
@@ -103,8 +102,12 @@ fn World.perform(edit self, scenario: Scenario, action: Action, now: Minute) {
     :submit(app, office) => @store.submit(app, scenario.app(app).checks, office, now)
     :build(app, changed) => @store.upload(app, changed, now)
     :appeal(app) => @store.appeal(app, now)
-    :leave(id) => @office(scenario.roster.office_of(id)).reviewer_leaves(id, now)
-    :come_back(id) => @office(scenario.roster.office_of(id)).reviewer_returns(id)
+    :leave(id) => for post in scenario.roster.posts_of(id) {
+      @office(scenario.roster.office_of(post)).reviewer_leaves(post, now)
+    }
+    :come_back(id) => for post in scenario.roster.posts_of(id) {
+      @office(scenario.roster.office_of(post)).reviewer_returns(post)
+    }
     :silence(office) => @network.silence(office)
     :slow(office, minutes) => @network.slow(office, minutes)
     :restore(office) => @network.restore(office)

@@ -3,26 +3,33 @@ import ./clock { Shift }
 
 pub type OfficeId = index of Roster.offices
 pub type ReviewerId = index of Roster.reviewers
+pub type PostId = index of Roster.posts
 
-pub data Reviewer {
-  name: Text,
-  office: OfficeId,
-  languages: List<Text>,
-  specialties: List<Text>,
-  shift: Shift = Shift {},
+// A person. Skills, opinions and independence are theirs, wherever they work.
+pub data Reviewer { name: Text, languages: List<Text>, specialties: List<Text> }
+
+// A reviewer's daily shift in one office. Work is handed out, and cases are transferred, by post.
+pub data Post { reviewer: ReviewerId, office: OfficeId, shift: Shift = Shift {} }
+
+pub data Roster {
+  offices: List<Text> = [],
+  reviewers: List<Reviewer> = [],
+  posts: List<Post> = [],  // In the order that they were declared.
 }
-
-pub data Roster { offices: List<Text> = [], reviewers: List<Reviewer> = [] }
 
 pub fn Roster.office_ids(self) -> List<OfficeId> {
   List.filled_by(@offices.size, at => OfficeId(at))
 }
 
-pub fn Roster.reviewer_ids(self) -> List<ReviewerId> {
-  List.filled_by(@reviewers.size, at => ReviewerId(at))
+pub fn Roster.post_ids(self) -> List<PostId> { List.filled_by(@posts.size, at => PostId(at)) }
+
+pub fn Roster.posts_of(self, reviewer: ReviewerId) -> List<PostId> {
+  @post_ids().filter(id => @reviewer_of(id) == reviewer)
 }
 
-pub fn Roster.office_of(self, id: ReviewerId) -> OfficeId { @reviewers[id].office }
+pub fn Roster.office_of(self, id: PostId) -> OfficeId { @posts[id].office }
+
+pub fn Roster.reviewer_of(self, id: PostId) -> ReviewerId { @posts[id].reviewer }
 
 // One item on an app's checklist.
 pub data Check {
@@ -40,14 +47,8 @@ pub fn Roster.is_qualified(self, id: ReviewerId, check: Check) -> Bool {
 }
 
 test "a reviewer needs both the language and the specialty" {
-  var roster = Roster { offices: ["lisbon"] }
-  office = OfficeId.at(roster.offices, 0)
-  roster.reviewers.push(Reviewer {
-    name: "ana",
-    office,
-    languages: ["pt", "en"],
-    specialties: ["privacy"],
-  })
+  var roster = Roster {}
+  roster.reviewers.push(Reviewer { name: "ana", languages: ["pt", "en"], specialties: ["privacy"] })
 
   ana = ReviewerId.at(roster.reviewers, 0)
   check = Check {

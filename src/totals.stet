@@ -13,9 +13,7 @@ pub fn totals(roster: Roster, outcome: Outcome) -> Text {
 fn office_table(roster: Roster, events: [Event]) -> Text {
   var rows: List<List<Text>> = [["office", "opinions", "transfers"]]
   for id in roster.office_ids() {
-    opinions = events.count(
-      event => event.what is :finished(opinion) and roster.office_of(opinion.reviewer) == id
-    )
+    opinions = events.count(event => event.what is :finished(opinion) and opinion.office == id)
     transfers = events.count(event => event.what is :handed_over(from, _, _, _) and from == id)
     rows.push([roster.offices[id], "{opinions}", "{transfers}"])
   }

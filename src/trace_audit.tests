@@ -5,8 +5,8 @@ import ./clock { Minute }
 import ./docket { CheckId, Opinion }
 import ./events { Event }
 import ./scenario { Scenario }
-import ./staff { OfficeId, ReviewerId }
-import ./views { View, ends_cut_off, ends_silent, is_away }
+import ./staff { OfficeId, Post, PostId, ReviewerId }
+import ./views { View, ends_silent, is_away, reviewer_ids }
 
 // `views` is what the store knows at the end.
 pub fn audit_report(text: Str, scenario: Scenario, events: [Event], views: [View]) {
@@ -34,8 +34,8 @@ type Reader {
   view: read View,
   lines: List<Str>,  // Those of one app that haven't been read yet.
   uploads: Map<Int, Minute> = Map(),
-  builds_begun: Map<ReviewerId, Int> = Map(),
-  moves: List<(Text, Minute)> = [],  // Where and when the case was transferred or taken over.
+  builds_begun: Map<Text, Int> = Map(),  // By who began, and where.
+  moves: List<(Text, Minute)> = [],      // Where and when the case was transferred or taken over.
   // How each opinion is cited, by the lines that told of it.
   citations: Map<Opinion, Text> = Map(),
   status: Text = "open",
@@ -72,10 +72,16 @@ fn Reader.next(edit self) -> Text { @lines.remove(0).trim() }
 
 fn Reader.office(self, id: OfficeId) -> Text { @scenario.roster.offices[id] }
 
-fn Reader.person(self, id: ReviewerId) -> Text {
-  reviewer = @scenario.roster.reviewers[id]
-  "{reviewer.name} ({@office(reviewer.office)})"
+fn Reader.person(self, id: ReviewerId, office: OfficeId) -> Text {
+  "{@scenario.roster.reviewers[id].name} ({@office(office)})"
 }
+
+fn Reader.post(self, id: PostId) -> Text {
+  post = @scenario.roster.posts[id]
+  @person(post.reviewer, post.office)
+}
+
+fn Reader.author(self, opinion: Opinion) -> Text { @person(opinion.reviewer, opinion.office) }
 
 fn Reader.check(self, id: CheckId) -> Text { @view.checks[Int(id)].name }
 
@@ -90,10 +96,10 @@ fn Reader.read_event(edit self, event: Event) {
   expect read_time(time) == event.at
   @read_sentence(sentence, event)
   match event.what {
-    :started(reviewer, _, build) => @builds_begun[reviewer] = build
+    :started(post, _, build) => @builds_begun[@post(post)] = build
     :finished(opinion) => {
       verdict = if opinion.verdict == :pass { "pass" } else { "objection" }
-      by = "{verdict} by {@person(opinion.reviewer)} on build {@builds_begun[opinion.reviewer]}"
+      by = "{verdict} by {@author(opinion)} on build {@builds_begun[@author(opinion)]}"
       @citations[opinion] = "{@check(opinion.check)}: {by}, {time}"
     }
     :decided(_, _, decision) => {
@@ -124,15 +130,12 @@ fn Reader.read_sentence(self, sentence: Str, event: Event) {
         == Set.of(rejection.opinions.map(given => copy @view.reviewers[Int(given.reviewer)].name))
     }
     :appeal_refused => expect sentence.starts_with("an appeal is refused")
-    :started(reviewer, check, build) =>
-      expect sentence == "{@person(reviewer)} starts {@check(check)} on build {build}"
-    :stopped(reviewer, check, reason) => expect between(
-      "{@person(reviewer)} stops {@check(check)}: ",
-      "",
-      sentence,
-    ).contains(reason.name)
+    :started(post, check, build) =>
+      expect sentence == "{@post(post)} starts {@check(check)} on build {build}"
+    :stopped(post, check, reason) =>
+      expect between("{@post(post)} stops {@check(check)}: ", "", sentence).contains(reason.name)
     :finished(opinion) => {
-      verb = between("{@person(opinion.reviewer)} ", " {@check(opinion.check)}", sentence)
+      verb = between("{@author(opinion)} ", " {@check(opinion.check)}", sentence)
       expect verb == if opinion.verdict == :objection { "objects to" } else { "passes" }
     }
     :handed_over(from, to, check, start) => {
@@ -225,7 +228,7 @@ fn Reader.read_dispute(edit self) {
 
   for check in @view.check_ids() {
     for time in Set.of(objections.map(given => given.given_at)).keys().sorted() {
-      for id in @scenario.roster.reviewer_ids() {
+      for id in reviewer_ids(@scenario.roster) {
         for given in objections {
           if (given.check, given.given_at, given.reviewer) == (check, time, id) {
             expect @next() == @citations[given]
@@ -254,12 +257,14 @@ fn Reader.read_unfinished_work(edit self) {
     who = between("{@check(check)} needs {counted(@view.missing(check))}: ", "", line)
     stuck =
       whole_story.counted().filter(given => given.check == check and not @view.opinions.has(given))
-    people = @scenario.roster.reviewer_ids().filter_map(id => {
-      if stuck.any(given => given.reviewer == id) {
-        return "{@person(id)} gave one that hasn't reached the store"
+    people = @scenario.roster.posts.filter_map(post => {
+      name = @person(post.reviewer, post.office)
+      if stuck.any(given => given.reviewer == post.reviewer) {
+        return "{name} gave one that hasn't reached the store"
       }
 
-      if whole_story.may_begin(id, check) { "{@person(id)} {@obstacle(id, check)}" } else { none }
+      if not whole_story.may_begin(post.reviewer, check) { return none }
+      "{name} {@obstacle(post, check)}"
     })
 
     expect who
@@ -267,13 +272,11 @@ fn Reader.read_unfinished_work(edit self) {
   }
 }
 
-fn Reader.obstacle(self, id: ReviewerId, check: CheckId) -> Text {
-  if @view.reviewers[Int(id)].shift.length < @view.checks[Int(check)].minutes {
-    return "has too short a shift"
-  }
+fn Reader.obstacle(self, post: Post, check: CheckId) -> Text {
+  if post.shift.length < @view.checks[Int(check)].minutes { return "has too short a shift" }
 
-  if is_away(@scenario, id, Int.max_value()) { return "has left" }
-  expect ends_cut_off(@scenario, id)
+  if is_away(@scenario, post.reviewer, Int.max_value()) { return "has left" }
+  expect ends_silent(@scenario, post.office)
   "is in a silent office"
 }
 

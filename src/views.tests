@@ -4,7 +4,7 @@ import ./case_file { CaseFile, Custody }
 import ./clock { Minute }
 import ./docket { CheckId, Entry, Opinion }
 import ./scenario { Cue, Scenario }
-import ./staff { Check, OfficeId, Reviewer, ReviewerId }
+import ./staff { Check, OfficeId, Reviewer, ReviewerId, Roster }
 
 pub data View {
   reviewers: [Reviewer],
@@ -125,8 +125,8 @@ pub fn is_away(scenario: Scenario, id: ReviewerId, time: Minute) -> Bool {
   last_move?.action == :leave(id)
 }
 
-pub fn ends_cut_off(scenario: Scenario, id: ReviewerId) -> Bool {
-  ends_silent(scenario, scenario.roster.reviewers[id].office)
+pub fn reviewer_ids(roster: Roster) -> List<ReviewerId> {
+  List.filled_by(roster.reviewers.size, at => ReviewerId(at))
 }
 
 pub fn ends_silent(scenario: Scenario, office: OfficeId) -> Bool {
