@@ -23,6 +23,11 @@ pub fn Shift.next_start(self, now: Minute, minutes: Int) -> Minute? {
   now + (@start - now).floor_mod(minutes_per_day)
 }
 
+// Returns whether some minute is in both shifts. One may begin just as the other ends.
+pub fn Shift.overlaps(self, other: Shift) -> Bool {
+  @has_room(other.start, 1) or other.has_room(@start, 1)
+}
+
 pub fn format_time(time: Minute) -> Text {
   of_day = time % minutes_per_day
   "day {time / minutes_per_day + 1} {(of_day / 60).zero_pad(2)}:{(of_day % 60).zero_pad(2)}"

@@ -66,6 +66,7 @@ fn Parser.read_line(edit self, edit line: Line) {
     "network" => @read_network(edit line)
     "office" => @scenario.roster.offices.push(@offices.declare(edit line))
     "reviewer" => @read_reviewer(edit line)
+    "visitor" => @read_visitor(edit line)
     "app" => {
       @scenario.apps.push(App { name: @apps.declare(edit line) })
       @checks.declared_on.clear()
@@ -117,6 +118,25 @@ fn Parser.read_reviewer(edit self, edit line: Line) {
   edit roster = @scenario.roster
   roster.posts.push(Post { reviewer: ReviewerId(roster.reviewers.size), office, shift })
   roster.reviewers.push(Reviewer { name, languages, specialties })
+}
+
+fn Parser.read_visitor(edit self, edit line: Line) {
+  office = OfficeId(@offices.latest(line))
+  reviewer = ReviewerId(@reviewers.read(edit line))
+  hours = line.field("works")
+  post = Post { reviewer, office, shift: line.shift(hours) }
+
+  edit roster = @scenario.roster
+  if roster.clash_with(post) is some(clash) {
+    name = roster.reviewers[reviewer].name
+    fail line.mistake(match clash {
+      :overlap(other) =>
+        "these hours overlap the shift that '{name}' has in '{roster.offices[other]}'"
+      :same_office => "'{name}' already has a shift in '{roster.offices[office]}'"
+    })
+  }
+
+  roster.posts.push(post)
 }
 
 fn Parser.read_check(edit self, edit line: Line) {

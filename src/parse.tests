@@ -86,6 +86,63 @@ test "each mistake is reported with its line" {
   expect parse(check) fails Mistake { message: "expected an 'app' line before this one", .. }
 }
 
+test "a visitor is another post for the same reviewer, in the order declared" {
+  roster = parse(
+    preamble + "office austin\nvisitor ana works 06:00-22:00\nreviewer joe speaks en knows ads"
+  ).roster
+  expect roster.reviewers.map(reviewer => reviewer.name[..]) == ["ana", "joe"]
+  expect roster.posts[1..] == [
+    Post {
+      reviewer: ReviewerId(0),
+      office: OfficeId(1),
+      shift: Shift { start: 6 * 60, length: 16 * 60 },
+    },
+    Post { reviewer: ReviewerId(1), office: OfficeId(1) },
+  ]
+}
+
+test "a visitor needs a known name, hours, and an office where they have no shift" {
+  expect mistake_in("office austin\nvisitor rui works 09:00-10:00")
+    == "7: no reviewer 'rui' is declared above"
+  expect mistake_in("office austin\nvisitor ana") == "7: expected 'works' and a value"
+  expect mistake_in("office austin\nvisitor ana works") == "7: expected a value after 'works'"
+  expect mistake_in("office austin\nvisitor ana works 09:00-10:00 speaks ja")
+    == "7: didn't expect 'speaks'"
+  expect mistake_in("visitor ana works 09:00-10:00") == "6: 'ana' already has a shift in 'lisbon'"
+  expect mistake_in("office austin\nvisitor ana works 17:00-19:00\nvisitor ana works 20:00-22:00")
+    == "8: 'ana' already has a shift in 'austin'"
+  expect mistake_in("office austin\nreviewer ana speaks en knows ads works 09:00-10:00")
+    == "7: the reviewer 'ana' was already declared on line 2"
+}
+
+test "a visitor's hours may touch their other shifts, but not overlap them" {
+  overlap = "these hours overlap the shift that 'ana' has in"
+  hours = each("05:59-08:00", "20:00-22:01", "01:00-02:00", "21:00-07:00", "09:00-09:00")
+  expect mistake_in("office austin\nvisitor ana works {hours}") == "7: {overlap} 'lisbon'"
+  expect mistake_in("visitor ana works {hours}") == "6: {overlap} 'lisbon'"
+
+  visits = "office austin\nvisitor ana works 06:00-12:00\noffice tokyo\nvisitor ana works"
+  expect mistake_in("{visits} 12:00-22:00") == "none"
+  expect mistake_in("{visits} 11:59-22:00") == "9: {overlap} 'austin'"
+}
+
+test "a visit can overlap another across midnight" {
+  expect mistake_in("""
+    reviewer rui speaks pt knows privacy works 08:00-16:00
+    office austin
+    visitor rui works 22:00-02:00
+    office tokyo
+    visitor rui works 01:59-05:00
+    """)
+    == "10: these hours overlap the shift that 'rui' has in 'austin'"
+}
+
+test "someone who is always at work can't visit" {
+  expect mistake_in(
+    "reviewer rui speaks pt knows ads\noffice austin\nvisitor rui works 17:00-21:00"
+  ) == "8: these hours overlap the shift that 'rui' has in 'lisbon'"
+}
+
 test "a loss goes up to 90%, and repeats to 100%" {
   expect parse(preamble + "network loss 90% repeats 100%").network
     == Conditions { loss: 90, repeats: 100 }
@@ -116,6 +173,7 @@ test "a line is read to its end, whatever its words contain" {
     "network delay 1m-2m loss 5%",
     "office tokyo",
     "reviewer rui speaks pt,en knows ads works 09:00-17:00",
+    "office tokyo\nvisitor ana works 09:00-17:00",
     "check ads language en takes 5m specialty ads covers ui,text opinions 2",
     "objection policy by ana builds 1,2",
     "day 2",
@@ -124,7 +182,7 @@ test "a line is read to its end, whatever its words contain" {
   expect mistake_in(line) == "none"
 
   for at in 1..=line.size {
-    if line[at - 1] == ' ' { continue }
+    if line[at - 1] is ' ' | '\n' { continue }
     for code in 0..256 {
       odd_line = "{line[..at]}{Char(u8(code))}{line[at..]} stray"
       expect (odd_line, mistake_in(odd_line)) != (odd_line, "none")

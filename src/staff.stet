@@ -31,6 +31,18 @@ pub fn Roster.office_of(self, id: PostId) -> OfficeId { @posts[id].office }
 
 pub fn Roster.reviewer_of(self, id: PostId) -> ReviewerId { @posts[id].reviewer }
 
+// Why someone can't have another post. An overlap names the office of the shift that's in the way.
+pub type Clash = overlap(OfficeId) | same_office
+
+pub fn Roster.clash_with(self, new: Post) -> Clash? {
+  held = @posts.filter(post => post.reviewer == new.reviewer)
+  if held.first_where(post => post.shift.overlaps(new.shift)) is some(post) {
+    return :overlap(post.office)
+  }
+
+  if held.any(post => post.office == new.office) { :same_office } else { none }
+}
+
 // One item on an app's checklist.
 pub data Check {
   name: Text,
