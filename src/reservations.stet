@@ -1,4 +1,5 @@
-// Which case each reviewer is to start next, as one office sees it in one minute.
+// Which case each reviewer is to start next, as one office sees it in one minute. It goes by post,
+// so someone with shifts in two offices can be reserved in each.
 import bitset { BitSet }
 import ./case_file { AppId }
 import ./caseload { Caseload, OpenCase, is_well_formed }
@@ -176,7 +177,7 @@ fn Survey.reserve_at(self, edit pool: Pool, case: OpenCase, office: OfficeId) ->
       post = need.candidates.first_where(id => {
         @can_take(pool, id, need)
           and @roster.office_of(id) == office
-          and not in_hand.any(work => work.post == id)
+          and not in_hand.any(work => @roster.reviewer_of(work.post) == @roster.reviewer_of(id))
       }) else break
 
       pool.free.remove(Int(post))
@@ -252,14 +253,16 @@ spec fn is_sound(survey: Survey, pool: Pool) -> Bool {
 }
 
 // At their office's arrival time, the reviewer will be free and could begin a check that the case
-// needs. They aren't already working on it.
+// needs. They aren't already working on it, in any office.
 pub spec fn is_ready_for(survey: Survey, made: Reservation, case: OpenCase) -> Bool {
   post = survey.roster.posts.get(Int(made.post)) else return false
   made.app == case.app
     and survey.arrivals.get(Int(post.office)) == made.start
     and is_free(survey, made.post)
     and (every work in survey.work {
-      work.post != made.post or work.app != made.app or work.check != made.check
+      if work.app == made.app and work.check == made.check {
+        survey.roster.posts.get(Int(work.post))?.reviewer != post.reviewer
+      }
     })
     and any need in case.needs {
       need.check == made.check
@@ -268,7 +271,7 @@ pub spec fn is_ready_for(survey: Survey, made: Reservation, case: OpenCase) -> B
     }
 }
 
-// Nobody is reserved twice.
+// No post is reserved twice.
 pub spec fn are_distinct(reservations: [Reservation]) -> Bool {
   every later in 0..reservations.size {
     every earlier in 0..later { reservations[earlier].post != reservations[later].post }

@@ -1,11 +1,12 @@
 import ./clock { Shift }
+import ./staff { Post }
 import ./fixtures {
-  ana_post, ken_post, lisbon, mei_post, new_file, privacy, roster, rui_post, tokyo, wording,
+  ana, ana_post, ken_post, lisbon, mei_post, new_file, privacy, roster, rui_post, tokyo, wording,
 }
 
 // The first cases of a day, all at Lisbon. Each needs two opinions on privacy and one on wording.
-fn cases(count: Size) -> List<OpenCase> {
-  List.filled_by(count, at => OpenCase(new_file(at), roster()))
+fn cases(count: Size, staff: Roster) -> List<OpenCase> {
+  List.filled_by(count, at => OpenCase(new_file(at), staff))
 }
 
 fn survey(staff: Roster) -> Survey {
@@ -14,7 +15,7 @@ fn survey(staff: Roster) -> Survey {
 
 fn Survey.picks(self, count: Size) -> List<(Int, PostId, CheckId)> {
   var pool = @pool(), reservations = List<Reservation>()
-  for case in cases(count) { reservations.append(@reserve_for(edit pool, case)) }
+  for case in cases(count, @roster) { reservations.append(@reserve_for(edit pool, case)) }
   reservations.map(made => (Int(made.app), made.post, made.check))
 }
 
@@ -57,6 +58,34 @@ test "nobody is reserved for work that's under way, or for a second opinion on t
   work: List<Work> = [Work { post: ana_post, app: AppId(0), check: privacy, ends_at: 101 }]
   expect Survey { ..survey(staff), work }.picks(1)
     == [(0, rui_post, privacy), (0, ana_post, wording)]
+}
+
+// Ana's shift in Lisbon ends, and her visit to Tokyo begins, at minute 110.
+fn with_visit() -> Roster {
+  var staff = roster()
+  staff.posts[ana_post].shift = Shift { start: 0, length: 110 }
+  staff.posts.push(Post { reviewer: ana, office: tokyo, shift: Shift { start: 110, length: 480 } })
+  staff
+}
+
+const ana_visit = PostId(5)
+
+test "nor is a visitor reserved for a second opinion on their work in another office" {
+  staff = with_visit()
+  var file = new_file()
+  file.transfer(tokyo, 90)
+  work: List<Work> = [Work { post: ana_post, app: file.app, check: privacy, ends_at: 110 }]
+  evening = Survey { ..survey(staff), arrivals: [101, 110], away: [ken_post, mei_post], work }
+  var pool = evening.pool()
+  expect evening.reserve_for(edit pool, OpenCase(file, staff))
+    == [Reservation { app: file.app, post: ana_visit, check: wording, start: 110 }]
+}
+
+test "each of a person's shifts can be reserved" {
+  staff = with_visit()
+  away: List<PostId> = [rui_post, ken_post, mei_post]
+  expect Survey { ..survey(staff), now: 99, arrivals: [100, 110], away }.picks(3)
+    == [(0, ana_post, wording), (1, ana_visit, privacy)]
 }
 
 test "a case with work under way anywhere reserves nobody at another office" {

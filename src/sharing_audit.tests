@@ -81,11 +81,13 @@ fn Model.picks(self, app: AppId, office: OfficeId, reserved: [PostId]) -> List<P
   (view, arrival) = (@views[Int(app)], @arrival(office))
   var picks = List<Pick>()
   for check in view.check_ids() {
-    on_it = @under_way(app).filter(work => work.check == check).map(work => work.post)
+    on_it = @under_way(app)
+      .filter(work => work.check == check)
+      .map(work => @roster.posts[work.post].reviewer)
     ready = @staff(office).filter(id => {
       not reserved.has(id)
         and picks.all(pick => pick.post != id)
-        and not on_it.has(id)
+        and not on_it.has(@roster.posts[id].reviewer)
         and @heard[Int(office)].status.work.all(work => work.post != id or work.ends_at <= arrival)
         and @could_begin(id, view, check, arrival)
     })
