@@ -202,16 +202,20 @@ fn Story.unfinished_work(self, absences: Absences) -> Text {
   text
 }
 
-// Returns why the store has no opinion from one of its candidates, or none if they can't be one.
+// Returns why the store has no opinion from a candidate's post, or none if they can't be one.
 fn Story.obstacle(self, id: PostId, need: Need, given: [Opinion], absences: Absences) -> Str? {
   docket = @file.docket
   post = @roster.posts[id]
   own = given.filter(opinion => opinion.reviewer == post.reviewer and opinion.check == need.check)
-  if own.any(opinion => docket.counts(@roster, opinion)) {
+  stuck = own.filter(opinion => docket.counts(@roster, opinion))
+  if stuck.any(opinion => opinion.office == post.office) {
     return "gave one that hasn't reached the store"
   }
 
-  if not docket.may_review(@roster, post.reviewer, need.check, own) { return none }
+  // One that's stuck in another office wouldn't keep them from giving it again in this one.
+  if stuck.is_empty() and not docket.may_review(@roster, post.reviewer, need.check, own) {
+    return none
+  }
 
   obstacle = absences.obstacle(@roster, id, need.minutes)
     else panic("a run goes on while someone could give a missing opinion")

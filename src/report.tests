@@ -36,6 +36,26 @@ test "an appeal isn't said to wait for someone whose stuck opinion bars them fro
     == ["policy needs 1 opinion: nobody is qualified and independent"]
 }
 
+// Rui's day in Lisbon is followed by a visit to Austin that's too short for the check.
+const short_visit = """
+  reviewer rui speaks en knows privacy works 08:00-16:00
+  office austin
+  visitor rui works 17:00-17:30
+  00:00 leave ana
+
+  """
+
+test "a stuck opinion is named for the shift that gave it, and the other shifts have their reasons" {
+  expect reasons(short_visit + "12:10 silence lisbon") == [
+    "policy needs 1 opinion: ana (lisbon) has left; rui (lisbon) gave one that hasn't reached the store; rui (austin) has too short a shift",
+  ]
+}
+
+test "someone whose stuck opinion bars them from an appeal isn't waited for in any shift" {
+  appeal = "objection policy by ken\n12:10 silence lisbon\n15:00 appeal maps"
+  expect reasons(short_visit + tokyo + appeal) == ["policy needs 1 opinion: ana (lisbon) has left"]
+}
+
 // Ana objects at 13:01 in a silent office, and Ken's pass gets the app approved at 13:37.
 const overruled = tokyo + "objection policy by ana builds 1\n12:10 silence lisbon\n"
 
@@ -108,5 +128,28 @@ test "objections are listed by check, then by time, then by reviewer" {
       "policy: objection by ken (tokyo) on build 1, day 1 10:36",
       "billing: objection by eva (lisbon) on build 1, day 1 09:21",
       "maps disputed 1 day 1 11:32",
+    ]
+}
+
+test "a visitor's objection is listed by where their own line is" {
+  expect ending("""
+    office lisbon
+      reviewer ana speaks en knows privacy works 20:00-22:00
+    office austin
+      reviewer joe speaks en knows privacy
+      visitor ana works 09:00-12:00
+    office oslo
+      reviewer ida speaks en knows privacy
+      reviewer ola speaks en knows privacy
+    app maps
+      check policy language en specialty privacy covers sdk takes 1h opinions 2
+      objection policy by ana,joe
+    09:00 submit maps to austin
+    09:10 silence austin
+    """)
+    == [
+      "policy: objection by ana (austin) on build 1, day 1 10:01",
+      "policy: objection by joe (austin) on build 1, day 1 10:01",
+      "maps disputed 1 day 1 10:37",
     ]
 }

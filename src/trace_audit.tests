@@ -259,11 +259,10 @@ fn Reader.read_unfinished_work(edit self) {
       whole_story.counted().filter(given => given.check == check and not @view.opinions.has(given))
     people = @scenario.roster.posts.filter_map(post => {
       name = @person(post.reviewer, post.office)
-      if stuck.any(given => given.reviewer == post.reviewer) {
-        return "{name} gave one that hasn't reached the store"
-      }
+      offices = stuck.filter(given => given.reviewer == post.reviewer).map(given => given.office)
+      if offices.has(post.office) { return "{name} gave one that hasn't reached the store" }
 
-      if not whole_story.may_begin(post.reviewer, check) { return none }
+      if offices == [] and not whole_story.may_begin(post.reviewer, check) { return none }
       "{name} {@obstacle(post, check)}"
     })
 
