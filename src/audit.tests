@@ -8,7 +8,7 @@ import ./events { Event }
 import ./network { Conditions }
 import ./office_audit { OfficeAuditor }
 import ./random_scenarios {
-  crowded_scenario, nearly_dead_scenario, random_scenario, stormy_scenario,
+  crowded_scenario, nearly_dead_scenario, random_scenario, stormy_scenario, with_visitors,
 }
 import ./report { report }
 import ./scenario { App, Cue, Scenario }
@@ -91,11 +91,11 @@ fn Auditor.audit_decision(self, decision: Decision) {
     }
   }
 
+  // A visitor may repeat a check in an office that hadn't heard of it, but counts only once.
   for at, check in @app.checks {
-    reviewers =
-      decision.opinions.filter(given => Int(given.check) == at).map(given => given.reviewer)
-    expect Set.of(reviewers).size == reviewers.size
-    expect reviewers.size >= opinions_needed(check)
+    opinions = decision.opinions.filter(given => Int(given.check) == at)
+    expect Set.of(opinions.map(given => (given.reviewer, given.office))).size == opinions.size
+    expect Set.of(opinions.map(given => given.reviewer)).size >= opinions_needed(check)
   }
 
   expect decision.is_approved == decision.opinions.all(given => given.verdict == :pass)
@@ -243,6 +243,46 @@ test "every rule holds when work is shared on a very poor network" (seed: Int) {
 test "every rule holds when work is shared on a nearly dead network" (seed: Int) {
   set_time_limit(120s)
   audit(sharing(nearly_dead_scenario(seed)))
+}
+
+// Half of the seeds share work.
+fn visiting(take scenario: Scenario) -> Scenario {
+  is_sharing = scenario.network.seed % 2 == 0
+  Scenario { ..with_visitors(scenario), is_sharing }
+}
+
+test "every rule holds with visitors" (seed: Int) {
+  set_time_limit(120s)
+  audit(visiting(random_scenario(seed)))
+}
+
+test "every rule holds with visitors and a backlog" (seed: Int) {
+  set_time_limit(120s)
+  audit(visiting(crowded_scenario(seed)))
+}
+
+test "every rule holds with visitors on a very poor network" (seed: Int) {
+  set_time_limit(120s)
+  audit(visiting(stormy_scenario(seed)))
+}
+
+test "every rule holds with visitors on a nearly dead network" (seed: Int) {
+  set_time_limit(120s)
+  audit(visiting(nearly_dead_scenario(seed)))
+}
+
+test "scenarios in which a decision lists one person's opinions from two offices" {
+  scenario = visiting(if each(false, true) { crowded_scenario(953) } else { random_scenario(41) })
+  audit(scenario)
+  expect simulation.run(scenario).events.any(event => {
+    :decided(_, _, decision) = event.what else return false
+    Set.of(decision.opinions.map(given => (given.check, given.reviewer))).size
+      < decision.opinions.size
+  })
+}
+
+test "a scenario in which a visitor's stuck opinion repeats one that the store has" {
+  audit(visiting(crowded_scenario(7)))
 }
 
 // An office then seldom hears the store for long enough to take a case over, as with seed -461.

@@ -44,6 +44,29 @@ pub fn nearly_dead_scenario(seed: Int) -> Scenario {
   scenario
 }
 
+// Has most people go on from their own shift to visit other offices, often without a break.
+pub fn with_visitors(take scenario: Scenario) -> Scenario {
+  var rng = random.new(scenario.network.seed), roster = copy scenario.roster
+  for id in roster.post_ids() {
+    if rng.chance(0.3) { continue }
+    roster.posts[id].shift.length = one_of(edit rng, [60, 2 * 60, 8 * 60])
+    Post { reviewer, office: home, shift } = copy roster.posts[id]
+
+    var elapsed: Int = shift.length
+    for office in roster.office_ids() {
+      begins = elapsed + one_of(edit rng, [0, 0, 30, 3 * 60])
+      length = min(one_of(edit rng, [60, 2 * 60, 16 * 60]), minutes_per_day - begins)
+      if office == home or length <= 0 { continue }
+      start = (shift.start + begins) % minutes_per_day
+      roster.posts.push(Post { reviewer, office, shift: Shift { start, length } })
+      elapsed = begins + length
+    }
+  }
+
+  rng.shuffle(edit roster.posts)
+  Scenario { ..scenario, roster }
+}
+
 // The timeline ends by saying of each office and reviewer whether they're back or gone for good.
 fn scenario_with(min_apps: Int, max_apps: Int, seed: Int) -> Scenario {
   var rng = random.new(seed)

@@ -258,6 +258,9 @@ fn Reader.read_unfinished_work(edit self) {
     stuck =
       whole_story.counted().filter(given => given.check == check and not @view.opinions.has(given))
     people = @scenario.roster.posts.filter_map(post => {
+      // Someone who repeated a check in another office can't be the second opinion that it lacks.
+      if not @view.may_begin(post.reviewer, check) { return none }
+
       name = @person(post.reviewer, post.office)
       offices = stuck.filter(given => given.reviewer == post.reviewer).map(given => given.office)
       if offices.has(post.office) { return "{name} gave one that hasn't reached the store" }

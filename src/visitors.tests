@@ -52,7 +52,7 @@ test "a visitor doesn't hear the appeal of a rejection that they made at home" {
 
 test "a check that someone repeats after a takeover still needs a second person" {
   silence = "09:10 silence lisbon\n16:30 restore lisbon\n"
-  expect work_in(two_opinions(offices) + silence).last()
+  expect work_in(two_opinions(offices) + each(silence, "09:10 silence lisbon")).last()
     == "policy needs 1 opinion: nobody is qualified and independent"
   expect work_in(two_opinions(offices) + silence + joe).last_items(3) == [
     "policy: pass by ana (lisbon) on build 1, day 1 10:01",
