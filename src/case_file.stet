@@ -80,7 +80,8 @@ pub fn CaseFile.opinions_new_in(self, other: CaseFile) -> List<Opinion> {
 fn has_near(opinions: [Opinion], wanted: Opinion, at: Size) -> Bool {
   claim result == opinions.has(wanted)
 
-  for distance in 0..=max(at, opinions.size) {
+  if opinions.get(at) == wanted { return true }
+  for distance in 1..=max(at, opinions.size) {
     if opinions.get(at + distance) == wanted or opinions.get(at - distance) == wanted {
       return true
     }

@@ -43,8 +43,8 @@ pub fn needs_of(file: CaseFile, roster: Roster) -> List<Need> {
     missing = file.docket.opinions_missing(id, counted)
     if missing == 0 { continue }
     given = file.opinions.filter(opinion => opinion.check == id)
-    candidates = roster.post_ids()
-      .filter(post => file.docket.may_review(roster, roster.reviewer_of(post), id, given))
+    var candidates = roster.post_ids()
+    candidates.retain(post => file.docket.may_review(roster, roster.reviewer_of(post), id, given))
     needs.push(Need { check: id, minutes: check.minutes, missing, candidates })
   }
 

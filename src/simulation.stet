@@ -7,7 +7,7 @@ import ./network { Network }
 import ./office { Office }
 import ./prospects { Absences, can_advance }
 import ./scenario { Action, Scenario }
-import ./staff { OfficeId, Roster }
+import ./staff { OfficeId, PostId, ReviewerId, Roster }
 import ./storefront { Storefront }
 
 pub data Outcome {
@@ -16,7 +16,13 @@ pub data Outcome {
   absences: Absences,
 }
 
-type World { network: Network, store: Storefront, offices: List<Office>, events: List<Event> = [] }
+type World {
+  network: Network,
+  store: Storefront,
+  offices: List<Office>,
+  posts: Map<ReviewerId, List<PostId>>,  // Someone who leaves or returns does so in all of theirs.
+  events: List<Event> = [],
+}
 
 // Runs until the timeline is over, nobody has had work for a while, and no case can advance.
 pub fn run(scenario: Scenario) -> Outcome {
@@ -30,6 +36,7 @@ pub fn run_watched(scenario: Scenario, watch: fn(Minute, [Envelope], [Event])) -
     network: Network(scenario.network),
     store: Storefront(roster),
     offices: roster.office_ids().map(id => Office(id, roster, scenario.is_sharing)),
+    posts: roster.post_ids().group_by(id => roster.reviewer_of(id)),
   }
 
   quiet_period = quiet_period(scenario)
@@ -102,10 +109,10 @@ fn World.perform(edit self, scenario: Scenario, action: Action, now: Minute) {
     :submit(app, office) => @store.submit(app, scenario.app(app).checks, office, now)
     :build(app, changed) => @store.upload(app, changed, now)
     :appeal(app) => @store.appeal(app, now)
-    :leave(id) => for post in scenario.roster.posts_of(id) {
+    :leave(id) => for post in @posts[id] {
       @office(scenario.roster.office_of(post)).reviewer_leaves(post, now)
     }
-    :come_back(id) => for post in scenario.roster.posts_of(id) {
+    :come_back(id) => for post in @posts[id] {
       @office(scenario.roster.office_of(post)).reviewer_returns(post)
     }
     :silence(office) => @network.silence(office)

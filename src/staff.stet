@@ -23,10 +23,6 @@ pub fn Roster.office_ids(self) -> List<OfficeId> {
 
 pub fn Roster.post_ids(self) -> List<PostId> { List.filled_by(@posts.size, at => PostId(at)) }
 
-pub fn Roster.posts_of(self, reviewer: ReviewerId) -> List<PostId> {
-  @post_ids().filter(id => @reviewer_of(id) == reviewer)
-}
-
 pub fn Roster.office_of(self, id: PostId) -> OfficeId { @posts[id].office }
 
 pub fn Roster.reviewer_of(self, id: PostId) -> ReviewerId { @posts[id].reviewer }
