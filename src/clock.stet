@@ -25,7 +25,14 @@ pub fn Shift.next_start(self, now: Minute, minutes: Int) -> Minute? {
 
 // Returns whether some minute is in both shifts. One may begin just as the other ends.
 pub fn Shift.overlaps(self, other: Shift) -> Bool {
+  claim result == any time: Minute { is_on_duty(self, time) and is_on_duty(other, time) }
+
+  prove is_on_duty(self, @start) and is_on_duty(other, other.start)
   @has_room(other.start, 1) or other.has_room(@start, 1)
+}
+
+pub spec fn is_on_duty(shift: Shift, time: Minute) -> Bool {
+  (time - shift.start).floor_mod(minutes_per_day) < shift.length
 }
 
 pub fn format_time(time: Minute) -> Text {

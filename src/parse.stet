@@ -5,9 +5,11 @@ import ./docket { CheckId }
 import ./lines { Line, Mistake, parse_time_of_day }
 import ./network { Conditions, max_loss }
 import ./scenario { Action, App, Cue, Flaw, Scenario }
-import ./staff { Check, OfficeId, Post, Reviewer, ReviewerId }
+import ./staff { Check, OfficeId, Post, Reviewer, ReviewerId, has_no_clash }
 
 pub fn parse(text: Str) -> Scenario {
+  claim if succeeds { has_no_clash(result.roster) }
+
   var parser = Parser {}
   for index, words in text.trim_prefix("\u{feff}").lines() {
     var line = Line(index + 1, words)
@@ -59,6 +61,10 @@ type Parser {
   midnight: Minute = 0,                     // The start of the latest day.
   cues: List<(Cue, Line)> = [],
 }
+  claim has_no_clash(@scenario.roster)
+  claim every post in @scenario.roster.posts {
+    Int(post.reviewer) < @scenario.roster.reviewers.size
+  }
 
 fn Parser.read_line(edit self, edit line: Line) {
   keyword = line.word("a keyword")
@@ -127,8 +133,8 @@ fn Parser.read_visitor(edit self, edit line: Line) {
   post = Post { reviewer, office, shift: line.shift(hours) }
 
   edit roster = @scenario.roster
+  name = roster.reviewers[reviewer].name
   if roster.clash_with(post) is some(clash) {
-    name = roster.reviewers[reviewer].name
     fail line.mistake(match clash {
       :overlap(other) =>
         "these hours overlap the shift that '{name}' has in '{roster.offices[other]}'"

@@ -1,5 +1,5 @@
 // The offices and their reviewers. Every node has the same roster, and it never changes.
-import ./clock { Shift }
+import ./clock { Minute, Shift, is_on_duty }
 
 pub type OfficeId = index of Roster.offices
 pub type ReviewerId = index of Roster.reviewers
@@ -31,12 +31,34 @@ pub fn Roster.reviewer_of(self, id: PostId) -> ReviewerId { @posts[id].reviewer 
 pub type Clash = overlap(OfficeId) | same_office
 
 pub fn Roster.clash_with(self, new: Post) -> Clash? {
+  claim (result is none) == every post in @posts { are_compatible(post, new) }
+  claim (result is some(:overlap(_))) == any post in @posts { are_simultaneous(post, new) }
+
   held = @posts.filter(post => post.reviewer == new.reviewer)
   if held.first_where(post => post.shift.overlaps(new.shift)) is some(post) {
     return :overlap(post.office)
   }
 
   if held.any(post => post.office == new.office) { :same_office } else { none }
+}
+
+// They'd have one person at work twice in some minute.
+pub spec fn are_simultaneous(first: Post, second: Post) -> Bool {
+  first.reviewer == second.reviewer and any time: Minute {
+    is_on_duty(first.shift, time) and is_on_duty(second.shift, time)
+  }
+}
+
+pub spec fn are_compatible(first: Post, second: Post) -> Bool {
+  not are_simultaneous(first, second)
+    and (first.reviewer != second.reviewer or first.office != second.office)
+}
+
+// Nobody has two shifts in one office, or two that share a minute.
+pub spec fn has_no_clash(roster: Roster) -> Bool {
+  every later in 0..roster.posts.size {
+    every earlier in 0..later { are_compatible(roster.posts[earlier], roster.posts[later]) }
+  }
 }
 
 // One item on an app's checklist.
