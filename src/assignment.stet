@@ -41,10 +41,15 @@ fn Office.plan_work(self, now: Minute) -> List<Task> {
       and is_candidate(file.value, @roster, task.post, task.check)
   }
 
+  // Nobody is given two checks at once, or one that would run past their hours in this office.
+  claim have_distinct_posts(result)
+  claim every task in result { is_within_hours(self, task, now) }
+
   if @queue.cases.is_empty() { return [] }
   var plan = List<Task>(), idle = @roster.post_ids().filter(id => @is_idle(id, now))
   for at, waiting in @queue.cases {
     invariant every id in idle { is_free(self, id, now) }
+    invariant are_apart(idle, plan)
     invariant every id: PostId {
       if is_free(self, id, now) {
         idle.has(id) or any task in plan { task.post == id }
@@ -72,6 +77,7 @@ fn Office.plan_work(self, now: Minute) -> List<Task> {
 // Takes people off the idle list for each of a case's needs, and returns their tasks.
 fn Office.staff_case(self, edit idle: List<PostId>, waiting: Waiting, now: Minute) -> List<Task> {
   claim are_taken_from(old idle, idle, result)
+  claim if are_apart(old idle, []) { are_apart(idle, result) }
   claim every task in result { is_for(self, task, waiting, now) }
   claim every need in waiting.needs { is_staffed(self, waiting.app, need, result, idle, now) }
 
@@ -89,6 +95,7 @@ fn Office.staff_need(
   now: Minute,
 ) -> List<Task> {
   claim are_taken_from(old idle, idle, result)
+  claim if are_apart(old idle, []) { are_apart(idle, result) }
   claim every task in result { meets(self, task, app, need, now) }
 
   claim is_staffed(self, app, need, result, idle, now)
@@ -126,6 +133,19 @@ fn Office.new_task(self, post: PostId, app: AppId, need: Need, now: Minute) -> T
   Task { post, app, check: need.check, version, build, ends_at: now + need.minutes }
 }
 
+// Whatever two offices know, one never starts someone who's still on a check for the other.
+pub proof fn nobody_works_in_two_offices(here: Office, there: Office, now: Minute, later: Minute) {
+  require here.roster == there.roster and has_no_clash(here.roster)
+  require here.id != there.id and now <= later
+  claim every first in here.plan_work(now) {
+    every second in there.plan_work(later) {
+      if here.roster.reviewer_of(first.post) == here.roster.reviewer_of(second.post) {
+        first.ends_at <= later
+      }
+    }
+  }
+}
+
 // The rest of this file states the rules, for claims to use.
 
 // The reviewer is one of the office's own, hasn't left, and has that much of their shift to go.
@@ -152,6 +172,7 @@ spec fn meets(office: Office, task: Task, app: AppId, need: Need, now: Minute) -
   task.app == app
     and task.check == need.check
     and task.version == file.docket.entries.size
+    and task.ends_at == now + need.minutes
     and fits(office, task.post, need, now)
 }
 
@@ -207,5 +228,25 @@ spec fn are_taken_from(before: [PostId], after: [PostId], tasks: [Task]) -> Bool
     and (every task in tasks { before.has(task.post) })
     and every id in before {
       after.has(id) or any task in tasks { task.post == id }
+    }
+}
+
+spec fn is_within_hours(office: Office, task: Task, now: Minute) -> Bool {
+  post = office.roster.posts.get(Int(task.post)) else return false
+  post.office == office.id and every time in now..task.ends_at { is_on_duty(post.shift, time) }
+}
+
+spec fn have_distinct_posts(tasks: [Task]) -> Bool {
+  every later in 0..tasks.size {
+    every earlier in 0..later { tasks[earlier].post != tasks[later].post }
+  }
+}
+
+// No post comes up twice among the idle ones and the tasks.
+spec fn are_apart(idle: [PostId], tasks: [Task]) -> Bool {
+  have_distinct_posts(tasks)
+    and (every task in tasks { not idle.has(task.post) })
+    and every later in 0..idle.size {
+      every earlier in 0..later { idle[earlier] != idle[later] }
     }
 }

@@ -2,7 +2,7 @@
 // messages that have reached it, and nothing else.
 import ./case_file { AppId, CaseFile, Custody }
 import ./caseload { Caseload, describes }
-import ./clock { Minute, minutes_per_day }
+import ./clock { Minute, is_on_duty, minutes_per_day }
 import ./docket { CheckId, Opinion, Verdict, is_finished, is_wanted }
 import ./events { Event, Happening, Interruption }
 import ./messages { Envelope, Status, Work }
@@ -10,7 +10,7 @@ import ./outlook { Outlook, soonest_opening }
 import ./queue { Need, Queue, Waiting, is_candidate, needs_of, valid_opinions }
 import ./replica { Replica, is_heartbeat_due }
 import ./reservations { Reservation, Survey }
-import ./staff { OfficeId, PostId, Roster }
+import ./staff { OfficeId, PostId, Roster, has_no_clash }
 
 part assignment, sharing
 

@@ -43,6 +43,15 @@ fn Office.survey(self, now: Minute) -> Survey {
   claim result.roster == @roster and result.arrivals.size == @roster.offices.size
   claim every at in 0..@roster.offices.size { is_surveyed(self, result, OfficeId(at), now) }
 
+  // No work in a silent office is under way.
+  claim every work in result.work {
+    @status().work.has(work) or any at in 0..@roster.offices.size {
+      OfficeId(at) != @id
+        and not @replica.is_silent(:office(OfficeId(at)), now)
+        and @outlook.latest(OfficeId(at)).status.work.has(work)
+    }
+  }
+
   own = @status()
   var survey = Survey {
     roster: @roster,
