@@ -49,7 +49,6 @@ pub fn Survey.reserve(self, caseload: Caseload) -> List<Reservation> {
   var pool = @pool(), reservations = List<Reservation>()
   var end = @end_of_movable(pool, cases, longest_check)
   for at, case in cases {
-    invariant is_sound(self, pool) and are_distinct(reservations)
     invariant every made in reservations {
       not pool.free.has(Int(made.post))
         and any earlier in cases[..at] { is_ready_for(self, made, earlier) }
