@@ -48,3 +48,15 @@ expect_all_approved 5000 30 --share
 expect_all_approved 5000 1 --share --totals
 awk '/^o[0-9] +[0-9]+ +[0-9]+$/ { opinions += $2; transfers += $3 }
   END { exit !(0 < transfers && transfers < opinions) }' out || { tail -8 out; exit 1; }
+
+# Everyone in the first four offices goes straight on to a shift of four hours, two offices along.
+scenario 5000 30 | awk '{ print } /^office o[2-5]$/ {
+  office = substr($2, 2)
+  for (person = 0; person < 12; person++)
+    printf "visitor r%d_%d works %02d:00-%02d:00\n", office - 2, person, office * 4, office * 4 + 4
+}' > in
+for option in --totals --share; do
+  "$PROGRAM" in "$option" > out
+  [ "$(grep -c '^a[0-9]* *approved ' out)" = 5000 ] || { echo "$option: an app is left"; exit 1; }
+  grep -q 'r0_[0-9]* (o2) passes' out || { echo "$option: no visitor worked"; exit 1; }
+done
