@@ -61,6 +61,9 @@ lower of the middle two.
       reviewer ana  speaks pt,en  knows privacy,content  works 08:00-16:00
       reviewer rui  speaks en     knows privacy          # with no hours, always at work
 
+    office austin
+      visitor ana  works 17:00-21:00   # another daily shift for a reviewer declared above
+
     app maps
       check tracking  language en  specialty privacy  covers sdk,text  takes 1h  opinions 2
       objection tracking by ana builds 1   # leave out `by` for anyone, or `builds` for all
@@ -84,6 +87,14 @@ follow a time:
 | `silence OFFICE` | Every message to or from it is lost. Its people keep working. |
 | `slow OFFICE by 2h` | Every message to or from it takes that much longer. |
 | `restore OFFICE` | It's neither silent nor slow. |
+
+A `visitor` has the same languages and specialties in every office, and `leave`, `return` and
+`objection ... by` apply in all of them. They're one person, so they can't be their own second
+opinion or hear their own appeal. For handing out work and for transfers, each shift is like a
+reviewer who was declared on that line, and a check has to fit in one shift. The trace and `--totals`
+name the office where the work was done. A `visitor` line is refused if the person already has a
+shift in that office, or if the hours overlap another of their shifts. One shift may begin just as
+another ends, and someone who is always at work can't visit.
 
 A run takes time in proportion to the days that it simulates, and most take a second or less. Three
 things cost more: an app with hundreds of builds (seconds), messages that take days (seconds, and a
@@ -120,7 +131,7 @@ Handing out work and takeovers stay the same (src/sharing.stet, src/reservations
 3. Every minute, after handing out its own work, an office goes through all the open cases that it
    knows of, oldest first, apart from those of silent offices. Each *reserves* the ready reviewers
    that its holder would give it, for the missing opinions that aren't under way. Nobody is reserved
-   twice, and each minute starts afresh.
+   twice for one shift, and each minute starts afresh.
 4. A case that reserves nobody there, and has no work under way, reserves at one other office: of
    those with someone for it, the one with the earliest arrival time, and then the first on the
    roster.
@@ -136,13 +147,21 @@ panic. Whatever depends on the network, or on several nodes together, is only te
 
 ### Proved
 
+Of the staff:
+
+- No scenario that's accepted gives someone two shifts in one office, or two that share a minute.
+  The test for a new shift finds a clash only in those cases.
+- Given such a staff, one office never starts someone before the end of a check that another gave
+  them, whatever each office knows.
+
 Of a case and its docket, which is its record of builds, decisions and appeals:
 
 - An opinion counts exactly if its reviewer has the language and the specialty, no later build
   changed a part that its check covers, and, if the check is under appeal, it was begun after the
   appeal by someone who had no part in the rejection.
 - A decision is recorded only when every check is finished, and a check that needs two opinions has
-  them from two people. It's an approval exactly if no opinion that counts is an objection.
+  them from two people, wherever they worked. It's an approval exactly if no opinion that counts is
+  an objection.
 - A decided case isn't decided again until a build or an appeal reopens it, and only a rejection can
   be appealed. An appeal leaves the checks that passed alone.
 - A build cancels the opinions on the checks that cover what it changed, and no others.
@@ -166,10 +185,12 @@ Of an office:
   who was free and could have begun it has been given a case that has waited at least as long.
 - That step never hands out a check that the office knows to be finished, or one of a decided case.
   The reviewer was free, has time left in their shift, is qualified, isn't barred by an appeal, and
-  has given no opinion on that check since its parts last changed.
-- Work that's finished goes on file with the reviewer's verdict, dated from the build that was known
-  when it began. The office takes in every opinion in an update, and never drops one or changes a
-  case's submission time.
+  has given no opinion on that check, that the office knows of, since its parts last changed.
+- It gives nobody a second check while they have one in that office, and every minute of a check is
+  within their hours there.
+- Work that's finished goes on file with the reviewer's verdict and the office, dated from the build
+  that was known when it began. The office takes in every opinion in an update, and never drops one
+  or changes a case's submission time.
 - The step that stops work on news of a case stops it exactly if the case is decided or that check
   is canceled.
 
@@ -177,7 +198,8 @@ Of an office with `--share`, besides all of that:
 
 - Its list of open cases has every one that it knows of, oldest first, and is never out of date.
 - The step that shares work moves only the office's own cases, and each only to the office of a
-  reviewer that it reserved. Nobody is reserved twice in a minute.
+  reviewer that it reserved. Nobody is reserved twice for one shift in a minute.
+- No work that a silent office reported is taken to be under way.
 - A reviewer who's reserved may begin an unfinished check of that case, and has the time in their
   shift from the arrival time. If they're in another office, then by the heartbeat that's on record
   they haven't left and their work will have ended, and their office isn't taken to be silent.
@@ -205,9 +227,10 @@ could still have given it a missing opinion.
 
 ### Only tested
 
-- That the scenario is read correctly, and that the simulation gives each node its cues and messages.
-- That an office takes each of those steps when it should, gives nobody two tasks at once, and puts
-  no more people on a check than it lacks.
+- That the scenario is read correctly, and that the simulation gives each node its cues and messages,
+  such as a `leave` in each of a visitor's offices.
+- That an office takes each of those steps when it should, and puts no more people on a check than
+  it lacks.
 - That every opinion on file comes from work that was really done, and took its full time.
 - That finished checks, builds and decisions reach the other nodes, and so that a case keeps its
   place in the queue from one office to the next.
@@ -217,8 +240,8 @@ could still have given it a missing opinion.
 - All that the trace and the totals say.
 
 src/audit.tests runs hundreds of random scenarios, including crowded ones and ones that lose up to
-90% of their messages, with and without `--share`, past auditors that share none of the nodes'
-rules:
+90% of their messages, with and without `--share` and visitors, past auditors that share none of the
+nodes' rules:
 
 | File in src/ | What it checks |
 |-|-|
