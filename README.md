@@ -204,9 +204,9 @@ Of an office with `--share`, besides all of that:
   shift from the arrival time. If they're in another office, then by the heartbeat that's on record
   they haven't left and their work will have ended, and their office isn't taken to be silent.
   Keeping the latest heartbeat, and telling who's silent, are only tested.
-- Nobody is reserved while an older case that they're ready for is left with nobody, unless that
-  case has work under way, is held by a silent office, or passes over their slow line. That an older
-  case gets all the people that it should, and which office it picks, are only tested.
+- Nobody is reserved while an older case that they're ready for in that shift is left with nobody,
+  unless that case has work under way, is held by a silent office, or passes over their slow line.
+  That an older case gets all the people that it should, and which office it picks, are only tested.
 
 Of the end of a run:
 
