@@ -43,8 +43,15 @@ pub fn needs_of(file: CaseFile, roster: Roster) -> List<Need> {
     missing = file.docket.opinions_missing(id, counted)
     if missing == 0 { continue }
     given = file.opinions.filter(opinion => opinion.check == id)
-    var candidates = roster.post_ids()
-    candidates.retain(post => file.docket.may_review(roster, roster.reviewer_of(post), id, given))
+    var candidates = List<PostId>()
+    for at: PostId, post in roster.posts {
+      invariant every other: PostId {
+        candidates.has(other) == (Int(other) < Int(at) and is_candidate(file, roster, other, id))
+      }
+
+      if file.docket.may_review(roster, post.reviewer, id, given) { candidates.push(at) }
+    }
+
     needs.push(Need { check: id, minutes: check.minutes, missing, candidates })
   }
 
