@@ -54,6 +54,7 @@ pub fn Survey.reserve(self, caseload: Caseload) -> List<Reservation> {
         and any earlier in cases[..at] { is_ready_for(self, made, earlier) }
     }
 
+    // The nearest come first, so a case that passes over one slow line passes over the rest.
     invariant is_in_order(self, pool)
     invariant every earlier in cases[..at] {
       (any made in reservations { made.app == earlier.app }) or has_no_use_for(self, earlier, pool)
