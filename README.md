@@ -150,74 +150,81 @@ panic. Whatever depends on the network, or on several nodes together, is only te
 Of the staff:
 
 - No scenario that's accepted gives someone two shifts in one office, or two that share a minute.
-  The test for a new shift finds a clash only in those cases.
-- Given such a staff, one office never starts someone before the end of a check that another gave
-  them, whatever each office knows.
+  No other shifts are found to clash.
+- So one office never starts someone before the end of a check that another gave them, whatever each
+  office knows.
 
 Of a case and its docket, which is its record of builds, decisions and appeals:
 
 - An opinion counts exactly if its reviewer has the language and the specialty, no later build
   changed a part that its check covers, and, if the check is under appeal, it was begun after the
-  appeal by someone who had no part in the rejection.
+  appeal by someone who had no part in the rejection. Someone whose opinion came too late for the
+  rejection had no part in it, even if they objected.
 - A decision is recorded only when every check is finished, and a check that needs two opinions has
-  them from two people, wherever they worked. It's an approval exactly if no opinion that counts is
-  an objection.
+  them from two people, wherever they worked. It's an approval exactly if none of the opinions that
+  count, and have reached the store, is an objection.
 - A decided case isn't decided again until a build or an appeal reopens it, and only a rejection can
   be appealed. An appeal leaves the checks that passed alone.
 - A build cancels the opinions on the checks that cover what it changed, and no others.
 - No transfer, merge or other change to a case file alters its submission time or its checklist,
-  drops an opinion or rewrites its docket. Merging a copy whose docket goes further brings in the
-  newer builds, decisions and appeals.
+  drops an opinion or rewrites its docket. Merging a more recent copy brings in its builds,
+  decisions and appeals.
 
 Of the store:
 
 - It records each submission and build as it's given, and an appeal exactly if a rejection stands.
   It takes in every opinion that it's sent, and never drops one.
-- It decides a case exactly if the office that holds it asks, and has seen the whole docket. The
-  decision uses every valid opinion that has reached the store. Any other message leaves the docket
-  as it was. This supposes that no office's docket is ahead of the store's, which is only tested.
+- It decides a case exactly if the office that holds it asks, and knows of every build, decision and
+  appeal so far. The decision uses every opinion that counts and has reached the store. Any other
+  message leaves the docket as it was. This supposes that no office's docket is ahead of the
+  store's, which is only tested.
 
 Of an office:
 
 - Its queue has just the open cases that it holds, by submission time and then in the order that the
   apps were declared. What the queue says that each one needs is never out of date.
 - When it hands out work, the oldest case comes first. If a check is left short of people, everyone
-  who was free and could have begun it has been given a case that has waited at least as long.
-- That step never hands out a check that the office knows to be finished, or one of a decided case.
-  The reviewer was free, has time left in their shift, is qualified, isn't barred by an appeal, and
-  has given no opinion on that check, that the office knows of, since its parts last changed.
+  who was free and could have begun it has been given a case that has waited at least as long. The
+  proof counts everyone who's working on the check there, even a visitor who is only repeating their
+  own opinion. So a check can still wait while the second reviewer that it needs is idle.
+- By all that it knows at the time, it never hands out a finished check, or one of a decided case.
+  The reviewer is free and qualified, isn't barred by an appeal, and has given no opinion on that
+  check since its parts last changed. If such an opinion turns up later, their work goes on.
 - It gives nobody a second check while they have one in that office, and every minute of a check is
   within their hours there.
-- Work that's finished goes on file with the reviewer's verdict and the office, dated from the build
-  that was known when it began. The office takes in every opinion in an update, and never drops one
-  or changes a case's submission time.
-- The step that stops work on news of a case stops it exactly if the case is decided or that check
-  is canceled.
+- Finished work goes on file with its reviewer, verdict and office, as an opinion on the build that
+  was known when it began. The office takes in every opinion that's sent with a case, and never drops
+  one or changes a case's submission time.
+- When it acts on news of a case, it stops work exactly if the case is decided, or a build or an
+  appeal has canceled that check.
 
 Of an office with `--share`, besides all of that:
 
 - Its list of open cases has every one that it knows of, oldest first, and is never out of date.
-- The step that shares work moves only the office's own cases, and each only to the office of a
-  reviewer that it reserved. Nobody is reserved twice for one shift in a minute.
+- When it shares work, it moves only its own cases, and each only to the office of a reviewer that
+  the case reserved. Nobody is reserved twice for one shift in a minute.
 - No work that a silent office reported is taken to be under way.
 - A reviewer who's reserved may begin an unfinished check of that case, and has the time in their
   shift from the arrival time. If they're in another office, then by the heartbeat that's on record
   they haven't left and their work will have ended, and their office isn't taken to be silent.
-  Keeping the latest heartbeat, and telling who's silent, are only tested.
 - Nobody is reserved while an older case that they're ready for in that shift is left with nobody,
   unless that case has work under way, is held by a silent office, or passes over their slow line.
   That an older case gets all the people that it should, and which office it picks, are only tested.
 
+Those rules go by the office's picture of who is silent, away or busy. Keeping the latest heartbeat,
+telling who's silent, and reporting what its own people are doing are only tested.
+
 Of the end of a run:
 
-- A case counts as worth waiting for exactly if it's open, and either every check is finished and
-  some office isn't silent, or an unfinished check can still get an opinion. That means that an
-  office has a valid one which the store lacks, or that someone may begin it who hasn't left, isn't
-  in a silent office and has a long enough shift. Gathering the opinions of the offices that aren't
-  silent, and that a run does wait for such a case, are only tested.
-- An approved app's status is `disputed` exactly if one of its events is a finished objection that
-  counts by the store's docket, and is otherwise `approved`. Open and rejected apps are just that.
-  That the events have all the finished work, and that the status is printed, are only tested.
+- An open case is judged worth waiting for exactly if one of these holds. Gathering the opinions of
+  the offices that aren't silent, and that a run does wait for such a case, are only tested.
+  - Every check is finished, and some office isn't silent.
+  - The store lacks an opinion that counts for an unfinished check, and one of those offices has it.
+  - Someone may begin an unfinished check, and they haven't left, aren't in a silent office and have
+    a long enough shift.
+- An approved app's status is `disputed` exactly if the run recorded an objection that still counts,
+  and is otherwise `approved`. Any other app's is `open` or `rejected`, as the store has it. That the
+  run records all finished work, and that the status is printed, are only tested.
 
 ### Checked at run time
 
