@@ -97,3 +97,97 @@ Each of these may be deliberate, and each was seen.
 5. **A backlog among many offices is much slower than README.md suggests** ("half a minute or more").
    With 5,000 apps over a month, 20 offices of three people and 10% loss, a run took about five
    minutes and made 409,000 transfers. With `--share` it took 14 s.
+
+## 2027-01-07, a second look at the same program
+
+Two more bugs, and again neither gives a wrong verdict. The code hasn't changed since the review above.
+
+### What I tried
+- 1,500 generated scenarios, each with and without `--share`, with shifts and checks of 1 minute to a
+  day or more, fixed delays around the 30-minute timeout and of half a day or a day, and a timeline of
+  up to five days. None panicked or failed to end. A third each were compared with another run, and
+  all agreed:
+  - without visitors, with the program as it was before the ticket, byte for byte
+  - with visitors, with the same scenario given a far later cue, in case a run ends too soon
+  - with visitors, but no second opinions or appeals, with a second name in place of each visitor
+- The time of six large scenarios without visitors, before and after the ticket. They print the same,
+  and no difference stood out from this machine's noise.
+- Size: 3,000 reviewers, staff with nothing to do beside a backlog, 90% loss with 1,000 apps, a year
+  of silence, a year of weekends off, a month with everyone away, 2,000 checks on one app, 1,000
+  appeals of one app, and day 100,000. The last three took 20 to 70 s each.
+- By hand: a case that follows the sun, repeated appeals, cues in one minute, odd options and seeds,
+  a link, UTF-16, and other line endings.
+
+### Bug 3: transfers keep the oldest case behind every younger one, without end
+
+Six offices have eight-hour shifts that begin four hours apart. Each gets a five-hour check a day in
+its own language. `old` is a four-hour check in English, which all six reviewers can do.
+
+    awk -v days=30 'BEGIN {
+      for (o = 0; o < 6; o++) {
+        print "office o" o
+        printf "reviewer r%d speaks en,l%d knows x works %02d:00-%02d:00\n", o, o, o * 4, (o * 4 + 8) % 24 }
+      print "app first\ncheck c language l0 specialty x covers p takes 5h\n00:00 submit first to o0"
+      print "app old\ncheck c language en specialty x covers p takes 4h\n00:30 submit old to o0"
+      for (n = 1; n < 6 * days; n++) {
+        print "app a" n "\ncheck c language l" n % 6 " specialty x covers p takes 5h"
+        t = n * 4 - 1
+        printf "day %d\n%02d:00 submit a%d to o%d\n", 1 + int(t / 24), t % 24, n, n % 6 } }' > tmp/sun.txt
+    tmp/main tmp/sun.txt --app old
+
+**Right answer:** approved by day 2 04:01. That's what the program gives if `old` can't move (change
+its language to `l0`), since it's then first in o0's queue when the next shift begins. With `--share`
+it's approved at day 1 08:01. Rule 4 in NOTES.md says that a transferred case keeps its place in the
+queue, and SPEC.md is about preserving queue age.
+
+**What it did,** on a perfect network: `old` was transferred 180 times, and each time arrived two
+minutes after the reviewer had begun a younger case. All 179 younger apps were begun before it, by
+people who could have done it, and none of them waited much over six hours. It was only begun once
+the submissions stopped: with `days=365` it's approved on day 366. Each transfer does follow
+README.md's rule, but together they cost the case its turn for as long as there's other work.
+
+    day 1 04:01  o0 transfers the case to o1, which could start c at day 1 04:02
+    day 1 08:01  o1 transfers the case to o2, which could start c at day 1 08:02
+    ...
+    day 31 04:03  build 1 is APPROVED, closed by o0 after 723h33m
+
+### Bug 4: reviewers with nothing to do make a shared backlog 30 times slower
+
+Three offices each have `n` privacy reviewers and `idle` payments reviewers. All the work is privacy.
+
+    backlog() { awk -v n=$1 -v idle=$2 'BEGIN {
+      for (o = 0; o < 3; o++) {
+        print "office o" o
+        hours = sprintf(" works %02d:00-%02d:00", o * 8, o * 8 + 8)
+        for (r = 0; r < n; r++) print "reviewer p" o "_" r " speaks en knows privacy" hours
+        for (r = 0; r < idle; r++) print "reviewer m" o "_" r " speaks en knows payments" hours }
+      for (a = 0; a < 5000; a++) {
+        print "app a" a "\ncheck c language en specialty privacy covers p takes 4h opinions 2"
+        print "08:00 submit a" a " to o" a % 3 } }'; }
+    backlog 20 0 | time tmp/main --share > tmp/without.txt
+    backlog 20 20 | time tmp/main --share > tmp/with.txt
+
+**Right answer:** about a second for both, since the payments reviewers never get a check and the two
+runs print the same bytes. A backlog in one specialty is an ordinary thing to simulate. README.md puts
+the cost of a backlog down to cases that move, and offers `--share` as the cure.
+
+**What it did:** 0.8 s without them, and 27 s with them. With 100 of each, it took 1.6 s and 44 s.
+This isn't bug 2, which `--share` avoids. Without `--share`, the runs with 100 took 157 s and 246 s
+(those two were timed with four runs at once).
+
+### For the owner to decide
+These go on from the five above. Each was seen.
+
+6. **An office can give its only Portuguese speaker the English check.** Ana speaks `en,pt` and bob
+   `en`, and both work 09:00-17:00. An app has a five-hour check in English, and then one in
+   Portuguese. Ana gets the English one, bob does nothing, and the app is approved at day 2 14:01,
+   though both checks could have been done by day 1 14:00. Should rare skills be kept for the checks
+   that need them?
+7. **The trace of a second appeal names only some of those who are barred.** If ana rejects, and bob
+   rejects on appeal, the next appeal says `which can't go to bob`. Ana is rightly kept from it too,
+   but the line reads as if she weren't.
+8. **`objection c builds 1` can be escaped by a build that doesn't touch `c`.** If build 2 changes
+   another part before anyone has begun `c`, then `c` passes and the app is approved, though nothing
+   that `c` covers has changed. By NOTES.md, an objection that had been made would have carried over.
+9. **A comment swallows everything up to the next line feed.** So a scenario whose lines end in a
+   lone carriage return, and whose first line is a comment, prints an empty summary and exits with 0.
