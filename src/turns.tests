@@ -1,0 +1,123 @@
+// Whole scenarios without --share, in which younger cases compete with a case called `old`.
+import ./case_file { AppId }
+import ./parse { parse }
+import ./report { report }
+import ./simulation
+
+// Returns what `--app old` prints.
+fn printout(text: Str) -> Text {
+  scenario = parse(text)
+  old_app = scenario.apps.find_where(app => app.name == "old") else panic("there's an old case")
+  report(scenario, simulation.run(scenario), [AppId(old_app)])
+}
+
+// Six offices have shifts that begin four hours apart. Every day, an hour before its shift, each
+// gets a five-hour check in its own language.
+fn around_the_world(days: Int) -> Text {
+  var text = ""
+  for at in 0..6 {
+    hours = "{(4 * at).zero_pad(2)}:00-{((4 * at + 8) % 24).zero_pad(2)}:00"
+    text.add("office o{at}\nreviewer r{at} speaks en,l{at} knows x works {hours}\n")
+  }
+
+  text.add("app first\ncheck c language l0 specialty x covers p takes 5h\n")
+  text.add("app old\ncheck c language en specialty x covers p takes 4h\n")
+  text.add("00:00 submit first to o0\n00:30 submit old to o0\n")
+  for at in 1..6 * days {
+    hour = 4 * at - 1
+    text.add("app a{at}\ncheck c language l{at % 6} specialty x covers p takes 5h\n")
+    text.add("day {1 + hour / 24}\n{(hour % 24).zero_pad(2)}:00 submit a{at} to o{at % 6}\n")
+  }
+
+  text
+}
+
+test "a case isn't sent to someone whose younger case leaves no room for it" {
+  expect printout(around_the_world(30)) == """
+    old
+      day 1 00:30  build 1 is submitted to o0
+      day 1 04:01  o0 transfers the case to o2, which could start c at day 1 08:00
+      day 1 04:02  o2 receives it, with 0 opinions and 3h32m of waiting
+      day 1 08:00  r2 (o2) starts c on build 1
+      day 1 12:00  r2 (o2) passes c
+      day 1 12:01  build 1 is APPROVED, closed by o2 after 11h31m
+                     c: pass by r2 (o2) on build 1, day 1 12:00
+
+    app  status    build  decided
+    old  approved  1      day 1 12:01
+
+    """
+}
+
+test "if the heartbeat came too late to say so, the office that gets the case sends it on at once" {
+  expect printout("network delay 2m-2m\n" + around_the_world(3)) == """
+    old
+      day 1 00:30  build 1 is submitted to o0
+      day 1 04:01  o0 transfers the case to o1, which could start c at day 1 04:03
+      day 1 04:03  o1 receives it, with 0 opinions and 3h33m of waiting
+      day 1 04:03  o1 transfers the case to o2, which could start c at day 1 08:00
+      day 1 04:05  o2 receives it, with 0 opinions and 3h35m of waiting
+      day 1 08:00  r2 (o2) starts c on build 1
+      day 1 12:00  r2 (o2) passes c
+      day 1 12:02  build 1 is APPROVED, closed by o2 after 11h32m
+                     c: pass by r2 (o2) on build 1, day 1 12:00
+
+    app  status    build  decided
+    old  approved  1      day 1 12:02
+
+    """
+}
+
+// Luc begins `young` at 04:00, and has just enough of his shift left for `old` afterwards.
+const three_offices = """
+  office lisbon
+    reviewer ana speaks en,pt knows x works 00:00-08:00
+  office paris
+    reviewer luc speaks en,fr knows x works 04:00-12:00
+  office austin
+    reviewer bob speaks en knows x works 08:00-16:00
+  app first
+    check c language pt specialty x covers p takes 5h
+  app old
+    check c language en specialty x covers p takes 4h
+  app young
+    check c language fr specialty x covers p takes 240m
+  00:00 submit first to lisbon
+  00:30 submit old to lisbon
+  03:00 submit young to paris
+
+  """
+
+test "a younger case that leaves just enough room makes no difference" {
+  expect printout(three_offices) == """
+    old
+      day 1 00:30  build 1 is submitted to lisbon
+      day 1 04:01  lisbon transfers the case to paris, which could start c at day 1 04:02
+      day 1 04:02  paris receives it, with 0 opinions and 3h32m of waiting
+      day 1 08:00  luc (paris) starts c on build 1
+      day 1 12:00  luc (paris) passes c
+      day 1 12:01  build 1 is APPROVED, closed by paris after 11h31m
+                     c: pass by luc (paris) on build 1, day 1 12:00
+
+    app  status    build  decided
+    old  approved  1      day 1 12:01
+
+    """
+}
+
+test "one that takes a minute longer sends the case elsewhere" {
+  expect printout(three_offices.replace("240m", "241m")) == """
+    old
+      day 1 00:30  build 1 is submitted to lisbon
+      day 1 04:01  lisbon transfers the case to austin, which could start c at day 1 08:00
+      day 1 04:02  austin receives it, with 0 opinions and 3h32m of waiting
+      day 1 08:00  bob (austin) starts c on build 1
+      day 1 12:00  bob (austin) passes c
+      day 1 12:01  build 1 is APPROVED, closed by austin after 11h31m
+                     c: pass by bob (austin) on build 1, day 1 12:00
+
+    app  status    build  decided
+    old  approved  1      day 1 12:01
+
+    """
+}
