@@ -8,7 +8,8 @@ import ./events { Event }
 import ./network { Conditions }
 import ./office_audit { OfficeAuditor }
 import ./random_scenarios {
-  crowded_scenario, nearly_dead_scenario, random_scenario, stormy_scenario, with_visitors,
+  crowded_scenario, nearly_dead_scenario, random_scenario, relay_scenario, stormy_scenario,
+  with_visitors,
 }
 import ./report { report }
 import ./scenario { App, Cue, Scenario }
@@ -221,6 +222,20 @@ test "every rule holds on a very poor network" (seed: Int) {
 test "every rule holds on a nearly dead network" (seed: Int) {
   set_time_limit(120s)
   audit(nearly_dead_scenario(seed))
+}
+
+// This asks nothing of any one transfer. If the case stayed put, it would be done on the second
+// day.
+test "younger cases that keep coming don't hold up an old one, if heartbeats are quick" (
+  seed: Int,
+) {
+  set_time_limit(120s)
+  outcome = simulation.run(Scenario { ..relay_scenario(seed), is_sharing: each(false, true) })
+  decision = outcome.events.first_where(event => {
+    event.app == AppId(1) and event.what is :decided(_, _, _)
+  }) else panic("the old case is decided")
+
+  expect decision.at < 2 * minutes_per_day
 }
 
 fn sharing(take scenario: Scenario) -> Scenario { Scenario { ..scenario, is_sharing: true } }

@@ -3,6 +3,7 @@ import ./case_file { AppId, CaseFile, Custody }
 import ./clock { Minute, minutes_per_day }
 import ./docket { CheckId, Opinion }
 import ./events { Event, Happening, Interruption, Setback }
+import ./handover_audit { handovers }
 import ./messages { Envelope, Node, Status }
 import ./scenario { Scenario }
 import ./sharing_audit { Heard, Model }
@@ -57,7 +58,7 @@ pub fn OfficeAuditor.observe(edit self, now: Minute, arrived: [Envelope], events
       if envelope.message is :update(file) { @receive(file.value, now) }
     }
 
-    if @scenario.is_sharing { @note_heartbeat(envelope, now) }
+    @note_heartbeat(envelope, now)
 
     if envelope.from == :office(@id) and envelope.message is :update(file) | :finished(file) {
       @views[Int(file.app)].audit_copy(file.value, envelope.sent_at)
@@ -69,7 +70,7 @@ pub fn OfficeAuditor.observe(edit self, now: Minute, arrived: [Envelope], events
 
   @audit_takeovers(now, events)
   @audit_assignments(now, events)
-  if @scenario.is_sharing { @audit_sharing(now, events) }
+  @audit_transfers(now, events)
   @audit_handovers(now, events)
 }
 
@@ -203,8 +204,8 @@ fn OfficeAuditor.note_heartbeat(edit self, envelope: Envelope, now: Minute) {
   }
 }
 
-// With --share the office has no choice in its transfers, so they have to be just the model's.
-fn OfficeAuditor.audit_sharing(edit self, now: Minute, events: [Event]) {
+// The office has no choice in its transfers, so they have to be just the model's.
+fn OfficeAuditor.audit_transfers(edit self, now: Minute, events: [Event]) {
   status = Status {
     away: @staff.filter(id => @away.has(@reviewer_at(id))),
     work: @work.map((post, work) => messages.Work {
@@ -222,8 +223,15 @@ fn OfficeAuditor.audit_sharing(edit self, now: Minute, events: [Event]) {
   silent = roster.office_ids().filter(id => id != @id and now - @heard_at(:office(id)) >= 30)
   model = Model { roster, home: @id, now, heard: @heartbeats, silent, views: @views }
   made = events.filter(event => event.what is :handed_over(from, _, _, _) and from == @id)
-  expect made.map(event => (event.app, event.what))
-    == if @heard_of.any(app => @holds(app)) { model.transfers(@heard_of.keys()) } else { [] }
+  due: List<(AppId, Happening)> = if not @heard_of.any(app => @holds(app)) {
+    []
+  } else if @scenario.is_sharing {
+    model.transfers(@heard_of.keys())
+  } else {
+    handovers(model, @heard_of.keys())
+  }
+
+  expect made.map(event => (event.app, event.what)) == due
 }
 
 fn OfficeAuditor.holds(self, app: AppId) -> Bool {

@@ -2,7 +2,7 @@
 // collide.
 import random { Rng }
 import ./case_file { AppId }
-import ./clock { Shift, minutes_per_day }
+import ./clock { Minute, Shift, minutes_per_day }
 import ./docket { CheckId }
 import ./network { Conditions }
 import ./scenario { Action, App, Cue, Flaw, Scenario }
@@ -42,6 +42,44 @@ pub fn nearly_dead_scenario(seed: Int) -> Scenario {
   scenario.timeline.push(Cue { at: one_of(edit rng, [0, 0, 120]), action: :silence(dead) })
   scenario.timeline.sort_by(cue => cue.at)
   scenario
+}
+
+// Has offices of one person each, whose shifts overlap around the clock. For ten days, each gets a
+// long check just before its shift, which nobody else can do. Anyone can do the second app's check,
+// but it's sent to someone who's busy with the first.
+pub fn relay_scenario(seed: Int) -> Scenario {
+  var rng = random.new(seed)
+  count = one_of(edit rng, [3, 4, 6, 8])
+  gap = minutes_per_day / count
+  length = gap + 60 * rng.between(1, 4)
+
+  var scenario = Scenario { network: Conditions { max_delay: rng.between(1, 3), seed } }
+  for at in 0..count {
+    scenario.roster.offices.push("office{at}")
+    scenario.roster.reviewers.push(Reviewer {
+      name: "reviewer{at}",
+      languages: ["en", "local{at}"],
+      specialties: ["privacy"],
+    })
+
+    shift = Shift { start: at * gap, length }
+    scenario.roster.posts.push(Post { reviewer: ReviewerId(at), office: OfficeId(at), shift })
+  }
+
+  submit(edit scenario, "local0", length - 30, OfficeId(0), 0)
+  submit(edit scenario, "en", rng.between(30, length - gap), OfficeId(0), 10)
+  for turn in 1..10 * count {
+    minutes = length - rng.below(40)
+    submit(edit scenario, "local{turn % count}", minutes, OfficeId(turn % count), turn * gap - 60)
+  }
+
+  scenario
+}
+
+fn submit(edit scenario: Scenario, language: Str, minutes: Int, office: OfficeId, at: Minute) {
+  check = Check { name: "check0", language, specialty: "privacy", covers: ["ui"], minutes }
+  scenario.timeline.push(Cue { at, action: :submit(AppId(scenario.apps.size), office) })
+  scenario.apps.push(App { name: "app{scenario.apps.size}", checks: [check] })
 }
 
 // Has most people go on from their own shift to visit other offices, often without a break.

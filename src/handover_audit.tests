@@ -1,0 +1,81 @@
+// A slow, plain model of the rule for transfers without --share, written from README.md's words. It
+// knows only what one office's auditor does, and calls none of the nodes' rules.
+import ./case_file { AppId }
+import ./clock { Minute, minutes_per_day }
+import ./docket { CheckId }
+import ./events { Happening }
+import ./sharing_audit { Model }
+import ./staff { OfficeId, PostId }
+
+data Offer { office: OfficeId, check: CheckId, start: Minute }
+
+// Returns the transfers that the office has to make in this minute, given the apps that it knows.
+pub fn handovers(model: Model, known: [AppId]) -> List<(AppId, Happening)> {
+  home = model.home
+  unattended = known.filter(app => {
+    view = model.views[Int(app)]
+    view.custody.holder == home
+      and view.is_open()
+      and model.heard[Int(home)].status.work.all(work => work.app != app)
+  })
+
+  var transfers = List<(AppId, Happening)>()
+  for app in unattended.sorted_by(app => rank(model, app)) {
+    all_offers = offers(model, app, known)
+    best = all_offers.min_by(offer => offer.start) else continue
+    if all_offers.all(offer => offer.office != home or offer.start > best.start) {
+      transfers.push((app, :handed_over(home, best.office, best.check, best.start)))
+    }
+  }
+
+  transfers
+}
+
+fn rank(model: Model, app: AppId) -> (Minute, Int) {
+  (model.views[Int(app)].submitted_at, Int(app))
+}
+
+// Returns when each person could start each unfinished check, in the order that they were declared.
+fn offers(model: Model, app: AppId, known: [AppId]) -> List<Offer> {
+  view = model.views[Int(app)]
+  var found = List<Offer>()
+  for check in view.check_ids() {
+    if view.missing(check) == 0 { continue }
+    for id: PostId, post in model.roster.posts {
+      status = model.heard[Int(post.office)].status
+      if model.silent.has(post.office) or status.away.has(id) { continue }
+      if not view.may_begin(post.reviewer, check) { continue }
+
+      younger = status.work.first_where(work => {
+        work.post == id and (not known.has(work.app) or rank(model, work.app) > rank(model, app))
+      })
+
+      start =
+        first_start(model, id, view.checks[Int(check)].minutes, younger?.ends_at) else continue
+      found.push(Offer { office: post.office, check, start })
+    }
+  }
+
+  found
+}
+
+// Tries three shifts in turn, beginning with the last to begin by the time that the case is there.
+fn first_start(model: Model, id: PostId, minutes: Int, younger_ends_at: Minute?) -> Minute? {
+  post = model.roster.posts[id]
+  arrival = model.now
+    + if post.office == model.home { 0 } else { model.heard[Int(post.office)].took }
+  if post.shift.length == minutes_per_day { return arrival }
+
+  for day in 0..3 {
+    opens =
+      arrival - (arrival - post.shift.start).floor_mod(minutes_per_day) + day * minutes_per_day
+    closes = opens + post.shift.length
+    if younger_ends_at is some(end) and opens < end <= closes and end + minutes > closes {
+      continue
+    }
+
+    if max(arrival, opens) + minutes <= closes { return max(arrival, opens) }
+  }
+
+  none
+}
