@@ -39,7 +39,7 @@ They hold with or without `--share`, on any network. Someone who visits other of
 - `leave`, `return` and `objection ... by` apply in all of a person's offices. But an office that has seen someone leave takes them to be at work in another, until that one's heartbeat says otherwise.
 - A `visitor` line that both overlaps a shift and repeats an office is refused for the overlap. Hours such as `09:00-09:00` go around the clock, and so overlap every shift.
 - A reviewer finishes a check even if the case has been taken from their office, unless the office hears that it's canceled or decided.
-- Without `--share`, a case moves for skills, shifts, departures and silence, but not because its office is busy. With it, a case moves just when someone elsewhere can start it, and otherwise stays where it is, even overnight.
+- Without `--share`, a case moves for skills, shifts, departures and silence, and when a younger case has used up the rest of a shift, but not otherwise because its office is busy. A visitor's next shift in another office isn't affected by that. With `--share`, a case moves just when someone elsewhere can start it, and otherwise stays where it is, even overnight.
 - With `--share`, someone who is working on a check isn't ready for its second opinion, in any office.
 - With `--share`, work that another office reported stays under way past its end, and even if a build has canceled it, until that reviewer's opinion on the check or a newer heartbeat arrives, or the office goes silent.
 - With `--share`, a slow line is passed over if one of the holder's people who hasn't left could begin in any minute from this one to the arrival time. An office that has sent no heartbeat yet is taken to be a minute away.

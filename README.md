@@ -109,12 +109,18 @@ change to the others until they confirm it. Copies merge in any order (src/repli
 src/case_file.stet).
 
 One office holds a case at a time. It gives unfinished checks to its own people, oldest case first.
-When nobody there is working on a case and another office could start sooner, it transfers the case.
-When an office has been silent for 30 minutes, the next one on the roster takes its cases
+When nobody there is working on a case and another office could start sooner, it transfers the case
 (src/office.stet, src/assignment.stet).
 
-So two offices can both think that they hold a case. That may waste work, but can't decide it twice:
-the holder has to ask the store, which refuses if it knows of a newer build, holder or decision, and
+Being busy counts in one way. Someone who's working on a younger case, and couldn't fit a check into
+the rest of that shift afterwards, can't start that check until their next shift. "Younger" goes by
+the queue's order, and a case that the office hasn't heard of is younger. An office knows this of
+its own people at once, and of others by their latest heartbeat. So heartbeats that take hours can
+still cost a case its turn: it may keep being sent to people who have since begun younger cases.
+
+When an office has been silent for 30 minutes, the next one on the roster takes its cases. So two
+offices can both think that they hold a case. That may waste work, but can't decide it twice: the
+holder has to ask the store, which refuses if it knows of a newer build, holder or decision, and
 judges the opinions itself (src/storefront.stet, src/docket.stet).
 
 ### Sharing work
@@ -122,7 +128,7 @@ judges the opinions itself (src/storefront.stet, src/docket.stet).
 `--share` replaces the rule for transfers, so that a case moves just when someone can start it.
 Handing out work and takeovers stay the same (src/sharing.stet, src/reservations.stet).
 
-1. A heartbeat also says which check of which case each reviewer is working on, and when it ends.
+1. A heartbeat says which check of which case each reviewer is working on, and when it ends.
    That work is under way until its opinion or a newer heartbeat arrives, or its office goes silent.
 2. Another office's *arrival time* is now plus the time that its latest heartbeat took. An office's
    own is the next minute. A reviewer is *ready* for a check if, at their office's arrival time,
@@ -254,11 +260,11 @@ nodes' rules:
 |-|-|
 | audit.tests | Each decision against the work that was really done, people's hours, and that no case is stranded |
 | office_audit.tests | Each office's choices in each minute, by the messages that had reached it |
+| handover_audit.tests | Without `--share`, that each minute's transfers are just those of a plain model |
 | sharing_audit.tests | With `--share`, that each minute's transfers are just those of a plain model |
 | store_audit.tests | All that the store does, against a plain model |
 | trace_audit.tests | Each printed line, including waiting times, grounds and the summary |
 
-Without `--share`, the auditors check that a transfer goes to an office that has someone for the
-case. That it's the office which could start soonest is tested on fixed scenarios. test/large.sh
-runs 5,000 submissions through the built program, and test/long_case.sh times single apps with long
-histories.
+It also draws offices with staggered shifts and quick heartbeats, where a stream of younger cases
+mustn't hold up an old one. test/large.sh runs 5,000 submissions through the built program, and
+test/long_case.sh times single apps with long histories.

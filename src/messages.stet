@@ -9,7 +9,7 @@ pub type Node = store | office(OfficeId)
 // A check that someone is working on.
 pub data Work { post: PostId, app: AppId, check: CheckId, ends_at: Minute }
 
-// Which of a node's people have left, and if the offices share work, what the others are doing.
+// Which of a node's people have left, and what the others are doing.
 pub data Status { away: List<PostId> = [], work: List<Work> = [] }
 
 pub type Message =

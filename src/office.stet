@@ -24,6 +24,10 @@ pub data Task {
   ends_at: Minute,
 }
 
+fn Task.work(self) -> Work {
+  Work { post: @post, app: @app, check: @check, ends_at: @ends_at }
+}
+
 pub type Office {
   id: OfficeId,
   roster: Roster,
@@ -198,15 +202,7 @@ pub fn Office.opinions_on(self, app: AppId) -> List<Opinion> {
 pub fn Office.take_events(edit self) -> List<Event> { replace(edit @events, []) }
 
 fn Office.status(self) -> Status {
-  if @caseload is none { return Status { away: @away } }
-  work = @tasks.map(task => Work {
-    post: task.post,
-    app: task.app,
-    check: task.check,
-    ends_at: task.ends_at,
-  })
-
-  Status { away: @away, work }
+  Status { away: @away, work: @tasks.map(task => task.work()) }
 }
 
 fn Office.record(edit self, now: Minute, app: AppId, take what: Happening) {
@@ -286,13 +282,16 @@ fn Office.hand_over_cases(edit self, now: Minute) {
     if @tasks.any(task => task.app == waiting.app) { return none }
 
     // Nobody could be sooner than that, and in a backlog it's true of most cases.
-    could_start_here =
-      waiting.needs.any(need => need.candidates.any(id => @can_start_now(id, need.minutes, now)))
+    could_start_here = waiting.needs.any(need => need.candidates.any(id => {
+      @can_start_now(id, need.minutes, now)
+        and @earliest_start(id, need.minutes, waiting, now) == now
+    }))
+
     if could_start_here { return none }
 
     opening = try soonest_opening(
       waiting.needs,
-      (id, minutes) => @earliest_start(id, minutes, now),
+      (id, minutes) => @earliest_start(id, minutes, waiting, now),
       @roster,
       @id,
     )
@@ -305,19 +304,47 @@ fn Office.hand_over_cases(edit self, now: Minute) {
   }
 }
 
-// Returns when a reviewer in any office could begin work, as far as this office can tell. Being
-// busy doesn't count, since an office's backlog is its queue's business.
-fn Office.earliest_start(self, id: PostId, minutes: Int, now: Minute) -> Minute? {
-  post = @roster.posts[id]
-  if post.office == @id {
-    return if @away.has(id) { none } else { post.shift.next_start(now, minutes) }
+// Returns when a reviewer in any office could begin work on a case, as far as this office can tell.
+fn Office.earliest_start(self, id: PostId, minutes: Int, waiting: Waiting, now: Minute) -> Minute? {
+  shift = @roster.posts[id].shift
+  arrival = try @arrival_at(id, now)
+
+  // Being busy is the queue's business, unless a younger case has used up the rest of the shift.
+  if shift.has_room(arrival, minutes)
+      and @work_of(id) is some(work)
+      and not shift.has_room(work.ends_at, minutes)
+      and @is_younger(work.app, waiting) {
+    return shift.next_start(max(arrival, work.ends_at), minutes)
   }
 
-  report = @outlook.latest(post.office)
-  if report.status.away.has(id) or @replica.is_silent(:office(post.office), now) { return none }
+  shift.next_start(arrival, minutes)
+}
+
+// Returns when a case could be in a reviewer's office, or none if they've left or it's silent.
+fn Office.arrival_at(self, id: PostId, now: Minute) -> Minute? {
+  office = @roster.office_of(id)
+  if office == @id {
+    return if @away.has(id) { none } else { now }
+  }
+
+  report = @outlook.latest(office)
+  if report.status.away.has(id) or @replica.is_silent(:office(office), now) { return none }
 
   // Without the transit time, a case could keep arriving just too late for a shift, forever.
-  post.shift.next_start(now + report.transit, minutes)
+  now + report.transit
+}
+
+// Returns what a reviewer is doing. If they're in another office, that's by its latest heartbeat.
+fn Office.work_of(self, id: PostId) -> Work? {
+  office = @roster.office_of(id)
+  if office == @id { return @tasks.first_where(task => task.post == id)?.work() }
+  @outlook.latest(office).status.work.first_where(work => work.post == id)
+}
+
+// This goes by the queue's order. A case that the office hasn't heard of is younger.
+fn Office.is_younger(self, app: AppId, waiting: Waiting) -> Bool {
+  file = @replica.files.get(app) else return true
+  (file.docket.submitted_at, app) > (waiting.since, waiting.app)
 }
 
 // Returns the lost offices whose cases fall to this one. Those go to the next office on the roster

@@ -1,8 +1,8 @@
 import ./case_file { CaseFile }
 import ./clock { Shift }
 import ./fixtures {
-  ana, ana_post, ken, ken_post, lisbon, new_file, opinion, privacy, roster, rui, rui_post, tokyo,
-  wording,
+  ana, ana_post, ken, ken_post, mei_post, lisbon, new_file, opinion, privacy, roster, rui, rui_post,
+  tokyo, wording,
 }
 import ./messages { Message }
 
@@ -128,13 +128,12 @@ test "an office that no longer hears the store takes nothing, even from one that
   expect office.happenings().any(what => what is :took_over(_, _, _, _)) == (now == 69)
 }
 
-test "a heartbeat tells of the work in hand, including what has just begun, if work is shared" {
-  is_sharing = each(false, true)
-  var office = Office(lisbon, roster(), is_sharing)
+test "a heartbeat tells of the work in hand, including what has just begun" {
+  var office = Office(lisbon, roster(), is_sharing: each(false, true))
   office.hear(new_file(), 5)
   office.reviewer_leaves(ana_post, 5)
   work: List<Work> = [Work { post: rui_post, app: AppId(0), check: privacy, ends_at: 35 }]
-  status = Status { away: [ana_post], work: if is_sharing { work } else { [] } }
+  status = Status { away: [ana_post], work }
   expect office.step(5).has(Envelope {
     from: :office(lisbon),
     to: :office(tokyo),
@@ -160,4 +159,27 @@ test "reported work is under way until its own opinion or a newer heartbeat come
   }
 
   expect office.survey(25).work == []
+}
+
+test "work on a case that the office hasn't heard of is younger, and holds for that shift alone" {
+  var staff = roster()
+  staff.posts[ken_post].shift = Shift { start: 0, length: 100 }
+  var office = Office(lisbon, staff)
+  office.hear(new_file(app: 1), 10)
+  work = Work { post: ken_post, app: AppId(0), check: privacy, ends_at: 71 }
+  status = Frozen.of(Status { work: [work] })
+  now = each(11, minutes_per_day + 11)
+  heartbeat = Envelope {
+    from: :office(tokyo),
+    to: :office(lisbon),
+    sent_at: now - 1,
+    message: :heartbeat(status),
+  }
+
+  office.receive(heartbeat, now)
+
+  waiting = office.queue.cases[0]
+  expect office.earliest_start(ken_post, 30, waiting, now) == max(now + 1, minutes_per_day)
+  expect office.earliest_start(ken_post, 29, waiting, now) == now + 1
+  expect office.earliest_start(mei_post, 30, waiting, now) == now + 1
 }

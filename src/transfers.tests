@@ -191,7 +191,7 @@ test "a case stays where it is if another office could start no sooner" {
   expect text.contains("09:01  build 1 is APPROVED") and not text.contains("transfers")
 }
 
-test "a case isn't moved because its office is busy" {
+test "a case isn't moved just because its office is busy" {
   other = one_check.replace("maps", "chess") + "12:50 submit chess to lisbon\n"
   text = trace(one_check + other + "13:00 submit maps to lisbon")
   expect text.contains("13:51  ana (lisbon) starts") and not text.contains("transfers")

@@ -121,3 +121,22 @@ test "one that takes a minute longer sends the case elsewhere" {
 
     """
 }
+
+// Luc's case leaves no room, and is submitted before `old`, with it or after it.
+test "younger goes by the queue's order, and an older case makes no difference" {
+  (time, is_declared_first, office) = each(
+    ("00:29", false, "paris"),
+    ("00:30", true, "paris"),
+    ("00:30", false, "austin"),
+    ("00:31", true, "austin"),
+  )
+  young = "app young\n  check c language fr specialty x covers p takes 240m\n"
+  declared = if is_declared_first {
+    three_offices.replace(young, "").replace("app old", young + "app old")
+  } else {
+    three_offices
+  }
+
+  text = printout(declared.replace("240m", "241m").replace("03:00", time))
+  expect text.contains("day 1 04:01  lisbon transfers the case to {office}")
+}
