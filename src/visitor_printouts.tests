@@ -236,3 +236,131 @@ test "an open case gives a reason for each shift, in the order declared" {
 
     """
 }
+
+// Austin gives Ana the appeal before it hears of her objection in Lisbon.
+const appeal_after_takeover = """
+  office lisbon
+    reviewer ana speaks en knows x works 08:00-11:00
+  office austin
+    visitor ana works 12:00-16:00
+    reviewer bob speaks en knows x works 09:00-12:00
+  app maps
+    check c language en specialty x covers p takes 2h
+    objection c by ana,bob
+  08:00 submit maps to lisbon
+  08:05 silence lisbon
+  12:00 appeal maps
+  12:05 restore lisbon
+
+  """
+
+const until_ana_stops = """
+  maps
+    day 1 08:00  build 1 is submitted to lisbon
+    day 1 08:01  ana (lisbon) starts c on build 1
+    day 1 08:36  austin takes the case from lisbon (silent since day 1 08:03), with 0 opinions and 36m of waiting
+    day 1 09:00  bob (austin) starts c on build 1
+    day 1 10:01  ana (lisbon) objects to c
+    day 1 11:00  bob (austin) objects to c
+    day 1 11:01  build 1 is REJECTED, closed by austin after 3h01m
+                   c: objection by bob (austin) on build 1, day 1 11:00
+    day 1 12:00  appeal of c, which can't go to bob
+    day 1 12:01  ana (austin) starts c on build 1
+    day 1 12:06  late: c: objection by ana (lisbon) on build 1, day 1 10:01, reaches the store but was canceled meanwhile
+    day 1 12:06  late: lisbon asks for a decision, but there already was one
+    day 1 12:07  late: lisbon hears that the case has moved to austin
+    day 1 12:07  ana (austin) stops c: has already given an opinion on it
+
+  """
+
+test "a visitor gives up an appeal once the office hears of their own objection" {
+  eva = "reviewer eva speaks en knows x works 12:00-16:00\n"
+  expect printout(appeal_after_takeover + eva, is_sharing: each(false, true))
+    == until_ana_stops + """
+        day 1 12:07  eva (austin) starts c on build 1
+        day 1 14:07  eva (austin) passes c
+        day 1 14:08  build 1 is APPROVED, closed by austin after 6h08m
+                       c: pass by eva (austin) on build 1, day 1 14:07
+
+      app   status    build  decided
+      maps  approved  1      day 1 14:08
+
+      """
+}
+
+test "they give it up even if nobody else can hear it" {
+  expect printout(appeal_after_takeover, is_sharing: each(false, true)) == until_ana_stops + """
+      still OPEN at austin
+        c needs 1 opinion: nobody is qualified and independent
+
+    app   status  build  decided
+    maps  open    1      -
+
+    """
+}
+
+// Austin gives Ana the check before it hears of her pass in Lisbon.
+const repeat_after_takeover = """
+  office lisbon
+    reviewer ana speaks en knows x works 08:00-11:00
+  office austin
+    visitor ana works 12:00-16:00
+    reviewer bob speaks en knows x works 13:00-15:00
+  app maps
+    check c language en specialty x covers p takes 2h opinions 2
+  08:00 submit maps to lisbon
+  08:05 silence lisbon
+  12:05 restore lisbon
+  """
+
+test "a visitor's repeat doesn't keep the second reviewer idle" {
+  expect printout(repeat_after_takeover) == """
+    maps
+      day 1 08:00  build 1 is submitted to lisbon
+      day 1 08:01  ana (lisbon) starts c on build 1
+      day 1 08:36  austin takes the case from lisbon (silent since day 1 08:03), with 0 opinions and 36m of waiting
+      day 1 10:01  ana (lisbon) passes c
+      day 1 12:00  ana (austin) starts c on build 1
+      day 1 12:06  lisbon transfers the case to austin, which could start c at day 1 13:00
+      day 1 12:07  late: c: pass by ana (lisbon) on build 1, day 1 10:01, reaches the store and still counts
+      day 1 12:07  austin receives it, with 1 opinion and 4h07m of waiting
+      day 1 12:07  ana (austin) stops c: has already given an opinion on it
+      day 1 13:00  bob (austin) starts c on build 1
+      day 1 15:00  bob (austin) passes c
+      day 1 15:01  build 1 is APPROVED, closed by austin after 7h01m
+                     c: pass by ana (lisbon) on build 1, day 1 10:01
+                     c: pass by bob (austin) on build 1, day 1 15:00
+
+    app   status    build  decided
+    maps  approved  1      day 1 15:01
+
+    """
+}
+
+test "nor does it when work is shared, and it isn't counted as an opinion" {
+  expect printout(repeat_after_takeover, is_sharing: true, with_totals: true) == """
+    maps
+      day 1 08:00  build 1 is submitted to lisbon
+      day 1 08:01  ana (lisbon) starts c on build 1
+      day 1 08:36  austin takes the case from lisbon (silent since day 1 08:03), with 0 opinions and 36m of waiting
+      day 1 10:01  ana (lisbon) passes c
+      day 1 12:00  ana (austin) starts c on build 1
+      day 1 12:11  late: c: pass by ana (lisbon) on build 1, day 1 10:01, reaches the store and still counts
+      day 1 12:11  late: lisbon hears that the case has moved to austin
+      day 1 12:11  ana (austin) stops c: has already given an opinion on it
+      day 1 13:00  bob (austin) starts c on build 1
+      day 1 15:00  bob (austin) passes c
+      day 1 15:01  build 1 is APPROVED, closed by austin after 7h01m
+                     c: pass by ana (lisbon) on build 1, day 1 10:01
+                     c: pass by bob (austin) on build 1, day 1 15:00
+
+    app   status    build  decided
+    maps  approved  1      day 1 15:01
+
+    office  opinions  transfers
+    lisbon  1         0
+    austin  1         0
+    first decisions: 1, median wait 7h01m, longest 7h01m
+
+    """
+}
