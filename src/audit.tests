@@ -8,8 +8,8 @@ import ./events { Event }
 import ./network { Conditions }
 import ./office_audit { OfficeAuditor }
 import ./random_scenarios {
-  crowded_scenario, nearly_dead_scenario, random_scenario, relay_scenario, stormy_scenario,
-  with_visitors,
+  crowded_scenario, forgetful_scenario, nearly_dead_scenario, random_scenario, relay_scenario,
+  stormy_scenario, with_visitors,
 }
 import ./report { report }
 import ./scenario { App, Cue, Scenario }
@@ -284,6 +284,11 @@ test "every rule holds with visitors on a very poor network" (seed: Int) {
 test "every rule holds with visitors on a nearly dead network" (seed: Int) {
   set_time_limit(120s)
   audit(visiting(nearly_dead_scenario(seed)))
+}
+
+test "every rule holds when visitors' opinions are held up in silent offices" (seed: Int) {
+  set_time_limit(120s)
+  audit(Scenario { ..forgetful_scenario(seed), is_sharing: seed % 2 == 0 })
 }
 
 test "scenarios in which a decision lists one person's opinions from two offices" {

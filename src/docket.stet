@@ -308,8 +308,7 @@ spec fn would_be_valid(docket: Docket, roster: Roster, reviewer: ReviewerId, id:
   })
 }
 
-// An opinion that the reviewer began now would be valid, and a build has changed the check's parts
-// since any that they gave before.
+// An opinion that the reviewer began now would be valid, and wouldn't repeat one of theirs.
 pub spec fn may_begin(
   docket: Docket,
   roster: Roster,
@@ -317,8 +316,13 @@ pub spec fn may_begin(
   id: CheckId,
   opinions: [Opinion],
 ) -> Bool {
+  would_be_valid(docket, roster, reviewer, id) and is_new_to(docket, reviewer, id, opinions)
+}
+
+// A build has changed the check's parts since any opinion that the reviewer gave on it.
+pub spec fn is_new_to(docket: Docket, reviewer: ReviewerId, id: CheckId, opinions: [Opinion]) -> Bool {
   check = docket.checks.get(Int(id)) else return false
-  would_be_valid(docket, roster, reviewer, id) and every given in opinions {
+  every given in opinions {
     if given.check == id and given.reviewer == reviewer {
       given.version <= docket.entries.size
         and not is_untouched(check, docket.entries[given.version..])

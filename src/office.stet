@@ -3,7 +3,7 @@
 import ./case_file { AppId, CaseFile, Custody }
 import ./caseload { Caseload, describes }
 import ./clock { Minute, is_on_duty, minutes_per_day }
-import ./docket { CheckId, Opinion, Verdict, is_finished, is_wanted }
+import ./docket { CheckId, Opinion, Verdict, is_finished, is_new_to, is_wanted }
 import ./events { Event, Happening, Interruption }
 import ./messages { Envelope, Status, Work }
 import ./outlook { Outlook, soonest_opening }
@@ -162,6 +162,13 @@ pub fn Office.receive(edit self, envelope: Envelope, now: Minute) {
       and every opinion in sent.opinions { file.opinions.has(opinion) }
   }
 
+  // Whatever it hears of a case, nobody goes on with a check that they've given an opinion on.
+  claim if envelope.message is :update(_) {
+    every task in @tasks {
+      (old @tasks).has(task) and if is_fresh(old self, task) { is_fresh(self, task) }
+    }
+  }
+
   if envelope.message is :heartbeat(status) and envelope.from is :office(sender) {
     @outlook.note_heartbeat(sender, envelope.sent_at, status, now)
   }
@@ -183,6 +190,13 @@ pub fn Office.receive(edit self, envelope: Envelope, now: Minute) {
     @note_arrival(file.app, file.custody, now)
     if is_news { @stop_unwanted_work(file.app, now) }
   }
+}
+
+// By all that the office knows, the reviewer hasn't given an opinion on these parts before.
+spec fn is_fresh(office: Office, task: Task) -> Bool {
+  file = office.replica.files.get(task.app) else return false
+  post = office.roster.posts.get(Int(task.post)) else return false
+  is_new_to(file.docket, post.reviewer, task.check, file.opinions)
 }
 
 // Acts on all that the office knows by the end of this minute, and returns what to send.

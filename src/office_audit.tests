@@ -255,6 +255,12 @@ fn OfficeAuditor.audit_assignments(edit self, now: Minute, events: [Event]) {
     begun.push((post, job.app))
   }
 
+  // Whatever the office has heard since, everyone who's at work could still be given that check.
+  // So each of them will add an opinion, and none stands in for someone that the check lacks.
+  for post, work in @work {
+    expect @views[Int(work.job.app)].may_begin(@reviewer_at(post), work.job.check)
+  }
+
   // Nobody is given a case while one that has waited longer could have had them.
   for (post, app) in begun {
     expect @cases_for(post, now).filter(other => @rank(other) < @rank(app)) == []

@@ -105,6 +105,24 @@ pub fn with_visitors(take scenario: Scenario) -> Scenario {
   Scenario { ..scenario, roster }
 }
 
+// Has visitors, long checks, and offices that are silent for hours after their first cases arrive.
+// So people are given checks that they've done elsewhere, and that comes to light as they work.
+pub fn forgetful_scenario(seed: Int) -> Scenario {
+  var rng = random.new(seed), scenario = with_visitors(crowded_scenario(seed))
+  for edit app in scenario.apps {
+    for edit check in app.checks { check.minutes = one_of(edit rng, [30, 60]) }
+  }
+
+  for id in scenario.roster.office_ids() {
+    if rng.chance(0.4) { continue }
+    scenario.timeline.push(Cue { at: rng.between(30, 90), action: :silence(id) })
+    scenario.timeline.push(Cue { at: rng.between(2 * 60, 6 * 60 - 1), action: :restore(id) })
+  }
+
+  scenario.timeline.sort_by(cue => cue.at)
+  scenario
+}
+
 // The timeline ends by saying of each office and reviewer whether they're back or gone for good.
 fn scenario_with(min_apps: Int, max_apps: Int, seed: Int) -> Scenario {
   var rng = random.new(seed)
