@@ -1,9 +1,7 @@
 # Notes
 
 ## Open questions
-SPEC.md is a short brief. These are the readings that were chosen where it or a ticket could mean several things.
-
-- **Does a visitor remember what they did in another office?** No. An office goes only by the opinions that have reached it, since a case would otherwise be stranded behind an opinion in a silent office (rule 7). So after a takeover, someone may repeat their own check in another office. Both opinions are listed, and either can object, but they're one person's, so a second opinion still has to come from someone else. For the same reason, someone whose opinion came too late for a rejection may hear its appeal, in an office that hasn't heard of that opinion.
+None.
 
 ## Rules that must always hold
 They hold with or without `--share`, on any network. Someone who visits other offices is one person in all of them.
@@ -19,6 +17,9 @@ They hold with or without `--share`, on any network. Someone who visits other of
 9. With `--share`, an office transfers a case only for a reviewer who, by all that it has heard, is ready for it and isn't reserved in that shift by an older case.
 10. With `--share`, work in a silent office isn't under way. The price is that a check may be done twice, as after any takeover.
 11. Nobody works on two checks at once, or outside their hours in that office.
+12. An office goes only by the opinions that have reached it.
+13. Nobody goes on with a check once their office knows that they've already given an opinion on it, since its parts last changed.
+14. A check isn't left short of people while someone in the office that holds it is free and could begin it.
 
 ## Other rules
 - The current build is the last one that the store received. The store is a node that never goes silent, and only it publishes decisions.
@@ -38,7 +39,9 @@ They hold with or without `--share`, on any network. Someone who visits other of
 - For handing out work and for transfers, each shift is like a reviewer who was declared on its line. So with `--share`, two cases may reserve one person, in different shifts.
 - `leave`, `return` and `objection ... by` apply in all of a person's offices. But an office that has seen someone leave takes them to be at work in another, until that one's heartbeat says otherwise.
 - A `visitor` line that both overlaps a shift and repeats an office is refused for the overlap. Hours such as `09:00-09:00` go around the clock, and so overlap every shift.
-- A reviewer finishes a check even if the case has been taken from their office, unless the office hears that it's canceled or decided.
+- A reviewer finishes a check even if the case has been taken from their office, unless the office hears that it's canceled or decided, or that they've already given an opinion on it.
+- An office takes a minute's messages one at a time, and a stop gives the reason from the first that calls for it. Work that ends in that minute is finished before any of them is read.
+- If a visitor finishes a repeat of their own check, both opinions are listed and either can object, but a second opinion still has to come from someone else.
 - Without `--share`, a case moves for skills, shifts, departures and silence, and when a younger case has used up the rest of a shift, but not otherwise because its office is busy. A visitor's next shift in another office isn't affected by that. With `--share`, a case moves just when someone elsewhere can start it, and otherwise stays where it is, even overnight.
 - With `--share`, someone who is working on a check isn't ready for its second opinion, in any office.
 - With `--share`, work that another office reported stays under way past its end, and even if a build has canceled it, until that reviewer's opinion on the check or a newer heartbeat arrives, or the office goes silent.

@@ -96,6 +96,11 @@ name the office where the work was done. A `visitor` line is refused if the pers
 shift in that office, or if the hours overlap another of their shifts. One shift may begin just as
 another ends, and someone who is always at work can't visit.
 
+An office goes only by the opinions that have reached it, so after a takeover it may give a visitor
+a check that they've already done elsewhere. Once it hears of that opinion, they stop in that
+minute, even if nobody else can do the check. Work that they finish before it hears stands, even on
+the appeal of a check that they objected to, if that objection came too late for the rejection.
+
 A run takes time in proportion to the days that it simulates, and most take a second or less. Three
 things cost more: an app with hundreds of builds (seconds), messages that take days (seconds, and a
 gigabyte for 500 apps), and a backlog of thousands of cases, which all move at each change of shift
@@ -190,19 +195,17 @@ Of an office:
 - Its queue has just the open cases that it holds, by submission time and then in the order that the
   apps were declared. What the queue says that each one needs is never out of date.
 - When it hands out work, the oldest case comes first. If a check is left short of people, everyone
-  who was free and could have begun it has been given a case that has waited at least as long. The
-  proof counts everyone who's working on the check there, even a visitor who is only repeating their
-  own opinion. So a check can still wait while the second reviewer that it needs is idle.
+  who was free and could have begun it has been given a case that has waited at least as long.
 - By all that it knows at the time, it never hands out a finished check, or one of a decided case.
   The reviewer is free and qualified, isn't barred by an appeal, and has given no opinion on that
-  check since its parts last changed. If such an opinion turns up later, their work goes on.
+  check since its parts last changed. If such an opinion is sent to it later, they stop.
 - It gives nobody a second check while they have one in that office, and every minute of a check is
   within their hours there.
 - Finished work goes on file with its reviewer, verdict and office, as an opinion on the build that
   was known when it began. The office takes in every opinion that's sent with a case, and never drops
   one or changes a case's submission time.
-- When it acts on news of a case, it stops work exactly if the case is decided, or a build or an
-  appeal has canceled that check.
+- When it acts on news of a case, it stops work exactly if the case is decided, a build or an appeal
+  has canceled that check, or the reviewer has already given an opinion on it.
 
 Of an office with `--share`, besides all of that:
 

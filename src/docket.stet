@@ -132,9 +132,14 @@ pub fn Docket.may_review(
 
   roster.is_qualified(reviewer, @checks[id])
     and not @is_barred(reviewer, id)
-    and not opinions.any(given => {
-      given.check == id and given.reviewer == reviewer and not @has_changed(id, given.version)
-    })
+    and not @has_reviewed(reviewer, id, opinions)
+}
+
+// Returns whether the reviewer has given an opinion on a check since its parts last changed.
+pub fn Docket.has_reviewed(self, reviewer: ReviewerId, id: CheckId, opinions: [Opinion]) -> Bool {
+  opinions.any(given => {
+    given.check == id and given.reviewer == reviewer and not @has_changed(id, given.version)
+  })
 }
 
 // Returns how many more people have to give an opinion on a check, given the opinions that count.
@@ -320,7 +325,12 @@ pub spec fn may_begin(
 }
 
 // A build has changed the check's parts since any opinion that the reviewer gave on it.
-pub spec fn is_new_to(docket: Docket, reviewer: ReviewerId, id: CheckId, opinions: [Opinion]) -> Bool {
+pub spec fn is_new_to(
+  docket: Docket,
+  reviewer: ReviewerId,
+  id: CheckId,
+  opinions: [Opinion],
+) -> Bool {
   check = docket.checks.get(Int(id)) else return false
   every given in opinions {
     if given.check == id and given.reviewer == reviewer {

@@ -25,7 +25,7 @@ pub type Happening =
   | late_request(from: OfficeId, reason: Staleness)
 
 // Why a reviewer didn't finish a check.
-pub type Interruption = left | canceled | decided
+pub type Interruption = left | canceled | decided | already_given
 
 // What made a transfer pointless by the time that it arrived. The other move may be an earlier one.
 pub type Setback = other_move(Custody) | decision

@@ -278,7 +278,9 @@ fn Office.stop_unwanted_work(edit self, app: AppId, now: Minute) {
     @tasks.has(task)
       == ((old @tasks).has(task)
         and (task.app != app
-          or (file.docket.is_open() and is_wanted(file.docket, task.check, task.version))))
+          or (file.docket.is_open()
+            and is_wanted(file.docket, task.check, task.version)
+            and is_fresh(self, task))))
   }
 
   file = copy @replica.file(app)
@@ -288,6 +290,14 @@ fn Office.stop_unwanted_work(edit self, app: AppId, now: Minute) {
     :canceled,
     task => task.app == app and not file.docket.still_applies(task.check, task.version),
   )
+
+  // A visitor may have been given a check before their opinion from another office arrived.
+  repeats = @tasks.filter(task => {
+    task.app == app
+      and file.docket.has_reviewed(@roster.reviewer_of(task.post), task.check, file.opinions)
+  })
+
+  @interrupt(now, :already_given, task => repeats.has(task))
 }
 
 // Passes on each case that nobody here is working on, if another office could get to it sooner.

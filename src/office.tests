@@ -92,6 +92,33 @@ test "a build stops work only if it changes what's being examined" {
   ]
 }
 
+test "a reviewer's earlier opinion stops their work, unless there's a better reason" {
+  reason: Interruption = each(:already_given, :canceled, :decided)
+  var office = busy_office(), file = new_file()
+  file.add_opinion(Opinion { ..opinion(ana, privacy), office: tokyo })
+  if reason != :already_given {
+    file.add_opinion(opinion(ken, privacy, :objection))
+    file.add_opinion(opinion(ken, wording))
+    _ = file.decide(roster())
+  }
+
+  if reason == :canceled { _ = file.appeal() }
+  office.hear(file, 5)
+  stopped: List<PostId> = if reason == :already_given { [ana_post] } else { [ana_post, rui_post] }
+  expect office.happenings() == stopped.map(post => Happening.stopped(post, privacy, reason))
+}
+
+test "an opinion on another check, or on parts that have since changed, stops nobody" {
+  var office = Office(lisbon, roster()), file = new_file()
+  file.add_build(["sdk"])
+  office.hear(file, 0)
+  _ = office.run(0)
+  file.add_opinion(opinion(ana, privacy, version: 0))
+  file.add_opinion(opinion(rui, wording, version: 1))
+  office.hear(file, 5)
+  expect office.happenings() == [:started(ana_post, privacy, 2), :started(rui_post, privacy, 2)]
+}
+
 test "nobody begins what they can't finish in their shift" {
   var staff = roster()
   staff.posts[ana_post].shift = Shift { start: 0, length: 29 }

@@ -146,11 +146,19 @@ fn OfficeAuditor.receive(edit self, file: CaseFile, now: Minute) {
     }
   }
 
-  // Work goes on unless the case is decided, or a build or an appeal cancels that very check.
+  // Work goes on unless the case is decided, a build or an appeal cancels that very check, or
+  // the reviewer turns out to have done it before.
   @stop(:decided, (_, work) => work.job.app == app and not view.is_open())
   @stop(
     :canceled,
     (_, work) => work.job.app == app and not view.is_wanted(work.job.check, work.version),
+  )
+
+  posts = @scenario.roster.posts
+  @stop(
+    :already_given,
+    (post, work) => work.job.app == app
+      and view.has_given(posts[Int(post)].reviewer, work.job.check),
   )
 }
 

@@ -141,9 +141,10 @@ fn baggage(finished: [Opinion], waited: Str) -> Text {
 }
 
 table interruption_text(reason: Interruption) -> Str {
-  :left     => "has left"
-  :canceled => "a new build or an appeal canceled it"
-  :decided  => "the case is already decided"
+  :left          => "has left"
+  :canceled      => "a new build or an appeal canceled it"
+  :decided       => "the case is already decided"
+  :already_given => "has already given an opinion on it"
 }
 
 fn Story.staleness(self, reason: Staleness) -> Text {

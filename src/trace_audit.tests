@@ -132,8 +132,11 @@ fn Reader.read_sentence(self, sentence: Str, event: Event) {
     :appeal_refused => expect sentence.starts_with("an appeal is refused")
     :started(post, check, build) =>
       expect sentence == "{@post(post)} starts {@check(check)} on build {build}"
-    :stopped(post, check, reason) =>
-      expect between("{@post(post)} stops {@check(check)}: ", "", sentence).contains(reason.name)
+    :stopped(post, check, reason) => expect between(
+      "{@post(post)} stops {@check(check)}: ",
+      "",
+      sentence,
+    ).contains(reason.name.replace("_", " "))
     :finished(opinion) => {
       verb = between("{@author(opinion)} ", " {@check(opinion.check)}", sentence)
       expect verb == if opinion.verdict == :objection { "objects to" } else { "passes" }

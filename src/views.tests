@@ -98,7 +98,11 @@ pub fn View.counts(self, opinion: Opinion) -> Bool {
 pub fn View.counted(self) -> List<Opinion> { @opinions.filter(opinion => @counts(opinion)) }
 
 pub fn View.may_begin(self, reviewer: ReviewerId, id: CheckId) -> Bool {
-  @is_eligible(reviewer, id) and not @opinions.any(given => {
+  @is_eligible(reviewer, id) and not @has_given(reviewer, id)
+}
+
+pub fn View.has_given(self, reviewer: ReviewerId, id: CheckId) -> Bool {
+  @opinions.any(given => {
     given.reviewer == reviewer and given.check == id and given.version >= @standing(id).changed_at
   })
 }

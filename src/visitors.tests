@@ -51,12 +51,25 @@ test "a visitor doesn't hear the appeal of a rejection that they made at home" {
 }
 
 test "a check that someone repeats after a takeover still needs a second person" {
-  silence = "09:10 silence lisbon\n16:30 restore lisbon\n"
+  silence = "09:10 silence lisbon\n17:00 restore lisbon\n"
   expect work_in(two_opinions(offices) + each(silence, "09:10 silence lisbon")).last()
     == "policy needs 1 opinion: nobody is qualified and independent"
   expect work_in(two_opinions(offices) + silence + joe).last_items(3) == [
     "policy: pass by ana (lisbon) on build 1, day 1 10:01",
     "policy: pass by ana (austin) on build 1, day 1 17:00",
+    "policy: pass by joe (austin) on build 1, day 1 19:00",
+  ]
+}
+
+test "one that the office hears of in time is stopped, and needs a second person too" {
+  silence = "09:10 silence lisbon\n16:30 restore lisbon\n"
+  expect work_in(two_opinions(offices) + silence).last()
+    == "policy needs 1 opinion: nobody is qualified and independent"
+  lines = work_in(two_opinions(offices) + silence + joe)
+  expect lines.count(line => line.contains("ana (austin) stops policy: has already given")) == 1
+  expect lines.last_items(3) == [
+    "19:00  joe (austin) passes policy",
+    "policy: pass by ana (lisbon) on build 1, day 1 10:01",
     "policy: pass by joe (austin) on build 1, day 1 19:00",
   ]
 }
