@@ -18,6 +18,14 @@ one_office() {
   }'
 }
 
+# Gives each app in a scenario its own mix of lengths, which average about an hour.
+vary() {
+  awk 'BEGIN { seed = 1 } /^check / {
+    seed = seed * 75 % 65537
+    sub(/takes [0-9]+h/, "takes " 15 * (1 + seed % 7) "m")
+  } { print }'
+}
+
 # Runs the program, and sets the limit for the runs that follow from how long it took.
 set_pace() {
   started=$(date +%s)
@@ -43,3 +51,21 @@ expect_same() {
 one_office > in
 set_pace in --share
 expect_same "one office" in
+
+# Whatever the reason that the cases stay where they are, waiting costs next to nothing.
+for person in "ja knows x" "en knows x works 09:00-09:30" "en knows x works 09:00-17:00"; do
+  { one_office; printf 'office branch\nreviewer zoe speaks %s\n' "$person"; } > in
+  expect_quick "a branch whose reviewer speaks $person" in
+done
+
+{ one_office; printf 'office branch\nreviewer zoe speaks en knows x\nday 1\n00:00 leave zoe\n'; } > in
+expect_quick "a branch whose reviewer has left" in
+
+{ one_office | sed 's/^check c language en/check c language ja/'
+  echo "office branch"
+  for person in 0 1 2; do echo "reviewer j$person speaks ja knows x works 09:00-17:00"; done
+} > in
+expect_quick "a branch that does each app's other check" in
+
+one_office | vary > in
+expect_quick "checks of many lengths" in
