@@ -9,7 +9,7 @@ import ./network { Conditions }
 import ./office_audit { OfficeAuditor }
 import ./random_scenarios {
   crowded_scenario, forgetful_scenario, nearly_dead_scenario, random_scenario, relay_scenario,
-  stormy_scenario, with_visitors,
+  stormy_scenario, uniform_scenario, with_visitors,
 }
 import ./report { report }
 import ./scenario { App, Cue, Scenario }
@@ -212,6 +212,11 @@ test "every rule holds, whatever happens" (seed: Int) {
 test "every rule holds when the offices have a backlog" (seed: Int) {
   set_time_limit(120s)
   audit(crowded_scenario(seed))
+}
+
+test "every rule holds when a backlog's cases are alike" (seed: Int) {
+  set_time_limit(120s)
+  audit(uniform_scenario(seed))
 }
 
 test "every rule holds on a very poor network" (seed: Int) {

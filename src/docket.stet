@@ -152,8 +152,9 @@ pub fn Docket.opinions_missing(self, id: CheckId, counted: [Opinion]) -> Int {
   needs_second = @checks[id].needs_second_opinion
   first = counted.first_where(opinion => opinion.check == id)
     else return if needs_second { 2 } else { 1 }
+  if not needs_second { return 0 }
   has_second = counted.any(opinion => opinion.check == id and opinion.reviewer != first.reviewer)
-  if needs_second and not has_second { 1 } else { 0 }
+  if has_second { 0 } else { 1 }
 }
 
 // Returns what these opinions add up to, or none if some check is unfinished.

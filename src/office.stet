@@ -1,5 +1,6 @@
 // The rules that each office follows. An office knows the roster, the time, its own people and the
 // messages that have reached it, and nothing else.
+import bitset { BitSet }
 import ./case_file { AppId, CaseFile, Custody }
 import ./caseload { Caseload, describes }
 import ./clock { Minute, is_on_duty, minutes_per_day }
@@ -302,13 +303,18 @@ fn Office.stop_unwanted_work(edit self, app: AppId, now: Minute) {
 
 // Passes on each case that nobody here is working on, if another office could get to it sooner.
 fn Office.hand_over_cases(edit self, now: Minute) {
-  transfers = @queue.cases.filter_map(waiting => {
-    if @tasks.any(task => task.app == waiting.app) { return none }
+  if @roster.offices.size == 1 { return }
 
-    // Nobody could be sooner than that, and in a backlog it's true of most cases.
+  // A backlog is too long to go through every minute, so sift it by its needs if they're fewer.
+  movable: BitSet? = if @queue.demand.size < @queue.cases.size { @movable_apps(now) } else { none }
+  if movable?.is_empty() == true { return }
+
+  transfers = @queue.cases.filter_map(waiting => {
+    if movable?.has(Int(waiting.app)) == false or @is_at_work_on(waiting.app) { return none }
+
+    // Nobody could be sooner than that.
     could_start_here = waiting.needs.any(need => need.candidates.any(id => {
-      @can_start_now(id, need.minutes, now)
-        and @earliest_start(id, need.minutes, waiting, now) == now
+      @can_start_now(id, need.minutes, now) and @shut_out_at(id, need.minutes, waiting) is none
     }))
 
     if could_start_here { return none }
@@ -318,6 +324,7 @@ fn Office.hand_over_cases(edit self, now: Minute) {
       (id, minutes) => @earliest_start(id, minutes, waiting, now),
       @roster,
       @id,
+      now,
     )
     if opening.office == @id { none } else { (waiting.app, opening) }
   })
@@ -328,20 +335,69 @@ fn Office.hand_over_cases(edit self, now: Minute) {
   }
 }
 
+// Returns the apps that nobody here is working on, apart from those that surely can't start sooner
+// elsewhere. The older a case is, the more work is younger. So with a given need, no case starts
+// later here than the oldest would, or sooner elsewhere than the youngest.
+fn Office.movable_apps(self, now: Minute) -> BitSet {
+  var movable = BitSet(), soonest_elsewhere = Int.max_value()
+  oldest = @queue.cases.first_where(waiting => not @is_at_work_on(waiting.app)) else return movable
+  youngest = @queue.cases[@queue.cases.size - 1]
+  for need, apps in @queue.demand {
+    here = @soonest_start(need, oldest, now, is_here: true)
+    if here == now { continue }
+    elsewhere = @soonest_start(need, youngest, now, is_here: false) else continue
+    if here is some(start) and start <= elsewhere { continue }
+    movable.add_all(apps)
+    soonest_elsewhere = min(soonest_elsewhere, elsewhere)
+  }
+
+  for task in @tasks { movable.remove(Int(task.app)) }
+
+  // Any one check that could start here as soon keeps a case here.
+  for need, apps in @queue.demand {
+    if apps.has_any(movable)
+        and @soonest_start(need, oldest, now, is_here: true) is some(start)
+        and start <= soonest_elsewhere {
+      movable.remove_all(apps)
+    }
+  }
+
+  movable
+}
+
+fn Office.is_at_work_on(self, app: AppId) -> Bool { @tasks.any(task => task.app == app) }
+
+// Returns when the first of this office's people, or of the others', could begin on a need.
+fn Office.soonest_start(self, need: Need, waiting: Waiting, now: Minute, is_here: Bool) -> Minute? {
+  var soonest: Minute? = none
+  for id in need.candidates {
+    if (@roster.office_of(id) == @id) != is_here { continue }
+    start = @earliest_start(id, need.minutes, waiting, now) else continue
+    if start == now { return now }
+    soonest = min(start, soonest else start)
+  }
+
+  soonest
+}
+
 // Returns when a reviewer in any office could begin work on a case, as far as this office can tell.
 fn Office.earliest_start(self, id: PostId, minutes: Int, waiting: Waiting, now: Minute) -> Minute? {
   shift = @roster.posts[id].shift
   arrival = try @arrival_at(id, now)
-
-  // Being busy is the queue's business, unless a younger case has used up the rest of the shift.
-  if shift.has_room(arrival, minutes)
-      and @work_of(id) is some(work)
-      and not shift.has_room(work.ends_at, minutes)
-      and @is_younger(work.app, waiting) {
-    return shift.next_start(max(arrival, work.ends_at), minutes)
+  start = try shift.next_start(arrival, minutes)
+  if start == arrival and @shut_out_at(id, minutes, waiting) is some(time) {
+    return shift.next_start(max(arrival, time), minutes)
   }
 
-  shift.next_start(arrival, minutes)
+  start
+}
+
+// Being busy is the queue's business, unless it's with a younger case that leaves no room for this
+// one in the shift. If so, this returns when that work ends.
+fn Office.shut_out_at(self, id: PostId, minutes: Int, waiting: Waiting) -> Minute? {
+  work = try @work_of(id)
+  if @roster.posts[id].shift.has_room(work.ends_at, minutes) { return none }
+  if @is_younger(work.app, waiting) { work.ends_at } else { none }
 }
 
 // Returns when a case could be in a reviewer's office, or none if they've left or it's silent.
@@ -405,6 +461,7 @@ fn Office.take_over_cases(edit self, now: Minute) {
 
 // A request is repeated until the store's decision comes back and takes the case off the queue.
 fn Office.request_decisions(edit self, now: Minute) {
+  if not is_heartbeat_due(now) and not @replica.has_news() { return }
   for waiting in @queue.cases {
     if waiting.needs.is_empty()
         and (is_heartbeat_due(now) or @replica.has_just_changed(waiting.app)) {

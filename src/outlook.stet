@@ -3,7 +3,7 @@ import ./clock { Minute }
 import ./docket { CheckId }
 import ./messages { Status }
 import ./queue { Need }
-import ./staff { OfficeId, PostId, Roster }
+import ./staff { OfficeId, Post, PostId, Roster }
 
 // What a heartbeat said, and how many minutes it took to arrive.
 pub data Report {
@@ -40,21 +40,27 @@ pub fn soonest_opening(
   earliest_start: fn(PostId, Int) -> Minute?,
   roster: Roster,
   home: OfficeId,
+  now: Minute,
 ) -> Opening? {
   var best: Opening? = none
   for need in needs {
-    for post in need.candidates {
-      start = earliest_start(post, need.minutes) else continue
-      office = roster.office_of(post)
-      if best is some(other) and (start, office != home) >= (other.start, other.office != home) {
-        continue
-      }
+    for id in need.candidates {
+      // Most people are ruled out by their hours alone.
+      Post { office, shift, .. } = roster.posts[id]
+      opens = shift.next_start(now, need.minutes) else continue
+      if not beats(best, office, opens, home) { continue }
 
-      best = Opening { office, check: need.check, start }
+      start = earliest_start(id, need.minutes) else continue
+      if beats(best, office, start, home) { best = Opening { office, check: need.check, start } }
     }
   }
 
   best
+}
+
+fn beats(best: Opening?, office: OfficeId, start: Minute, home: OfficeId) -> Bool {
+  other = best else return true
+  start < other.start or (start == other.start and office == home and other.office != home)
 }
 
 test "a heartbeat that was overtaken is ignored" {

@@ -1,4 +1,5 @@
 // An office's open cases, longest waiting first, each with the work that it still needs.
+import bitset { BitSet }
 import ./case_file { AppId, CaseFile }
 import ./clock { Minute }
 import ./docket { CheckId, Opinion, is_finished, is_valid, may_begin }
@@ -65,7 +66,12 @@ fn Waiting.is_ahead_of(self, other: Waiting) -> Bool {
   @since < other.since or (@since == other.since and @app < other.app)
 }
 
-pub type Queue { pub readonly cases: List<Waiting> = [] }
+pub type Queue {
+  pub readonly cases: List<Waiting> = [],
+  // The apps that have each need. A backlog has far fewer different needs than cases, so these are
+  // what an office looks at every minute.
+  pub readonly demand: Map<Need, BitSet> = Map(),
+}
   // No case is behind one that has waited less.
   claim every later in 0..@cases.size {
     every earlier in 0..later { @cases[earlier].since <= @cases[later].since }
@@ -98,11 +104,17 @@ pub fn Queue.put(edit self, file: CaseFile, roster: Roster) {
   @remove(file.app)
   new = Waiting { app: file.app, since: file.docket.submitted_at, needs: needs_of(file, roster) }
   place = @cases.find_where(other => new.is_ahead_of(other)) else @cases.size
+  for need in new.needs { @demand.get_or_insert(need, BitSet()).add(Int(new.app)) }
   @cases.insert(place, new)
 }
 
 pub fn Queue.remove(edit self, app: AppId) {
   claim @cases == (old @cases).filter(waiting => waiting.app != app)
 
-  @cases.retain(waiting => waiting.app != app)
+  place = @cases.find_where(waiting => waiting.app == app) else return
+  for need in @cases.remove(place).needs {
+    edit apps = @demand.get(need) else panic("a case's needs are listed while it's in the queue")
+    apps.remove(Int(app))
+    if apps.is_empty() { @demand.swap_remove(need) }
+  }
 }

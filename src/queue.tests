@@ -19,3 +19,18 @@ test "a case needs only what's unfinished, from those who may do it" {
     Need { check: privacy, minutes: 30, missing: 1, candidates: [rui_post, ken_post, mei_post] },
   ]
 }
+
+test "a need is listed just as long as some case has it" {
+  var queue = Queue(), file = new_file(app: 1)
+  queue.put(new_file(app: 0), roster())
+  queue.put(file, roster())
+  file.add_opinion(opinion(ana, privacy))
+  queue.put(file, roster())
+  expect queue.demand.map((need, apps) => (need.check, need.missing, apps.list())).sorted()
+    == [(privacy, 1, [1]), (privacy, 2, [0]), (wording, 1, [0, 1])]
+
+  queue.remove(AppId(0))
+  expect Set.of(queue.demand.keys()) == Set.of(needs_of(file, roster()))
+  queue.remove(AppId(1))
+  expect queue.demand.is_empty()
+}

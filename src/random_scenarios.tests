@@ -18,6 +18,14 @@ pub fn random_scenario(seed: Int) -> Scenario { scenario_with(1, 4, seed) }
 // Has enough apps that they queue for the reviewers, and that some are submitted in one minute.
 pub fn crowded_scenario(seed: Int) -> Scenario { scenario_with(6, 20, seed) }
 
+// Has a backlog whose apps share one or two checklists, so that there are fewer needs than cases.
+pub fn uniform_scenario(seed: Int) -> Scenario {
+  var rng = random.new(seed), scenario = scenario_with(15, 30, seed)
+  models = copy scenario.apps[..rng.between(1, 2)]
+  for edit app in scenario.apps { app = App { ..one_of(edit rng, models), name: app.name } }
+  scenario
+}
+
 // Has a network that loses most messages, or that takes longer than a shift to deliver them.
 pub fn stormy_scenario(seed: Int) -> Scenario {
   var rng = random.new(seed)

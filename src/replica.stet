@@ -92,6 +92,9 @@ pub fn Replica.receive(edit self, envelope: Envelope, now: Minute) -> Bool {
 
 pub fn Replica.has_just_changed(self, app: AppId) -> Bool { @just_changed.has(app) }
 
+// Returns whether any case has changed in this minute.
+pub fn Replica.has_news(self) -> Bool { not @just_changed.is_empty() }
+
 pub fn Replica.is_silent(self, node: Node, now: Minute) -> Bool { @peer(node).is_silent(now) }
 
 // Returns whether another office has been silent while the store could be heard throughout, and

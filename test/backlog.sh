@@ -67,5 +67,5 @@ expect_quick "a branch whose reviewer has left" in
 } > in
 expect_quick "a branch that does each app's other check" in
 
-one_office | vary > in
+{ one_office | vary; echo "office branch"; } > in
 expect_quick "checks of many lengths" in
