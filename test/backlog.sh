@@ -18,6 +18,26 @@ one_office() {
   }'
 }
 
+# Prints three offices that take turns, each with 20 privacy reviewers and this many for payments.
+# All the work is privacy, and takes nearly three months.
+three_offices() {
+  awk -v idle="$1" 'BEGIN {
+    for (office = 0; office < 3; office++) {
+      print "office o" office
+      hours = sprintf(" works %02d:00-%02d:00", office * 8, (office * 8 + 8) % 24)
+      for (person = 0; person < 20; person++)
+        print "reviewer p" office "_" person " speaks en knows privacy" hours
+      for (person = 0; person < idle; person++)
+        print "reviewer m" office "_" person " speaks en knows payments" hours
+    }
+    for (app = 0; app < 5000; app++) {
+      print "app a" app
+      print "check c language en specialty privacy covers p takes 4h opinions 2"
+      print "08:00 submit a" app " to o" app % 3
+    }
+  }'
+}
+
 # Gives each app in a scenario its own mix of lengths, which average about an hour.
 vary() {
   awk 'BEGIN { seed = 1 } /^check / {
@@ -69,3 +89,8 @@ expect_quick "a branch that does each app's other check" in
 
 { one_office | vary; echo "office branch"; } > in
 expect_quick "checks of many lengths" in
+
+three_offices 0 > in
+set_pace in --share
+three_offices 20 > in
+expect_same "reviewers with nothing to do" in --share
