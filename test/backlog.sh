@@ -94,3 +94,24 @@ three_offices 0 > in
 set_pace in --share
 three_offices 20 > in
 expect_same "reviewers with nothing to do" in --share
+
+# Whatever the reason that people are idle, they cost next to nothing.
+three_offices 20 | sed 's/payments works \(..\):00-.*/privacy works \1:00-\1:59/' > in
+expect_same "reviewers whose shifts are too short" in --share
+
+three_offices 0 | sed 's/takes 4h/takes 5h/' > in
+expect_quick "reviewers with no time for another check" in --share
+
+three_offices 20 | vary > in
+expect_quick "reviewers who can do none of many checks" in --share
+
+three_offices 20 | awk '{ print } END {
+  for (app = 0; app < 600; app++) {
+    print "app b" app "\ncheck c language en specialty payments covers p takes 2h"
+    printf "day %d\n%02d:00 submit b%d to o%d\n", 1 + int(app / 8), app % 8 * 3, app, app % 3
+  }
+}' > in
+expect_quick "reviewers whose only check is already in hand" in --share
+
+{ one_office; for person in 0 1 2; do echo "reviewer m$person speaks en knows y"; done; } > in
+expect_quick "reviewers with nothing to do, without --share" in
