@@ -101,11 +101,16 @@ a check that they've already done elsewhere. Once it hears of that opinion, they
 minute, even if nobody else can do the check. Work that they finish before it hears stands, even on
 the appeal of a check that they objected to, if that objection came too late for the rejection.
 
-A run takes time in proportion to the days that it simulates, and most take a second or less. Three
-things cost more: an app with hundreds of builds (seconds), messages that take days (seconds, and a
-gigabyte for 500 apps), and a backlog of thousands of cases, which all move at each change of shift
-(half a minute or more for 5,000). With `--share` they stay put, and that run is several times
-faster.
+A run takes time in proportion to the days that it simulates, and most take a second or less. So
+does a backlog of thousands of cases that stay where they are, with or without idle reviewers beside
+it. Four things cost more:
+
+- An app with hundreds of builds takes seconds.
+- Messages that take days take seconds, and a gigabyte for 500 apps.
+- A backlog that moves at each change of shift takes half a minute or more for 5,000 apps. With
+  `--share` they stay put, and that run is several times faster.
+- Each minute costs time for each different kind of check that's waiting, going by its length and
+  who may do it. Among several offices, a backlog with thousands of kinds can take minutes.
 
 ## The rules that the nodes follow
 
@@ -269,5 +274,6 @@ nodes' rules:
 | trace_audit.tests | Each printed line, including waiting times, grounds and the summary |
 
 It also draws offices with staggered shifts and quick heartbeats, where a stream of younger cases
-mustn't hold up an old one. test/large.sh runs 5,000 submissions through the built program, and
-test/long_case.sh times single apps with long histories.
+mustn't hold up an old one. test/large.sh runs 5,000 submissions through the built program,
+test/backlog.sh times backlogs that stay put or have idle people beside them, and test/long_case.sh
+times single apps with long histories.

@@ -11,6 +11,19 @@ fn Office.can_start_now(self, id: PostId, minutes: Int, now: Minute) -> Bool {
   post.office == @id and post.shift.has_room(now, minutes) and not @away.has(id)
 }
 
+// Returns whether this reviewer could begin any check that's short of people.
+fn Office.has_work_for(self, id: PostId, now: Minute) -> Bool {
+  @queue.has_need_for(
+    id,
+    need => @can_start_now(id, need.minutes, now),
+    (app, need) => @in_hand(app, need) < need.missing,
+  )
+}
+
+fn Office.in_hand(self, app: AppId, need: Need) -> Int {
+  @tasks.count(task => task.app == app and task.check == need.check)
+}
+
 fn Office.assign_work(edit self, now: Minute) {
   claim @tasks == old @tasks + (old self).plan_work(now)
 
@@ -46,7 +59,10 @@ fn Office.plan_work(self, now: Minute) -> List<Task> {
   claim every task in result { is_within_hours(self, task, now) }
 
   if @queue.cases.is_empty() { return [] }
-  var plan = List<Task>(), idle = @roster.post_ids().filter(id => @is_idle(id, now))
+
+  // Anyone with nothing to begin is left out, or they'd be tried on the whole queue every minute.
+  var plan = List<Task>()
+  var idle = @roster.post_ids().filter(id => @is_idle(id, now) and @has_work_for(id, now))
   for at, waiting in @queue.cases {
     invariant every id in idle { is_free(self, id, now) }
     invariant are_apart(idle, plan)
@@ -104,7 +120,7 @@ fn Office.staff_need(
   claim result.is_empty() or under_way(@tasks, app, need) + result.size <= need.missing
 
   var tasks = List<Task>()
-  in_hand = @tasks.count(task => task.app == app and task.check == need.check)
+  in_hand = @in_hand(app, need)
   for count in in_hand..need.missing {
     invariant are_taken_from(old idle, idle, tasks) and tasks.size == count - in_hand
     invariant every task in tasks { meets(self, task, app, need, now) }

@@ -38,9 +38,11 @@ fn OpenCase.is_ahead_of(self, since: Minute, app: AppId) -> Bool {
 
 pub type Caseload {
   pub readonly cases: List<OpenCase> = [],
-  pub readonly longest_check: Int = 0,  // No need of any case takes more minutes.
+  pub readonly longest_check: Int = 0,          // No need of any case takes more minutes.
+  pub readonly ever_needed: BitSet = BitSet(),  // Nobody else is a candidate for any case.
 }
   claim every case in @cases { is_well_formed(case) }
+  claim every case in @cases { @ever_needed.has_all(case.candidates) }
 
   // The oldest case is first, and no case is there twice.
   claim every later in 0..@cases.size {
@@ -76,6 +78,7 @@ pub fn Caseload.update(edit self, file: CaseFile, roster: Roster) {
 
   case = OpenCase(file, roster)
   for need in case.needs { @longest_check = max(@longest_check, need.minutes) }
+  @ever_needed.add_all(case.candidates)
   if is_listed { @cases[place] = case } else { @cases.insert(place, case) }
 }
 

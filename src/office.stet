@@ -342,23 +342,23 @@ fn Office.movable_apps(self, now: Minute) -> BitSet {
   var movable = BitSet(), soonest_elsewhere = Int.max_value()
   oldest = @queue.cases.first_where(waiting => not @is_at_work_on(waiting.app)) else return movable
   youngest = @queue.cases[@queue.cases.size - 1]
-  for need, apps in @queue.demand {
+  for need, demand in @queue.demand {
     here = @soonest_start(need, oldest, now, is_here: true)
     if here == now { continue }
     elsewhere = @soonest_start(need, youngest, now, is_here: false) else continue
     if here is some(start) and start <= elsewhere { continue }
-    movable.add_all(apps)
+    movable.add_all(demand.apps)
     soonest_elsewhere = min(soonest_elsewhere, elsewhere)
   }
 
   for task in @tasks { movable.remove(Int(task.app)) }
 
   // Any one check that could start here as soon keeps a case here.
-  for need, apps in @queue.demand {
-    if apps.has_any(movable)
+  for need, demand in @queue.demand {
+    if demand.apps.has_any(movable)
         and @soonest_start(need, oldest, now, is_here: true) is some(start)
         and start <= soonest_elsewhere {
-      movable.remove_all(apps)
+      movable.remove_all(demand.apps)
     }
   }
 

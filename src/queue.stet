@@ -66,11 +66,29 @@ fn Waiting.is_ahead_of(self, other: Waiting) -> Bool {
   @since < other.since or (@since == other.since and @app < other.app)
 }
 
+// The apps that have one need, and its candidates again, so that people are ruled out at a glance.
+pub data Demand { apps: BitSet, candidates: BitSet }
+
+fn Demand.new(need: Need) -> Demand {
+  var candidates = BitSet()
+  for id in need.candidates { candidates.add(Int(id)) }
+  Demand { apps: BitSet(), candidates }
+}
+
+fn Demand.any_app(self, is_chosen: fn(AppId) -> Bool) -> Bool {
+  var next = 0
+  while @apps.first_from(next) is some(app) {
+    if is_chosen(AppId(app)) { return true }
+    next = app + 1
+  }
+
+  false
+}
+
 pub type Queue {
   pub readonly cases: List<Waiting> = [],
-  // The apps that have each need. A backlog has far fewer different needs than cases, so these are
-  // what an office looks at every minute.
-  pub readonly demand: Map<Need, BitSet> = Map(),
+  // A backlog has far fewer different needs than cases, so an office looks at these first.
+  pub readonly demand: Map<Need, Demand> = Map(),
 }
   // No case is behind one that has waited less.
   claim every later in 0..@cases.size {
@@ -104,7 +122,10 @@ pub fn Queue.put(edit self, file: CaseFile, roster: Roster) {
   @remove(file.app)
   new = Waiting { app: file.app, since: file.docket.submitted_at, needs: needs_of(file, roster) }
   place = @cases.find_where(other => new.is_ahead_of(other)) else @cases.size
-  for need in new.needs { @demand.get_or_insert(need, BitSet()).add(Int(new.app)) }
+  for need in new.needs {
+    @demand.get_or_insert_by(need, () => Demand(need)).apps.add(Int(new.app))
+  }
+
   @cases.insert(place, new)
 }
 
@@ -113,8 +134,20 @@ pub fn Queue.remove(edit self, app: AppId) {
 
   place = @cases.find_where(waiting => waiting.app == app) else return
   for need in @cases.remove(place).needs {
-    edit apps = @demand.get(need) else panic("a case's needs are listed while it's in the queue")
-    apps.remove(Int(app))
-    if apps.is_empty() { @demand.swap_remove(need) }
+    edit demand = @demand.get(need) else panic("a case's needs are listed while it's in the queue")
+    demand.apps.remove(Int(app))
+    if demand.apps.is_empty() { @demand.swap_remove(need) }
   }
+}
+
+// Returns whether a reviewer is a candidate for a need that fits, and that some case is open to.
+pub fn Queue.has_need_for(
+  self,
+  id: PostId,
+  fits: fn(Need) -> Bool,
+  is_unmet: fn(AppId, Need) -> Bool,
+) -> Bool {
+  @demand.any((need, demand) => {
+    demand.candidates.has(Int(id)) and fits(need) and demand.any_app(app => is_unmet(app, need))
+  })
 }

@@ -26,7 +26,7 @@ test "a need is listed just as long as some case has it" {
   queue.put(file, roster())
   file.add_opinion(opinion(ana, privacy))
   queue.put(file, roster())
-  expect queue.demand.map((need, apps) => (need.check, need.missing, apps.list())).sorted()
+  expect queue.demand.map((need, demand) => (need.check, need.missing, demand.apps.list())).sorted()
     == [(privacy, 1, [1]), (privacy, 2, [0]), (wording, 1, [0, 1])]
 
   queue.remove(AppId(0))

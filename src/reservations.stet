@@ -6,7 +6,7 @@ import ./caseload { Caseload, OpenCase, is_well_formed }
 import ./clock { Minute, Shift, minutes_per_day }
 import ./docket { CheckId }
 import ./messages { Work }
-import ./queue { Need }
+import ./queue { Need, Queue }
 import ./staff { OfficeId, PostId, Roster }
 
 // A line is slow if the latest heartbeat over it took this many minutes or more.
@@ -35,7 +35,7 @@ type Pool {
 // Returns the reservations of the oldest case first, and each case's in the order of its checklist.
 // It stops once none of the home office's cases could reserve elsewhere, since the rest can't lead
 // to a transfer, and a backlog is too long to go through every minute.
-pub fn Survey.reserve(self, caseload: Caseload) -> List<Reservation> {
+pub fn Survey.reserve(self, caseload: Caseload, queue: Queue) -> List<Reservation> {
   claim every made in result {
     any case in caseload.cases { is_ready_for(self, made, case) }
   }
@@ -45,9 +45,10 @@ pub fn Survey.reserve(self, caseload: Caseload) -> List<Reservation> {
   // Nobody goes to a case while an older one that they could have begun is left with nobody.
   claim every made in result { waits_its_turn(self, made, caseload.cases, result) }
 
-  Caseload { cases, longest_check } = caseload
-  var pool = @pool(), reservations = List<Reservation>()
-  var end = @end_of_movable(pool, cases, longest_check)
+  Caseload { cases, longest_check, ever_needed } = caseload
+  var pool = @pool(among: ever_needed), reservations = List<Reservation>()
+  takers = pool.nearest_first.filter(id => @could_take_from(queue, pool, id))
+  var end = @end_of_movable(pool, takers, cases, longest_check)
   for at, case in cases {
     invariant every made in reservations {
       not pool.free.has(Int(made.post))
@@ -65,18 +66,37 @@ pub fn Survey.reserve(self, caseload: Caseload) -> List<Reservation> {
     made = @reserve_for(edit pool, case)
 
     prove if made.is_empty() { has_no_use_for(self, case, pool) } else { made[0].app == case.app }
-    if not made.is_empty() { end = @end_of_movable(pool, cases[..end], longest_check) }
+    if not made.is_empty() {
+      end = @end_of_movable(pool, takers, cases[..end], longest_check)
+    }
+
     reservations.append(made)
   }
 
   reservations
 }
 
+// Returns whether this is someone in another office who's ready for a case in the home office's
+// queue.
+fn Survey.could_take_from(self, queue: Queue, pool: Pool, id: PostId) -> Bool {
+  @roster.office_of(id) != @home
+    and queue.has_need_for(
+      id,
+      need => @can_take(pool, id, need),
+      (app, _) => not @work.any(work => work.app == app),
+    )
+}
+
 // Returns the position after the last of the home office's cases that could reserve elsewhere. As
 // people are reserved, a case can cease to be one of those, but none can become one.
-fn Survey.end_of_movable(self, pool: Pool, cases: [OpenCase], longest_check: Int) -> Size {
-  others =
-    pool.nearest_first.filter(id => pool.free.has(Int(id)) and @roster.office_of(id) != @home)
+fn Survey.end_of_movable(
+  self,
+  pool: Pool,
+  takers: [PostId],
+  cases: [OpenCase],
+  longest_check: Int,
+) -> Size {
+  others = takers.filter(id => pool.free.has(Int(id)))
   if others.is_empty() { return 0 }
   elsewhere = Pool { free: BitSet.of(others.map(id => Int(id))), nearest_first: others }
 
@@ -105,12 +125,14 @@ fn Survey.arrival(self, office: OfficeId) -> Minute { @arrivals[Int(office)] }
 
 fn Survey.is_slow(self, office: OfficeId) -> Bool { @arrival(office) - @now >= slow_transit }
 
-fn Survey.pool(self) -> Pool {
+fn Survey.pool(self, among: BitSet) -> Pool {
   claim is_sound(self, result) and is_in_order(self, result)
 
   var free = BitSet()
   for at, post in @roster.posts {
-    if not @silent.has(post.office) and post.shift.has_room(@arrival(post.office), 1) {
+    if among.has(at)
+        and not @silent.has(post.office)
+        and post.shift.has_room(@arrival(post.office), 1) {
       free.add(at)
     }
   }

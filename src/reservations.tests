@@ -13,8 +13,10 @@ fn survey(staff: Roster) -> Survey {
   Survey { roster: staff, home: lisbon, now: 100, arrivals: List.filled(staff.offices.size, 101) }
 }
 
+fn everyone(staff: Roster) -> BitSet { BitSet().complement(staff.posts.size) }
+
 fn Survey.picks(self, count: Size) -> List<(Int, PostId, CheckId)> {
-  var pool = @pool(), reservations = List<Reservation>()
+  var pool = @pool(everyone(@roster)), reservations = List<Reservation>()
   for case in cases(count, @roster) { reservations.append(@reserve_for(edit pool, case)) }
   reservations.map(made => (Int(made.app), made.post, made.check))
 }
@@ -76,7 +78,7 @@ test "nor is a visitor reserved for a second opinion on their work in another of
   file.transfer(tokyo, 90)
   work: List<Work> = [Work { post: ana_post, app: file.app, check: privacy, ends_at: 110 }]
   evening = Survey { ..survey(staff), arrivals: [101, 110], away: [ken_post, mei_post], work }
-  var pool = evening.pool()
+  var pool = evening.pool(everyone(staff))
   expect evening.reserve_for(edit pool, OpenCase(file, staff))
     == [Reservation { app: file.app, post: ana_visit, check: wording, start: 110 }]
 }

@@ -36,7 +36,7 @@ fn Office.plan_reservations(self, now: Minute) -> List<Reservation> {
 
   caseload = @caseload else panic("an office that shares work keeps a caseload")
   if @queue.cases.is_empty() { return [] }
-  @survey(now).reserve(caseload)
+  @survey(now).reserve(caseload, @queue)
 }
 
 fn Office.survey(self, now: Minute) -> Survey {
