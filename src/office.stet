@@ -206,7 +206,7 @@ pub fn Office.step(edit self, now: Minute) -> List<Envelope> {
   @assign_work(now)
   if @caseload is none { @hand_over_cases(now) } else { @share_cases(now) }
   @request_decisions(now)
-  @replica.flush(now, @status())
+  @replica.flush(now, if is_heartbeat_due(now) { @status() } else { Status {} })
 }
 
 pub fn Office.opinions_on(self, app: AppId) -> List<Opinion> {

@@ -119,25 +119,43 @@ pub fn Queue.put(edit self, file: CaseFile, roster: Roster) {
   claim every waiting in @cases { waiting.app == file.app or (old @cases).has(waiting) }
   claim every waiting in old @cases { waiting.app == file.app or @cases.has(waiting) }
 
-  @remove(file.app)
   new = Waiting { app: file.app, since: file.docket.submitted_at, needs: needs_of(file, roster) }
+  relist(edit @demand, file.app, take_needs(edit @cases, file.app), new.needs)
   place = @cases.find_where(other => new.is_ahead_of(other)) else @cases.size
-  for need in new.needs {
-    @demand.get_or_insert_by(need, () => Demand(need)).apps.add(Int(new.app))
-  }
-
   @cases.insert(place, new)
 }
 
 pub fn Queue.remove(edit self, app: AppId) {
   claim @cases == (old @cases).filter(waiting => waiting.app != app)
 
-  place = @cases.find_where(waiting => waiting.app == app) else return
-  for need in @cases.remove(place).needs {
-    edit demand = @demand.get(need) else panic("a case's needs are listed while it's in the queue")
-    demand.apps.remove(Int(app))
-    if demand.apps.is_empty() { @demand.swap_remove(need) }
+  relist(edit @demand, app, take_needs(edit @cases, app), [])
+}
+
+// Removes a case if it's there, and returns its needs.
+fn take_needs(edit cases: List<Waiting>, app: AppId) -> List<Need> {
+  place = cases.find_where(waiting => waiting.app == app) else return []
+  cases.remove(place).needs
+}
+
+// Most changes to a case touch one of its needs, so this leaves the others alone.
+fn relist(edit demand: Map<Need, Demand>, app: AppId, before: [Need], after: [Need]) {
+  for need in before {
+    if includes(after, need) { continue }
+    edit listed = demand.get(need) else panic("a case's needs are listed while it's in the queue")
+    listed.apps.remove(Int(app))
+    if listed.apps.is_empty() { demand.swap_remove(need) }
   }
+
+  for need in after {
+    if not includes(before, need) {
+      demand.get_or_insert_by(need, () => Demand(need)).apps.add(Int(app))
+    }
+  }
+}
+
+// A case's needs are in the order of its checklist, which may be long.
+fn includes(needs: [Need], need: Need) -> Bool {
+  needs.get(needs.partition_point(other => other.check < need.check)) == need
 }
 
 // Returns whether a reviewer is a candidate for a need that fits, and that some case is open to.
