@@ -13,6 +13,8 @@ fn Office.can_start_now(self, id: PostId, minutes: Int, now: Minute) -> Bool {
 
 // Returns whether this reviewer could begin any check that's short of people.
 fn Office.has_work_for(self, id: PostId, now: Minute) -> Bool {
+  claim if is_needed_now(self, id, now) { result }
+
   @queue.has_need_for(
     id,
     need => @can_start_now(id, need.minutes, now),
@@ -67,7 +69,7 @@ fn Office.plan_work(self, now: Minute) -> List<Task> {
     invariant every id in idle { is_free(self, id, now) }
     invariant are_apart(idle, plan)
     invariant every id: PostId {
-      if is_free(self, id, now) {
+      if is_free(self, id, now) and is_needed_now(self, id, now) {
         idle.has(id) or any task in plan { task.post == id }
       }
     }
@@ -203,6 +205,15 @@ spec fn under_way(tasks: [Task], app: AppId, need: Need) -> Int {
 // Even with these new tasks, fewer people are on the check than it lacks.
 spec fn is_short(office: Office, app: AppId, need: Need, new: [Task]) -> Bool {
   under_way(office.tasks, app, need) + under_way(new, app, need) < need.missing
+}
+
+// The reviewer could begin one of the checks that are short of people.
+spec fn is_needed_now(office: Office, id: PostId, now: Minute) -> Bool {
+  any waiting in office.queue.cases {
+    any need in waiting.needs {
+      is_short(office, waiting.app, need, []) and fits(office, id, need, now)
+    }
+  }
 }
 
 // The app was submitted after the waiting one, or in the same minute and was declared later.

@@ -137,6 +137,8 @@ pub fn Docket.may_review(
 
 // Returns whether the reviewer has given an opinion on a check since its parts last changed.
 pub fn Docket.has_reviewed(self, reviewer: ReviewerId, id: CheckId, opinions: [Opinion]) -> Bool {
+  claim if Int(id) < @checks.size { result == not is_new_to(self, reviewer, id, opinions) }
+
   opinions.any(given => {
     given.check == id and given.reviewer == reviewer and not @has_changed(id, given.version)
   })

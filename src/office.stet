@@ -267,6 +267,10 @@ fn Office.take_tasks(edit self, is_chosen: fn(Task) -> Bool) -> List<Task> {
 }
 
 fn Office.interrupt(edit self, now: Minute, reason: Interruption, is_chosen: fn(Task) -> Bool) {
+  claim every task: Task {
+    @tasks.has(task) == ((old @tasks).has(task) and not is_chosen(task))
+  }
+
   for task in @take_tasks(is_chosen) {
     @record(now, task.app, :stopped(task.post, task.check, reason))
   }
@@ -297,6 +301,10 @@ fn Office.stop_unwanted_work(edit self, app: AppId, now: Minute) {
     task.app == app
       and file.docket.has_reviewed(@roster.reviewer_of(task.post), task.check, file.opinions)
   })
+
+  prove every task in @tasks {
+    repeats.has(task) == (task.app == app and not is_fresh(self, task))
+  }
 
   @interrupt(now, :already_given, task => repeats.has(task))
 }

@@ -33,6 +33,7 @@ pub spec fn is_needed(need: Need, file: CaseFile, roster: Roster) -> Bool {
 
 pub fn needs_of(file: CaseFile, roster: Roster) -> List<Need> {
   claim every need in result { is_needed(need, file, roster) }
+  claim is_in_checklist_order(result)
   claim every at, check in file.docket.checks {
     is_finished(check, at, valid_opinions(file, roster))
       or any need in result { Int(need.check) == at }
@@ -70,14 +71,25 @@ fn Waiting.is_ahead_of(self, other: Waiting) -> Bool {
 pub data Demand { apps: BitSet, candidates: BitSet }
 
 fn Demand.new(need: Need) -> Demand {
+  claim every id in need.candidates { result.candidates.has(Int(id)) }
+  claim every app: Int { not result.apps.has(app) }
+
   var candidates = BitSet()
   for id in need.candidates { candidates.add(Int(id)) }
   Demand { apps: BitSet(), candidates }
 }
 
 fn Demand.any_app(self, is_chosen: fn(AppId) -> Bool) -> Bool {
+  claim result or every app: AppId {
+    if @apps.has(Int(app)) { not is_chosen(app) }
+  }
+
   var next = 0
   while @apps.first_from(next) is some(app) {
+    invariant every done: AppId {
+      if Int(done) < next and @apps.has(Int(done)) { not is_chosen(done) }
+    }
+
     if is_chosen(AppId(app)) { return true }
     next = app + 1
   }
@@ -103,6 +115,14 @@ pub type Queue {
         }
     }
   }
+
+  // The list of needs is never out of date.
+  claim every waiting in @cases { is_in_checklist_order(waiting.needs) }
+  claim every need: Need, app: AppId {
+    is_listed(@demand, need, app)
+      == any waiting in @cases { waiting.app == app and waiting.needs.has(need) }
+  }
+  claim has_its_candidates(@demand)
 
 pub fn Queue.new() -> Queue { Queue {} }
 
@@ -139,14 +159,41 @@ fn take_needs(edit cases: List<Waiting>, app: AppId) -> List<Need> {
 
 // Most changes to a case touch one of its needs, so this leaves the others alone.
 fn relist(edit demand: Map<Need, Demand>, app: AppId, before: [Need], after: [Need]) {
-  for need in before {
+  proved require is_in_checklist_order(before) and is_in_checklist_order(after)
+  proved require every need: Need { is_listed(demand, need, app) == before.has(need) }
+  proved require has_its_candidates(demand)
+  claim every need: Need, other: AppId {
+    is_listed(demand, need, other)
+      == if other == app { after.has(need) } else { is_listed(old demand, need, other) }
+  }
+
+  claim has_its_candidates(demand)
+
+  for at, need in before {
+    invariant has_its_candidates(demand)
+    invariant every one: Need, other: AppId {
+      is_listed(demand, one, other)
+        == (is_listed(old demand, one, other)
+          and (other != app or after.has(one) or not before[..at].has(one)))
+    }
+
     if includes(after, need) { continue }
     edit listed = demand.get(need) else panic("a case's needs are listed while it's in the queue")
     listed.apps.remove(Int(app))
     if listed.apps.is_empty() { demand.swap_remove(need) }
   }
 
-  for need in after {
+  for at, need in after {
+    invariant has_its_candidates(demand)
+    invariant every one: Need, other: AppId {
+      is_listed(demand, one, other)
+        == if other == app {
+          after[..at].has(one) or (after.has(one) and before.has(one))
+        } else {
+          is_listed(old demand, one, other)
+        }
+    }
+
     if not includes(before, need) {
       demand.get_or_insert_by(need, () => Demand(need)).apps.add(Int(app))
     }
@@ -155,6 +202,8 @@ fn relist(edit demand: Map<Need, Demand>, app: AppId, before: [Need], after: [Ne
 
 // A case's needs are in the order of its checklist, which may be long.
 fn includes(needs: [Need], need: Need) -> Bool {
+  claim if is_in_checklist_order(needs) { result == needs.has(need) }
+
   needs.get(needs.partition_point(other => other.check < need.check)) == need
 }
 
@@ -168,4 +217,22 @@ pub fn Queue.has_need_for(
   @demand.any((need, demand) => {
     demand.candidates.has(Int(id)) and fits(need) and demand.any_app(app => is_unmet(app, need))
   })
+}
+
+// The rest of this file states the rules, for claims to use.
+
+spec fn is_in_checklist_order(needs: [Need]) -> Bool {
+  every later in 0..needs.size {
+    every earlier in 0..later { needs[earlier].check < needs[later].check }
+  }
+}
+
+spec fn is_listed(demand: Map<Need, Demand>, need: Need, app: AppId) -> Bool {
+  demand.get(need) is some(listed) and listed.apps.has(Int(app))
+}
+
+spec fn has_its_candidates(demand: Map<Need, Demand>) -> Bool {
+  every need, listed in demand {
+    every id in need.candidates { listed.candidates.has(Int(id)) }
+  }
 }
