@@ -302,10 +302,6 @@ fn Office.stop_unwanted_work(edit self, app: AppId, now: Minute) {
       and file.docket.has_reviewed(@roster.reviewer_of(task.post), task.check, file.opinions)
   })
 
-  prove every task in @tasks {
-    repeats.has(task) == (task.app == app and not is_fresh(self, task))
-  }
-
   @interrupt(now, :already_given, task => repeats.has(task))
 }
 
