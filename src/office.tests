@@ -1,3 +1,4 @@
+import random
 import ./case_file { CaseFile }
 import ./clock { Shift }
 import ./fixtures {
@@ -209,4 +210,56 @@ test "work on a case that the office hasn't heard of is younger, and holds for t
   expect office.earliest_start(ken_post, 30, waiting, now) == max(now + 1, minutes_per_day)
   expect office.earliest_start(ken_post, 29, waiting, now) == now + 1
   expect office.earliest_start(mei_post, 30, waiting, now) == now + 1
+}
+
+// Lisbon has six cases at minute 100. Shifts begin and end around then, and most people are busy
+// with one of those cases or with one that it hasn't heard of.
+fn office_near_a_change_of_shift(seed: Int) -> Office {
+  var rng = random.new(seed), staff = roster(), theirs = List<Work>()
+  for edit post in staff.posts {
+    post.shift = Shift { start: rng.between(98, 102), length: rng.between(10, 45) }
+  }
+
+  var office = Office(lisbon, staff)
+  for app in 0..6 {
+    var file = new_file(app, submitted_at: rng.below(3))
+    if rng.chance(0.5) { file.add_opinion(opinion(ana, wording)) }
+    if rng.chance(0.5) { file.add_opinion(opinion(ana, privacy)) }
+    office.hear(file, 99)
+  }
+
+  for id: PostId, post in staff.posts {
+    if not post.shift.has_room(100, 1) or rng.chance(0.2) { continue }
+    ends_at = rng.between(101, post.shift.start + post.shift.length)
+    task = Task {
+      post: id,
+      app: AppId(rng.below(7)),
+      check: privacy,
+      version: 0,
+      build: 1,
+      ends_at,
+    }
+
+    if post.office == lisbon { office.tasks.push(task) } else { theirs.push(task.work()) }
+  }
+
+  message: Message = :heartbeat(Frozen.of(Status { work: theirs }))
+  office.receive(Envelope { from: :office(tokyo), to: :office(lisbon), sent_at: 99, message }, 100)
+  office
+}
+
+test "sifting a backlog leaves in every case that could start sooner elsewhere" {
+  for seed in 0..5000 {
+    office = office_near_a_change_of_shift(seed)
+    movable = office.movable_apps(100)
+    for waiting in office.queue.cases {
+      starts = waiting.needs.flat_map(need => need.candidates.filter_map(id => {
+        (try office.earliest_start(id, need.minutes, waiting, 100), office.roster.office_of(id))
+      }))
+
+      if starts.min()?.1 == tokyo and not office.is_at_work_on(waiting.app) {
+        expect movable.has(Int(waiting.app))
+      }
+    }
+  }
 }
