@@ -1,7 +1,7 @@
 # Notes
 
 ## Open questions
-None.
+- **Which reason does a stop give if two messages in one minute call for it?** The first one's, since an office takes them one at a time. So someone stops for having "already given an opinion" if a later message in that minute says that the case is decided. If one message says both, the decision or the cancellation is the reason.
 
 ## Rules that must always hold
 They hold with or without `--share`, on any network. Someone who visits other offices is one person in all of them.
@@ -40,9 +40,9 @@ They hold with or without `--share`, on any network. Someone who visits other of
 - `leave`, `return` and `objection ... by` apply in all of a person's offices. But an office that has seen someone leave takes them to be at work in another, until that one's heartbeat says otherwise.
 - A `visitor` line that both overlaps a shift and repeats an office is refused for the overlap. Hours such as `09:00-09:00` go around the clock, and so overlap every shift.
 - A reviewer finishes a check even if the case has been taken from their office, unless the office hears that it's canceled or decided, or that they've already given an opinion on it.
-- An office takes a minute's messages one at a time, and a stop gives the reason from the first that calls for it. Work that ends in that minute is finished before any of them is read.
+- Work that ends in some minute is finished before the office reads that minute's messages, so none of them can stop it.
 - If a visitor finishes a repeat of their own check, both opinions are listed and either can object, but a second opinion still has to come from someone else.
-- Without `--share`, a case moves for skills, shifts, departures and silence, and when a younger case has used up the rest of a shift, but not otherwise because its office is busy. A visitor's next shift in another office isn't affected by that. With `--share`, a case moves just when someone elsewhere can start it, and otherwise stays where it is, even overnight.
+- Without `--share`, a case moves for skills, shifts, departures and silence, and when a younger case has used up the rest of a shift, but not otherwise because its office is busy. That doesn't hold back a visitor's shift in another office. With `--share`, a case moves just when someone elsewhere can start it, and otherwise stays where it is, even overnight.
 - With `--share`, someone who is working on a check isn't ready for its second opinion, in any office.
 - With `--share`, work that another office reported stays under way past its end, and even if a build has canceled it, until that reviewer's opinion on the check or a newer heartbeat arrives, or the office goes silent.
 - With `--share`, a slow line is passed over if one of the holder's people who hasn't left could begin in any minute from this one to the arrival time. An office that has sent no heartbeat yet is taken to be a minute away.

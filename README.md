@@ -255,9 +255,10 @@ could still have given it a missing opinion.
 - That every opinion on file comes from work that was really done, and took its full time.
 - That finished checks, builds and decisions reach the other nodes, and so that a case keeps its
   place in the queue from one office to the next.
-- When a case is transferred or taken over (with `--share`, that each transfer which is due is
-  made), that it gets decided whenever the right people can be reached, and so that every run ends.
-  On a lossy network, how long that takes is a matter of chance.
+- Without `--share`, when and where a case is transferred, including the rule about younger cases.
+  With it, that each transfer which is due is made.
+- When a case is taken over, that it gets decided whenever the right people can be reached, and so
+  that every run ends. On a lossy network, how long that takes is a matter of chance.
 - All that the trace and the totals say.
 
 src/audit.tests runs hundreds of random scenarios, including crowded ones and ones that lose up to

@@ -207,7 +207,7 @@ fn includes(needs: [Need], need: Need) -> Bool {
   needs.get(needs.partition_point(other => other.check < need.check)) == need
 }
 
-// Returns whether a reviewer is a candidate for a need that fits, and that some case is open to.
+// Returns whether a reviewer is a candidate for a need that fits, and that's unmet in some case.
 pub fn Queue.has_need_for(
   self,
   id: PostId,

@@ -78,7 +78,9 @@ for person in "ja knows x" "en knows x works 09:00-09:30" "en knows x works 09:0
   expect_quick "a branch whose reviewer speaks $person" in
 done
 
-{ one_office; printf 'office branch\nreviewer zoe speaks en knows x\nday 1\n00:00 leave zoe\n'; } > in
+{ one_office
+  printf 'office branch\nreviewer zoe speaks en knows x\nday 1\n00:00 leave zoe\n'
+} > in
 expect_quick "a branch whose reviewer has left" in
 
 { one_office | sed 's/^check c language en/check c language ja/'
