@@ -120,7 +120,7 @@ src/case_file.stet).
 
 One office holds a case at a time. It gives unfinished checks to its own people, oldest case first.
 When nobody there is working on a case and another office could start sooner, it transfers the case
-(src/office.stet, src/assignment.stet).
+(src/assignment.stet, src/transfers.stet).
 
 Being busy counts in one way. Someone who's working on a younger case, and couldn't fit a check into
 the rest of that shift afterwards, can't start that check until their next shift. "Younger" goes by

@@ -1,5 +1,6 @@
 // The rules that each office follows. An office knows the roster, the time, its own people and the
-// messages that have reached it, and nothing else.
+// messages that have reached it, and nothing else. This file keeps that knowledge up to date, and
+// each of the choices in `Office.step` has a part of its own.
 import bitset { BitSet }
 import ./case_file { AppId, CaseFile, Custody }
 import ./caseload { Caseload, describes }
@@ -7,13 +8,13 @@ import ./clock { Minute, is_on_duty, minutes_per_day }
 import ./docket { CheckId, Opinion, Verdict, is_finished, is_new_to, is_wanted }
 import ./events { Event, Happening, Interruption }
 import ./messages { Envelope, Status, Work }
-import ./outlook { Outlook, soonest_opening }
+import ./outlook { Outlook }
 import ./queue { Need, Queue, Waiting, is_candidate, needs_of, valid_opinions }
 import ./replica { Replica, is_heartbeat_due }
 import ./reservations { Reservation, Survey }
-import ./staff { OfficeId, PostId, Roster, has_no_clash }
+import ./staff { OfficeId, Post, PostId, Roster, has_no_clash }
 
-part assignment, sharing
+part takeovers, assignment, transfers, sharing
 
 // An opinion that someone is working on.
 pub data Task {
@@ -204,7 +205,7 @@ spec fn is_fresh(office: Office, task: Task) -> Bool {
 pub fn Office.step(edit self, now: Minute) -> List<Envelope> {
   @take_over_cases(now)
   @assign_work(now)
-  if @caseload is none { @hand_over_cases(now) } else { @share_cases(now) }
+  if @caseload is none { @transfer_cases(now) } else { @share_cases(now) }
   @request_decisions(now)
   @replica.flush(now, if is_heartbeat_due(now) { @status() } else { Status {} })
 }
@@ -303,164 +304,6 @@ fn Office.stop_unwanted_work(edit self, app: AppId, now: Minute) {
   })
 
   @interrupt(now, :already_given, task => repeats.has(task))
-}
-
-// Passes on each case that nobody here is working on, if another office could get to it sooner.
-fn Office.hand_over_cases(edit self, now: Minute) {
-  if @roster.offices.size == 1 { return }
-
-  // A backlog is too long to go through every minute, so sift it by its needs if they're fewer.
-  movable: BitSet? = if @queue.demand.size < @queue.cases.size { @movable_apps(now) } else { none }
-  if movable?.is_empty() == true { return }
-
-  transfers = @queue.cases.filter_map(waiting => {
-    if movable?.has(Int(waiting.app)) == false or @is_at_work_on(waiting.app) { return none }
-
-    // Nobody could be sooner than that.
-    could_start_here = waiting.needs.any(need => need.candidates.any(id => {
-      @can_start_now(id, need.minutes, now) and @shut_out_at(id, need.minutes, waiting) is none
-    }))
-
-    if could_start_here { return none }
-
-    opening = try soonest_opening(
-      waiting.needs,
-      (id, minutes) => @earliest_start(id, minutes, waiting, now),
-      @roster,
-      @id,
-      now,
-    )
-    if opening.office == @id { none } else { (waiting.app, opening) }
-  })
-
-  for (app, opening) in transfers {
-    @transfer(app, opening.office, now)
-    @record(now, app, :handed_over(@id, opening.office, opening.check, opening.start))
-  }
-}
-
-// Returns the apps that nobody here is working on, apart from those that surely can't start sooner
-// elsewhere. The older a case is, the more work is younger. So with a given need, no case starts
-// later here than the oldest would, or sooner elsewhere than the youngest.
-fn Office.movable_apps(self, now: Minute) -> BitSet {
-  var movable = BitSet(), soonest_elsewhere = Int.max_value()
-  oldest = @queue.cases.first_where(waiting => not @is_at_work_on(waiting.app)) else return movable
-  youngest = @queue.cases[@queue.cases.size - 1]
-  for need, demand in @queue.demand {
-    here = @soonest_start(need, oldest, now, is_here: true)
-    if here == now { continue }
-    elsewhere = @soonest_start(need, youngest, now, is_here: false) else continue
-    if here is some(start) and start <= elsewhere { continue }
-    movable.add_all(demand.apps)
-    soonest_elsewhere = min(soonest_elsewhere, elsewhere)
-  }
-
-  for task in @tasks { movable.remove(Int(task.app)) }
-
-  // Any one check that could start here as soon keeps a case here.
-  for need, demand in @queue.demand {
-    if demand.apps.has_any(movable)
-        and @soonest_start(need, oldest, now, is_here: true) is some(start)
-        and start <= soonest_elsewhere {
-      movable.remove_all(demand.apps)
-    }
-  }
-
-  movable
-}
-
-fn Office.is_at_work_on(self, app: AppId) -> Bool { @tasks.any(task => task.app == app) }
-
-// Returns when the first of this office's people, or of the others', could begin on a need.
-fn Office.soonest_start(self, need: Need, waiting: Waiting, now: Minute, is_here: Bool) -> Minute? {
-  var soonest: Minute? = none
-  for id in need.candidates {
-    if (@roster.office_of(id) == @id) != is_here { continue }
-    start = @earliest_start(id, need.minutes, waiting, now) else continue
-    if start == now { return now }
-    soonest = min(start, soonest else start)
-  }
-
-  soonest
-}
-
-// Returns when a reviewer in any office could begin work on a case, as far as this office can tell.
-fn Office.earliest_start(self, id: PostId, minutes: Int, waiting: Waiting, now: Minute) -> Minute? {
-  shift = @roster.posts[id].shift
-  arrival = try @arrival_at(id, now)
-  start = try shift.next_start(arrival, minutes)
-  if start == arrival and @shut_out_at(id, minutes, waiting) is some(time) {
-    return shift.next_start(max(arrival, time), minutes)
-  }
-
-  start
-}
-
-// Being busy is the queue's business, unless it's with a younger case that leaves no room for this
-// one in the shift. If so, this returns when that work ends.
-fn Office.shut_out_at(self, id: PostId, minutes: Int, waiting: Waiting) -> Minute? {
-  work = try @work_of(id)
-  if @roster.posts[id].shift.has_room(work.ends_at, minutes) { return none }
-  if @is_younger(work.app, waiting) { work.ends_at } else { none }
-}
-
-// Returns when a case could be in a reviewer's office, or none if they've left or it's silent.
-fn Office.arrival_at(self, id: PostId, now: Minute) -> Minute? {
-  office = @roster.office_of(id)
-  if office == @id {
-    return if @away.has(id) { none } else { now }
-  }
-
-  report = @outlook.latest(office)
-  if report.status.away.has(id) or @replica.is_silent(:office(office), now) { return none }
-
-  // Without the transit time, a case could keep arriving just too late for a shift, forever.
-  now + report.transit
-}
-
-// Returns what a reviewer is doing. If they're in another office, that's by its latest heartbeat.
-fn Office.work_of(self, id: PostId) -> Work? {
-  office = @roster.office_of(id)
-  if office == @id { return @tasks.first_where(task => task.post == id)?.work() }
-  @outlook.latest(office).status.work.first_where(work => work.post == id)
-}
-
-// This goes by the queue's order. A case that the office hasn't heard of is younger.
-fn Office.is_younger(self, app: AppId, waiting: Waiting) -> Bool {
-  file = @replica.files.get(app) else return true
-  (file.docket.submitted_at, app) > (waiting.since, waiting.app)
-}
-
-// Returns the lost offices whose cases fall to this one. Those go to the next office on the roster
-// that isn't lost, so that offices which agree on who's lost don't compete for them.
-fn Office.lost_predecessors(self, now: Minute) -> List<OfficeId> {
-  var lost = List<OfficeId>()
-  for distance in 1..@roster.offices.size {
-    office = OfficeId((Int(@id) - distance).floor_mod(@roster.offices.size))
-    if not @replica.is_lost(office, now) { break }
-    lost.push(office)
-  }
-
-  lost
-}
-
-// The old holder isn't asked, and may still be at work. That can waste effort, but what it finishes
-// is merged in later, and the store won't let it close the case.
-fn Office.take_over_cases(edit self, now: Minute) {
-  lost = @lost_predecessors(now)
-  if lost.is_empty() { return }
-  for app in @held_elsewhere.keys() {
-    from = @replica.file(app).custody.holder
-    if not lost.has(from) { continue }
-    @transfer(app, @id, now)
-    file = copy @replica.file(app)
-    @arrivals.add((app, file.custody))
-    @record(
-      now,
-      app,
-      :took_over(@id, from, @replica.last_heard(from), file.counted_opinions(@roster)),
-    )
-  }
 }
 
 // A request is repeated until the store's decision comes back and takes the case off the queue.

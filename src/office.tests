@@ -207,9 +207,9 @@ test "work on a case that the office hasn't heard of is younger, and holds for t
   office.receive(heartbeat, now)
 
   waiting = office.queue.cases[0]
-  expect office.earliest_start(ken_post, 30, waiting, now) == max(now + 1, minutes_per_day)
-  expect office.earliest_start(ken_post, 29, waiting, now) == now + 1
-  expect office.earliest_start(mei_post, 30, waiting, now) == now + 1
+  expect office.start_for_post(ken_post, 30, waiting, now) == max(now + 1, minutes_per_day)
+  expect office.start_for_post(ken_post, 29, waiting, now) == now + 1
+  expect office.start_for_post(mei_post, 30, waiting, now) == now + 1
 }
 
 // Lisbon has six cases at minute 100. Shifts begin and end around then, and most people are busy
@@ -254,7 +254,7 @@ test "sifting a backlog leaves in every case that could start sooner elsewhere" 
     movable = office.movable_apps(100)
     for waiting in office.queue.cases {
       starts = waiting.needs.flat_map(need => need.candidates.filter_map(id => {
-        (try office.earliest_start(id, need.minutes, waiting, 100), office.roster.office_of(id))
+        (try office.start_for_post(id, need.minutes, waiting, 100), office.roster.office_of(id))
       }))
 
       if starts.min()?.1 == tokyo and not office.is_at_work_on(waiting.app) {

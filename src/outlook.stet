@@ -1,9 +1,7 @@
-// What an office has heard of the other offices, and where a case would be worked on soonest.
+// What an office has heard of the other offices.
 import ./clock { Minute }
-import ./docket { CheckId }
 import ./messages { Status }
-import ./queue { Need }
-import ./staff { OfficeId, Post, PostId, Roster }
+import ./staff { OfficeId, PostId, Roster }
 
 // What a heartbeat said, and how many minutes it took to arrive.
 pub data Report {
@@ -29,38 +27,6 @@ pub fn Outlook.note_heartbeat(
 ) {
   edit report = @reports[Int(from)]
   if sent_at >= report.sent_at { report = Report { sent_at, transit: now - sent_at, status } }
-}
-
-// A time at which an office could start a check.
-pub data Opening { office: OfficeId, check: CheckId, start: Minute }
-
-// Returns the first opening for any of a case's needs. The case's home wins a tie.
-pub fn soonest_opening(
-  needs: [Need],
-  earliest_start: fn(PostId, Int) -> Minute?,
-  roster: Roster,
-  home: OfficeId,
-  now: Minute,
-) -> Opening? {
-  var best: Opening? = none
-  for need in needs {
-    for id in need.candidates {
-      // Most people are ruled out by their hours alone.
-      Post { office, shift, .. } = roster.posts[id]
-      opens = shift.next_start(now, need.minutes) else continue
-      if not beats(best, office, opens, home) { continue }
-
-      start = earliest_start(id, need.minutes) else continue
-      if beats(best, office, start, home) { best = Opening { office, check: need.check, start } }
-    }
-  }
-
-  best
-}
-
-fn beats(best: Opening?, office: OfficeId, start: Minute, home: OfficeId) -> Bool {
-  other = best else return true
-  start < other.start or (start == other.start and office == home and other.office != home)
 }
 
 test "a heartbeat that was overtaken is ignored" {
