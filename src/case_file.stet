@@ -6,10 +6,10 @@ import ./staff { OfficeId, Roster }
 
 pub type AppId = distinct Int
 
-// Says which office holds a case. The term goes up with each transfer.
+// Says which office holds a case. The term goes up with each move, by a transfer or a takeover.
 pub data Custody { term: Int, since: Minute, holder: OfficeId }
 
-// If two offices each transfer a case without hearing of the other, every node has to pick the same
+// If two offices each move a case without hearing of the other, every node has to pick the same
 // winner. So this compares every field, in the order above.
 pub Custody is Ordered
 
@@ -56,7 +56,7 @@ pub fn CaseFile.add_opinion(edit self, opinion: Opinion) {
   @opinions.push(opinion)
 }
 
-pub fn CaseFile.transfer(edit self, to: OfficeId, now: Minute) {
+pub fn CaseFile.move_to(edit self, to: OfficeId, now: Minute) {
   claim @custody.holder == to and @custody > old @custody
   claim @opinions == old @opinions and @docket == old @docket
 

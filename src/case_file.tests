@@ -3,7 +3,7 @@ import ./fixtures { ana, ken, lisbon, new_file, opinion, privacy, tokyo, wording
 test "a transfer keeps the finished checks and the waiting time" {
   var sent = new_file(submitted_at: 100), received = new_file(submitted_at: 100)
   sent.add_opinion(opinion(ana, wording))
-  sent.transfer(tokyo, 500)
+  sent.move_to(tokyo, 500)
   expect received.merge(sent)
   expect received.custody.holder == tokyo
   expect received.opinions == [opinion(ana, wording)]
@@ -14,7 +14,7 @@ test "an old or repeated copy changes nothing" {
   var file = new_file()
   file.add_build(["ui"])
   file.add_opinion(opinion(ana, privacy))
-  file.transfer(tokyo, 5)
+  file.move_to(tokyo, 5)
   before = copy file
   expect not file.merge(new_file())
   expect not file.merge(before)
@@ -24,10 +24,10 @@ test "an old or repeated copy changes nothing" {
 test "copies that went separate ways agree once they're merged" {
   var first = new_file(), second = new_file()
   first.add_opinion(opinion(ana, privacy))
-  first.transfer(tokyo, 10)
+  first.move_to(tokyo, 10)
   second.add_opinion(opinion(ken, privacy))
   second.add_build([])
-  second.transfer(lisbon, each(9, 10, 11))
+  second.move_to(lisbon, each(9, 10, 11))
 
   first_before = copy first
   expect first.merge(second) and second.merge(first_before)

@@ -13,7 +13,7 @@ test "a case is listed wherever it goes, until it's decided and again once it's 
   var caseload = Caseload(), file = new_file(app: 1)
   for app in 0..3 { caseload.update(new_file(app), roster()) }
 
-  file.transfer(tokyo, 5)
+  file.move_to(tokyo, 5)
   for opinion in all_passed() { file.add_opinion(opinion) }
   caseload.update(file, roster())
   expect caseload.cases.map(case => (case.holder, case.needs.size))

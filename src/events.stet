@@ -14,7 +14,7 @@ pub type Happening =
   | started(post: PostId, check: CheckId, build: Int)
   | stopped(post: PostId, check: CheckId, reason: Interruption)
   | finished(Opinion)
-  | handed_over(from: OfficeId, to: OfficeId, check: CheckId, start: Minute)
+  | transferred(from: OfficeId, to: OfficeId, check: CheckId, start: Minute)
   | received(by: OfficeId, finished: List<Opinion>)
   | took_over(by: OfficeId, from: OfficeId, last_heard: Minute, finished: List<Opinion>)
   | decided(by: OfficeId, build: Int, decision: Decision)

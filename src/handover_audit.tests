@@ -24,7 +24,7 @@ pub fn handovers(model: Model, known: [AppId]) -> List<(AppId, Happening)> {
     all_offers = offers(model, app, known)
     best = all_offers.min_by(offer => offer.start) else continue
     if all_offers.all(offer => offer.office != home or offer.start > best.start) {
-      transfers.push((app, :handed_over(home, best.office, best.check, best.start)))
+      transfers.push((app, :transferred(home, best.office, best.check, best.start)))
     }
   }
 

@@ -40,7 +40,7 @@ pub type Office {
   held_elsewhere: Set<AppId> = Set(),  // The open cases that aren't in the queue.
   caseload: Caseload?,                 // Only an office that shares work keeps one.
   outlook: Outlook,
-  arrivals: Set<(AppId, Custody)> = Set(),  // The transfers that are already in the trace.
+  arrivals: Set<(AppId, Custody)> = Set(),  // The moves here that are already in the trace.
   events: List<Event> = [],
 }
   claim every app, file in @replica.files { file.app == app }
@@ -256,8 +256,18 @@ fn requeue(
   if edit caseload is some(known) { known.update(file, roster) }
 }
 
-fn Office.transfer(edit self, app: AppId, to: OfficeId, now: Minute) {
-  @replica.change(app, now, file => file.transfer(to, now))
+// A time at which an office could start a check.
+data Opening { office: OfficeId, check: CheckId, start: Minute }
+
+// Sends one of the office's own cases to the office that has this opening for it.
+fn Office.transfer(edit self, app: AppId, opening: Opening, now: Minute) {
+  @move_case(app, opening.office, now)
+  @record(now, app, :transferred(@id, opening.office, opening.check, opening.start))
+}
+
+// Gives a case a new holder, for a transfer or a takeover.
+fn Office.move_case(edit self, app: AppId, to: OfficeId, now: Minute) {
+  @replica.change(app, now, file => file.move_to(to, now))
   requeue(edit @queue, edit @held_elsewhere, edit @caseload, @replica.file(app).value, @id, @roster)
 }
 

@@ -184,7 +184,7 @@ fn OfficeAuditor.audit_takeovers(edit self, now: Minute, events: [Event]) {
 fn OfficeAuditor.audit_handovers(edit self, now: Minute, events: [Event]) {
   roster = @scenario.roster
   for event in events {
-    :handed_over(from, to, check, start) = event.what else continue
+    :transferred(from, to, check, start) = event.what else continue
     if from != @id { continue }
     expect @holds(event.app) and @work.all((_, work) => work.job.app != event.app)
     expect now - @heard_at(:office(to)) < 30 and start > now
@@ -230,7 +230,7 @@ fn OfficeAuditor.audit_transfers(edit self, now: Minute, events: [Event]) {
   roster = @scenario.roster
   silent = roster.office_ids().filter(id => id != @id and now - @heard_at(:office(id)) >= 30)
   model = Model { roster, home: @id, now, heard: @heartbeats, silent, views: @views }
-  made = events.filter(event => event.what is :handed_over(from, _, _, _) and from == @id)
+  made = events.filter(event => event.what is :transferred(from, _, _, _) and from == @id)
   due: List<(AppId, Happening)> = if not @heard_of.any(app => @holds(app)) {
     []
   } else if @scenario.is_sharing {

@@ -93,7 +93,7 @@ fn Story.describe(self, event: Event) -> Text {
       verb = if opinion.verdict == :pass { "passes" } else { "objects to" }
       "{@person(opinion.reviewer, opinion.office)} {verb} {@check(opinion.check)}"
     }
-    :handed_over(from, to, check, start) => {
+    :transferred(from, to, check, start) => {
       "{@office(from)} transfers the case to {@office(to)}, which could start {@check(check)} at {format_time(start)}"
     }
     :received(office, finished) => "{@office(office)} receives it, {baggage(finished, waited)}"

@@ -75,7 +75,7 @@ const ana_visit = PostId(5)
 test "nor is a visitor reserved for a second opinion on their work in another office" {
   staff = with_visit()
   var file = new_file()
-  file.transfer(tokyo, 90)
+  file.move_to(tokyo, 90)
   work: List<Work> = [Work { post: ana_post, app: file.app, check: privacy, ends_at: 110 }]
   evening = Survey { ..survey(staff), arrivals: [101, 110], away: [ken_post, mei_post], work }
   var pool = evening.pool(everyone(staff))

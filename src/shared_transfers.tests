@@ -25,7 +25,7 @@ fn transfers(text: Str) -> List<Text> {
 
   roster = scenario.roster
   outcome.events.filter_map(event => {
-    :handed_over(from, to, _, _) = event.what else return none
+    :transferred(from, to, _, _) = event.what else return none
     "{format_time(event.at)} {scenario.app(event.app).name} from {roster.offices[from]} to {roster.offices[to]}"
   })
 }

@@ -15,8 +15,7 @@ fn Office.share_cases(edit self, now: Minute) {
 
     // A case leaves with its first reservation, so that's the one in the trace.
     if to != @id and @replica.file(app).custody.holder == @id {
-      @transfer(app, to, now)
-      @record(now, app, :handed_over(@id, to, check, start))
+      @transfer(app, Opening { office: to, check, start }, now)
     }
   }
 }

@@ -41,7 +41,7 @@ pub fn Model.transfers(self, known: [AppId]) -> List<(AppId, Happening)> {
       first = picks.first() else continue
       reserved.extend(picks.map(pick => pick.post))
       if holder == @home and office != @home {
-        transfers.push((app, :handed_over(@home, office, first.check, @arrival(office))))
+        transfers.push((app, :transferred(@home, office, first.check, @arrival(office))))
       }
 
       break

@@ -44,7 +44,7 @@ test "a request that crossed a new build is turned down" {
 
 test "an office that has lost the case can't close it" {
   var store = new_store(), taken = new_file()
-  taken.transfer(tokyo, 1)
+  taken.move_to(tokyo, 1)
   store.hear(tokyo, :update(Frozen.of(taken)))
   store.hear(lisbon, :finished(finished_file()))
   expect store.happenings() == [:late_request(lisbon, :moved_to(tokyo))]

@@ -22,7 +22,7 @@ fn Office.take_over_cases(edit self, now: Minute) {
   for app in @held_elsewhere.keys() {
     from = @replica.file(app).custody.holder
     if not lost.has(from) { continue }
-    @transfer(app, @id, now)
+    @move_case(app, @id, now)
     file = copy @replica.file(app)
     @arrivals.add((app, file.custody))
     @record(

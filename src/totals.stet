@@ -14,7 +14,7 @@ fn office_table(roster: Roster, events: [Event]) -> Text {
   var rows: List<List<Text>> = [["office", "opinions", "transfers"]]
   for id in roster.office_ids() {
     opinions = events.count(event => event.what is :finished(opinion) and opinion.office == id)
-    transfers = events.count(event => event.what is :handed_over(from, _, _, _) and from == id)
+    transfers = events.count(event => event.what is :transferred(from, _, _, _) and from == id)
     rows.push([roster.offices[id], "{opinions}", "{transfers}"])
   }
 

@@ -109,7 +109,7 @@ fn Reader.read_event(edit self, event: Event) {
       @decided_at = time
     }
     :uploaded(build, _, _) => @uploads[build] = event.at
-    :handed_over(_, to, _, _) | :took_over(to, _, _, _) => @moves.push((@office(to), event.at))
+    :transferred(_, to, _, _) | :took_over(to, _, _, _) => @moves.push((@office(to), event.at))
     else => {}
   }
 }
@@ -141,7 +141,7 @@ fn Reader.read_sentence(self, sentence: Str, event: Event) {
       verb = between("{@author(opinion)} ", " {@check(opinion.check)}", sentence)
       expect verb == if opinion.verdict == :objection { "objects to" } else { "passes" }
     }
-    :handed_over(from, to, check, start) => {
+    :transferred(from, to, check, start) => {
       transfer = "{@office(from)} transfers the case to {@office(to)}"
       expect read_time(between("{transfer}, which could start {@check(check)} at ", "", sentence))
         == start

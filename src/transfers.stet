@@ -1,15 +1,9 @@
 // How an office chooses which of its cases to transfer, without --share.
 part of office
 
-// A time at which an office could start a check.
-data Opening { office: OfficeId, check: CheckId, start: Minute }
-
 // Passes on each case that nobody here is working on, if another office could get to it sooner.
 fn Office.transfer_cases(edit self, now: Minute) {
-  for (app, opening) in @plan_transfers(now) {
-    @transfer(app, opening.office, now)
-    @record(now, app, :handed_over(@id, opening.office, opening.check, opening.start))
-  }
+  for (app, opening) in @plan_transfers(now) { @transfer(app, opening, now) }
 }
 
 // Returns the cases to transfer, oldest first, each with the opening that it's sent for.
