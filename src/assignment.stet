@@ -93,7 +93,7 @@ fn Office.plan_work(self, now: Minute) -> List<Task> {
 }
 
 // Takes people off the idle list for each of a case's needs, and returns their tasks.
-fn Office.staff_case(self, edit idle: List<PostId>, waiting: Waiting, now: Minute) -> List<Task> {
+fn Office.staff_case(self, edit idle: List<PostId>, waiting: OpenCase, now: Minute) -> List<Task> {
   claim are_taken_from(old idle, idle, result)
   claim if are_apart(old idle, []) { are_apart(idle, result) }
   claim every task in result { is_for(self, task, waiting, now) }
@@ -194,7 +194,7 @@ spec fn meets(office: Office, task: Task, app: AppId, need: Need, now: Minute) -
     and fits(office, task.post, need, now)
 }
 
-spec fn is_for(office: Office, task: Task, waiting: Waiting, now: Minute) -> Bool {
+spec fn is_for(office: Office, task: Task, waiting: OpenCase, now: Minute) -> Bool {
   any need in waiting.needs { meets(office, task, waiting.app, need, now) }
 }
 
@@ -217,7 +217,7 @@ spec fn is_needed_now(office: Office, id: PostId, now: Minute) -> Bool {
 }
 
 // The app was submitted after the waiting one, or in the same minute and was declared later.
-spec fn is_behind(office: Office, app: AppId, waiting: Waiting) -> Bool {
+spec fn is_behind(office: Office, app: AppId, waiting: OpenCase) -> Bool {
   file = office.replica.files.get(app) else return true
   file.docket.submitted_at > waiting.since
     or (file.docket.submitted_at == waiting.since and app > waiting.app)
@@ -225,7 +225,7 @@ spec fn is_behind(office: Office, app: AppId, waiting: Waiting) -> Bool {
 
 // If the plan leaves one of this case's checks short, then everyone who was free and could have
 // begun it has been given a case that has waited at least as long.
-spec fn has_its_turn(office: Office, waiting: Waiting, plan: [Task], now: Minute) -> Bool {
+spec fn has_its_turn(office: Office, waiting: OpenCase, plan: [Task], now: Minute) -> Bool {
   every need in waiting.needs {
     every id: PostId {
       if is_short(office, waiting.app, need, plan)

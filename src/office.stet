@@ -3,13 +3,13 @@
 // each of the choices in `Office.step` has a part of its own.
 import bitset { BitSet }
 import ./case_file { AppId, CaseFile, Custody }
-import ./caseload { Caseload, describes }
+import ./caseload { Caseload }
 import ./clock { Minute, is_on_duty, minutes_per_day }
 import ./docket { CheckId, Opinion, Verdict, is_finished, is_new_to, is_wanted }
 import ./events { Event, Happening, Interruption }
 import ./messages { Envelope, Status, Work }
 import ./outlook { Outlook }
-import ./queue { Need, Queue, Waiting, is_candidate, needs_of, valid_opinions }
+import ./queue { Need, OpenCase, Queue, Rank, describes, is_candidate, needs_of, valid_opinions }
 import ./replica { Replica, is_heartbeat_due }
 import ./reservations { Reservation, Survey }
 import ./staff { OfficeId, Post, PostId, Roster, has_no_clash }

@@ -3,7 +3,7 @@ import bitset { BitSet }
 import ./case_file { AppId, CaseFile }
 import ./clock { Minute }
 import ./docket { CheckId, Opinion, is_finished, is_valid, may_begin }
-import ./staff { PostId, Roster }
+import ./staff { OfficeId, PostId, Roster }
 
 // An unfinished check, and the posts of everyone who may work on it, in any office.
 pub data Need { check: CheckId, minutes: Int, missing: Int, candidates: List<PostId> }
@@ -60,12 +60,51 @@ pub fn needs_of(file: CaseFile, roster: Roster) -> List<Need> {
   needs
 }
 
-pub data Waiting { app: AppId, since: Minute, needs: List<Need> }
+// Returns the posts that are candidates for any of these needs.
+fn candidates_of(needs: [Need]) -> BitSet {
+  claim every need in needs {
+    every id in need.candidates { result.has(Int(id)) }
+  }
 
-// Cases that were submitted in the same minute go in the order of their ids.
-fn Waiting.is_ahead_of(self, other: Waiting) -> Bool {
-  @since < other.since or (@since == other.since and @app < other.app)
+  var candidates = BitSet()
+  for need in needs {
+    for id in need.candidates { candidates.add(Int(id)) }
+  }
+
+  candidates
 }
+
+// A case's place in every queue. The lower rank is the older case: the one that was submitted
+// first, or that was declared first if they came in the same minute.
+pub data Rank { since: Minute, app: AppId }
+
+pub Rank is Ordered
+
+pub fn Rank.new(file: CaseFile) -> Rank { Rank { since: file.docket.submitted_at, app: file.app } }
+
+pub data OpenCase {
+  app: AppId,
+  since: Minute,
+  holder: OfficeId,
+  needs: List<Need>,
+  candidates: BitSet,  // Those of all its needs, so that most cases can be ruled out at a glance.
+}
+
+pub fn OpenCase.new(file: CaseFile, roster: Roster) -> OpenCase {
+  claim is_well_formed(result)
+
+  needs = needs_of(file, roster)
+  candidates = candidates_of(needs)
+  OpenCase {
+    app: file.app,
+    since: file.docket.submitted_at,
+    holder: file.custody.holder,
+    needs,
+    candidates,
+  }
+}
+
+pub fn OpenCase.rank(self) -> Rank { Rank { since: @since, app: @app } }
 
 // The apps that have one need, and its candidates again, so that people are ruled out at a glance.
 pub data Demand { apps: BitSet, candidates: BitSet }
@@ -74,9 +113,7 @@ fn Demand.new(need: Need) -> Demand {
   claim every id in need.candidates { result.candidates.has(Int(id)) }
   claim every app: Int { not result.apps.has(app) }
 
-  var candidates = BitSet()
-  for id in need.candidates { candidates.add(Int(id)) }
-  Demand { apps: BitSet(), candidates }
+  Demand { apps: BitSet(), candidates: candidates_of([need]) }
 }
 
 fn Demand.any_app(self, is_chosen: fn(AppId) -> Bool) -> Bool {
@@ -98,7 +135,7 @@ fn Demand.any_app(self, is_chosen: fn(AppId) -> Bool) -> Bool {
 }
 
 pub type Queue {
-  pub readonly cases: List<Waiting> = [],
+  pub readonly cases: List<OpenCase> = [],
   // A backlog has far fewer different needs than cases, so an office looks at these first.
   pub readonly demand: Map<Need, Demand> = Map(),
 }
@@ -139,9 +176,9 @@ pub fn Queue.put(edit self, file: CaseFile, roster: Roster) {
   claim every waiting in @cases { waiting.app == file.app or (old @cases).has(waiting) }
   claim every waiting in old @cases { waiting.app == file.app or @cases.has(waiting) }
 
-  new = Waiting { app: file.app, since: file.docket.submitted_at, needs: needs_of(file, roster) }
+  new = OpenCase(file, roster)
   relist(edit @demand, file.app, take_needs(edit @cases, file.app), new.needs)
-  place = @cases.find_where(other => new.is_ahead_of(other)) else @cases.size
+  place = @cases.find_where(other => new.rank() < other.rank()) else @cases.size
   @cases.insert(place, new)
 }
 
@@ -152,7 +189,7 @@ pub fn Queue.remove(edit self, app: AppId) {
 }
 
 // Removes a case if it's there, and returns its needs.
-fn take_needs(edit cases: List<Waiting>, app: AppId) -> List<Need> {
+fn take_needs(edit cases: List<OpenCase>, app: AppId) -> List<Need> {
   place = cases.find_where(waiting => waiting.app == app) else return []
   cases.remove(place).needs
 }
@@ -220,6 +257,20 @@ pub fn Queue.has_need_for(
 }
 
 // The rest of this file states the rules, for claims to use.
+
+pub spec fn describes(case: OpenCase, file: CaseFile, roster: Roster) -> Bool {
+  file.docket.is_open()
+    and case.since == file.docket.submitted_at
+    and case.holder == file.custody.holder
+    and case.needs == needs_of(file, roster)
+}
+
+// Each need lacks someone, and the case's candidates include those of every need.
+pub spec fn is_well_formed(case: OpenCase) -> Bool {
+  every need in case.needs {
+    need.missing > 0 and every id in need.candidates { case.candidates.has(Int(id)) }
+  }
+}
 
 spec fn is_in_checklist_order(needs: [Need]) -> Bool {
   every later in 0..needs.size {

@@ -2,11 +2,11 @@
 // so someone with shifts in two offices can be reserved in each.
 import bitset { BitSet }
 import ./case_file { AppId }
-import ./caseload { Caseload, OpenCase, is_well_formed }
+import ./caseload { Caseload }
 import ./clock { Minute, Shift, minutes_per_day }
 import ./docket { CheckId }
 import ./messages { Work }
-import ./queue { Need, Queue }
+import ./queue { Need, OpenCase, Queue, is_well_formed }
 import ./staff { OfficeId, PostId, Roster }
 
 // A line is slow if the latest heartbeat over it took this many minutes or more.

@@ -23,7 +23,7 @@ fn Office.plan_transfers(self, now: Minute) -> List<(AppId, Opening)> {
 }
 
 // Returns the opening in another office that a case should be sent for, or none if it stays.
-fn Office.better_opening(self, case: Waiting, now: Minute) -> Opening? {
+fn Office.better_opening(self, case: OpenCase, now: Minute) -> Opening? {
   if @is_at_work_on(case.app) { return none }
 
   // Nobody could be sooner than that.
@@ -40,7 +40,7 @@ fn Office.better_opening(self, case: Waiting, now: Minute) -> Opening? {
 fn Office.is_at_work_on(self, app: AppId) -> Bool { @tasks.any(task => task.app == app) }
 
 // Returns the first opening for any of a case's needs, in any office. This one wins a tie.
-fn Office.first_opening(self, case: Waiting, now: Minute) -> Opening? {
+fn Office.first_opening(self, case: OpenCase, now: Minute) -> Opening? {
   var best: Opening? = none
   for need in case.needs {
     for id in need.candidates {
@@ -63,7 +63,7 @@ fn beats(best: Opening?, office: OfficeId, start: Minute, home: OfficeId) -> Boo
 }
 
 // Returns when work on a case could begin at a post in any office, as far as this office can tell.
-fn Office.start_for_post(self, id: PostId, minutes: Int, case: Waiting, now: Minute) -> Minute? {
+fn Office.start_for_post(self, id: PostId, minutes: Int, case: OpenCase, now: Minute) -> Minute? {
   shift = @roster.posts[id].shift
   arrival = try @arrival_at(id, now)
   start = try shift.next_start(arrival, minutes)
@@ -76,7 +76,7 @@ fn Office.start_for_post(self, id: PostId, minutes: Int, case: Waiting, now: Min
 
 // Being busy is the queue's business, unless it's with a younger case that leaves no room for this
 // one in the shift. If so, this returns when that work ends.
-fn Office.shut_out_at(self, id: PostId, minutes: Int, case: Waiting) -> Minute? {
+fn Office.shut_out_at(self, id: PostId, minutes: Int, case: OpenCase) -> Minute? {
   work = try @work_at(id)
   if @roster.posts[id].shift.has_room(work.ends_at, minutes) { return none }
   if @is_younger(work.app, case) { work.ends_at } else { none }
@@ -103,10 +103,10 @@ fn Office.work_at(self, id: PostId) -> Work? {
   @outlook.latest(office).status.work.first_where(work => work.post == id)
 }
 
-// This goes by the queue's order. A case that the office hasn't heard of is younger.
-fn Office.is_younger(self, app: AppId, case: Waiting) -> Bool {
+// A case that the office hasn't heard of is younger.
+fn Office.is_younger(self, app: AppId, case: OpenCase) -> Bool {
   file = @replica.files.get(app) else return true
-  (file.docket.submitted_at, app) > (case.since, case.app)
+  Rank(file.value) > case.rank()
 }
 
 // The rest of this file only saves time, by sifting a backlog.
@@ -142,12 +142,12 @@ fn Office.movable_apps(self, now: Minute) -> BitSet {
 }
 
 // Returns when one of a case's needs could first be begun in this office.
-fn Office.start_here(self, need: Need, case: Waiting, now: Minute) -> Minute? {
+fn Office.start_here(self, need: Need, case: OpenCase, now: Minute) -> Minute? {
   @start_in_offices(office => office == @id, need, case, now)
 }
 
 // Returns when it could first be begun in any other.
-fn Office.start_elsewhere(self, need: Need, case: Waiting, now: Minute) -> Minute? {
+fn Office.start_elsewhere(self, need: Need, case: OpenCase, now: Minute) -> Minute? {
   @start_in_offices(office => office != @id, need, case, now)
 }
 
@@ -155,7 +155,7 @@ fn Office.start_in_offices(
   self,
   is_chosen: fn(OfficeId) -> Bool,
   need: Need,
-  case: Waiting,
+  case: OpenCase,
   now: Minute,
 ) -> Minute? {
   var soonest: Minute? = none
