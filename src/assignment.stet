@@ -15,7 +15,7 @@ fn Office.can_start_now(self, id: PostId, minutes: Int, now: Minute) -> Bool {
 fn Office.has_work_for(self, id: PostId, now: Minute) -> Bool {
   claim if is_needed_now(self, id, now) { result }
 
-  @queue.has_need_for(
+  @caseload.has_need_for(
     id,
     need => @can_start_now(id, need.minutes, now),
     (app, need) => @in_hand(app, need) < need.missing,
@@ -41,10 +41,10 @@ fn Office.assign_work(edit self, now: Minute) {
 fn Office.plan_work(self, now: Minute) -> List<Task> {
   claim every task in result {
     is_free(self, task.post, now)
-      and any waiting in @queue.cases { is_for(self, task, waiting, now) }
+      and any case in @caseload.own.cases { is_for(self, task, case, now) }
   }
 
-  claim every waiting in @queue.cases { has_its_turn(self, waiting, result, now) }
+  claim every case in @caseload.own.cases { has_its_turn(self, case, result, now) }
 
   // By all that the office knows, nobody's time is wasted on a finished check or a decided case,
   // and nobody is unqualified, barred or asked for a second opinion on their own work.
@@ -60,12 +60,12 @@ fn Office.plan_work(self, now: Minute) -> List<Task> {
   claim have_distinct_posts(result)
   claim every task in result { is_within_hours(self, task, now) }
 
-  if @queue.cases.is_empty() { return [] }
+  if @caseload.own.cases.is_empty() { return [] }
 
   // Anyone with nothing to begin is left out, or they'd be tried on the whole queue every minute.
   var plan = List<Task>()
   var idle = @roster.post_ids().filter(id => @is_idle(id, now) and @has_work_for(id, now))
-  for at, waiting in @queue.cases {
+  for at, case in @caseload.own.cases {
     invariant every id in idle { is_free(self, id, now) }
     invariant are_apart(idle, plan)
     invariant every id: PostId {
@@ -76,31 +76,31 @@ fn Office.plan_work(self, now: Minute) -> List<Task> {
 
     invariant every task in plan {
       is_free(self, task.post, now)
-        and any earlier in @queue.cases[..at] { is_for(self, task, earlier, now) }
+        and any earlier in @caseload.own.cases[..at] { is_for(self, task, earlier, now) }
     }
 
-    invariant every later in @queue.cases[at..] {
+    invariant every later in @caseload.own.cases[at..] {
       every task in plan { not is_behind(self, task.app, later) }
     }
 
-    invariant every earlier in @queue.cases[..at] { has_its_turn(self, earlier, plan, now) }
+    invariant every earlier in @caseload.own.cases[..at] { has_its_turn(self, earlier, plan, now) }
 
     if idle.is_empty() { break }
-    plan.append(@staff_case(edit idle, waiting, now))
+    plan.append(@staff_case(edit idle, case, now))
   }
 
   plan
 }
 
 // Takes people off the idle list for each of a case's needs, and returns their tasks.
-fn Office.staff_case(self, edit idle: List<PostId>, waiting: OpenCase, now: Minute) -> List<Task> {
+fn Office.staff_case(self, edit idle: List<PostId>, case: OpenCase, now: Minute) -> List<Task> {
   claim are_taken_from(old idle, idle, result)
   claim if are_apart(old idle, []) { are_apart(idle, result) }
-  claim every task in result { is_for(self, task, waiting, now) }
-  claim every need in waiting.needs { is_staffed(self, waiting.app, need, result, idle, now) }
+  claim every task in result { is_for(self, task, case, now) }
+  claim every need in case.needs { is_staffed(self, case.app, need, result, idle, now) }
 
   var tasks = List<Task>()
-  for need in waiting.needs { tasks.append(@staff_need(edit idle, waiting.app, need, now)) }
+  for need in case.needs { tasks.append(@staff_need(edit idle, case.app, need, now)) }
 
   tasks
 }
@@ -194,8 +194,8 @@ spec fn meets(office: Office, task: Task, app: AppId, need: Need, now: Minute) -
     and fits(office, task.post, need, now)
 }
 
-spec fn is_for(office: Office, task: Task, waiting: OpenCase, now: Minute) -> Bool {
-  any need in waiting.needs { meets(office, task, waiting.app, need, now) }
+spec fn is_for(office: Office, task: Task, case: OpenCase, now: Minute) -> Bool {
+  any need in case.needs { meets(office, task, case.app, need, now) }
 }
 
 spec fn under_way(tasks: [Task], app: AppId, need: Need) -> Int {
@@ -209,29 +209,29 @@ spec fn is_short(office: Office, app: AppId, need: Need, new: [Task]) -> Bool {
 
 // The reviewer could begin one of the checks that are short of people.
 spec fn is_needed_now(office: Office, id: PostId, now: Minute) -> Bool {
-  any waiting in office.queue.cases {
-    any need in waiting.needs {
-      is_short(office, waiting.app, need, []) and fits(office, id, need, now)
+  any case in office.caseload.own.cases {
+    any need in case.needs {
+      is_short(office, case.app, need, []) and fits(office, id, need, now)
     }
   }
 }
 
-// The app was submitted after the waiting one, or in the same minute and was declared later.
-spec fn is_behind(office: Office, app: AppId, waiting: OpenCase) -> Bool {
+// The app was submitted after this case, or in the same minute and was declared later.
+spec fn is_behind(office: Office, app: AppId, case: OpenCase) -> Bool {
   file = office.replica.files.get(app) else return true
-  file.docket.submitted_at > waiting.since
-    or (file.docket.submitted_at == waiting.since and app > waiting.app)
+  file.docket.submitted_at > case.since
+    or (file.docket.submitted_at == case.since and app > case.app)
 }
 
 // If the plan leaves one of this case's checks short, then everyone who was free and could have
 // begun it has been given a case that has waited at least as long.
-spec fn has_its_turn(office: Office, waiting: OpenCase, plan: [Task], now: Minute) -> Bool {
-  every need in waiting.needs {
+spec fn has_its_turn(office: Office, case: OpenCase, plan: [Task], now: Minute) -> Bool {
+  every need in case.needs {
     every id: PostId {
-      if is_short(office, waiting.app, need, plan)
+      if is_short(office, case.app, need, plan)
           and is_free(office, id, now)
           and fits(office, id, need, now) {
-        any task in plan { task.post == id and not is_behind(office, task.app, waiting) }
+        any task in plan { task.post == id and not is_behind(office, task.app, case) }
       }
     }
   }

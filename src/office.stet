@@ -9,8 +9,8 @@ import ./docket { CheckId, Opinion, Verdict, is_finished, is_new_to, is_wanted }
 import ./events { Event, Happening, Interruption }
 import ./messages { Envelope, Status, Work }
 import ./outlook { Outlook }
-import ./queue { Need, OpenCase, Queue, Rank, describes, is_candidate, needs_of, valid_opinions }
-import ./replica { Replica, is_heartbeat_due }
+import ./queue { Need, OpenCase, Rank, describes, is_candidate, needs_of, valid_opinions }
+import ./replica { Replica, is_heartbeat_due, keeps_other_cases }
 import ./reservations { Reservation, Survey }
 import ./staff { OfficeId, Post, PostId, Roster, has_no_clash }
 
@@ -34,52 +34,47 @@ pub type Office {
   id: OfficeId,
   roster: Roster,
   replica: Replica,
-  queue: Queue = Queue(),
+  is_sharing: Bool,    // Whether it follows the rules of --share.
+  caseload: Caseload,  // Update it after each change to one of the replica's files.
   pub readonly tasks: List<Task> = [],
   pub readonly away: List<PostId> = [],
-  held_elsewhere: Set<AppId> = Set(),  // The open cases that aren't in the queue.
-  caseload: Caseload?,                 // Only an office that shares work keeps one.
   outlook: Outlook,
   arrivals: Set<(AppId, Custody)> = Set(),  // The moves here that are already in the trace.
   events: List<Event> = [],
 }
   claim every app, file in @replica.files { file.app == app }
 
-  // The queue is never out of date. It has the open cases that the office holds, each with the time
-  // that it was submitted and with what it needs by all that the office knows.
-  claim every waiting in @queue.cases {
-    @replica.files.get(waiting.app) is some(file)
+  claim @caseload.home == @id and @caseload.lists_all == @is_sharing
+
+  // The caseload is never out of date. Each case has its holder, the time that it was submitted and
+  // what it needs, by all that the office knows.
+  claim every case in @caseload.own.cases {
+    @replica.files.get(case.app) is some(file)
       and file.custody.holder == @id
-      and file.docket.is_open()
-      and waiting.since == file.docket.submitted_at
-      and waiting.needs == needs_of(file.value, @roster)
+      and describes(case, file.value, @roster)
   }
+  claim every case in @caseload.all.cases {
+    @replica.files.get(case.app) is some(file) and describes(case, file.value, @roster)
+  }
+
+  // It has every open case that the office holds, and with --share, every other one too.
   claim every app, file in @replica.files {
     if file.custody.holder == @id and file.docket.is_open() {
-      any waiting in @queue.cases { waiting.app == app }
+      any case in @caseload.own.cases { case.app == app }
+    }
+  }
+  claim every app, file in @replica.files {
+    if @is_sharing and file.docket.is_open() {
+      any case in @caseload.all.cases { case.app == app }
     }
   }
 
   // No open case is overlooked when its holder goes silent.
   claim every app: AppId {
-    @held_elsewhere.has(app)
+    @caseload.held_elsewhere.has(app)
       == (@replica.files.get(app) is some(file)
         and file.custody.holder != @id
         and file.docket.is_open())
-  }
-
-  // Nor is the caseload ever out of date. It has every open case, whoever holds it.
-  claim if @caseload is some(caseload) {
-    every case in caseload.cases {
-      @replica.files.get(case.app) is some(file) and describes(case, file.value, @roster)
-    }
-  }
-  claim if @caseload is some(caseload) {
-    every app, file in @replica.files {
-      if file.docket.is_open() {
-        any case in caseload.cases { case.app == app }
-      }
-    }
   }
 
   // Whatever an office does or hears, each case keeps its waiting time and its finished checks.
@@ -96,7 +91,8 @@ pub fn Office.new(id: OfficeId, roster: Roster, is_sharing: Bool = false) -> Off
     id,
     roster,
     replica: Replica(:office(id), roster),
-    caseload: if is_sharing { Caseload() } else { none },
+    is_sharing,
+    caseload: Caseload(id, lists_all: is_sharing),
     outlook: Outlook(roster),
   }
 }
@@ -121,14 +117,7 @@ pub fn Office.finish_work(edit self, now: Minute, verdict_of: fn(Task) -> Verdic
     }
 
     @replica.change(task.app, now, file => file.add_opinion(opinion))
-    requeue(
-      edit @queue,
-      edit @held_elsewhere,
-      edit @caseload,
-      @replica.file(task.app).value,
-      @id,
-      @roster,
-    )
+    @caseload.update(@replica.file(task.app).value, @roster)
     @record(now, task.app, :finished(opinion))
   }
 }
@@ -178,14 +167,7 @@ pub fn Office.receive(edit self, envelope: Envelope, now: Minute) {
   if envelope.message is :update(file) { @note_news(file.value, now) }
   is_news = @replica.receive(envelope, now)
   if is_news and envelope.message is :update(file) | :finished(file) {
-    requeue(
-      edit @queue,
-      edit @held_elsewhere,
-      edit @caseload,
-      @replica.file(file.app).value,
-      @id,
-      @roster,
-    )
+    @caseload.update(@replica.file(file.app).value, @roster)
   }
 
   if envelope.message is :update(file) {
@@ -205,7 +187,7 @@ spec fn is_fresh(office: Office, task: Task) -> Bool {
 pub fn Office.step(edit self, now: Minute) -> List<Envelope> {
   @take_over_cases(now)
   @assign_work(now)
-  if @caseload is none { @transfer_cases(now) } else { @share_cases(now) }
+  if @is_sharing { @share_cases(now) } else { @transfer_cases(now) }
   @request_decisions(now)
   @replica.flush(now, if is_heartbeat_due(now) { @status() } else { Status {} })
 }
@@ -225,42 +207,14 @@ fn Office.record(edit self, now: Minute, app: AppId, take what: Happening) {
   @events.push(Event { at: now, app, what })
 }
 
-// Keeps the queue to the open cases that an office holds. Call it after each change to a file. It
-// isn't a method, since the office's claims don't hold until it returns.
-fn requeue(
-  edit queue: Queue,
-  edit held_elsewhere: Set<AppId>,
-  edit caseload: Caseload?,
-  file: CaseFile,
-  office: OfficeId,
-  roster: Roster,
-) {
-  proved require if caseload is some(known) {
-    every case in known.cases {
-      if case.app == file.app { case.since == file.docket.submitted_at }
-    }
-  }
-
-  if file.custody.holder == office and file.docket.is_open() {
-    queue.put(file, roster)
-  } else {
-    queue.remove(file.app)
-  }
-
-  if file.custody.holder != office and file.docket.is_open() {
-    held_elsewhere.add(file.app)
-  } else {
-    held_elsewhere.swap_remove(file.app)
-  }
-
-  if edit caseload is some(known) { known.update(file, roster) }
-}
-
 // A time at which an office could start a check.
 data Opening { office: OfficeId, check: CheckId, start: Minute }
 
 // Sends one of the office's own cases to the office that has this opening for it.
 fn Office.transfer(edit self, app: AppId, opening: Opening, now: Minute) {
+  claim @replica.files.get(app)?.custody.holder == opening.office
+  claim keeps_other_cases(old @replica, @replica, app)
+
   @move_case(app, opening.office, now)
   @record(now, app, :transferred(@id, opening.office, opening.check, opening.start))
 }
@@ -268,7 +222,7 @@ fn Office.transfer(edit self, app: AppId, opening: Opening, now: Minute) {
 // Gives a case a new holder, for a transfer or a takeover.
 fn Office.move_case(edit self, app: AppId, to: OfficeId, now: Minute) {
   @replica.change(app, now, file => file.move_to(to, now))
-  requeue(edit @queue, edit @held_elsewhere, edit @caseload, @replica.file(app).value, @id, @roster)
+  @caseload.update(@replica.file(app).value, @roster)
 }
 
 fn Office.take_tasks(edit self, is_chosen: fn(Task) -> Bool) -> List<Task> {
@@ -319,10 +273,9 @@ fn Office.stop_unwanted_work(edit self, app: AppId, now: Minute) {
 // A request is repeated until the store's decision comes back and takes the case off the queue.
 fn Office.request_decisions(edit self, now: Minute) {
   if not is_heartbeat_due(now) and not @replica.has_news() { return }
-  for waiting in @queue.cases {
-    if waiting.needs.is_empty()
-        and (is_heartbeat_due(now) or @replica.has_just_changed(waiting.app)) {
-      @replica.send(:store, :finished(@replica.file(waiting.app)))
+  for case in @caseload.own.cases {
+    if case.needs.is_empty() and (is_heartbeat_due(now) or @replica.has_just_changed(case.app)) {
+      @replica.send(:store, :finished(@replica.file(case.app)))
     }
   }
 }

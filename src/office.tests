@@ -206,10 +206,10 @@ test "work on a case that the office hasn't heard of is younger, and holds for t
 
   office.receive(heartbeat, now)
 
-  waiting = office.queue.cases[0]
-  expect office.start_for_post(ken_post, 30, waiting, now) == max(now + 1, minutes_per_day)
-  expect office.start_for_post(ken_post, 29, waiting, now) == now + 1
-  expect office.start_for_post(mei_post, 30, waiting, now) == now + 1
+  case = office.caseload.own.cases[0]
+  expect office.start_for_post(ken_post, 30, case, now) == max(now + 1, minutes_per_day)
+  expect office.start_for_post(ken_post, 29, case, now) == now + 1
+  expect office.start_for_post(mei_post, 30, case, now) == now + 1
 }
 
 // Lisbon has six cases at minute 100. Shifts begin and end around then, and most people are busy
@@ -252,13 +252,13 @@ test "sifting a backlog leaves in every case that could start sooner elsewhere" 
   for seed in 0..5000 {
     office = office_near_a_change_of_shift(seed)
     movable = office.movable_apps(100)
-    for waiting in office.queue.cases {
-      starts = waiting.needs.flat_map(need => need.candidates.filter_map(id => {
-        (try office.start_for_post(id, need.minutes, waiting, 100), office.roster.office_of(id))
+    for case in office.caseload.own.cases {
+      starts = case.needs.flat_map(need => need.candidates.filter_map(id => {
+        (try office.start_for_post(id, need.minutes, case, 100), office.roster.office_of(id))
       }))
 
-      if starts.min()?.1 == tokyo and not office.is_at_work_on(waiting.app) {
-        expect movable.has(Int(waiting.app))
+      if starts.min()?.1 == tokyo and not office.is_at_work_on(case.app) {
+        expect movable.has(Int(case.app))
       }
     }
   }

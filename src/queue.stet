@@ -1,4 +1,4 @@
-// An office's open cases, longest waiting first, each with the work that it still needs.
+// Open cases in the order of their turns, each with the work that it still needs.
 import bitset { BitSet }
 import ./case_file { AppId, CaseFile }
 import ./clock { Minute }
@@ -61,13 +61,15 @@ pub fn needs_of(file: CaseFile, roster: Roster) -> List<Need> {
 }
 
 // Returns the posts that are candidates for any of these needs.
-fn candidates_of(needs: [Need]) -> BitSet {
+pub fn candidates_of(needs: [Need]) -> BitSet {
   claim every need in needs {
     every id in need.candidates { result.has(Int(id)) }
   }
 
   var candidates = BitSet()
-  for need in needs {
+  for at, need in needs {
+    // A long checklist tends to ask for the same people again and again.
+    if at > 0 and need.candidates == needs[at - 1].candidates { continue }
     for id in need.candidates { candidates.add(Int(id)) }
   }
 
@@ -91,7 +93,7 @@ pub data OpenCase {
 }
 
 pub fn OpenCase.new(file: CaseFile, roster: Roster) -> OpenCase {
-  claim is_well_formed(result)
+  claim is_well_formed(result) and is_in_checklist_order(result.needs)
 
   needs = needs_of(file, roster)
   candidates = candidates_of(needs)
@@ -106,39 +108,9 @@ pub fn OpenCase.new(file: CaseFile, roster: Roster) -> OpenCase {
 
 pub fn OpenCase.rank(self) -> Rank { Rank { since: @since, app: @app } }
 
-// The apps that have one need, and its candidates again, so that people are ruled out at a glance.
-pub data Demand { apps: BitSet, candidates: BitSet }
+pub type Queue { pub readonly cases: List<OpenCase> = [] }
+  claim every case in @cases { is_well_formed(case) and is_in_checklist_order(case.needs) }
 
-fn Demand.new(need: Need) -> Demand {
-  claim every id in need.candidates { result.candidates.has(Int(id)) }
-  claim every app: Int { not result.apps.has(app) }
-
-  Demand { apps: BitSet(), candidates: candidates_of([need]) }
-}
-
-fn Demand.any_app(self, is_chosen: fn(AppId) -> Bool) -> Bool {
-  claim result or every app: AppId {
-    if @apps.has(Int(app)) { not is_chosen(app) }
-  }
-
-  var next = 0
-  while @apps.first_from(next) is some(app) {
-    invariant every done: AppId {
-      if Int(done) < next and @apps.has(Int(done)) { not is_chosen(done) }
-    }
-
-    if is_chosen(AppId(app)) { return true }
-    next = app + 1
-  }
-
-  false
-}
-
-pub type Queue {
-  pub readonly cases: List<OpenCase> = [],
-  // A backlog has far fewer different needs than cases, so an office looks at these first.
-  pub readonly demand: Map<Need, Demand> = Map(),
-}
   // No case is behind one that has waited less.
   claim every later in 0..@cases.size {
     every earlier in 0..later { @cases[earlier].since <= @cases[later].since }
@@ -153,107 +125,65 @@ pub type Queue {
     }
   }
 
-  // The list of needs is never out of date.
-  claim every waiting in @cases { is_in_checklist_order(waiting.needs) }
-  claim every need: Need, app: AppId {
-    is_listed(@demand, need, app)
-      == any waiting in @cases { waiting.app == app and waiting.needs.has(need) }
-  }
-  claim has_its_candidates(@demand)
-
 pub fn Queue.new() -> Queue { Queue {} }
 
-// Adds a case, or brings its needs up to date.
-pub fn Queue.put(edit self, file: CaseFile, roster: Roster) {
+// Adds a case, or brings it up to date.
+pub fn Queue.put(edit self, take new: OpenCase) {
+  proved require is_well_formed(new) and is_in_checklist_order(new.needs)
+  proved require agrees_with(self, new.rank())
+
   // Its place depends on when it was submitted, and not on when it came to this office.
-  claim any waiting in @cases { waiting.app == file.app }
-  claim every waiting in @cases {
-    if waiting.app == file.app {
-      waiting.since == file.docket.submitted_at and waiting.needs == needs_of(file, roster)
+  claim @cases.has(old new)
+  claim every case in @cases {
+    if case.app == (old new).app { case == old new } else { (old @cases).has(case) }
+  }
+
+  claim every case in old @cases { case.app == (old new).app or @cases.has(case) }
+
+  place = @place_for(new.rank())
+  if @cases.get(place)?.app == new.app { @cases[place] = new } else { @cases.insert(place, new) }
+}
+
+// Drops a case, if it's there.
+pub fn Queue.remove(edit self, rank: Rank) {
+  proved require agrees_with(self, rank)
+  claim @cases == (old @cases).filter(case => case.app != rank.app)
+
+  place = @place_for(rank)
+  if @cases.get(place)?.app != rank.app { return }
+
+  // The cases on either side of it all stay.
+  spec ahead = @cases[..place]
+  spec behind = @cases[place + 1..]
+  prove @cases == ahead + [@cases[place]] + behind
+  proof filter_join(ahead + [@cases[place]], behind, case => case.app != rank.app)
+  proof filter_join(ahead, [@cases[place]], case => case.app != rank.app)
+  proof filter_all(ahead, case => case.app != rank.app)
+  proof filter_all(behind, case => case.app != rank.app)
+  _ = @cases.remove(place)
+}
+
+// Returns a case's needs, which are none at all if it isn't there.
+pub fn Queue.needs_at(self, rank: Rank) -> [Need] {
+  proved require agrees_with(self, rank)
+  claim is_in_checklist_order(result)
+  claim every need: Need {
+    result.has(need) == any case in @cases { case.app == rank.app and case.needs.has(need) }
+  }
+
+  case = @cases.get(@place_for(rank)) else return []
+  if case.app == rank.app { case.needs } else { [] }
+}
+
+// Every office does this for every change to any case, so it mustn't go through the whole list.
+fn Queue.place_for(self, rank: Rank) -> Size {
+  claim if agrees_with(self, rank) {
+    every at, case in @cases {
+      if case.app == rank.app { at == result }
     }
   }
 
-  claim every waiting in @cases { waiting.app == file.app or (old @cases).has(waiting) }
-  claim every waiting in old @cases { waiting.app == file.app or @cases.has(waiting) }
-
-  new = OpenCase(file, roster)
-  relist(edit @demand, file.app, take_needs(edit @cases, file.app), new.needs)
-  place = @cases.find_where(other => new.rank() < other.rank()) else @cases.size
-  @cases.insert(place, new)
-}
-
-pub fn Queue.remove(edit self, app: AppId) {
-  claim @cases == (old @cases).filter(waiting => waiting.app != app)
-
-  relist(edit @demand, app, take_needs(edit @cases, app), [])
-}
-
-// Removes a case if it's there, and returns its needs.
-fn take_needs(edit cases: List<OpenCase>, app: AppId) -> List<Need> {
-  place = cases.find_where(waiting => waiting.app == app) else return []
-  cases.remove(place).needs
-}
-
-// Most changes to a case touch one of its needs, so this leaves the others alone.
-fn relist(edit demand: Map<Need, Demand>, app: AppId, before: [Need], after: [Need]) {
-  proved require is_in_checklist_order(before) and is_in_checklist_order(after)
-  proved require every need: Need { is_listed(demand, need, app) == before.has(need) }
-  proved require has_its_candidates(demand)
-  claim every need: Need, other: AppId {
-    is_listed(demand, need, other)
-      == if other == app { after.has(need) } else { is_listed(old demand, need, other) }
-  }
-
-  claim has_its_candidates(demand)
-
-  for at, need in before {
-    invariant has_its_candidates(demand)
-    invariant every one: Need, other: AppId {
-      is_listed(demand, one, other)
-        == (is_listed(old demand, one, other)
-          and (other != app or after.has(one) or not before[..at].has(one)))
-    }
-
-    if includes(after, need) { continue }
-    edit listed = demand.get(need) else panic("a case's needs are listed while it's in the queue")
-    listed.apps.remove(Int(app))
-    if listed.apps.is_empty() { demand.swap_remove(need) }
-  }
-
-  for at, need in after {
-    invariant has_its_candidates(demand)
-    invariant every one: Need, other: AppId {
-      is_listed(demand, one, other)
-        == if other == app {
-          after[..at].has(one) or (after.has(one) and before.has(one))
-        } else {
-          is_listed(old demand, one, other)
-        }
-    }
-
-    if not includes(before, need) {
-      demand.get_or_insert_by(need, () => Demand(need)).apps.add(Int(app))
-    }
-  }
-}
-
-// A case's needs are in the order of its checklist, which may be long.
-fn includes(needs: [Need], need: Need) -> Bool {
-  claim if is_in_checklist_order(needs) { result == needs.has(need) }
-
-  needs.get(needs.partition_point(other => other.check < need.check)) == need
-}
-
-// Returns whether a reviewer is a candidate for a need that fits, and that's unmet in some case.
-pub fn Queue.has_need_for(
-  self,
-  id: PostId,
-  fits: fn(Need) -> Bool,
-  is_unmet: fn(AppId, Need) -> Bool,
-) -> Bool {
-  @demand.any((need, demand) => {
-    demand.candidates.has(Int(id)) and fits(need) and demand.any_app(app => is_unmet(app, need))
-  })
+  @cases.partition_point(case => case.rank() < rank)
 }
 
 // The rest of this file states the rules, for claims to use.
@@ -272,18 +202,15 @@ pub spec fn is_well_formed(case: OpenCase) -> Bool {
   }
 }
 
-spec fn is_in_checklist_order(needs: [Need]) -> Bool {
-  every later in 0..needs.size {
-    every earlier in 0..later { needs[earlier].check < needs[later].check }
+// If the queue has this app, it has it at this rank, since a submission time never changes.
+pub spec fn agrees_with(queue: Queue, rank: Rank) -> Bool {
+  every case in queue.cases {
+    if case.app == rank.app { case.since == rank.since }
   }
 }
 
-spec fn is_listed(demand: Map<Need, Demand>, need: Need, app: AppId) -> Bool {
-  demand.get(need) is some(listed) and listed.apps.has(Int(app))
-}
-
-spec fn has_its_candidates(demand: Map<Need, Demand>) -> Bool {
-  every need, listed in demand {
-    every id in need.candidates { listed.candidates.has(Int(id)) }
+pub spec fn is_in_checklist_order(needs: [Need]) -> Bool {
+  every later in 0..needs.size {
+    every earlier in 0..later { needs[earlier].check < needs[later].check }
   }
 }

@@ -6,7 +6,7 @@ import ./caseload { Caseload }
 import ./clock { Minute, Shift, minutes_per_day }
 import ./docket { CheckId }
 import ./messages { Work }
-import ./queue { Need, OpenCase, Queue, is_well_formed }
+import ./queue { Need, OpenCase, is_well_formed }
 import ./staff { OfficeId, PostId, Roster }
 
 // A line is slow if the latest heartbeat over it took this many minutes or more.
@@ -35,20 +35,20 @@ type Pool {
 // Returns the reservations of the oldest case first, and each case's in the order of its checklist.
 // It stops once none of the home office's cases could reserve elsewhere, since the rest can't lead
 // to a transfer, and a backlog is too long to go through every minute.
-pub fn Survey.reserve(self, caseload: Caseload, queue: Queue) -> List<Reservation> {
+pub fn Survey.reserve(self, caseload: Caseload) -> List<Reservation> {
   claim every made in result {
-    any case in caseload.cases { is_ready_for(self, made, case) }
+    any case in caseload.all.cases { is_ready_for(self, made, case) }
   }
 
   claim are_distinct(result)
 
   // Nobody goes to a case while an older one that they could have begun is left with nobody.
-  claim every made in result { waits_its_turn(self, made, caseload.cases, result) }
+  claim every made in result { waits_its_turn(self, made, caseload.all.cases, result) }
 
-  Caseload { cases, longest_check, ever_needed } = caseload
-  var pool = @pool(among: ever_needed), reservations = List<Reservation>()
-  takers = pool.nearest_first.filter(id => @could_take_from(queue, pool, id))
-  var end = @end_of_movable(pool, takers, cases, longest_check)
+  cases = caseload.all.cases
+  var pool = @pool(among: caseload.ever_needed), reservations = List<Reservation>()
+  takers = pool.nearest_first.filter(id => @could_take_from(caseload, pool, id))
+  var end = @end_of_movable(pool, takers, cases, caseload.longest_check)
   for at, case in cases {
     invariant every made in reservations {
       not pool.free.has(Int(made.post))
@@ -67,7 +67,7 @@ pub fn Survey.reserve(self, caseload: Caseload, queue: Queue) -> List<Reservatio
 
     prove if made.is_empty() { has_no_use_for(self, case, pool) } else { made[0].app == case.app }
     if not made.is_empty() {
-      end = @end_of_movable(pool, takers, cases[..end], longest_check)
+      end = @end_of_movable(pool, takers, cases[..end], caseload.longest_check)
     }
 
     reservations.append(made)
@@ -78,9 +78,9 @@ pub fn Survey.reserve(self, caseload: Caseload, queue: Queue) -> List<Reservatio
 
 // Returns whether this is someone in another office who's ready for a case in the home office's
 // queue.
-fn Survey.could_take_from(self, queue: Queue, pool: Pool, id: PostId) -> Bool {
+fn Survey.could_take_from(self, caseload: Caseload, pool: Pool, id: PostId) -> Bool {
   @roster.office_of(id) != @home
-    and queue.has_need_for(
+    and caseload.has_need_for(
       id,
       need => @can_take(pool, id, need),
       (app, _) => not @work.any(work => work.app == app),

@@ -33,9 +33,8 @@ fn Office.plan_reservations(self, now: Minute) -> List<Reservation> {
       and if post.office != @id { is_reported_free(self, made, post.office, now) }
   }
 
-  caseload = @caseload else panic("an office that shares work keeps a caseload")
-  if @queue.cases.is_empty() { return [] }
-  @survey(now).reserve(caseload, @queue)
+  if @caseload.own.cases.is_empty() { return [] }
+  @survey(now).reserve(@caseload)
 }
 
 fn Office.survey(self, now: Minute) -> Survey {

@@ -19,7 +19,7 @@ fn Office.lost_predecessors(self, now: Minute) -> List<OfficeId> {
 fn Office.take_over_cases(edit self, now: Minute) {
   lost = @lost_predecessors(now)
   if lost.is_empty() { return }
-  for app in @held_elsewhere.keys() {
+  for app in @caseload.held_elsewhere.keys() {
     from = @replica.file(app).custody.holder
     if not lost.has(from) { continue }
     @move_case(app, @id, now)

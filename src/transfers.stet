@@ -9,8 +9,8 @@ fn Office.transfer_cases(edit self, now: Minute) {
 // Returns the cases to transfer, oldest first, each with the opening that it's sent for.
 fn Office.plan_transfers(self, now: Minute) -> List<(AppId, Opening)> {
   if @roster.offices.size == 1 { return [] }
-  cases = @queue.cases
-  if cases.size <= @queue.demand.size {
+  cases = @caseload.own.cases
+  if cases.size <= @caseload.demand.size {
     return cases.filter_map(case => (case.app, try @better_opening(case, now)))
   }
 
@@ -116,9 +116,9 @@ fn Office.is_younger(self, app: AppId, case: OpenCase) -> Bool {
 // later here than the oldest would, or sooner elsewhere than the youngest.
 fn Office.movable_apps(self, now: Minute) -> BitSet {
   var movable = BitSet(), soonest_elsewhere = Int.max_value()
-  oldest = @queue.cases.first_where(case => not @is_at_work_on(case.app)) else return movable
-  youngest = @queue.cases[@queue.cases.size - 1]
-  for need, demand in @queue.demand {
+  oldest = @caseload.own.cases.first_where(case => not @is_at_work_on(case.app)) else return movable
+  youngest = @caseload.own.cases[@caseload.own.cases.size - 1]
+  for need, demand in @caseload.demand {
     here = @start_here(need, oldest, now)
     if here == now { continue }
     elsewhere = @start_elsewhere(need, youngest, now) else continue
@@ -130,7 +130,7 @@ fn Office.movable_apps(self, now: Minute) -> BitSet {
   for task in @tasks { movable.remove(Int(task.app)) }
 
   // Any one check that could start here as soon keeps a case here.
-  for need, demand in @queue.demand {
+  for need, demand in @caseload.demand {
     if demand.apps.has_any(movable)
         and @start_here(need, oldest, now) is some(start)
         and start <= soonest_elsewhere {
