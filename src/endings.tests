@@ -1,13 +1,5 @@
 // The whole printout of runs that go on for longer, or that end with an objection outstanding.
-import ./case_file { AppId }
-import ./parse { parse }
-import ./report { report }
-import ./simulation
-
-fn printout(text: Str) -> Text {
-  scenario = parse(text)
-  report(scenario, simulation.run(scenario), [AppId(0)])
-}
+import ./runs/run { Run }
 
 test "a takeover that a lossy network holds up for days" {
   scenario = """
@@ -23,7 +15,7 @@ test "a takeover that a lossy network holds up for days" {
       09:00 submit maps to lisbon
     """
 
-  expect printout(scenario) == """
+  expect Run(scenario).printout() == """
     maps
       day 1 09:00  build 1 is submitted to lisbon
       day 5 02:21  tokyo takes the case from lisbon (silent since day 1 07:41), with 0 opinions and 89h21m of waiting
@@ -54,7 +46,7 @@ test "a finished case that's closed days later" {
       10:00 build maps changes nothing
     """
 
-  expect printout(scenario) == """
+  expect Run(scenario).printout() == """
     maps
       day 1 09:00  build 1 is submitted to lisbon
       day 1 09:01  ana (lisbon) starts policy on build 1
@@ -87,7 +79,7 @@ test "a case that stays open once the possible work is done" {
       09:00 submit maps to lisbon
     """
 
-  expect printout(scenario) == """
+  expect Run(scenario).printout() == """
     maps
       day 1 09:00  build 1 is submitted to lisbon
       day 5 02:21  tokyo takes the case from lisbon (silent since day 1 07:41), with 0 opinions and 89h21m of waiting
@@ -117,7 +109,7 @@ test "an objection that's stuck in a silent office" {
       09:10 silence lisbon
     """
 
-  expect printout(scenario) == """
+  expect Run(scenario).printout() == """
     maps
       day 1 09:00  build 1 is submitted to lisbon
       day 1 09:01  ana (lisbon) starts policy on build 1
@@ -154,7 +146,7 @@ test "two objections that reach the store after the approval" {
       15:00 restore lisbon
     """
 
-  expect printout(scenario) == """
+  expect Run(scenario).printout() == """
     maps
       day 1 09:00  build 1 is submitted to lisbon
       day 1 09:01  ana (lisbon) starts policy on build 1
@@ -201,7 +193,7 @@ test "a build that cancels one of two objections" {
       13:00 build maps changes sdk
     """
 
-  expect printout(scenario) == """
+  expect Run(scenario).printout() == """
     maps
       day 1 09:00  build 1 is submitted to lisbon
       day 1 09:01  ana (lisbon) starts policy on build 1
@@ -249,7 +241,7 @@ test "an objection that an appeal has set aside" {
       15:00 restore lisbon
     """
 
-  expect printout(scenario) == """
+  expect Run(scenario).printout() == """
     maps
       day 1 09:00  build 1 is submitted to lisbon
       day 1 09:01  ana (lisbon) starts policy on build 1

@@ -1,6 +1,5 @@
 // What the report says of a case that's left open, or that's approved over an objection.
-import ./parse { parse }
-import ./simulation
+import ./runs/run { Run }
 
 const lisbon = """
   office lisbon
@@ -15,8 +14,7 @@ const tokyo = "office tokyo\nreviewer ken speaks en knows privacy\n"
 
 // Returns the lines under "still OPEN".
 fn reasons(more_lines: Str) -> List<Text> {
-  scenario = parse(lisbon + more_lines)
-  text = report(scenario, simulation.run(scenario), [AppId(0)])
+  text = Run(lisbon + more_lines).printout()
   (_, some(rest)) = text.cut_text("still OPEN") else panic("the case was decided")
   rest.cut_text("\n\n").0.lines()[1..].map(line => Text(line.trim()))
 }
@@ -61,8 +59,7 @@ const overruled = tokyo + "objection policy by ana builds 1\n12:10 silence lisbo
 
 // Returns the lines under "approved, but DISPUTED", and then the app's row in the summary.
 fn ending(text: Str) -> List<Text> {
-  scenario = parse(text)
-  printed = report(scenario, simulation.run(scenario), [AppId(0)])
+  printed = Run(text).printout()
   (trace, some(summary)) = printed.cut_text("\n\n") else panic("there's always a summary")
   disputes = trace.cut_text("\n  approved, but DISPUTED\n").1 else ""
   (disputes.lines() + summary.lines()[1..]).map(line => line.words().list().join(" "))

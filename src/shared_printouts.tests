@@ -1,17 +1,5 @@
 // The whole printout of runs in which the offices share work.
-import ./case_file { AppId }
-import ./parse { parse }
-import ./report { report }
-import ./scenario { Scenario }
-import ./simulation
-import ./totals { totals }
-
-fn printout(text: Str, with_totals: Bool = false) -> Text {
-  scenario = Scenario { ..parse(text), is_sharing: true }
-  outcome = simulation.run(scenario)
-  traces = report(scenario, outcome, List.filled_by(scenario.apps.size, at => AppId(at)))
-  if with_totals { "{traces}\n{totals(scenario.roster, outcome)}" } else { traces }
-}
+import ./runs/run { Run }
 
 test "a busy office sends cases away as someone becomes ready for them" {
   scenario = """
@@ -34,7 +22,7 @@ test "a busy office sends cases away as someone becomes ready for them" {
       09:00 submit radio to lisbon
     """
 
-  expect printout(scenario, with_totals: true) == """
+  expect Run(scenario, is_sharing: true).printout_with_totals() == """
     maps
       day 1 09:00  build 1 is submitted to lisbon
       day 1 09:01  ana (lisbon) starts policy on build 1
@@ -99,7 +87,7 @@ test "a case waits for a shift where it is, and gives way to an older one that's
       08:00 submit notes to lisbon
     """
 
-  expect printout(scenario) == """
+  expect Run(scenario, is_sharing: true).printout() == """
     maps
       day 1 06:00  build 1 is submitted to lisbon
       day 1 08:59  lisbon transfers the case to tokyo, which could start policy at day 1 09:00
@@ -154,7 +142,7 @@ test "a case reserves two people for two opinions, and the next tries another of
       03:00 submit notes to seoul
     """
 
-  expect printout(scenario, with_totals: true) == """
+  expect Run(scenario, is_sharing: true).printout_with_totals() == """
     maps
       day 1 01:00  build 1 is submitted to seoul
       day 1 08:59  seoul transfers the case to lisbon, which could start policy at day 1 09:00
@@ -219,7 +207,7 @@ test "an appeal waits for the only one who may hear it, and a newer case goes th
       11:10 submit notes to tokyo
     """
 
-  expect printout(scenario) == """
+  expect Run(scenario, is_sharing: true).printout() == """
     maps
       day 1 09:00  build 1 is submitted to lisbon
       day 1 09:01  ana (lisbon) starts policy on build 1
@@ -276,7 +264,7 @@ test "cases that were taken over are shared too" {
       09:00 submit chess to lisbon
     """
 
-  expect printout(scenario, with_totals: true) == """
+  expect Run(scenario, is_sharing: true).printout_with_totals() == """
     maps
       day 1 09:00  build 1 is submitted to lisbon
       day 1 09:01  austin takes the case from lisbon (silent since day 1 08:01), with 0 opinions and 1m of waiting
@@ -327,7 +315,7 @@ test "a slow line is used for a skill, but not because the holder is busy" {
       09:00 submit notes to lisbon
     """
 
-  expect printout(scenario) == """
+  expect Run(scenario, is_sharing: true).printout() == """
     maps
       day 1 09:00  build 1 is submitted to lisbon
       day 1 09:30  ana (lisbon) starts policy on build 1

@@ -1,8 +1,6 @@
 // Whole scenarios in which the offices share work, and what they hear is late or stops coming.
 import ./clock { format_time }
-import ./parse { parse }
-import ./scenario { Scenario }
-import ./simulation
+import ./runs/run { Run }
 
 // Ana has the only case from 09:01 to 12:01. Austin is next on the roster, and can't review it.
 const offices = """
@@ -19,8 +17,7 @@ const offices = """
   """
 
 fn transfers(text: Str) -> List<Text> {
-  scenario = Scenario { ..parse(text), is_sharing: true }
-  outcome = simulation.run(scenario)
+  Run { scenario, outcome } = Run(text, is_sharing: true)
   expect outcome.files.all(file => not file.docket.is_open())
 
   roster = scenario.roster

@@ -1,5 +1,4 @@
-import ./parse { parse }
-import ./simulation
+import ./runs/run { Run }
 
 const offices = """
   office lisbon
@@ -13,10 +12,7 @@ const offices = """
 
   """
 
-fn totals_after(cues: Str) -> Text {
-  scenario = parse(offices + cues)
-  totals(scenario.roster, simulation.run(scenario))
-}
+fn totals_after(cues: Str) -> Text { Run(offices + cues).totals() }
 
 test "an opinion that never reached the store is counted, and a takeover isn't" {
   expect totals_after("09:02 silence lisbon") == """

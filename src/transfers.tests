@@ -1,8 +1,5 @@
 // Whole scenarios in which cases move between offices, checked by their traces.
-import ./case_file { AppId }
-import ./parse { parse }
-import ./report { report }
-import ./simulation
+import ./runs/run { Run }
 
 const offices = """
   office lisbon
@@ -14,10 +11,9 @@ const offices = """
 
 const one_check = "app maps\ncheck policy language en specialty privacy covers sdk takes 1h\n"
 
-// Returns the first app's trace, without the margin or the lines under a decision.
+// Returns the trace of `maps`, without the margin or the lines under a decision.
 fn trace(scenario_text: Str) -> Text {
-  scenario = parse(offices + scenario_text)
-  text = report(scenario, simulation.run(scenario), [AppId(0)])
+  text = Run(offices + scenario_text).printout_of("maps")
   text.lines()
     .filter_map(line => line.strip_prefix("  day 1 ") else line.strip_prefix("  day "))
     .join("\n")

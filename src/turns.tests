@@ -1,15 +1,5 @@
 // Whole scenarios without --share, in which younger cases compete with a case called `old`.
-import ./case_file { AppId }
-import ./parse { parse }
-import ./report { report }
-import ./simulation
-
-// Returns what `--app old` prints.
-fn printout(text: Str) -> Text {
-  scenario = parse(text)
-  old_app = scenario.apps.find_where(app => app.name == "old") else panic("there's an old case")
-  report(scenario, simulation.run(scenario), [AppId(old_app)])
-}
+import ./runs/run { Run }
 
 // Six offices have shifts that begin four hours apart. Every day, an hour before its shift, each
 // gets a five-hour check in its own language.
@@ -33,7 +23,7 @@ fn around_the_world(days: Int) -> Text {
 }
 
 test "a case isn't sent to someone whose younger case leaves no room for it" {
-  expect printout(around_the_world(30)) == """
+  expect Run(around_the_world(30)).printout_of("old") == """
     old
       day 1 00:30  build 1 is submitted to o0
       day 1 04:01  o0 transfers the case to o2, which could start c at day 1 08:00
@@ -50,7 +40,7 @@ test "a case isn't sent to someone whose younger case leaves no room for it" {
 }
 
 test "if the heartbeat came too late to say so, the office that gets the case sends it on at once" {
-  expect printout("network delay 2m-2m\n" + around_the_world(3)) == """
+  expect Run("network delay 2m-2m\n" + around_the_world(3)).printout_of("old") == """
     old
       day 1 00:30  build 1 is submitted to o0
       day 1 04:01  o0 transfers the case to o1, which could start c at day 1 04:03
@@ -89,7 +79,7 @@ const three_offices = """
   """
 
 test "a younger case that leaves just enough room makes no difference" {
-  expect printout(three_offices) == """
+  expect Run(three_offices).printout_of("old") == """
     old
       day 1 00:30  build 1 is submitted to lisbon
       day 1 04:01  lisbon transfers the case to paris, which could start c at day 1 04:02
@@ -106,7 +96,7 @@ test "a younger case that leaves just enough room makes no difference" {
 }
 
 test "one that takes a minute longer sends the case elsewhere" {
-  expect printout(three_offices.replace("240m", "241m")) == """
+  expect Run(three_offices.replace("240m", "241m")).printout_of("old") == """
     old
       day 1 00:30  build 1 is submitted to lisbon
       day 1 04:01  lisbon transfers the case to austin, which could start c at day 1 08:00
@@ -137,6 +127,6 @@ test "younger goes by the queue's order, and an older case makes no difference" 
     three_offices
   }
 
-  text = printout(declared.replace("240m", "241m").replace("03:00", time))
+  text = Run(declared.replace("240m", "241m").replace("03:00", time)).printout_of("old")
   expect text.contains("day 1 04:01  lisbon transfers the case to {office}")
 }

@@ -1,17 +1,5 @@
 // The whole printout of runs in which someone has shifts in several offices.
-import ./case_file { AppId }
-import ./parse { parse }
-import ./report { report }
-import ./scenario { Scenario }
-import ./simulation
-import ./totals { totals }
-
-fn printout(text: Str, is_sharing: Bool = false, with_totals: Bool = false) -> Text {
-  scenario = Scenario { ..parse(text), is_sharing }
-  outcome = simulation.run(scenario)
-  traces = report(scenario, outcome, List.filled_by(scenario.apps.size, at => AppId(at)))
-  if with_totals { "{traces}\n{totals(scenario.roster, outcome)}" } else { traces }
-}
+import ./runs/run { Run }
 
 test "a case follows its reviewer to their evening shift, and is counted there" {
   scenario = """
@@ -30,7 +18,7 @@ test "a case follows its reviewer to their evening shift, and is counted there" 
       15:30 submit chess to lisbon
     """
 
-  expect printout(scenario, with_totals: true) == """
+  expect Run(scenario).printout_with_totals() == """
     maps
       day 1 09:00  build 1 is submitted to lisbon
       day 1 09:01  ana (lisbon) starts policy on build 1
@@ -81,7 +69,7 @@ test "a check has to fit in one shift, even if the next begins at once" {
       19:00 submit ledger to austin
     """
 
-  expect printout(scenario) == """
+  expect Run(scenario).printout() == """
     maps
       day 1 15:00  build 1 is submitted to lisbon
       day 1 15:01  lisbon transfers the case to austin, which could start policy at day 1 16:00
@@ -132,7 +120,7 @@ test "leaving and objecting apply everywhere, but an office learns of another on
       18:00 return ana
     """
 
-  expect printout(scenario) == """
+  expect Run(scenario).printout() == """
     maps
       day 1 17:10  build 1 is submitted to austin
       day 1 17:11  ana (austin) starts policy on build 1
@@ -172,7 +160,7 @@ test "a case is shared with a visitor as their shift begins" {
       12:32 submit ledger to lisbon
     """
 
-  expect printout(scenario, is_sharing: true, with_totals: true) == """
+  expect Run(scenario, is_sharing: true).printout_with_totals() == """
     maps
       day 1 12:30  build 1 is submitted to lisbon
       day 1 12:32  rui (lisbon) starts policy on build 1
@@ -225,7 +213,7 @@ test "an open case gives a reason for each shift, in the order declared" {
       07:00 submit maps to lisbon
     """
 
-  expect printout(scenario) == """
+  expect Run(scenario).printout() == """
     maps
       day 1 07:00  build 1 is submitted to lisbon
       still OPEN at lisbon
@@ -275,28 +263,29 @@ const until_ana_stops = """
 
 test "a visitor gives up an appeal once the office hears of their own objection" {
   eva = "reviewer eva speaks en knows x works 12:00-16:00\n"
-  expect printout(appeal_after_takeover + eva, is_sharing: each(false, true))
+  expect Run(appeal_after_takeover + eva, is_sharing: each(false, true)).printout()
     == until_ana_stops + """
-        day 1 12:07  eva (austin) starts c on build 1
-        day 1 14:07  eva (austin) passes c
-        day 1 14:08  build 1 is APPROVED, closed by austin after 6h08m
-                       c: pass by eva (austin) on build 1, day 1 14:07
+          day 1 12:07  eva (austin) starts c on build 1
+          day 1 14:07  eva (austin) passes c
+          day 1 14:08  build 1 is APPROVED, closed by austin after 6h08m
+                         c: pass by eva (austin) on build 1, day 1 14:07
 
-      app   status    build  decided
-      maps  approved  1      day 1 14:08
+        app   status    build  decided
+        maps  approved  1      day 1 14:08
 
-      """
+        """
 }
 
 test "they give it up even if nobody else can hear it" {
-  expect printout(appeal_after_takeover, is_sharing: each(false, true)) == until_ana_stops + """
-      still OPEN at austin
-        c needs 1 opinion: nobody is qualified and independent
+  expect Run(appeal_after_takeover, is_sharing: each(false, true)).printout()
+    == until_ana_stops + """
+        still OPEN at austin
+          c needs 1 opinion: nobody is qualified and independent
 
-    app   status  build  decided
-    maps  open    1      -
+      app   status  build  decided
+      maps  open    1      -
 
-    """
+      """
 }
 
 // Austin gives Ana the check before it hears of her pass in Lisbon.
@@ -314,7 +303,7 @@ const repeat_after_takeover = """
   """
 
 test "a visitor's repeat doesn't keep the second reviewer idle" {
-  expect printout(repeat_after_takeover) == """
+  expect Run(repeat_after_takeover).printout() == """
     maps
       day 1 08:00  build 1 is submitted to lisbon
       day 1 08:01  ana (lisbon) starts c on build 1
@@ -338,7 +327,7 @@ test "a visitor's repeat doesn't keep the second reviewer idle" {
 }
 
 test "nor does it when work is shared, and it isn't counted as an opinion" {
-  expect printout(repeat_after_takeover, is_sharing: true, with_totals: true) == """
+  expect Run(repeat_after_takeover, is_sharing: true).printout_with_totals() == """
     maps
       day 1 08:00  build 1 is submitted to lisbon
       day 1 08:01  ana (lisbon) starts c on build 1

@@ -1,9 +1,5 @@
 // Someone who has shifts in several offices is still one person.
-import ./case_file { AppId }
-import ./parse { parse }
-import ./report { report }
-import ./scenario { Scenario }
-import ./simulation
+import ./runs/run { Run }
 
 // Ana works on the case from 09:01 to 10:01.
 const offices = """
@@ -23,9 +19,8 @@ fn two_opinions(text: Str) -> Text { text.replace("takes 1h", "takes 1h opinions
 
 // Returns the lines of the trace that name a reviewer, which are the same with or without --share.
 fn work_in(text: Str) -> List<Text> {
-  scenario = Scenario { ..parse(text), is_sharing: each(false, true) }
-  lines = report(scenario, simulation.run(scenario), [AppId(0)]).lines()
-  lines
+  printout = Run(text, is_sharing: each(false, true)).printout()
+  printout.lines()
     .filter(line => ["ana", "joe", "nobody"].any(name => line.contains(name)))
     .map(line => Text(line.trim().trim_prefix("day 1 ")))
 }
