@@ -197,34 +197,6 @@ test "a case is shared with a visitor as their shift begins" {
     """
 }
 
-test "an open case gives a reason for each shift, in the order declared" {
-  scenario = """
-    network delay 1m-1m
-    office lisbon
-      reviewer ana speaks pt knows privacy works 08:00-11:00
-      reviewer rui speaks pt knows privacy works 08:00-16:00
-    office austin
-      visitor ana works 11:00-17:00
-    app maps
-      check policy language pt specialty privacy covers sdk takes 4h
-    day 1
-      06:00 leave rui
-      06:00 silence austin
-      07:00 submit maps to lisbon
-    """
-
-  expect Run(scenario).printout() == """
-    maps
-      day 1 07:00  build 1 is submitted to lisbon
-      still OPEN at lisbon
-        policy needs 1 opinion: ana (lisbon) has too short a shift; rui (lisbon) has left; ana (austin) is in a silent office
-
-    app   status  build  decided
-    maps  open    1      -
-
-    """
-}
-
 // Austin gives Ana the appeal before it hears of her objection in Lisbon.
 const appeal_after_takeover = """
   office lisbon

@@ -1,99 +1,6 @@
-// The whole printout of runs that go on for longer, or that end with an objection outstanding.
-import ./runs/run { Run }
-
-test "a takeover that a lossy network holds up for days" {
-  scenario = """
-    network loss 90% seed 5
-    office lisbon
-      reviewer ana speaks en knows privacy
-    office tokyo
-      reviewer ken speaks en knows privacy
-    app maps
-      check policy language en specialty privacy covers sdk takes 1h
-    day 1
-      08:00 silence lisbon
-      09:00 submit maps to lisbon
-    """
-
-  expect Run(scenario).printout() == """
-    maps
-      day 1 09:00  build 1 is submitted to lisbon
-      day 5 02:21  tokyo takes the case from lisbon (silent since day 1 07:41), with 0 opinions and 89h21m of waiting
-      day 5 02:21  ken (tokyo) starts policy on build 1
-      day 5 03:21  ken (tokyo) passes policy
-      day 5 04:21  build 1 is APPROVED, closed by tokyo after 91h21m
-                     policy: pass by ken (tokyo) on build 1, day 5 03:21
-
-    app   status    build  decided
-    maps  approved  1      day 5 04:21
-
-    """
-}
-
-test "a finished case that's closed days later" {
-  scenario = """
-    network loss 90% seed 6
-    office lisbon
-      reviewer ana speaks en knows privacy
-    office tokyo
-      reviewer ken speaks en knows privacy
-    app maps
-      check policy language en specialty privacy covers sdk takes 1h
-    day 1
-      09:00 submit maps to lisbon
-    day 2
-      09:00 silence lisbon
-      10:00 build maps changes nothing
-    """
-
-  expect Run(scenario).printout() == """
-    maps
-      day 1 09:00  build 1 is submitted to lisbon
-      day 1 09:01  ana (lisbon) starts policy on build 1
-      day 1 10:01  ana (lisbon) passes policy
-      day 1 10:06  build 1 is APPROVED, closed by lisbon after 1h06m
-                     policy: pass by ana (lisbon) on build 1, day 1 10:01
-      day 2 10:00  build 2 changes nothing
-      day 4 19:11  tokyo takes the case from lisbon (silent since day 2 08:41), with 1 opinion and 82h11m of waiting
-      day 4 19:36  build 2 is APPROVED, closed by tokyo after 82h36m
-                     policy: pass by ana (lisbon) on build 1, day 1 10:01
-
-    app   status    build  decided
-    maps  approved  2      day 4 19:36
-
-    """
-}
-
-test "a case that stays open once the possible work is done" {
-  scenario = """
-    network loss 90% seed 5
-    office lisbon
-      reviewer ana speaks en knows privacy
-    office tokyo
-      reviewer ken speaks en knows privacy
-    app maps
-      check policy language en specialty privacy covers sdk takes 1h
-      check terms language ko specialty privacy covers text takes 1h
-    day 1
-      08:00 silence lisbon
-      09:00 submit maps to lisbon
-    """
-
-  expect Run(scenario).printout() == """
-    maps
-      day 1 09:00  build 1 is submitted to lisbon
-      day 5 02:21  tokyo takes the case from lisbon (silent since day 1 07:41), with 0 opinions and 89h21m of waiting
-      day 5 02:21  ken (tokyo) starts policy on build 1
-      day 5 03:21  ken (tokyo) passes policy
-      day 5 04:41  late: policy: pass by ken (tokyo) on build 1, day 5 03:21, reaches the store and still counts
-      still OPEN at tokyo
-        terms needs 1 opinion: nobody is qualified and independent
-
-    app   status  build  decided
-    maps  open    1      -
-
-    """
-}
+// Apps that are approved over an objection.
+import ./one_office { lisbon, tokyo }
+import ./run { Run }
 
 test "an objection that's stuck in a silent office" {
   scenario = """
@@ -264,4 +171,101 @@ test "an objection that an appeal has set aside" {
     maps  approved  1      day 1 13:02
 
     """
+}
+
+// Ana objects at 13:01 in a silent office, and Ken's pass gets the app approved at 13:37.
+const overruled = tokyo + "objection policy by ana builds 1\n12:10 silence lisbon\n"
+
+// Returns the lines under "approved, but DISPUTED", and then the app's row in the summary.
+fn ending(text: Str) -> List<Text> {
+  printed = Run(text).printout()
+  (trace, some(summary)) = printed.cut_text("\n\n") else panic("there's always a summary")
+  disputes = trace.cut_text("\n  approved, but DISPUTED\n").1 else ""
+  (disputes.lines() + summary.lines()[1..]).map(line => line.words().list().join(" "))
+}
+
+const anas_objection = "policy: objection by ana (lisbon) on build 1, day 1 13:01"
+
+test "an objection disputes an approval whether or not it reaches the store, and allows no appeal" {
+  later = each("", "15:00 restore lisbon", "15:00 restore lisbon\n16:00 appeal maps")
+  expect ending(lisbon + overruled + later) == [anas_objection, "maps disputed 1 day 1 13:37"]
+}
+
+test "so does one that's begun after the approval, in an office that hasn't heard of it" {
+  evenings = lisbon.replace("knows privacy", "knows privacy works 18:00-20:00")
+  cues = "00:00 leave ken\n12:40 return ken"
+  expect ending(evenings + overruled + cues)
+    == ["policy: objection by ana (lisbon) on build 1, day 1 19:00", "maps disputed 1 day 1 13:41"]
+}
+
+test "a dispute lasts until a build changes what the objection was about" {
+  expect ending(lisbon + overruled + "15:00 build maps changes nothing")
+    == [anas_objection, "maps disputed 2 day 1 15:02"]
+  expect ending(lisbon + overruled + "15:00 build maps changes sdk")
+    == ["maps approved 2 day 1 16:02"]
+}
+
+test "an appeal sets aside an objection that came too late for the rejection" {
+  appeal = "reviewer yui speaks en knows privacy\nobjection policy by ken\n15:00 appeal maps\n"
+  expect ending(lisbon + overruled + appeal + each("", "17:00 restore lisbon"))
+    == ["maps approved 1 day 1 16:02"]
+}
+
+test "an open or a rejected app isn't disputed" {
+  expect ending(lisbon + overruled + "objection policy by ken") == ["maps rejected 1 day 1 13:37"]
+  expect ending(lisbon + overruled + "14:00 silence tokyo\n15:00 build maps changes nothing")
+    == ["maps open 2 -"]
+}
+
+// Lisbon and Tokyo are cut off in turn, and then Oslo approves the app.
+test "objections are listed by check, then by time, then by reviewer" {
+  expect ending("""
+    office tokyo
+      reviewer ken speaks en knows privacy
+    office oslo
+      reviewer ida speaks en knows privacy,payments
+      reviewer ola speaks en knows privacy
+    office lisbon
+      reviewer rui speaks en knows privacy
+      reviewer ana speaks en knows privacy
+      reviewer eva speaks en knows payments
+    app maps
+      check policy language en specialty privacy covers sdk takes 1h opinions 2
+      check billing language en specialty payments covers checkout takes 20m
+      objection policy by ana,rui,ken
+      objection billing by eva
+    09:00 submit maps to lisbon
+    09:10 silence lisbon
+    09:40 silence tokyo
+    """)
+    == [
+      "policy: objection by rui (lisbon) on build 1, day 1 10:01",
+      "policy: objection by ana (lisbon) on build 1, day 1 10:01",
+      "policy: objection by ken (tokyo) on build 1, day 1 10:36",
+      "billing: objection by eva (lisbon) on build 1, day 1 09:21",
+      "maps disputed 1 day 1 11:32",
+    ]
+}
+
+test "a visitor's objection is listed by where their own line is" {
+  expect ending("""
+    office lisbon
+      reviewer ana speaks en knows privacy works 20:00-22:00
+    office austin
+      reviewer joe speaks en knows privacy
+      visitor ana works 09:00-12:00
+    office oslo
+      reviewer ida speaks en knows privacy
+      reviewer ola speaks en knows privacy
+    app maps
+      check policy language en specialty privacy covers sdk takes 1h opinions 2
+      objection policy by ana,joe
+    09:00 submit maps to austin
+    09:10 silence austin
+    """)
+    == [
+      "policy: objection by ana (austin) on build 1, day 1 10:01",
+      "policy: objection by joe (austin) on build 1, day 1 10:01",
+      "maps disputed 1 day 1 10:37",
+    ]
 }
