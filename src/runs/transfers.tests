@@ -1,5 +1,73 @@
-// Whole scenarios without --share, in which younger cases compete with a case called `old`.
-import ./runs/run { Run }
+// When and where a case is transferred without --share.
+import ./run { Run }
+import ./two_offices { one_check, trace }
+
+test "a case travels for a second opinion, and takes the first with it" {
+  expect trace(one_check.replace("1h", "1h opinions 2") + "09:00 submit maps to lisbon") == """
+    09:00  build 1 is submitted to lisbon
+    09:01  ana (lisbon) starts policy on build 1
+    10:01  ana (lisbon) passes policy
+    10:01  lisbon transfers the case to tokyo, which could start policy at day 1 12:00
+    10:02  tokyo receives it, with 1 opinion and 1h02m of waiting
+    12:00  ken (tokyo) starts policy on build 1
+    13:00  ken (tokyo) passes policy
+    13:01  build 1 is APPROVED, closed by tokyo after 4h01m
+    """
+}
+
+test "an unfinished check is transferred when its reviewer leaves" {
+  expect trace(one_check + "13:00 submit maps to lisbon\n13:30 leave ana") == """
+    13:00  build 1 is submitted to lisbon
+    13:01  ana (lisbon) starts policy on build 1
+    13:30  ana (lisbon) stops policy: has left
+    13:30  lisbon transfers the case to tokyo, which could start policy at day 1 13:31
+    13:31  tokyo receives it, with 0 opinions and 31m of waiting
+    13:31  ken (tokyo) starts policy on build 1
+    14:31  ken (tokyo) passes policy
+    14:32  build 1 is APPROVED, closed by tokyo after 1h32m
+    """
+}
+
+test "a case moves on at the end of a shift, but not to someone who has left or can't be heard" {
+  late = one_check + "15:30 submit maps to lisbon\n"
+  expect trace(late).contains("15:32  ken (tokyo) starts")
+  waits = trace(late + each("12:00 leave ken", "12:00 silence tokyo"))
+  expect waits.contains("2 08:00  ana (lisbon) starts") and not waits.contains("transfers")
+}
+
+test "a transferred case goes ahead of younger ones that were there first" {
+  others = ["first", "second"].map(name => {
+    one_check.replace("maps", name).replace(" en ", " ja ") + "13:10 submit {name} to tokyo\n"
+  })
+
+  text = trace(one_check + others.join("") + "13:00 submit maps to lisbon\n13:30 leave ana")
+  expect text.contains("14:11  ken (tokyo) starts policy")
+}
+
+test "an appeal travels to an office that had no part in the rejection" {
+  text =
+    trace(one_check + "objection policy by ana\n09:00 submit maps to lisbon\n13:00 appeal maps")
+  expect text.contains("13:02  ken (tokyo) starts policy") and text.contains("APPROVED")
+}
+
+test "a case isn't sent to a shift that it would arrive too late for" {
+  text = trace(one_check.replace("1h", "8h") + "network delay 5h\n04:00 submit maps to lisbon")
+  expect text.contains("2 08:00  ana (lisbon) starts") and not text.contains("transfers")
+}
+
+test "a case stays where it is if another office could start no sooner" {
+  third = "office austin\nreviewer joe speaks en knows privacy works 08:00-16:00\n"
+  text = trace(third + one_check + "06:00 submit maps to {each("lisbon", "austin")}")
+  expect text.contains("09:01  build 1 is APPROVED") and not text.contains("transfers")
+}
+
+test "a case isn't moved just because its office is busy" {
+  other = one_check.replace("maps", "chess") + "12:50 submit chess to lisbon\n"
+  text = trace(one_check + other + "13:00 submit maps to lisbon")
+  expect text.contains("13:51  ana (lisbon) starts") and not text.contains("transfers")
+}
+
+// In the rest of this file, younger cases compete with a case called `old`.
 
 // Six offices have shifts that begin four hours apart. Every day, an hour before its shift, each
 // gets a five-hour check in its own language.
