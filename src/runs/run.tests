@@ -1,4 +1,5 @@
-// Runs a scenario from its text, for the tests of whole runs.
+// Runs a scenario from its text, for the tests of whole runs. Each file in this folder has one
+// subject, and a test goes with the rule that it shows, whatever else its scenario has in it.
 import ../case_file { AppId }
 import ../parse { parse }
 import ../report { report }
