@@ -203,3 +203,19 @@ test "each failure has its message and exit code" with scenarios {
       == CommandResult { exit_code: 2, stderr: "reviews: the scenario has no app 'x'\n" }
   })
 }
+
+test "--app is refused before anything is printed if it names no app" with scenarios {
+  input = """
+    office lisbon
+      reviewer ana speaks en knows privacy
+    app maps
+      check policy language en specialty privacy covers sdk takes 1h
+    day 1
+      09:00 submit maps to lisbon
+    """
+
+  with_tool(() => {
+    expect run_command("--app chess", input: input)
+      == CommandResult { exit_code: 2, stderr: "reviews: the scenario has no app 'chess'\n" }
+  })
+}

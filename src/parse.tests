@@ -160,6 +160,12 @@ test "a '#' inside a word doesn't drop the rest of the line" {
   expect mistake_in("reviewer rui speaks en knows c #c# isn't a specialty") == "none"
 }
 
+test "a carriage return ends a line only before a line feed" {
+  expect mistake_in("office tokyo\r\noffice oslo") == "none"
+  expect mistake_in("office tokyo\roffice oslo") == "6: didn't expect 'office'"
+  expect parse("# a comment\roffice tokyo").roster.offices.is_empty()
+}
+
 test "damaged text is read or refused, and never panics" (position: u16, new_byte: u8?) {
   var input = copy (preamble + "network delay 1m-2m loss 5%\nday 2\n10:00 slow lisbon by 1h").bytes
   at = Int(position) % input.size

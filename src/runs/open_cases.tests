@@ -71,3 +71,84 @@ test "an open case gives a reason for each shift, in the order declared" {
 
     """
 }
+
+test "a shift around the clock isn't too short for a check of over a day" {
+  scenario = """
+    office lisbon
+      reviewer ana speaks en knows privacy
+      reviewer rui speaks en knows privacy works 09:00-17:00
+    app maps
+      check policy language en specialty privacy covers sdk takes 30h
+    app chess
+      check policy language en specialty privacy covers sdk takes 30h
+    day 1
+      09:00 submit maps to lisbon
+      09:00 submit chess to lisbon
+    day 3
+      09:00 leave ana
+    """
+
+  expect Run(scenario).printout() == """
+    maps
+      day 1 09:00  build 1 is submitted to lisbon
+      day 1 09:01  ana (lisbon) starts policy on build 1
+      day 2 15:01  ana (lisbon) passes policy
+      day 2 15:02  build 1 is APPROVED, closed by lisbon after 30h02m
+                     policy: pass by ana (lisbon) on build 1, day 2 15:01
+
+    chess
+      day 1 09:00  build 1 is submitted to lisbon
+      day 2 15:01  ana (lisbon) starts policy on build 1
+      day 3 09:00  ana (lisbon) stops policy: has left
+      still OPEN at lisbon
+        policy needs 1 opinion: ana (lisbon) has left; rui (lisbon) has too short a shift
+
+    app    status    build  decided
+    maps   approved  1      day 2 15:02
+    chess  open      1      -
+
+    """
+}
+
+test "an office that goes silent leaves one case finished, and one with its opinion stuck" {
+  scenario = """
+    office lisbon
+      reviewer ana speaks en knows privacy
+    app maps
+      check policy language en specialty privacy covers sdk takes 1h
+    app chess
+      check policy language en specialty privacy covers sdk takes 2h
+    day 1
+      09:00 submit maps to lisbon
+      09:00 submit chess to lisbon
+      10:01 build maps changes nothing
+      10:02 silence lisbon
+    """
+
+  expect Run(scenario).printout_with_totals() == """
+    maps
+      day 1 09:00  build 1 is submitted to lisbon
+      day 1 09:01  ana (lisbon) starts policy on build 1
+      day 1 10:01  build 2 changes nothing
+      day 1 10:01  ana (lisbon) passes policy
+      day 1 10:02  late: lisbon asks for a decision, but the store has build 2
+      still OPEN at lisbon
+        every check is finished, but lisbon is silent
+
+    chess
+      day 1 09:00  build 1 is submitted to lisbon
+      day 1 10:01  ana (lisbon) starts policy on build 1
+      day 1 12:01  ana (lisbon) passes policy
+      still OPEN at lisbon
+        policy needs 1 opinion: ana (lisbon) gave one that hasn't reached the store
+
+    app    status  build  decided
+    maps   open    2      -
+    chess  open    1      -
+
+    office  opinions  transfers
+    lisbon  2         0
+    first decisions: 0
+
+    """
+}
