@@ -204,29 +204,35 @@ fn audit(scenario: Scenario) {
   }
 }
 
-test "every rule holds, whatever happens" (seed: Int) {
-  set_time_limit(120s)
-  audit(random_scenario(seed))
+fn sharing(take scenario: Scenario) -> Scenario { Scenario { ..scenario, is_sharing: true } }
+
+// Half of the seeds share work.
+fn visiting(take scenario: Scenario) -> Scenario {
+  is_sharing = scenario.network.seed % 2 == 0
+  Scenario { ..with_visitors(scenario), is_sharing }
 }
 
-test "every rule holds when the offices have a backlog" (seed: Int) {
+// Each kind gets as many seeds as a test of its own would.
+test "every rule holds in each kind of random scenario" (seed: Int) {
   set_time_limit(120s)
-  audit(crowded_scenario(seed))
-}
-
-test "every rule holds when a backlog's cases are alike" (seed: Int) {
-  set_time_limit(120s)
-  audit(uniform_scenario(seed))
-}
-
-test "every rule holds on a very poor network" (seed: Int) {
-  set_time_limit(120s)
-  audit(stormy_scenario(seed))
-}
-
-test "every rule holds on a nearly dead network" (seed: Int) {
-  set_time_limit(120s)
-  audit(nearly_dead_scenario(seed))
+  audit(
+    each(
+      random_scenario(seed),
+      crowded_scenario(seed),
+      uniform_scenario(seed),
+      stormy_scenario(seed),
+      nearly_dead_scenario(seed),
+      sharing(random_scenario(seed)),
+      sharing(crowded_scenario(seed)),
+      sharing(stormy_scenario(seed)),
+      sharing(nearly_dead_scenario(seed)),
+      visiting(random_scenario(seed)),
+      visiting(crowded_scenario(seed)),
+      visiting(stormy_scenario(seed)),
+      visiting(nearly_dead_scenario(seed)),
+      Scenario { ..forgetful_scenario(seed), is_sharing: seed % 2 == 0 },
+    )
+  )
 }
 
 // This asks nothing of any one transfer. If the case stayed put, it would be done on the second
@@ -241,59 +247,6 @@ test "younger cases that keep coming don't hold up an old one, if heartbeats are
   }) else panic("the old case is decided")
 
   expect decision.at < 2 * minutes_per_day
-}
-
-fn sharing(take scenario: Scenario) -> Scenario { Scenario { ..scenario, is_sharing: true } }
-
-test "every rule holds when work is shared" (seed: Int) {
-  set_time_limit(120s)
-  audit(sharing(random_scenario(seed)))
-}
-
-test "every rule holds when a backlog is shared" (seed: Int) {
-  set_time_limit(120s)
-  audit(sharing(crowded_scenario(seed)))
-}
-
-test "every rule holds when work is shared on a very poor network" (seed: Int) {
-  set_time_limit(120s)
-  audit(sharing(stormy_scenario(seed)))
-}
-
-test "every rule holds when work is shared on a nearly dead network" (seed: Int) {
-  set_time_limit(120s)
-  audit(sharing(nearly_dead_scenario(seed)))
-}
-
-// Half of the seeds share work.
-fn visiting(take scenario: Scenario) -> Scenario {
-  is_sharing = scenario.network.seed % 2 == 0
-  Scenario { ..with_visitors(scenario), is_sharing }
-}
-
-test "every rule holds with visitors" (seed: Int) {
-  set_time_limit(120s)
-  audit(visiting(random_scenario(seed)))
-}
-
-test "every rule holds with visitors and a backlog" (seed: Int) {
-  set_time_limit(120s)
-  audit(visiting(crowded_scenario(seed)))
-}
-
-test "every rule holds with visitors on a very poor network" (seed: Int) {
-  set_time_limit(120s)
-  audit(visiting(stormy_scenario(seed)))
-}
-
-test "every rule holds with visitors on a nearly dead network" (seed: Int) {
-  set_time_limit(120s)
-  audit(visiting(nearly_dead_scenario(seed)))
-}
-
-test "every rule holds when visitors' opinions are held up in silent offices" (seed: Int) {
-  set_time_limit(120s)
-  audit(Scenario { ..forgetful_scenario(seed), is_sharing: seed % 2 == 0 })
 }
 
 test "scenarios in which a decision lists one person's opinions from two offices" {
