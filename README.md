@@ -269,8 +269,8 @@ nodes' rules:
 |-|-|
 | audit.tests | Each decision against the work that was really done, people's hours, and that no case is stranded |
 | office_audit.tests | Each office's choices in each minute, by the messages that had reached it |
-| handover_audit.tests | Without `--share`, that each minute's transfers are just those of a plain model |
-| sharing_audit.tests | With `--share`, that each minute's transfers are just those of a plain model |
+| transfer_model.tests | Without `--share`, that each minute's transfers are just those of a plain model |
+| sharing_model.tests | With `--share`, that each minute's transfers are just those of a plain model |
 | store_audit.tests | All that the store does, against a plain model |
 | trace_audit.tests | Each printed line, including waiting times, grounds and the summary |
 

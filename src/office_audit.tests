@@ -3,11 +3,12 @@ import ./case_file { AppId, CaseFile, Custody }
 import ./clock { Minute, minutes_per_day }
 import ./docket { CheckId, Opinion }
 import ./events { Event, Happening, Interruption, Setback }
-import ./handover_audit { handovers }
+import ./knowledge { Heard, Knowledge }
 import ./messages { Envelope, Node, Status }
 import ./scenario { Scenario }
-import ./sharing_audit { Heard, Model }
+import ./sharing_model
 import ./staff { OfficeId, PostId, ReviewerId }
+import ./transfer_model
 import ./views { View, cues_at }
 
 data Job { app: AppId, check: CheckId }
@@ -70,8 +71,8 @@ pub fn OfficeAuditor.observe(edit self, now: Minute, arrived: [Envelope], events
 
   @audit_takeovers(now, events)
   @audit_assignments(now, events)
+  @note_own_status(now)
   @audit_transfers(now, events)
-  @audit_handovers(now, events)
 }
 
 fn OfficeAuditor.reviewer_at(self, post: PostId) -> ReviewerId {
@@ -180,27 +181,6 @@ fn OfficeAuditor.audit_takeovers(edit self, now: Minute, events: [Event]) {
   }
 }
 
-// A case is sent only where there's someone for an unfinished check, and not from under a reviewer.
-fn OfficeAuditor.audit_handovers(edit self, now: Minute, events: [Event]) {
-  roster = @scenario.roster
-  for event in events {
-    :transferred(from, to, check, start) = event.what else continue
-    if from != @id { continue }
-    expect @holds(event.app) and @work.all((_, work) => work.job.app != event.app)
-    expect now - @heard_at(:office(to)) < 30 and start > now
-
-    view = @views[Int(event.app)]
-    expect view.missing(check) > 0
-    expect roster.post_ids().any(id => {
-      roster.posts[id].office == to
-        and view.may_begin(@reviewer_at(id), check)
-        and view.checks[Int(check)].minutes <= @minutes_left(id, start)
-    })
-
-    @views[Int(event.app)].move(to, now)
-  }
-}
-
 fn OfficeAuditor.note_heartbeat(edit self, envelope: Envelope, now: Minute) {
   (:office(from), :heartbeat(status)) = (envelope.from, envelope.message) else return
   sent_at = envelope.sent_at
@@ -212,8 +192,8 @@ fn OfficeAuditor.note_heartbeat(edit self, envelope: Envelope, now: Minute) {
   }
 }
 
-// The office has no choice in its transfers, so they have to be just the model's.
-fn OfficeAuditor.audit_transfers(edit self, now: Minute, events: [Event]) {
+// Works out what a heartbeat would say if the office sent one now.
+fn OfficeAuditor.note_own_status(edit self, now: Minute) {
   status = Status {
     away: @staff.filter(id => @away.has(@reviewer_at(id))),
     work: @work.map((post, work) => messages.Work {
@@ -226,20 +206,52 @@ fn OfficeAuditor.audit_transfers(edit self, now: Minute, events: [Event]) {
 
   if now % 5 == 0 { @statuses[now] = status }
   @heartbeats[Int(@id)] = Heard { status }
+}
 
-  roster = @scenario.roster
-  silent = roster.office_ids().filter(id => id != @id and now - @heard_at(:office(id)) >= 30)
-  model = Model { roster, home: @id, now, heard: @heartbeats, silent, views: @views }
+// The office has no choice in its transfers, so they have to be just the model's.
+fn OfficeAuditor.audit_transfers(edit self, now: Minute, events: [Event]) {
   made = events.filter(event => event.what is :transferred(from, _, _, _) and from == @id)
-  due: List<(AppId, Happening)> = if not @heard_of.any(app => @holds(app)) {
-    []
-  } else if @scenario.is_sharing {
-    model.transfers(@heard_of.keys())
-  } else {
-    handovers(model, @heard_of.keys())
+  expect made.map(event => (event.app, event.what)) == @transfers_due(now)
+
+  for event in made {
+    :transferred(_, to, check, start) = event.what else panic("these are all transfers")
+
+    // Whatever a model says, a case isn't sent from under a reviewer, or to a silent office, or
+    // where there's nobody for an unfinished check.
+    expect @holds(event.app) and @work.all((_, work) => work.job.app != event.app)
+    expect now - @heard_at(:office(to)) < 30 and start > now
+
+    roster = @scenario.roster
+    view = @views[Int(event.app)]
+    expect view.missing(check) > 0
+    expect roster.post_ids().any(id => {
+      roster.posts[id].office == to
+        and view.may_begin(@reviewer_at(id), check)
+        and view.checks[Int(check)].minutes <= @minutes_left(id, start)
+    })
+
+    @views[Int(event.app)].move(to, now)
+  }
+}
+
+fn OfficeAuditor.transfers_due(self, now: Minute) -> List<(AppId, Happening)> {
+  if not @heard_of.any(app => @holds(app)) { return [] }
+  roster = @scenario.roster
+  known = Knowledge {
+    roster,
+    home: @id,
+    now,
+    heard: @heartbeats,
+    silent: roster.office_ids().filter(id => id != @id and now - @heard_at(:office(id)) >= 30),
+    apps: @heard_of.keys(),
+    views: @views,
   }
 
-  expect made.map(event => (event.app, event.what)) == due
+  if @scenario.is_sharing {
+    sharing_model.transfers(known)
+  } else {
+    transfer_model.transfers(known)
+  }
 }
 
 fn OfficeAuditor.holds(self, app: AppId) -> Bool {

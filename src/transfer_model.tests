@@ -1,57 +1,58 @@
 // A slow, plain model of the rule for transfers without --share, written from README.md's words. It
-// knows only what one office's auditor does, and calls none of the nodes' rules.
+// calls none of the nodes' rules.
 import ./case_file { AppId }
 import ./clock { Minute, minutes_per_day }
 import ./docket { CheckId }
 import ./events { Happening }
-import ./sharing_audit { Model }
+import ./knowledge { Knowledge }
 import ./staff { OfficeId, PostId }
 
 data Offer { office: OfficeId, check: CheckId, start: Minute }
 
-// Returns the transfers that the office has to make in this minute, given the apps that it knows.
-pub fn handovers(model: Model, known: [AppId]) -> List<(AppId, Happening)> {
-  home = model.home
-  unattended = known.filter(app => {
-    view = model.views[Int(app)]
+// Returns the transfers that the office has to make in this minute.
+pub fn transfers(known: Knowledge) -> List<(AppId, Happening)> {
+  home = known.home
+  unattended = known.apps.filter(app => {
+    view = known.views[Int(app)]
     view.custody.holder == home
       and view.is_open()
-      and model.heard[Int(home)].status.work.all(work => work.app != app)
+      and known.heard[Int(home)].status.work.all(work => work.app != app)
   })
 
-  var transfers = List<(AppId, Happening)>()
-  for app in unattended.sorted_by(app => rank(model, app)) {
-    all_offers = offers(model, app, known)
+  var due = List<(AppId, Happening)>()
+  for app in unattended.sorted_by(app => rank(known, app)) {
+    all_offers = offers(known, app)
     best = all_offers.min_by(offer => offer.start) else continue
     if all_offers.all(offer => offer.office != home or offer.start > best.start) {
-      transfers.push((app, :transferred(home, best.office, best.check, best.start)))
+      due.push((app, :transferred(home, best.office, best.check, best.start)))
     }
   }
 
-  transfers
+  due
 }
 
-fn rank(model: Model, app: AppId) -> (Minute, Int) {
-  (model.views[Int(app)].submitted_at, Int(app))
+fn rank(known: Knowledge, app: AppId) -> (Minute, Int) {
+  (known.views[Int(app)].submitted_at, Int(app))
 }
 
 // Returns when each person could start each unfinished check, in the order that they were declared.
-fn offers(model: Model, app: AppId, known: [AppId]) -> List<Offer> {
-  view = model.views[Int(app)]
+fn offers(known: Knowledge, app: AppId) -> List<Offer> {
+  view = known.views[Int(app)]
   var found = List<Offer>()
   for check in view.check_ids() {
     if view.missing(check) == 0 { continue }
-    for id: PostId, post in model.roster.posts {
-      status = model.heard[Int(post.office)].status
-      if model.silent.has(post.office) or status.away.has(id) { continue }
+    for id: PostId, post in known.roster.posts {
+      status = known.heard[Int(post.office)].status
+      if known.silent.has(post.office) or status.away.has(id) { continue }
       if not view.may_begin(post.reviewer, check) { continue }
 
       younger = status.work.first_where(work => {
-        work.post == id and (not known.has(work.app) or rank(model, work.app) > rank(model, app))
+        work.post == id
+          and (not known.apps.has(work.app) or rank(known, work.app) > rank(known, app))
       })
 
       start =
-        first_start(model, id, view.checks[Int(check)].minutes, younger?.ends_at) else continue
+        first_start(known, id, view.checks[Int(check)].minutes, younger?.ends_at) else continue
       found.push(Offer { office: post.office, check, start })
     }
   }
@@ -60,10 +61,10 @@ fn offers(model: Model, app: AppId, known: [AppId]) -> List<Offer> {
 }
 
 // Tries three shifts in turn, beginning with the last to begin by the time that the case is there.
-fn first_start(model: Model, id: PostId, minutes: Int, younger_ends_at: Minute?) -> Minute? {
-  post = model.roster.posts[id]
-  arrival = model.now
-    + if post.office == model.home { 0 } else { model.heard[Int(post.office)].took }
+fn first_start(known: Knowledge, id: PostId, minutes: Int, younger_ends_at: Minute?) -> Minute? {
+  post = known.roster.posts[id]
+  arrival = known.now
+    + if post.office == known.home { 0 } else { known.heard[Int(post.office)].took }
   if post.shift.length == minutes_per_day { return arrival }
 
   for day in 0..3 {
