@@ -19,15 +19,15 @@ import ./store_audit { StoreAuditor }
 import ./trace_audit { audit_report }
 import ./views { View, ends_silent, is_away }
 
-data Work { post: Post, check: CheckId, build: Int, began: Minute }
+data Start { at: Minute, post: Post, check: CheckId, build: Int }
 data Appeal { at: Minute, build: Int, rejection: Decision }
 
 type Auditor {
   scenario: read Scenario,
   app: read App,
   changes: List<List<Text>> = [],  // What builds 2, 3 and so on changed.
-  begun: List<Work> = [],
-  finished: List<(Work, Opinion)> = [],
+  begun: List<Start> = [],
+  finished: List<(Start, Opinion)> = [],
   appeals: List<Appeal> = [],
   standing: Decision? = none,
 }
@@ -63,13 +63,13 @@ fn Auditor.observe(edit self, event: Event) {
     }
     :appeal_refused => expect @standing?.is_approved != false
     :started(id, check, build) =>
-      @begun.push(Work { post: @scenario.roster.posts[id], check, build, began: event.at })
+      @begun.push(Start { at: event.at, post: @scenario.roster.posts[id], check, build })
     :finished(opinion) => {
-      work = @begun.last_where(
-        work => (work.post.reviewer, work.post.office) == (opinion.reviewer, opinion.office)
+      start = @begun.last_where(
+        start => (start.post.reviewer, start.post.office) == (opinion.reviewer, opinion.office)
       ) else panic("never begun")
-      expect work.check == opinion.check and event.at == work.began + @check(work.check).minutes
-      @finished.push((work, opinion))
+      expect start.check == opinion.check and event.at == start.at + @check(start.check).minutes
+      @finished.push((start, opinion))
     }
     :decided(_, build, decision) => {
       expect @standing is none and build == @changes.size + 1
@@ -82,13 +82,13 @@ fn Auditor.observe(edit self, event: Event) {
 
 fn Auditor.audit_decision(self, decision: Decision) {
   for opinion in decision.opinions {
-    (work, _) = @finished.first_where(((_, given)) => given == opinion) else panic("never given")
-    expect opinion.verdict == @app.verdict(work.check, work.post.reviewer, work.build)
-    expect can_do(@scenario.roster.reviewers[work.post.reviewer], @check(work.check))
-    expect @is_unchanged_since(work.build, work.check)
-    for appeal in @appeals_of(work.check) {
-      expect work.began > appeal.at
-      expect appeal.rejection.opinions.all(given => given.reviewer != work.post.reviewer)
+    (start, _) = @finished.first_where(((_, given)) => given == opinion) else panic("never given")
+    expect opinion.verdict == @app.verdict(start.check, start.post.reviewer, start.build)
+    expect can_do(@scenario.roster.reviewers[start.post.reviewer], @check(start.check))
+    expect @is_unchanged_since(start.build, start.check)
+    for appeal in @appeals_of(start.check) {
+      expect start.at > appeal.at
+      expect appeal.rejection.opinions.all(given => given.reviewer != start.post.reviewer)
     }
   }
 
@@ -116,7 +116,7 @@ fn Auditor.has_enough_staff(self) -> Bool {
         and not is_away(@scenario, post.reviewer, Int.max_value())
         and post.shift.length >= check.minutes
         and (@appeals_of(CheckId(at)).is_empty()
-          or @finished.all(((work, _)) => work.post.reviewer != post.reviewer))
+          or @finished.all(((start, _)) => start.post.reviewer != post.reviewer))
     })
 
     Set.of(able.map(post => post.reviewer)).size >= opinions_needed(check)

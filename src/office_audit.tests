@@ -4,15 +4,15 @@ import ./clock { Minute, minutes_per_day }
 import ./docket { CheckId, Opinion }
 import ./events { Event, Happening, Interruption, Setback }
 import ./knowledge { Heard, Knowledge }
-import ./messages { Envelope, Node, Status }
+import ./messages { Envelope, Node, Status, Work }
 import ./scenario { Scenario }
 import ./sharing_model
 import ./staff { OfficeId, PostId, ReviewerId }
 import ./transfer_model
 import ./views { View, cues_at }
 
-data Job { app: AppId, check: CheckId }
-data Work { job: Job, version: Size, build: Int, ends_at: Minute }
+// Work that's in hand, with the version and the build of its case when it began.
+data Job { work: Work, version: Size, build: Int }
 
 pub type OfficeAuditor {
   scenario: read Scenario,
@@ -22,7 +22,7 @@ pub type OfficeAuditor {
   heard_of: Set<AppId> = Set(),
   moves_here: Set<(AppId, Custody)> = Set(),
   away: Set<ReviewerId> = Set(),
-  work: Map<PostId, Work> = Map(),
+  jobs: Map<PostId, Job> = Map(),
   last_heard: Map<Node, Minute> = Map(),
   heartbeats: List<Heard>,                // The latest from each office.
   statuses: Map<Minute, Status> = Map(),  // What each of its own has to say, by when it's sent.
@@ -47,7 +47,7 @@ pub fn OfficeAuditor.observe(edit self, now: Minute, arrived: [Envelope], events
     if cue.action is :leave(reviewer) {
       @away.add(reviewer)
       roster = @scenario.roster
-      @stop(:left, (post, _) => roster.posts[post].reviewer == reviewer)
+      @stop(:left, job => roster.posts[job.work.post].reviewer == reviewer)
     }
 
     if cue.action is :come_back(reviewer) { @away.swap_remove(reviewer) }
@@ -91,35 +91,28 @@ fn OfficeAuditor.is_foreseen(self, what: Happening) -> Bool {
 }
 
 fn OfficeAuditor.finish_work(edit self, now: Minute) {
-  for post, work in @work {
-    if work.ends_at != now { continue }
-    Job { app, check } = work.job
+  for post, job in @jobs {
+    Work { app, check, ends_at, .. } = job.work
+    if ends_at != now { continue }
     reviewer = @reviewer_at(post)
-    verdict = @scenario.app(app).verdict(check, reviewer, work.build)
-    opinion = Opinion {
-      check,
-      reviewer,
-      office: @id,
-      verdict,
-      version: work.version,
-      given_at: now,
-    }
+    verdict = @scenario.app(app).verdict(check, reviewer, job.build)
+    opinion = Opinion { check, reviewer, office: @id, verdict, version: job.version, given_at: now }
 
     @views[Int(app)].add(opinion, now)
     @expected.push((app, :finished(opinion)))
   }
 
-  @work.retain((_, work) => work.ends_at != now)
+  @jobs.retain((_, job) => job.work.ends_at != now)
 }
 
-fn OfficeAuditor.stop(edit self, reason: Interruption, is_chosen: fn(PostId, Work) -> Bool) {
-  for post, work in @work {
-    if is_chosen(post, work) {
-      @expected.push((work.job.app, :stopped(post, work.job.check, reason)))
+fn OfficeAuditor.stop(edit self, reason: Interruption, is_chosen: fn(Job) -> Bool) {
+  for post, job in @jobs {
+    if is_chosen(job) {
+      @expected.push((job.work.app, :stopped(post, job.work.check, reason)))
     }
   }
 
-  @work.retain((post, work) => not is_chosen(post, work))
+  @jobs.retain((_, job) => not is_chosen(job))
 }
 
 fn OfficeAuditor.receive(edit self, file: CaseFile, now: Minute) {
@@ -149,18 +142,13 @@ fn OfficeAuditor.receive(edit self, file: CaseFile, now: Minute) {
 
   // Work goes on unless the case is decided, a build or an appeal cancels that very check, or
   // the reviewer turns out to have done it before.
-  @stop(:decided, (_, work) => work.job.app == app and not view.is_open())
-  @stop(
-    :canceled,
-    (_, work) => work.job.app == app and not view.is_wanted(work.job.check, work.version),
-  )
+  @stop(:decided, job => job.work.app == app and not view.is_open())
+  @stop(:canceled, job => job.work.app == app and not view.is_wanted(job.work.check, job.version))
 
   posts = @scenario.roster.posts
-  @stop(
-    :already_given,
-    (post, work) => work.job.app == app
-      and view.has_given(posts[Int(post)].reviewer, work.job.check),
-  )
+  @stop(:already_given, job => {
+    job.work.app == app and view.has_given(posts[Int(job.work.post)].reviewer, job.work.check)
+  })
 }
 
 fn OfficeAuditor.heard_at(self, node: Node) -> Minute { @last_heard.get(node) else 0 }
@@ -196,12 +184,7 @@ fn OfficeAuditor.note_heartbeat(edit self, envelope: Envelope, now: Minute) {
 fn OfficeAuditor.note_own_status(edit self, now: Minute) {
   status = Status {
     away: @staff.filter(id => @away.has(@reviewer_at(id))),
-    work: @work.map((post, work) => messages.Work {
-      post,
-      app: work.job.app,
-      check: work.job.check,
-      ends_at: work.ends_at,
-    }),
+    work: @jobs.map((_, job) => job.work),
   }
 
   if now % 5 == 0 { @statuses[now] = status }
@@ -218,7 +201,7 @@ fn OfficeAuditor.audit_transfers(edit self, now: Minute, events: [Event]) {
 
     // Whatever a model says, a case isn't sent from under a reviewer, or to a silent office, or
     // where there's nobody for an unfinished check.
-    expect @holds(event.app) and @work.all((_, work) => work.job.app != event.app)
+    expect @holds(event.app) and @jobs.all((_, job) => job.work.app != event.app)
     expect now - @heard_at(:office(to)) < 30 and start > now
 
     roster = @scenario.roster
@@ -266,19 +249,19 @@ fn OfficeAuditor.audit_assignments(edit self, now: Minute, events: [Event]) {
     if not @staff.has(post) { continue }
 
     // Nobody begins a check that the office knows to be finished, or that others have in hand.
-    job = Job { app: event.app, check }
-    expect @is_free(post) and @holds(job.app) and @could_take(post, job, now)
-    view = @views[Int(job.app)]
+    app = event.app
+    expect @is_free(post) and @holds(app) and @could_take(post, app, check, now)
+    view = @views[Int(app)]
     expect build == view.build()
-    ends_at = now + view.checks[Int(check)].minutes
-    @work[post] = Work { job, version: view.history.size, build, ends_at }
-    begun.push((post, job.app))
+    work = Work { post, app, check, ends_at: now + view.checks[Int(check)].minutes }
+    @jobs[post] = Job { work, version: view.history.size, build }
+    begun.push((post, app))
   }
 
   // Whatever the office has heard since, everyone who's at work could still be given that check.
   // So each of them will add an opinion, and none stands in for someone that the check lacks.
-  for post, work in @work {
-    expect @views[Int(work.job.app)].may_begin(@reviewer_at(post), work.job.check)
+  for post, job in @jobs {
+    expect @views[Int(job.work.app)].may_begin(@reviewer_at(post), job.work.check)
   }
 
   // Nobody is given a case while one that has waited longer could have had them.
@@ -297,7 +280,7 @@ fn OfficeAuditor.rank(self, app: AppId) -> (Minute, Int) {
 }
 
 fn OfficeAuditor.is_free(self, post: PostId) -> Bool {
-  not @away.has(@reviewer_at(post)) and not @work.has(post)
+  not @away.has(@reviewer_at(post)) and not @jobs.has(post)
 }
 
 fn OfficeAuditor.minutes_left(self, post: PostId, now: Minute) -> Int {
@@ -306,18 +289,18 @@ fn OfficeAuditor.minutes_left(self, post: PostId, now: Minute) -> Int {
   shift.length - (now - shift.start).floor_mod(minutes_per_day)
 }
 
-fn OfficeAuditor.could_take(self, post: PostId, job: Job, now: Minute) -> Bool {
-  view = @views[Int(job.app)]
-  view.checks[Int(job.check)].minutes <= @minutes_left(post, now)
-    and view.may_begin(@reviewer_at(post), job.check)
-    and @work.count((_, work) => work.job == job) < view.missing(job.check)
+fn OfficeAuditor.could_take(self, post: PostId, app: AppId, check: CheckId, now: Minute) -> Bool {
+  view = @views[Int(app)]
+  view.checks[Int(check)].minutes <= @minutes_left(post, now)
+    and view.may_begin(@reviewer_at(post), check)
+    and @jobs.count((_, job) => job.work.app == app and job.work.check == check)
+      < view.missing(check)
 }
 
 // Returns the office's cases that have a check which this reviewer could begin.
 fn OfficeAuditor.cases_for(self, post: PostId, now: Minute) -> List<AppId> {
   if @minutes_left(post, now) <= 0 { return [] }
   @heard_of.keys().filter(app => {
-    @holds(app)
-      and @views[Int(app)].check_ids().any(check => @could_take(post, Job { app, check }, now))
+    @holds(app) and @views[Int(app)].check_ids().any(check => @could_take(post, app, check, now))
   })
 }
