@@ -7,9 +7,10 @@ import ./docket { CheckId, Decision, Opinion }
 import ./events { Event }
 import ./network { Conditions }
 import ./office_audit { OfficeAuditor }
+import ./parse { parse }
 import ./random_scenarios {
-  crowded_scenario, forgetful_scenario, nearly_dead_scenario, random_scenario, relay_scenario,
-  stormy_scenario, uniform_scenario, with_visitors,
+  crowded_scenario, forgetful_scenario, marathon_scenario, nearly_dead_scenario, random_scenario,
+  relay_scenario, stormy_scenario, uniform_scenario, with_visitors,
 }
 import ./report { report }
 import ./scenario { App, Cue, Scenario }
@@ -17,7 +18,7 @@ import ./simulation
 import ./staff { Check, Post, Reviewer, ReviewerId }
 import ./store_audit { StoreAuditor }
 import ./trace_audit { audit_report }
-import ./views { View, ends_silent, is_away }
+import ./views { View, ends_silent, is_away, is_long_enough }
 
 data Start { at: Minute, post: Post, check: CheckId, build: Int }
 data Appeal { at: Minute, build: Int, rejection: Decision }
@@ -114,7 +115,7 @@ fn Auditor.has_enough_staff(self) -> Bool {
       can_do(roster.reviewers[post.reviewer], check)
         and not ends_silent(@scenario, post.office)
         and not is_away(@scenario, post.reviewer, Int.max_value())
-        and post.shift.length >= check.minutes
+        and is_long_enough(post.shift, check.minutes)
         and (@appeals_of(CheckId(at)).is_empty()
           or @finished.all(((start, _)) => start.post.reviewer != post.reviewer))
     })
@@ -180,7 +181,7 @@ fn audit_open_case(scenario: Scenario, view: View) {
     if is_away(scenario, post.reviewer, Int.max_value()) { continue }
     for check in unfinished {
       expect not view.may_begin(post.reviewer, check)
-        or post.shift.length < view.checks[Int(check)].minutes
+        or not is_long_enough(post.shift, view.checks[Int(check)].minutes)
     }
   }
 }
@@ -222,10 +223,12 @@ test "every rule holds in each kind of random scenario" (seed: Int) {
       uniform_scenario(seed),
       stormy_scenario(seed),
       nearly_dead_scenario(seed),
+      marathon_scenario(seed),
       sharing(random_scenario(seed)),
       sharing(crowded_scenario(seed)),
       sharing(stormy_scenario(seed)),
       sharing(nearly_dead_scenario(seed)),
+      sharing(marathon_scenario(seed)),
       visiting(random_scenario(seed)),
       visiting(crowded_scenario(seed)),
       visiting(stormy_scenario(seed)),
@@ -261,6 +264,23 @@ test "scenarios in which a decision lists one person's opinions from two offices
 
 test "a scenario in which a visitor's stuck opinion repeats one that the store has" {
   audit(visiting(crowded_scenario(7)))
+}
+
+test "a scenario in which the only one with time for a 30-hour check leaves" {
+  audit(parse("""
+    office lisbon
+      reviewer ana speaks en knows privacy
+      reviewer rui speaks en knows privacy works 09:00-17:00
+    app maps
+      check policy language en specialty privacy covers sdk takes 30h
+    app chess
+      check policy language en specialty privacy covers sdk takes 30h
+    day 1
+      09:00 submit maps to lisbon
+      09:00 submit chess to lisbon
+    day 3
+      09:00 leave ana
+    """))
 }
 
 // An office then seldom hears the store for long enough to take a case over, as with seed -461.

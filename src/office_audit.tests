@@ -1,6 +1,6 @@
 // Watches one office through a run, and judges what it does by what it has been told.
 import ./case_file { AppId, CaseFile, Custody }
-import ./clock { Minute, minutes_per_day }
+import ./clock { Minute }
 import ./docket { CheckId, Opinion }
 import ./events { Event, Happening, Interruption, Setback }
 import ./knowledge { Heard, Knowledge }
@@ -9,7 +9,7 @@ import ./scenario { Scenario }
 import ./sharing_model
 import ./staff { OfficeId, PostId, ReviewerId }
 import ./transfer_model
-import ./views { View, cues_at }
+import ./views { View, cues_at, ends_in_shift }
 
 // Work that's in hand, with the version and the build of its case when it began.
 data Job { work: Work, version: Size, build: Int }
@@ -210,7 +210,7 @@ fn OfficeAuditor.audit_transfers(edit self, now: Minute, events: [Event]) {
     expect roster.post_ids().any(id => {
       roster.posts[id].office == to
         and view.may_begin(@reviewer_at(id), check)
-        and view.checks[Int(check)].minutes <= @minutes_left(id, start)
+        and @has_room(id, start, view.checks[Int(check)].minutes)
     })
 
     @views[Int(event.app)].move(to, now)
@@ -283,15 +283,13 @@ fn OfficeAuditor.is_free(self, post: PostId) -> Bool {
   not @away.has(@reviewer_at(post)) and not @jobs.has(post)
 }
 
-fn OfficeAuditor.minutes_left(self, post: PostId, now: Minute) -> Int {
-  shift = @scenario.roster.posts[post].shift
-  if shift.length == minutes_per_day { return Int.max_value() }
-  shift.length - (now - shift.start).floor_mod(minutes_per_day)
+fn OfficeAuditor.has_room(self, post: PostId, begins: Minute, minutes: Int) -> Bool {
+  ends_in_shift(@scenario.roster.posts[post].shift, begins, minutes)
 }
 
 fn OfficeAuditor.could_take(self, post: PostId, app: AppId, check: CheckId, now: Minute) -> Bool {
   view = @views[Int(app)]
-  view.checks[Int(check)].minutes <= @minutes_left(post, now)
+  @has_room(post, now, view.checks[Int(check)].minutes)
     and view.may_begin(@reviewer_at(post), check)
     and @jobs.count((_, job) => job.work.app == app and job.work.check == check)
       < view.missing(check)
@@ -299,7 +297,7 @@ fn OfficeAuditor.could_take(self, post: PostId, app: AppId, check: CheckId, now:
 
 // Returns the office's cases that have a check which this reviewer could begin.
 fn OfficeAuditor.cases_for(self, post: PostId, now: Minute) -> List<AppId> {
-  if @minutes_left(post, now) <= 0 { return [] }
+  if not @has_room(post, now, 1) { return [] }
   @heard_of.keys().filter(app => {
     @holds(app) and @views[Int(app)].check_ids().any(check => @could_take(post, app, check, now))
   })

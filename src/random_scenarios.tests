@@ -26,6 +26,16 @@ pub fn uniform_scenario(seed: Int) -> Scenario {
   scenario
 }
 
+// Has checks that take a day or more, which only a shift around the clock has room for.
+pub fn marathon_scenario(seed: Int) -> Scenario {
+  var rng = random.new(seed), scenario = scenario_with(1, 2, seed)
+  for edit app in scenario.apps {
+    app.checks[0].minutes = minutes_per_day + one_of(edit rng, [0, 1, 6 * 60])
+  }
+
+  scenario
+}
+
 // Has a network that loses most messages, or that takes longer than a shift to deliver them.
 pub fn stormy_scenario(seed: Int) -> Scenario {
   var rng = random.new(seed)

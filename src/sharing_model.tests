@@ -1,13 +1,13 @@
 // A slow, plain model of the rules for transfers with --share, written from README.md's words. It
 // calls none of the nodes' rules.
 import ./case_file { AppId }
-import ./clock { Minute, minutes_per_day }
+import ./clock { Minute }
 import ./docket { CheckId }
 import ./events { Happening }
 import ./knowledge { Knowledge }
 import ./messages { Work }
 import ./staff { OfficeId, PostId }
-import ./views { View }
+import ./views { View, ends_in_shift }
 
 data Pick { post: PostId, check: CheckId }
 
@@ -58,8 +58,7 @@ fn under_way(known: Knowledge, app: AppId) -> List<Work> {
 
 fn could_begin(known: Knowledge, id: PostId, view: View, check: CheckId, time: Minute) -> Bool {
   post = known.roster.posts[id]
-  end = (time - post.shift.start).floor_mod(minutes_per_day) + view.checks[Int(check)].minutes
-  (post.shift.length == minutes_per_day or end <= post.shift.length)
+  ends_in_shift(post.shift, time, view.checks[Int(check)].minutes)
     and not known.heard[Int(post.office)].status.away.has(id)
     and view.may_begin(post.reviewer, check)
 }

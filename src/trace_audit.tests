@@ -6,7 +6,7 @@ import ./docket { CheckId, Opinion }
 import ./events { Event }
 import ./scenario { Scenario }
 import ./staff { OfficeId, Post, PostId, ReviewerId }
-import ./views { View, ends_silent, is_away, reviewer_ids }
+import ./views { View, ends_silent, is_away, is_long_enough, reviewer_ids }
 
 // `views` is what the store knows at the end.
 pub fn audit_report(text: Str, scenario: Scenario, events: [Event], views: [View]) {
@@ -278,7 +278,9 @@ fn Reader.read_unfinished_work(edit self) {
 }
 
 fn Reader.obstacle(self, post: Post, check: CheckId) -> Text {
-  if post.shift.length < @view.checks[Int(check)].minutes { return "has too short a shift" }
+  if not is_long_enough(post.shift, @view.checks[Int(check)].minutes) {
+    return "has too short a shift"
+  }
 
   if is_away(@scenario, post.reviewer, Int.max_value()) { return "has left" }
   expect ends_silent(@scenario, post.office)

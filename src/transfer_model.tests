@@ -6,6 +6,7 @@ import ./docket { CheckId }
 import ./events { Happening }
 import ./knowledge { Knowledge }
 import ./staff { OfficeId, PostId }
+import ./views { is_endless }
 
 data Offer { office: OfficeId, check: CheckId, start: Minute }
 
@@ -65,7 +66,7 @@ fn first_start(known: Knowledge, id: PostId, minutes: Int, younger_ends_at: Minu
   post = known.roster.posts[id]
   arrival = known.now
     + if post.office == known.home { 0 } else { known.heard[Int(post.office)].took }
-  if post.shift.length == minutes_per_day { return arrival }
+  if is_endless(post.shift) { return arrival }
 
   for day in 0..3 {
     opens =

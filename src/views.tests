@@ -1,7 +1,8 @@
 // A plain model of what one node knows of one case, for the auditors. It's built from the messages
-// that reached the node, and calls none of the nodes' rules.
+// that reached the node, and calls none of the nodes' rules. Nor do the helpers below it, which
+// tell all the auditors about shifts and the timeline.
 import ./case_file { CaseFile, Custody }
-import ./clock { Minute }
+import ./clock { Minute, Shift, minutes_per_day }
 import ./docket { CheckId, Entry, Opinion }
 import ./scenario { Cue, Scenario }
 import ./staff { Check, OfficeId, Reviewer, ReviewerId, Roster }
@@ -112,6 +113,18 @@ pub fn View.missing(self, id: CheckId) -> Int {
   given = @opinions.filter(opinion => opinion.check == id and @counts(opinion))
   needed = if @checks[Int(id)].needs_second_opinion { 2 } else { 1 }
   max(0, needed - Set.of(given.map(opinion => opinion.reviewer)).size)
+}
+
+// A shift around the clock has no end, so it has room for a check of any length at any time.
+pub fn is_endless(shift: Shift) -> Bool { shift.length == minutes_per_day }
+
+// Returns whether work that begins at this time would be over by the end of the shift.
+pub fn ends_in_shift(shift: Shift, begins: Minute, minutes: Int) -> Bool {
+  is_endless(shift) or (begins - shift.start).floor_mod(minutes_per_day) + minutes <= shift.length
+}
+
+pub fn is_long_enough(shift: Shift, minutes: Int) -> Bool {
+  is_endless(shift) or minutes <= shift.length
 }
 
 pub fn cues_at(scenario: Scenario, now: Minute) -> [Cue] {
