@@ -23,8 +23,12 @@ pub type Caseload {
   // only --share asks for them, so this stays empty unless `lists_all` is set.
   pub readonly lists_all: Bool,
   pub readonly all: Queue = Queue(),
-  pub readonly longest_check: Int = 0,          // No need of any of them takes more minutes.
-  pub readonly ever_needed: BitSet = BitSet(),  // No other post is a candidate for any of them.
+
+  // Bounds on `all`, for the shortcuts in `Survey.reserve`. They don't shrink when a case goes,
+  // since that would take a look at every other. That's safe because a shortcut only skips what's
+  // outside a bound, so a loose one skips less.
+  pub readonly longest_check: Int = 0,          // No need takes more minutes.
+  pub readonly ever_needed: BitSet = BitSet(),  // No other post is a candidate for any need.
 }
   // The list of needs is never out of date.
   claim every need: Need, app: AppId {
@@ -35,6 +39,9 @@ pub type Caseload {
 
   claim @lists_all or @all.cases.is_empty()
   claim every case in @all.cases { @ever_needed.has_all(case.candidates) }
+  claim every case in @all.cases {
+    every need in case.needs { need.minutes <= @longest_check }
+  }
 
 pub fn Caseload.new(home: OfficeId, lists_all: Bool) -> Caseload { Caseload { home, lists_all } }
 

@@ -1,5 +1,8 @@
-// Which case each reviewer is to start next, as one office sees it in one minute. It goes by post,
-// so someone with shifts in two offices can be reserved in each.
+// Which case is to be started next at each post, as one office sees it in one minute. Someone with
+// shifts in two offices can be reserved in each.
+//
+// The rules are those of "Sharing work" in README.md, and the comments give their numbers. A line
+// that's marked as a shortcut only saves time, and no transfer would change without it.
 import bitset { BitSet }
 import ./case_file { AppId }
 import ./caseload { Caseload }
@@ -8,6 +11,8 @@ import ./docket { CheckId }
 import ./messages { Work }
 import ./queue { Need, OpenCase, is_well_formed }
 import ./staff { OfficeId, PostId, Roster }
+
+part cutoff
 
 // A line is slow if the latest heartbeat over it took this many minutes or more.
 const slow_transit = 30
@@ -26,15 +31,14 @@ pub data Survey {
 // `start` is the arrival time of the reviewer's office.
 pub data Reservation { app: AppId, post: PostId, check: CheckId, start: Minute }
 
-// The people who will be at work, with nothing to do, at their office's arrival time.
+// The posts whose reviewers will be at work, with nothing to do, at their office's arrival time.
 type Pool {
   nearest_first: List<PostId>,  // By arrival time, and then by office.
-  free: BitSet,                 // Those of them who aren't reserved yet.
+  free: BitSet,                 // Those of them that aren't reserved yet.
 }
 
-// Returns the reservations of the oldest case first, and each case's in the order of its checklist.
-// It stops once none of the home office's cases could reserve elsewhere, since the rest can't lead
-// to a transfer, and a backlog is too long to go through every minute.
+// Rule 3: each case reserves in turn, oldest first. Returns the reservations in that order, and
+// each case's in the order of its checklist, at least as far as the last that leads to a transfer.
 pub fn Survey.reserve(self, caseload: Caseload) -> List<Reservation> {
   claim every made in result {
     any case in caseload.all.cases { is_ready_for(self, made, case) }
@@ -45,10 +49,12 @@ pub fn Survey.reserve(self, caseload: Caseload) -> List<Reservation> {
   // Nobody goes to a case while an older one that they could have begun is left with nobody.
   claim every made in result { waits_its_turn(self, made, caseload.all.cases, result) }
 
+  // Shortcut: no case could reserve any other post.
+  var pool = @pool(among: caseload.ever_needed)
+  var cutoff = Cutoff(self, caseload, pool)
+
   cases = caseload.all.cases
-  var pool = @pool(among: caseload.ever_needed), reservations = List<Reservation>()
-  takers = pool.nearest_first.filter(id => @could_take_from(caseload, pool, id))
-  var end = @end_of_movable(pool, takers, cases, caseload.longest_check)
+  var reservations = List<Reservation>()
   for at, case in cases {
     invariant every made in reservations {
       not pool.free.has(Int(made.post))
@@ -61,70 +67,27 @@ pub fn Survey.reserve(self, caseload: Caseload) -> List<Reservation> {
       (any made in reservations { made.app == earlier.app }) or has_no_use_for(self, earlier, pool)
     }
 
-    if at >= end { break }
+    // Shortcut: no case from here on can be transferred, or take anyone from an older case.
+    if at >= cutoff.end { break }
+
+    // Shortcut: a case can only reserve its candidates, and none of them is free.
     if not case.candidates.has_any(pool.free) { continue }
+
     made = @reserve_for(edit pool, case)
 
     prove if made.is_empty() { has_no_use_for(self, case, pool) } else { made[0].app == case.app }
-    if not made.is_empty() {
-      end = @end_of_movable(pool, takers, cases[..end], caseload.longest_check)
-    }
-
+    if not made.is_empty() { cutoff.move_up(self, cases, pool) }
     reservations.append(made)
   }
 
   reservations
 }
 
-// Returns whether this is someone in another office who's ready for a case in the home office's
-// queue.
-fn Survey.could_take_from(self, caseload: Caseload, pool: Pool, id: PostId) -> Bool {
-  @roster.office_of(id) != @home
-    and caseload.has_need_for(
-      id,
-      need => @can_take(pool, id, need),
-      (app, _) => not @work.any(work => work.app == app),
-    )
-}
-
-// Returns the position after the last of the home office's cases that could reserve elsewhere. As
-// people are reserved, a case can cease to be one of those, but none can become one.
-fn Survey.end_of_movable(
-  self,
-  pool: Pool,
-  takers: [PostId],
-  cases: [OpenCase],
-  longest_check: Int,
-) -> Size {
-  others = takers.filter(id => pool.free.has(Int(id)))
-  if others.is_empty() { return 0 }
-  elsewhere = Pool { free: BitSet.of(others.map(id => Int(id))), nearest_first: others }
-
-  // Slow lines are passed over for a case that has a candidate on hand, so it needs no closer look.
-  var near = BitSet(), on_hand = BitSet()
-  for id: PostId, post in @roster.posts {
-    if post.office != @home {
-      if pool.free.has(Int(id)) and not @is_slow(post.office) { near.add(Int(id)) }
-    } else if post.shift.has_room(@now, longest_check) and not @away.has(id) {
-      on_hand.add(Int(id))
-    }
-  }
-
-  last = cases.find_last_where(case => {
-    case.holder == @home
-      and case.candidates.has_any(
-        if case.candidates.has_any(on_hand) { near } else { elsewhere.free }
-      )
-      and @destination(elsewhere, case) is not none
-  }) else return 0
-
-  last + 1
-}
-
 fn Survey.arrival(self, office: OfficeId) -> Minute { @arrivals[Int(office)] }
 
 fn Survey.is_slow(self, office: OfficeId) -> Bool { @arrival(office) - @now >= slow_transit }
 
+// Rule 2: returns the posts, among these, that are ready for a check if it's short enough.
 fn Survey.pool(self, among: BitSet) -> Pool {
   claim is_sound(self, result) and is_in_order(self, result)
 
@@ -150,13 +113,14 @@ fn Survey.pool(self, among: BitSet) -> Pool {
   Pool { nearest_first, free }
 }
 
-// Returns whether one of a need's candidates is still free, and will have the time for it.
+// Rule 2: returns whether a post is still free, and will have the time for a need.
 fn Survey.can_take(self, pool: Pool, id: PostId, need: Need) -> Bool {
   if not pool.free.has(Int(id)) { return false }
   post = @roster.posts[id]
   post.shift.has_room(@arrival(post.office), need.minutes)
 }
 
+// Rules 3 and 4: a case reserves where it's held, or else at one other office.
 fn Survey.reserve_for(self, edit pool: Pool, case: OpenCase) -> List<Reservation> {
   claim are_drawn_from(old pool, pool, result)
   claim if is_sound(self, old pool) {
@@ -175,7 +139,7 @@ fn Survey.reserve_for(self, edit pool: Pool, case: OpenCase) -> List<Reservation
   @reserve_at(edit pool, case, office)
 }
 
-// Picks people as an office does when it hands out work: check by check, in the roster's order.
+// Rule 3: picks posts as an office does when it hands out work, by check and then by the roster.
 fn Survey.reserve_at(self, edit pool: Pool, case: OpenCase, office: OfficeId) -> List<Reservation> {
   claim are_drawn_from(old pool, pool, result)
   claim if is_sound(self, old pool) {
@@ -210,7 +174,7 @@ fn Survey.reserve_at(self, edit pool: Pool, case: OpenCase, office: OfficeId) ->
   made
 }
 
-// Returns the other office that a case would try, if it reserved nobody where it is.
+// Rule 4: returns the other office that a case would try, if it reserved nobody where it is.
 fn Survey.destination(self, pool: Pool, case: OpenCase) -> OfficeId? {
   claim if result is some(office) {
     not has_work(self, case) and any id in pool.nearest_first {
@@ -225,11 +189,12 @@ fn Survey.destination(self, pool: Pool, case: OpenCase) -> OfficeId? {
   }
 
   for id in pool.nearest_first {
+    // Shortcut: the last test in this loop would turn such a post down anyway.
     if not case.candidates.has(Int(id)) or not pool.free.has(Int(id)) { continue }
     office = @roster.office_of(id)
     if office == case.holder { continue }
 
-    // The rest would be passed over too, since their lines are no faster.
+    // Shortcut: the rest would be passed over too, since their lines are no faster.
     if @is_passed_over(case, office) { return none }
     if case.needs.any(need => @can_take(pool, id, need) and need.candidates.has(id)) {
       return if @work.any(work => work.app == case.app) { none } else { office }
@@ -239,7 +204,7 @@ fn Survey.destination(self, pool: Pool, case: OpenCase) -> OfficeId? {
   none
 }
 
-// Being busy is no reason to use a slow line.
+// Rule 5: being busy is no reason to use a slow line.
 fn Survey.is_passed_over(self, case: OpenCase, office: OfficeId) -> Bool {
   claim result == is_needless(self, case, @arrival(office))
 

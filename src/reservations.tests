@@ -1,7 +1,9 @@
+import random
 import ./clock { Shift }
 import ./staff { Post }
 import ./fixtures {
-  ana, ana_post, ken_post, lisbon, mei_post, new_file, privacy, roster, rui_post, tokyo, wording,
+  all_passed, ana, ana_post, ken_post, lisbon, mei_post, new_file, opinion, privacy, roster,
+  rui_post, tokyo, wording,
 }
 
 // The first cases of a day, all at Lisbon. Each needs two opinions on privacy and one on wording.
@@ -15,10 +17,15 @@ fn survey(staff: Roster) -> Survey {
 
 fn everyone(staff: Roster) -> BitSet { BitSet().complement(staff.posts.size) }
 
-fn Survey.picks(self, count: Size) -> List<(Int, PostId, CheckId)> {
+// Follows the rules for every case and every post, with no cutoff.
+fn Survey.reserve_in_full(self, all: [OpenCase]) -> List<Reservation> {
   var pool = @pool(everyone(@roster)), reservations = List<Reservation>()
-  for case in cases(count, @roster) { reservations.append(@reserve_for(edit pool, case)) }
-  reservations.map(made => (Int(made.app), made.post, made.check))
+  for case in all { reservations.append(@reserve_for(edit pool, case)) }
+  reservations
+}
+
+fn Survey.picks(self, count: Size) -> List<(Int, PostId, CheckId)> {
+  @reserve_in_full(cases(count, @roster)).map(made => (Int(made.app), made.post, made.check))
 }
 
 // Ana and Rui are at work on a case that isn't among those above.
@@ -118,4 +125,66 @@ test "a slow line is used only if none of the holder's people could begin by the
   away: List<PostId> = if has_left { [ana_post, rui_post] } else { [rui_post] }
   busy = Survey { ..survey(staff), arrivals: [101, 100 + transit], away, work: busy_until(200) }
   expect (busy.picks(1) != []) == moves
+}
+
+// Each of six cases is at one of three offices, and some are decided later, which leaves the
+// caseload's bounds loose.
+fn random_caseload(edit rng: random.Rng, staff: Roster) -> Caseload {
+  var caseload = Caseload(lisbon, lists_all: true)
+  for app in 0..6 {
+    var file = new_file(app, submitted_at: rng.below(3))
+    if rng.chance(0.4) { file.move_to(OfficeId(rng.between(1, 2)), 5) }
+    caseload.update(file, staff)
+    for given in all_passed() {
+      if rng.chance(0.5) { file.add_opinion(given) }
+    }
+
+    _ = file.decide(staff)
+    caseload.update(file, staff)
+  }
+
+  caseload
+}
+
+// Shifts begin and end around minute 100, and a line may be just slow or just not.
+test "the shortcuts leave out only reservations that lead to no transfer" {
+  var transfers = 0, left_out = 0
+  for seed in 0..5000 {
+    var rng = random.new(seed), staff = roster()
+    staff.offices.push("austin")
+    staff.posts[mei_post].office = OfficeId(2)
+    for edit post in staff.posts {
+      post.shift = Shift { start: rng.between(80, 110), length: rng.between(10, 90) }
+    }
+
+    caseload = random_caseload(edit rng, staff)
+    busy = staff.post_ids().filter(_ => rng.chance(0.4))
+    minute = Survey {
+      ..survey(staff),
+      arrivals: [101, rng.between(128, 131), rng.between(101, 140)],
+      away: staff.post_ids().filter(_ => rng.chance(0.1)),
+      work: busy.map(post => Work {
+        post,
+        app: AppId(rng.below(12)),
+        check: privacy,
+        ends_at: rng.between(100, 140),
+      }),
+    }
+
+    made = minute.reserve(caseload)
+    in_full = minute.reserve_in_full(caseload.all.cases)
+    expect made == in_full.first_items(made.size)
+
+    for at, one in in_full {
+      if staff.office_of(one.post) != lisbon
+          and caseload.own.cases.any(case => case.app == one.app) {
+        expect at < made.size
+        transfers += 1
+      }
+    }
+
+    left_out += in_full.size - made.size
+  }
+
+  expect transfers > 1000 and left_out > 1000
 }
