@@ -5,13 +5,13 @@ fn Office.is_idle(self, id: PostId, now: Minute) -> Bool {
   @can_start_now(id, 1, now) and not @tasks.any(task => task.post == id)
 }
 
-// Returns whether this is one of the office's own people, at work and with that much time left.
+// Returns whether this is one of the office's own posts, staffed and with that much time left.
 fn Office.can_start_now(self, id: PostId, minutes: Int, now: Minute) -> Bool {
   post = @roster.posts[id]
   post.office == @id and post.shift.has_room(now, minutes) and not @away.has(id)
 }
 
-// Returns whether this reviewer could begin any check that's short of people.
+// Returns whether any check that's short of people could be begun at this post.
 fn Office.has_work_for(self, id: PostId, now: Minute) -> Bool {
   claim if is_needed_now(self, id, now) { result }
 
@@ -40,7 +40,7 @@ fn Office.assign_work(edit self, now: Minute) {
 // Goes through the queue in order, so the case that has waited longest gets the first pick.
 fn Office.plan_work(self, now: Minute) -> List<Task> {
   claim every task in result {
-    is_free(self, task.post, now)
+    is_free_now(self, task.post, now)
       and any case in @caseload.own.cases { is_for(self, task, case, now) }
   }
 
@@ -62,20 +62,20 @@ fn Office.plan_work(self, now: Minute) -> List<Task> {
 
   if @caseload.own.cases.is_empty() { return [] }
 
-  // Anyone with nothing to begin is left out, or they'd be tried on the whole queue every minute.
+  // A post with nothing to begin is left out, or it would be tried on the whole queue every minute.
   var plan = List<Task>()
   var idle = @roster.post_ids().filter(id => @is_idle(id, now) and @has_work_for(id, now))
   for at, case in @caseload.own.cases {
-    invariant every id in idle { is_free(self, id, now) }
+    invariant every id in idle { is_free_now(self, id, now) }
     invariant are_apart(idle, plan)
     invariant every id: PostId {
-      if is_free(self, id, now) and is_needed_now(self, id, now) {
+      if is_free_now(self, id, now) and is_needed_now(self, id, now) {
         idle.has(id) or any task in plan { task.post == id }
       }
     }
 
     invariant every task in plan {
-      is_free(self, task.post, now)
+      is_free_now(self, task.post, now)
         and any earlier in @caseload.own.cases[..at] { is_for(self, task, earlier, now) }
     }
 
@@ -92,7 +92,7 @@ fn Office.plan_work(self, now: Minute) -> List<Task> {
   plan
 }
 
-// Takes people off the idle list for each of a case's needs, and returns their tasks.
+// Takes posts off the idle list for each of a case's needs, and returns their tasks.
 fn Office.staff_case(self, edit idle: List<PostId>, case: OpenCase, now: Minute) -> List<Task> {
   claim are_taken_from(old idle, idle, result)
   claim if are_apart(old idle, []) { are_apart(idle, result) }
@@ -166,8 +166,8 @@ pub proof fn nobody_works_in_two_offices(here: Office, there: Office, now: Minut
 
 // The rest of this file states the rules, for claims to use.
 
-// The reviewer is one of the office's own, hasn't left, and has that much of their shift to go.
-spec fn has_time(office: Office, id: PostId, minutes: Int, now: Minute) -> Bool {
+// The post is one of the office's own, its reviewer hasn't left, and its shift has that long to go.
+spec fn has_time_now(office: Office, id: PostId, minutes: Int, now: Minute) -> Bool {
   post = office.roster.posts.get(Int(id)) else return false
   shift = post.shift
   minutes_gone = (now - shift.start).floor_mod(minutes_per_day)
@@ -176,12 +176,12 @@ spec fn has_time(office: Office, id: PostId, minutes: Int, now: Minute) -> Bool 
     and (shift.length == minutes_per_day or minutes_gone + minutes <= shift.length)
 }
 
-spec fn is_free(office: Office, id: PostId, now: Minute) -> Bool {
-  has_time(office, id, 1, now) and every task in office.tasks { task.post != id }
+spec fn is_free_now(office: Office, id: PostId, now: Minute) -> Bool {
+  has_time_now(office, id, 1, now) and every task in office.tasks { task.post != id }
 }
 
-spec fn fits(office: Office, id: PostId, need: Need, now: Minute) -> Bool {
-  need.candidates.has(id) and has_time(office, id, need.minutes, now)
+spec fn could_begin_now(office: Office, id: PostId, need: Need, now: Minute) -> Bool {
+  need.candidates.has(id) and has_time_now(office, id, need.minutes, now)
 }
 
 // The task is for this need, by someone who may do it and has the time, on the latest known build.
@@ -191,7 +191,7 @@ spec fn meets(office: Office, task: Task, app: AppId, need: Need, now: Minute) -
     and task.check == need.check
     and task.version == file.docket.entries.size
     and task.ends_at == now + need.minutes
-    and fits(office, task.post, need, now)
+    and could_begin_now(office, task.post, need, now)
 }
 
 spec fn is_for(office: Office, task: Task, case: OpenCase, now: Minute) -> Bool {
@@ -207,11 +207,11 @@ spec fn is_short(office: Office, app: AppId, need: Need, new: [Task]) -> Bool {
   under_way(office.tasks, app, need) + under_way(new, app, need) < need.missing
 }
 
-// The reviewer could begin one of the checks that are short of people.
+// One of the checks that are short of people could be begun at this post.
 spec fn is_needed_now(office: Office, id: PostId, now: Minute) -> Bool {
   any case in office.caseload.own.cases {
     any need in case.needs {
-      is_short(office, case.app, need, []) and fits(office, id, need, now)
+      is_short(office, case.app, need, []) and could_begin_now(office, id, need, now)
     }
   }
 }
@@ -229,15 +229,15 @@ spec fn has_its_turn(office: Office, case: OpenCase, plan: [Task], now: Minute) 
   every need in case.needs {
     every id: PostId {
       if is_short(office, case.app, need, plan)
-          and is_free(office, id, now)
-          and fits(office, id, need, now) {
+          and is_free_now(office, id, now)
+          and could_begin_now(office, id, need, now) {
         any task in plan { task.post == id and not is_behind(office, task.app, case) }
       }
     }
   }
 }
 
-// The check has all the people that it lacks, or none of those who are still idle could begin it.
+// The check has all the people that it lacks, or couldn't be begun at any post that's still idle.
 spec fn is_staffed(
   office: Office,
   app: AppId,
@@ -246,10 +246,11 @@ spec fn is_staffed(
   idle: [PostId],
   now: Minute,
 ) -> Bool {
-  not is_short(office, app, need, new) or every id in idle { not fits(office, id, need, now) }
+  not is_short(office, app, need, new)
+    or every id in idle { not could_begin_now(office, id, need, now) }
 }
 
-// Those who were idle before are the ones who still are, and the ones who have these tasks.
+// The posts that were idle before are those that still are, and those that have these tasks.
 spec fn are_taken_from(before: [PostId], after: [PostId], tasks: [Task]) -> Bool {
   (every id in after { before.has(id) })
     and (every task in tasks { before.has(task.post) })

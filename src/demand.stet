@@ -4,7 +4,7 @@ import bitset { BitSet }
 import ./case_file { AppId }
 import ./queue { Need, candidates_of, is_in_checklist_order }
 
-// The apps that have one need, and its candidates again, so that people are ruled out at a glance.
+// The apps that have one need, and its candidates again, so that posts are ruled out at a glance.
 pub data Demand { apps: BitSet, candidates: BitSet }
 
 fn Demand.new(need: Need) -> Demand {

@@ -9,7 +9,7 @@ pub type Node = store | office(OfficeId)
 // A check that someone is working on.
 pub data Work { post: PostId, app: AppId, check: CheckId, ends_at: Minute }
 
-// Which of a node's people have left, and what the others are doing.
+// The posts in an office whose reviewers have left, and the work at the others.
 pub data Status { away: List<PostId> = [], work: List<Work> = [] }
 
 pub type Message =

@@ -37,7 +37,7 @@ pub type Office {
   is_sharing: Bool,    // Whether it follows the rules of --share.
   caseload: Caseload,  // Update it after each change to one of the replica's files.
   pub readonly tasks: List<Task> = [],
-  pub readonly away: List<PostId> = [],
+  pub readonly away: List<PostId> = [],  // The posts here whose reviewers have left.
   outlook: Outlook,
   arrivals: Set<(AppId, Custody)> = Set(),  // The moves here that are already in the trace.
   events: List<Event> = [],
@@ -133,13 +133,14 @@ spec fn is_on_file(office: Office, task: Task, verdict: Verdict) -> Bool {
   }
 }
 
-// What the reviewer was doing goes back to the queue, for someone else to do from the start.
-pub fn Office.reviewer_leaves(edit self, post: PostId, now: Minute) {
+// A post's reviewer has left. Its work goes back to the queue, to be done again from the start.
+pub fn Office.vacate_post(edit self, post: PostId, now: Minute) {
   @away.push_unique(post)
   @interrupt(now, :left, task => task.post == post)
 }
 
-pub fn Office.reviewer_returns(edit self, post: PostId) { @away.retain(other => other != post) }
+// A post's reviewer has come back.
+pub fn Office.resume_post(edit self, post: PostId) { @away.retain(other => other != post) }
 
 pub fn Office.receive(edit self, envelope: Envelope, now: Minute) {
   // A case that's new here arrives as it was sent, with its original waiting time.

@@ -66,7 +66,7 @@ test "a check goes to a colleague when its reviewer leaves" {
   for reviewer in [ana, rui] { file.add_opinion(opinion(reviewer, privacy)) }
   office.hear(file, 0)
   _ = office.run(0)
-  office.reviewer_leaves(ana_post, 5)
+  office.vacate_post(ana_post, 5)
   _ = office.run(5)
   expect office.happenings() == [
     :started(ana_post, wording, 1),
@@ -159,7 +159,7 @@ test "an office that no longer hears the store takes nothing, even from one that
 test "a heartbeat tells of the work in hand, including what has just begun" {
   var office = Office(lisbon, roster(), is_sharing: each(false, true))
   office.hear(new_file(), 5)
-  office.reviewer_leaves(ana_post, 5)
+  office.vacate_post(ana_post, 5)
   work: List<Work> = [Work { post: rui_post, app: AppId(0), check: privacy, ends_at: 35 }]
   status = Status { away: [ana_post], work }
   expect office.step(5).has(Envelope {

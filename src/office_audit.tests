@@ -295,7 +295,7 @@ fn OfficeAuditor.could_take(self, post: PostId, app: AppId, check: CheckId, now:
       < view.missing(check)
 }
 
-// Returns the office's cases that have a check which this reviewer could begin.
+// Returns the office's cases that have a check which could be begun at this post.
 fn OfficeAuditor.cases_for(self, post: PostId, now: Minute) -> List<AppId> {
   if not @has_room(post, now, 1) { return [] }
   @heard_of.keys().filter(app => {

@@ -6,12 +6,12 @@ import ./docket { CheckId, Opinion, is_finished, is_ready, is_valid }
 import ./queue { is_candidate, needs_of, valid_opinions }
 import ./staff { OfficeId, PostId, Roster }
 
-// The people and the offices that no cue will bring back.
+// The posts whose reviewers have left, and the silent offices, once no cue will bring them back.
 pub data Absences { away: List<PostId> = [], silent: List<OfficeId> = [] }
 
 pub type Obstacle = short_shift | left | silent_office
 
-// Returns why work of this length can never get from a reviewer to the store, if it can't.
+// Returns why work of this length can never get from a post to the store, if it can't.
 pub fn Absences.obstacle(self, roster: Roster, id: PostId, minutes: Int) -> Obstacle? {
   claim (result is none) == is_available(self, roster, id, minutes)
 
@@ -61,7 +61,7 @@ pub fn can_advance(file: CaseFile, on_hand: [Opinion], roster: Roster, absences:
 
 // The rest of this file states the rules, for claims to use.
 
-// The reviewer hasn't left, isn't in a silent office, and has a shift that's long enough.
+// The post's reviewer hasn't left, its office isn't silent, and its shift is long enough.
 spec fn is_available(absences: Absences, roster: Roster, id: PostId, minutes: Int) -> Bool {
   post = roster.posts.get(Int(id)) else return false
   not absences.away.has(id)

@@ -68,7 +68,7 @@ pub fn candidates_of(needs: [Need]) -> BitSet {
 
   var candidates = BitSet()
   for at, need in needs {
-    // A long checklist tends to ask for the same people again and again.
+    // A long checklist tends to ask for the same posts again and again.
     if at > 0 and need.candidates == needs[at - 1].candidates { continue }
     for id in need.candidates { candidates.add(Int(id)) }
   }

@@ -203,7 +203,7 @@ fn Story.unfinished_work(self, absences: Absences) -> Text {
   text
 }
 
-// Returns why the store has no opinion from a candidate's post, or none if they can't be one.
+// Returns why the store has no opinion from a candidate's post, or none if it can't give one.
 fn Story.obstacle(self, id: PostId, need: Need, given: [Opinion], absences: Absences) -> Str? {
   docket = @file.docket
   post = @roster.posts[id]

@@ -28,7 +28,7 @@ pub data Survey {
   work: List<Work> = [],  // All that's under way.
 }
 
-// `start` is the arrival time of the reviewer's office.
+// `start` is the arrival time of the post's office.
 pub data Reservation { app: AppId, post: PostId, check: CheckId, start: Minute }
 
 // The posts whose reviewers will be at work, with nothing to do, at their office's arrival time.
@@ -46,7 +46,7 @@ pub fn Survey.reserve(self, caseload: Caseload) -> List<Reservation> {
 
   claim are_distinct(result)
 
-  // Nobody goes to a case while an older one that they could have begun is left with nobody.
+  // No post goes to a case while an older one that could have had it is left with none.
   claim every made in result { waits_its_turn(self, made, caseload.all.cases, result) }
 
   // Shortcut: no case could reserve any other post.
@@ -67,7 +67,7 @@ pub fn Survey.reserve(self, caseload: Caseload) -> List<Reservation> {
       (any made in reservations { made.app == earlier.app }) or has_no_use_for(self, earlier, pool)
     }
 
-    // Shortcut: no case from here on can be transferred, or take anyone from an older case.
+    // Shortcut: no case from here on can be transferred, or take a post from an older case.
     if at >= cutoff.end { break }
 
     // Shortcut: a case can only reserve its candidates, and none of them is free.
@@ -150,7 +150,7 @@ fn Survey.reserve_at(self, edit pool: Pool, case: OpenCase, office: OfficeId) ->
   claim if result.is_empty() and not has_work(self, case) and is_well_formed(case) {
     every id: PostId {
       if pool.free.has(Int(id)) and @roster.posts.get(Int(id))?.office == office {
-        not fits(self, id, case)
+        not could_begin_on_arrival(self, id, case)
       }
     }
   }
@@ -178,7 +178,9 @@ fn Survey.reserve_at(self, edit pool: Pool, case: OpenCase, office: OfficeId) ->
 fn Survey.destination(self, pool: Pool, case: OpenCase) -> OfficeId? {
   claim if result is some(office) {
     not has_work(self, case) and any id in pool.nearest_first {
-      pool.free.has(Int(id)) and @roster.office_of(id) == office and fits(self, id, case)
+      pool.free.has(Int(id))
+        and @roster.office_of(id) == office
+        and could_begin_on_arrival(self, id, case)
     }
   }
 
@@ -219,13 +221,13 @@ fn Survey.is_passed_over(self, case: OpenCase, office: OfficeId) -> Bool {
 
 // The rest of this file states the rules, for claims to use.
 
-spec fn has_time(shift: Shift, start: Minute, minutes: Int) -> Bool {
+spec fn shift_has_time(shift: Shift, start: Minute, minutes: Int) -> Bool {
   shift.length == minutes_per_day
     or (start - shift.start).floor_mod(minutes_per_day) + minutes <= shift.length
 }
 
-// The reviewer hasn't left, isn't in a silent office, and will have ended their work in time.
-spec fn is_free(survey: Survey, id: PostId) -> Bool {
+// The post's reviewer hasn't left, its office isn't silent, and its work will have ended in time.
+spec fn is_free_on_arrival(survey: Survey, id: PostId) -> Bool {
   post = survey.roster.posts.get(Int(id)) else return false
   arrival = survey.arrivals.get(Int(post.office)) else return false
   not survey.away.has(id) and not survey.silent.has(post.office) and every work in survey.work {
@@ -235,17 +237,17 @@ spec fn is_free(survey: Survey, id: PostId) -> Bool {
 
 spec fn is_sound(survey: Survey, pool: Pool) -> Bool {
   every id: PostId {
-    if pool.free.has(Int(id)) { is_free(survey, id) }
+    if pool.free.has(Int(id)) { is_free_on_arrival(survey, id) }
   }
 }
 
-// At their office's arrival time, the reviewer will be free and could begin a check that the case
-// needs. They aren't already working on it, in any office.
+// At its office's arrival time, the post will be free and have room for a check that the case
+// needs. Its reviewer may begin that check, and isn't already working on it, in any office.
 pub spec fn is_ready_for(survey: Survey, made: Reservation, case: OpenCase) -> Bool {
   post = survey.roster.posts.get(Int(made.post)) else return false
   made.app == case.app
     and survey.arrivals.get(Int(post.office)) == made.start
-    and is_free(survey, made.post)
+    and is_free_on_arrival(survey, made.post)
     and (every work in survey.work {
       if work.app == made.app and work.check == made.check {
         survey.roster.posts.get(Int(work.post))?.reviewer != post.reviewer
@@ -254,7 +256,7 @@ pub spec fn is_ready_for(survey: Survey, made: Reservation, case: OpenCase) -> B
     and any need in case.needs {
       need.check == made.check
         and need.candidates.has(made.post)
-        and has_time(post.shift, made.start, need.minutes)
+        and shift_has_time(post.shift, made.start, need.minutes)
     }
 }
 
@@ -265,7 +267,8 @@ pub spec fn are_distinct(reservations: [Reservation]) -> Bool {
   }
 }
 
-// These reservations are for different people, who were free and are now the only ones who aren't.
+// These reservations are for different posts, which were free and are now the only ones that
+// aren't.
 spec fn are_drawn_from(before: Pool, after: Pool, reservations: [Reservation]) -> Bool {
   are_distinct(reservations)
     and (every made in reservations { before.free.has(Int(made.post)) })
@@ -279,12 +282,12 @@ spec fn has_work(survey: Survey, case: OpenCase) -> Bool {
   any work in survey.work { work.app == case.app }
 }
 
-// The reviewer may begin one of the case's needs, and has the time from their office's arrival.
-spec fn fits(survey: Survey, id: PostId, case: OpenCase) -> Bool {
+// The post is a candidate for one of the case's needs, and has the time from its office's arrival.
+spec fn could_begin_on_arrival(survey: Survey, id: PostId, case: OpenCase) -> Bool {
   post = survey.roster.posts.get(Int(id)) else return false
   arrival = survey.arrivals.get(Int(post.office)) else return false
   any need in case.needs {
-    need.candidates.has(id) and has_time(post.shift, arrival, need.minutes)
+    need.candidates.has(id) and shift_has_time(post.shift, arrival, need.minutes)
   }
 }
 
@@ -295,17 +298,17 @@ spec fn is_needless(survey: Survey, case: OpenCase, arrival: Minute) -> Bool {
       survey.roster.posts.get(Int(id)) is some(post)
         and post.office == case.holder
         and not survey.away.has(id)
-        and (has_time(post.shift, survey.now, need.minutes)
+        and (shift_has_time(post.shift, survey.now, need.minutes)
           or (need.minutes <= post.shift.length
             and survey.now + (post.shift.start - survey.now).floor_mod(minutes_per_day) <= arrival))
     }
   }
 }
 
-// The case has nobody at work on it, and could have this reviewer without a needless slow line.
+// The case has nobody at work on it, and could have this post without a needless slow line.
 spec fn wants(survey: Survey, case: OpenCase, id: PostId) -> Bool {
   post = survey.roster.posts.get(Int(id)) else return false
-  fits(survey, id, case)
+  could_begin_on_arrival(survey, id, case)
     and not survey.silent.has(case.holder)
     and not has_work(survey, case)
     and (post.office == case.holder or not is_needless(survey, case, arrival_of(survey, id)))
@@ -317,7 +320,7 @@ spec fn has_no_use_for(survey: Survey, case: OpenCase, pool: Pool) -> Bool {
   }
 }
 
-// Every older case that wants this reviewer has reserved someone.
+// Every older case that wants this post has reserved one.
 spec fn waits_its_turn(
   survey: Survey,
   made: Reservation,

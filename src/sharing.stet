@@ -1,7 +1,7 @@
 // How an office that shares work chooses which of its cases to transfer.
 part of office
 
-// Passes on each of its own cases that reserves someone in another office.
+// Passes on each of its own cases that reserves a post in another office.
 fn Office.share_cases(edit self, now: Minute) {
   // No other case moves, and none goes to any other office.
   claim every app, before in old @replica.files {
@@ -96,7 +96,7 @@ fn Office.has_opinion_from(self, work: Work, now: Minute) -> Bool {
 
 // The rest of this file states the rules, for claims to use.
 
-// The case stayed where it was, or it left its holder for the office of someone that it reserved.
+// The case stayed where it was, or it left its holder for the office of a post that it reserved.
 spec fn is_as_planned(
   before: CaseFile,
   after: CaseFile,
@@ -110,8 +110,8 @@ spec fn is_as_planned(
     })
 }
 
-// The reviewer's office isn't silent. By its latest heartbeat they haven't left, and their work is
-// over or will be by the start, which is as far off as that heartbeat took.
+// The post's office isn't silent. By its latest heartbeat the reviewer hasn't left, and their work
+// is over or will be by the start, which is as far off as that heartbeat took.
 spec fn is_reported_free(office: Office, made: Reservation, other: OfficeId, now: Minute) -> Bool {
   report = office.outlook.latest(other)
   not office.replica.is_silent(:office(other), now)
@@ -122,7 +122,7 @@ spec fn is_reported_free(office: Office, made: Reservation, other: OfficeId, now
     }
 }
 
-// The survey leaves out nothing that could keep someone in another office from being ready.
+// The survey leaves out nothing that could keep a post in another office from being ready.
 spec fn is_surveyed(office: Office, survey: Survey, other: OfficeId, now: Minute) -> Bool {
   if other == office.id { return true }
   report = office.outlook.latest(other)

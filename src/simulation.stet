@@ -110,10 +110,10 @@ fn World.perform(edit self, scenario: Scenario, action: Action, now: Minute) {
     :build(app, changed) => @store.upload(app, changed, now)
     :appeal(app) => @store.appeal(app, now)
     :leave(id) => for post in @posts[id] {
-      @office(scenario.roster.office_of(post)).reviewer_leaves(post, now)
+      @office(scenario.roster.office_of(post)).vacate_post(post, now)
     }
     :come_back(id) => for post in @posts[id] {
-      @office(scenario.roster.office_of(post)).reviewer_returns(post)
+      @office(scenario.roster.office_of(post)).resume_post(post)
     }
     :silence(office) => @network.silence(office)
     :slow(office, minutes) => @network.slow(office, minutes)

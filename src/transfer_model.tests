@@ -36,7 +36,8 @@ fn rank(known: Knowledge, app: AppId) -> (Minute, Int) {
   (known.views[Int(app)].submitted_at, Int(app))
 }
 
-// Returns when each person could start each unfinished check, in the order that they were declared.
+// Returns when each unfinished check could start at each post, in the order that they were
+// declared.
 fn offers(known: Knowledge, app: AppId) -> List<Offer> {
   view = known.views[Int(app)]
   var found = List<Offer>()
