@@ -190,7 +190,7 @@ pub fn Office.step(edit self, now: Minute) -> List<Envelope> {
   @assign_work(now)
   if @is_sharing { @share_cases(now) } else { @transfer_cases(now) }
   @request_decisions(now)
-  @replica.flush(now, if is_heartbeat_due(now) { @status() } else { Status {} })
+  @replica.flush(now, () => status_of(@away, @tasks))
 }
 
 pub fn Office.opinions_on(self, app: AppId) -> List<Opinion> {
@@ -200,8 +200,8 @@ pub fn Office.opinions_on(self, app: AppId) -> List<Opinion> {
 
 pub fn Office.take_events(edit self) -> List<Event> { replace(edit @events, []) }
 
-fn Office.status(self) -> Status {
-  Status { away: @away, work: @tasks.map(task => task.work()) }
+fn status_of(away: [PostId], tasks: [Task]) -> Status {
+  Status { away: copy away, work: tasks.map(task => task.work()) }
 }
 
 fn Office.record(edit self, now: Minute, app: AppId, take what: Happening) {

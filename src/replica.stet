@@ -110,9 +110,10 @@ pub fn Replica.last_heard(self, office: OfficeId) -> Minute { @peer(:office(offi
 
 pub fn Replica.send(edit self, to: Node, take message: Message) { @outbox.push((to, message)) }
 
-// Returns what to send in this minute. Call it once, after the minute's last change.
-pub fn Replica.flush(edit self, now: Minute, take status: Status) -> List<Envelope> {
-  heartbeat: Message? = if is_heartbeat_due(now) { :heartbeat(Frozen.of(status)) } else { none }
+// Returns what to send in this minute. Call it once, after the minute's last change. Only a
+// heartbeat carries a status, so `status` isn't called in the minutes between them.
+pub fn Replica.flush(edit self, now: Minute, status: fn() -> Status) -> List<Envelope> {
+  heartbeat: Message? = if is_heartbeat_due(now) { :heartbeat(Frozen.of(status())) } else { none }
   for node, peer in @peers {
     if heartbeat is some(message) { @outbox.push((node, message)) }
     if peer.is_silent(now) { continue }

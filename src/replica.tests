@@ -5,7 +5,7 @@ const app = AppId(0)
 fn new_replica(office: OfficeId) -> Replica { Replica(:office(office), roster()) }
 
 fn Replica.updates(edit self, now: Minute) -> List<Envelope> {
-  @flush(now, Status {}).filter(envelope => envelope.message is :update(_))
+  @flush(now, () => Status {}).filter(envelope => envelope.message is :update(_))
 }
 
 fn recipients(envelopes: [Envelope]) -> List<Node> { envelopes.map(envelope => envelope.to) }
@@ -37,12 +37,12 @@ test "news is confirmed and passed on, and a repeat is only confirmed" {
   message: Message = :update(Frozen.of(new_file()))
   update = Envelope { from: :office(tokyo), to: :office(lisbon), sent_at: 1, message }
   expect replica.receive(update, 2)
-  sent = replica.flush(2, Status {})
+  sent = replica.flush(2, () => Status {})
   expect recipients(sent) == [:office(tokyo), :store]
   expect sent[0].message == :receipt(app, 1) and sent[1].message == message
 
   expect not replica.receive(update, 3)
-  expect replica.flush(3, Status {}).map(envelope => envelope.message) == [:receipt(app, 1)]
+  expect replica.flush(3, () => Status {}).map(envelope => envelope.message) == [:receipt(app, 1)]
 }
 
 test "updates for a silent node wait until it's heard again" {

@@ -43,14 +43,14 @@ fn Office.survey(self, now: Minute) -> Survey {
 
   // No work in a silent office is under way.
   claim every work in result.work {
-    @status().work.has(work) or any at in 0..@roster.offices.size {
+    status_of(@away, @tasks).work.has(work) or any at in 0..@roster.offices.size {
       OfficeId(at) != @id
         and not @replica.is_silent(:office(OfficeId(at)), now)
         and @outlook.latest(OfficeId(at)).status.work.has(work)
     }
   }
 
-  own = @status()
+  own = status_of(@away, @tasks)
   var survey = Survey {
     roster: @roster,
     home: @id,

@@ -127,8 +127,10 @@ pub fn Storefront.receive(edit self, envelope: Envelope, now: Minute) {
   }
 }
 
-// Returns what to send in this minute.
-pub fn Storefront.flush(edit self, now: Minute) -> List<Envelope> { @replica.flush(now, Status {}) }
+// Returns what to send in this minute. The store has no staff for its heartbeats to tell of.
+pub fn Storefront.flush(edit self, now: Minute) -> List<Envelope> {
+  @replica.flush(now, () => Status {})
+}
 
 pub fn Storefront.take_events(edit self) -> List<Event> { replace(edit @events, []) }
 
