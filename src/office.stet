@@ -226,6 +226,8 @@ fn Office.move_case(edit self, app: AppId, to: OfficeId, now: Minute) {
   @caseload.update(@replica.file(app).value, @roster)
 }
 
+fn Office.is_at_work_on(self, app: AppId) -> Bool { @tasks.any(task => task.app == app) }
+
 fn Office.take_tasks(edit self, is_chosen: fn(Task) -> Bool) -> List<Task> {
   chosen = @tasks.filter(is_chosen)
   @tasks.retain(task => not is_chosen(task))
@@ -255,6 +257,7 @@ fn Office.stop_unwanted_work(edit self, app: AppId, now: Minute) {
   }
 
   file = copy @replica.file(app)
+  if not @is_at_work_on(app) { return }
   @interrupt(now, :decided, task => task.app == app and not file.docket.is_open())
   @interrupt(
     now,

@@ -37,8 +37,6 @@ fn Office.better_opening(self, case: OpenCase, now: Minute) -> Opening? {
   if opening.office == @id { none } else { opening }
 }
 
-fn Office.is_at_work_on(self, app: AppId) -> Bool { @tasks.any(task => task.app == app) }
-
 // Returns the first opening for any of a case's needs, in any office. This one wins a tie.
 fn Office.first_opening(self, case: OpenCase, now: Minute) -> Opening? {
   var best: Opening? = none
