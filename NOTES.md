@@ -37,13 +37,13 @@ These are the ones that neither SPEC.md nor README.md gives.
 - An office that has seen a visitor leave takes them to be at work in another, until that one's heartbeat says otherwise. An office that has sent no heartbeat yet is taken to be a minute away.
 - Without `--share`, a younger case that has used up a visitor's shift doesn't hold back their shift in another office.
 - With `--share`, two cases may reserve one person, in different shifts. But someone who is working on a check isn't ready for its second opinion, in any office.
-- With `--share`, work that another office reported stays under way past its end, and even if a build has canceled it.
+- With `--share`, work that another office reported stays under way past its end, and even if a build has canceled it. Someone who has left is no reason to pass over a slow line.
 - An office takes over cases only while it can hear the store. A silent office loses none of what it knew.
 
 ### Scenarios and output
 - A scenario is refused if an app has no checks or is never submitted, or if a build changes a part that no check covers, which is probably a misspelling. A `visitor` line that both overlaps a shift and repeats an office is refused for the overlap.
 - The trace calls an opinion late if it takes 30 minutes to reach the store, or arrives after it was canceled or the case was decided. News of a build is late after 30 minutes. A transfer is late if the office that it reaches knows that the case is decided, or that another move stands.
 - An open case's trace says what the store lacks, and why each person hasn't supplied it, with a reason for each shift in the order declared. An opinion that's stuck in a silent office is named as such, for the shift in which it was given.
-- A disputed app's objections are listed in the checklist's order, then by time, and then in the order of the `reviewer` lines, even for a visitor.
+- An objection disputes an approval whether or not it has reached the store. Such objections are listed in the checklist's order, then by time, and then in the order of the `reviewer` lines, even for a visitor.
 - A run ends once the timeline is over and nobody has worked for two days, plus eight times the slowest message's delay. If offices that aren't silent could then still get a missing opinion to the store, or get a finished case closed, it goes on for that long again, as often as it takes.
 - `--app` only picks what's printed, so the other apps still compete for reviewers.

@@ -1,38 +1,87 @@
 # reviews
 
-Simulates app review offices that pass submissions between qualified staff over an unreliable
-network, and traces each decision through its reviewers, transfers and late messages.
+This program simulates the offices that review apps for an app store. You describe the offices,
+their staff, the apps and what happens when, in a text file called a *scenario*. The program plays
+it out a minute at a time, and prints how each app came to be approved, rejected or left waiting. It
+lets you see whether reviews stay fair, and how long they take, when people leave and messages get
+lost.
+
+## A first run
+
+This scenario is in examples/second-opinion.txt. It has two offices with one reviewer each, and an
+app that two different people have to look at.
+
+    office lisbon
+      reviewer ana  speaks en  knows privacy  works 08:00-16:00
+    office tokyo
+      reviewer ken  speaks en  knows privacy  works 12:00-20:00
+
+    app maps
+      check policy  language en  specialty privacy  covers sdk  takes 1h  opinions 2
+
+    day 1
+      09:00 submit maps to lisbon
+
+Build the program, and give it the scenario:
 
     stet build
-    tmp/main examples/three-offices.txt
-    tmp/main examples/three-offices.txt --seed 12          # with other delays and losses
-    tmp/main examples/three-offices.txt --share --totals   # busy offices pass work on; add it up
-    tmp/main examples/three-offices.txt --app chess
+    tmp/main examples/second-opinion.txt
 
-The last of those prints:
+It prints a *trace* of what happened to each app, and then a summary:
 
-    chess
-      day 1 08:00  build 1 is submitted to lisbon
-      day 1 08:01  ana (lisbon) starts chat on build 1
-      day 1 08:21  ana (lisbon) objects to chat
-      day 1 08:24  build 1 is REJECTED, closed by lisbon after 24m
-                     chat: objection by ana (lisbon) on build 1, day 1 08:21
-      day 1 11:00  appeal of chat, which can't go to ana
-      day 1 11:02  lisbon transfers the case to tokyo, which could start chat at day 1 23:00
-      day 1 11:04  tokyo receives it, with 0 opinions and 3h04m of waiting
-      day 1 13:02  tokyo transfers the case to austin, which could start chat at day 1 14:00
-      day 1 13:03  austin receives it, with 0 opinions and 5h03m of waiting
-      day 1 14:00  eva (austin) starts chat on build 1
-      day 1 14:20  eva (austin) passes chat
-      day 1 14:23  build 1 is APPROVED, closed by austin after 6h23m
-                     chat: pass by eva (austin) on build 1, day 1 14:20
+    maps
+      day 1 09:00  build 1 is submitted to lisbon
+      day 1 09:01  ana (lisbon) starts policy on build 1
+      day 1 10:01  ana (lisbon) passes policy
+      day 1 10:01  lisbon transfers the case to tokyo, which could start policy at day 1 12:00
+      day 1 10:02  tokyo receives it, with 1 opinion and 1h02m of waiting
+      day 1 12:00  ken (tokyo) starts policy on build 1
+      day 1 13:00  ken (tokyo) passes policy
+      day 1 13:01  build 1 is APPROVED, closed by tokyo after 4h01m
+                     policy: pass by ana (lisbon) on build 1, day 1 10:01
+                     policy: pass by ken (tokyo) on build 1, day 1 13:00
 
-    app    status    build  decided
-    chess  approved  1      day 1 14:23
+    app   status    build  decided
+    maps  approved  1      day 1 13:01
 
-With no file it reads standard input. It exits with 1 for a mistake in the scenario, 2 for a bad
-option or an unreadable file, and 3 if output was lost. A case that's left open isn't an error, and
-its trace says what it's waiting for.
+Ana gave the first opinion. Nobody else in Lisbon could give the second, so Lisbon sent the app on
+to Tokyo, where Ken began as soon as his shift did.
+
+## What the words mean
+
+- The *store* is the app store. Developers send it their apps, and it alone publishes the decisions.
+  Unlike an office, it never goes silent.
+- A *build* is one version of an app. The current build is the last one that the store received.
+- A *check* is one item on an app's checklist. It calls for a language and a specialty, takes a
+  fixed time, and covers some *parts* of the app. A new build cancels the checks that cover what it
+  changed.
+- An *opinion* is one reviewer's finished work on a check, and is either a pass or an *objection*.
+- A *case* is the review of one app, with all its builds and opinions. One office *holds* it at a
+  time, and can *transfer* it to another. It's *open* until the store decides it.
+- A *decision* waits until every check has its opinions. The app is approved if they all pass, and
+  rejected if any objects, even when a second opinion disagrees.
+- An *appeal* of a rejection has the failed checks done again, by people who had no part in it.
+- The offices and the store are the *nodes*. They talk over a simulated network, which can delay,
+  lose and repeat messages. Every five minutes, each sends the others a *heartbeat*.
+
+## Running it
+
+The file examples/three-offices.txt has a longer scenario, with a departure, a silent office, a new
+build and an appeal. You can try each option on it.
+
+| Option | What it does |
+|-|-|
+| `--app NAME` | It prints the trace and the summary of just that app. |
+| `--seed N` | It replaces the scenario's seed, so the network has other delays and losses. The same seed always gives the same run. |
+| `--share` | It has busy offices pass work on, as "Sharing work" describes below. |
+| `--totals` | It adds up each office's work, and the waits of all the apps. |
+
+If you name no file, the program reads standard input. It exits with 1 for a mistake in the
+scenario, 2 for a bad option or an unreadable file, and 3 if output was lost. A case that's left
+open isn't an error, and its trace says what it's waiting for.
+
+An appeal's line in the trace says whom it can't go to. On a second appeal, that line names only the
+people behind the latest rejection, though those behind the earlier ones stay barred.
 
 An app can be approved over an objection, such as one that was made in a silent office. The approval
 stands, but until a build cancels that objection or an appeal sets it aside, the summary says
@@ -53,7 +102,10 @@ counts those that it made, and no takeovers. A wait runs from an app's submissio
 decision, and apps that never had one are left out. For an even number of waits, the median is the
 lower of the middle two.
 
-## Scenarios
+## Writing a scenario
+
+A scenario declares the network, the offices and the apps, and then says what happens at each time.
+This one has every kind of line:
 
     network delay 1m-3m loss 5% repeats 2% seed 7   # optional, as is each field
 
@@ -74,32 +126,42 @@ lower of the middle two.
 
 A check needs one opinion unless it says `opinions 2`. Every opinion is a pass unless an `objection`
 line says otherwise. Declare a name before you use it. A word that begins with `#` starts a comment,
-and a `#` inside a word is refused. Days and durations go up to 1,000,000. `repeats` goes up to
-100%, but `loss` only to 90%, since a run could take practically forever above that. These can
-follow a time:
+and a `#` inside a word is refused. A line ends at a line feed, with or without a carriage return
+before it. A carriage return alone doesn't end a line, so it doesn't end a comment either.
+
+A check has to fit in what's left of its reviewer's shift. Someone who is always at work has no end
+to their shift, and can do a check of any length.
+
+Days and durations go up to 1,000,000. `repeats` goes up to 100%, but `loss` only to 90%, since a
+run could take practically forever above that. Any of these actions can follow a time:
 
 | Action | What happens |
 |-|-|
 | `submit APP to OFFICE` | The store takes build 1, and sends it to that office. |
 | `build APP changes PART,PART` | A new build cancels the checks that cover those parts. It can also say `changes nothing`. |
-| `appeal APP` | The failed checks of a rejection are heard again. |
+| `appeal APP` | The failed checks of a rejection are heard again. If no rejection stands, the appeal is refused. |
 | `leave REVIEWER`, `return REVIEWER` | Someone drops their work and is away, whatever their shift, or comes back. |
-| `silence OFFICE` | Every message to or from it is lost. Its people keep working. |
-| `slow OFFICE by 2h` | Every message to or from it takes that much longer. |
+| `silence OFFICE` | While it's silent, what it sends is lost, and so is what arrives for it. A message that it sent earlier still arrives. Its people keep working. |
+| `slow OFFICE by 2h` | Every message that's sent to or from it takes that much longer. |
 | `restore OFFICE` | It's neither silent nor slow. |
+
+### Visitors
 
 A `visitor` has the same languages and specialties in every office, and `leave`, `return` and
 `objection ... by` apply in all of them. They're one person, so they can't be their own second
 opinion or hear their own appeal. For handing out work and for transfers, each shift is like a
-reviewer who was declared on that line, and a check has to fit in one shift. The trace and `--totals`
+reviewer who was declared on that line, and the code calls it a *post*. The trace and `--totals`
 name the office where the work was done. A `visitor` line is refused if the person already has a
-shift in that office, or if the hours overlap another of their shifts. One shift may begin just as
-another ends, and someone who is always at work can't visit.
+shift in that office, or if the hours overlap another of their shifts, so someone who is always at
+work can't visit. One shift may begin just as another ends, but a check still has to fit in one of
+them.
 
 An office goes only by the opinions that have reached it, so after a takeover it may give a visitor
 a check that they've already done elsewhere. Once it hears of that opinion, they stop in that
 minute, even if nobody else can do the check. Work that they finish before it hears stands, even on
 the appeal of a check that they objected to, if that objection came too late for the rejection.
+
+## How long a run takes
 
 A run takes time in proportion to the days that it simulates, and most take a second or less. So
 does a backlog of thousands of cases that stay where they are, with or without idle reviewers beside
@@ -114,11 +176,11 @@ it. Four things cost more:
 
 ## The rules that the nodes follow
 
-The nodes are the offices and the app store. Each keeps a copy of every case file, and sends each
-change to the others until they confirm it. Copies merge in any order (src/replica.stet,
-src/case_file.stet).
+Each node keeps a copy of every case, and sends each change to the others until they confirm it.
+Copies can be merged in any order (src/replica.stet, src/case_file.stet).
 
-One office holds a case at a time. It gives unfinished checks to its own people, oldest case first.
+An office keeps the open cases that it holds in a *queue*, and gives their unfinished checks to its
+own people, oldest case first. Cases from the same minute go in the order that they were declared.
 When nobody there is working on a case and another office could start sooner, it transfers the case
 (src/assignment.stet, src/transfers.stet).
 
@@ -128,10 +190,11 @@ the queue's order, and a case that the office hasn't heard of is younger. An off
 its own people at once, and of others by their latest heartbeat. So heartbeats that take hours can
 still cost a case its turn: it may keep being sent to people who have since begun younger cases.
 
-When an office has been silent for 30 minutes, the next one on the roster takes its cases. So two
-offices can both think that they hold a case. That may waste work, but can't decide it twice: the
-holder has to ask the store, which refuses if it knows of a newer build, holder or decision, and
-judges the opinions itself (src/storefront.stet, src/docket.stet).
+When an office has been silent for 30 minutes, the next one on the *roster*, which is the order that
+they were declared in, takes over its cases (src/takeovers.stet). So two offices can both think that
+they hold a case. That may waste work, but can't decide it twice: the holder has to ask the store,
+which refuses if it knows of a newer build, holder or decision, and judges the opinions itself
+(src/storefront.stet, src/docket.stet).
 
 ### Sharing work
 
@@ -158,19 +221,22 @@ Handing out work and takeovers stay the same (src/sharing.stet, src/reservations
 
 ## What's proved, and what's tested
 
+The compiler proves some of the rules for every input, and `stet prove` checks those proofs. The
+rest are tried on examples and on random scenarios, by `stet test --scripts`.
+
 The proofs are about one node at a time, given what it has been told, and about calls that don't
 panic. Whatever depends on the network, or on several nodes together, is only tested.
 
 ### Proved
 
-Of the staff:
+These are proved of the staff:
 
 - No scenario that's accepted gives someone two shifts in one office, or two that share a minute.
   No other shifts are found to clash.
 - So one office never starts someone before the end of a check that another gave them, whatever each
   office knows.
 
-Of a case and its docket, which is its record of builds, decisions and appeals:
+These are proved of a case and its *docket*, which is its record of builds, decisions and appeals:
 
 - An opinion counts exactly if its reviewer has the language and the specialty, no later build
   changed a part that its check covers, and, if the check is under appeal, it was begun after the
@@ -186,7 +252,7 @@ Of a case and its docket, which is its record of builds, decisions and appeals:
   drops an opinion or rewrites its docket. Merging a more recent copy brings in its builds,
   decisions and appeals.
 
-Of the store:
+These are proved of the store:
 
 - It records each submission and build as it's given, and an appeal exactly if a rejection stands.
   It takes in every opinion that it's sent, and never drops one.
@@ -195,7 +261,7 @@ Of the store:
   message leaves the docket as it was. This supposes that no office's docket is ahead of the
   store's, which is only tested.
 
-Of an office:
+These are proved of an office:
 
 - Its queue has just the open cases that it holds, by submission time and then in the order that the
   apps were declared. What the queue says that each one needs is never out of date.
@@ -207,12 +273,12 @@ Of an office:
 - It gives nobody a second check while they have one in that office, and every minute of a check is
   within their hours there.
 - Finished work goes on file with its reviewer, verdict and office, as an opinion on the build that
-  was known when it began. The office takes in every opinion that's sent with a case, and never drops
-  one or changes a case's submission time.
+  was known when it began. The office takes in every opinion that's sent with a case, and never
+  drops one or changes a case's submission time.
 - When it acts on news of a case, it stops work exactly if the case is decided, a build or an appeal
   has canceled that check, or the reviewer has already given an opinion on it.
 
-Of an office with `--share`, besides all of that:
+These are also proved of an office with `--share`:
 
 - Its list of open cases has every one that it knows of, oldest first, and is never out of date.
 - When it shares work, it moves only its own cases, and each only to the office of a reviewer that
@@ -228,7 +294,7 @@ Of an office with `--share`, besides all of that:
 Those rules go by the office's picture of who is silent, away or busy. Keeping the latest heartbeat,
 telling who's silent, and reporting what its own people are doing are only tested.
 
-Of the end of a run:
+These are proved of the end of a run:
 
 - An open case is judged worth waiting for exactly if one of these holds. Gathering the opinions of
   the offices that aren't silent, and that a run does wait for such a case, are only tested.
@@ -237,44 +303,49 @@ Of the end of a run:
   - Someone may begin an unfinished check, and they haven't left, aren't in a silent office and have
     a long enough shift.
 - An approved app's status is `disputed` exactly if the run recorded an objection that still counts,
-  and is otherwise `approved`. Any other app's is `open` or `rejected`, as the store has it. That the
-  run records all finished work, and that the status is printed, are only tested.
+  and is otherwise `approved`. Any other app's is `open` or `rejected`, as the store has it. That
+  the run records all finished work, and that the status is printed, are only tested.
 
 ### Checked at run time
 
-The store panics if a request that it would grant is for a case that's decided or unfinished. That no
-office makes such a request is only tested. The report panics if a case was left open though someone
-could still have given it a missing opinion.
+The store panics if a request that it would grant is for a case that's decided or unfinished. That
+no office makes such a request is only tested. The report panics if a case was left open though
+someone could still have given it a missing opinion.
 
 ### Only tested
 
-- That the scenario is read correctly, and that the simulation gives each node its cues and messages,
-  such as a `leave` in each of a visitor's offices.
-- That an office takes each of those steps when it should, and puts no more people on a check than
-  it lacks.
-- That every opinion on file comes from work that was really done, and took its full time.
-- That finished checks, builds and decisions reach the other nodes, and so that a case keeps its
-  place in the queue from one office to the next.
-- Without `--share`, when and where a case is transferred, including the rule about younger cases.
-  With it, that each transfer which is due is made.
-- When a case is taken over, that it gets decided whenever the right people can be reached, and so
-  that every run ends. On a lossy network, how long that takes is a matter of chance.
-- All that the trace and the totals say.
+- The scenario is read correctly, and the simulation gives each node its actions and messages, such
+  as a `leave` in each of a visitor's offices.
+- An office takes each of the steps above when it should, and puts no more people on a check than it
+  lacks.
+- Every opinion on file comes from work that was really done, and took its full time.
+- Finished checks, builds and decisions reach the other nodes, so a case keeps its place in the
+  queue from one office to the next.
+- Without `--share`, a case is transferred when and where the rules say, including the rule about
+  younger cases. With it, each transfer that's due is made. In both, the shortcuts through a backlog
+  drop no transfer.
+- A case is taken over when it should be, and gets decided whenever the right people can be reached,
+  so every run ends. On a lossy network, how long that takes is a matter of chance.
+- The trace and the totals say what really happened.
 
-src/audit.tests runs hundreds of random scenarios, including crowded ones and ones that lose up to
-90% of their messages, with and without `--share` and visitors, past auditors that share none of the
-nodes' rules:
+The tests in src/runs/ run scenarios that were written by hand, and have a file for each subject.
+
+The tests in src/audit.tests run thousands of random scenarios, including crowded ones and ones that
+lose up to 90% of their messages, with and without `--share` and visitors. Auditors watch those
+runs, and share none of the nodes' rules:
 
 | File in src/ | What it checks |
 |-|-|
-| audit.tests | Each decision against the work that was really done, people's hours, and that no case is stranded |
-| office_audit.tests | Each office's choices in each minute, by the messages that had reached it |
-| transfer_model.tests | Without `--share`, that each minute's transfers are just those of a plain model |
-| sharing_model.tests | With `--share`, that each minute's transfers are just those of a plain model |
-| store_audit.tests | All that the store does, against a plain model |
-| trace_audit.tests | Each printed line, including waiting times, grounds and the summary |
+| audit.tests | Each decision rests on work that was really done, people keep to their hours, and no case is stranded. |
+| office_audit.tests | Each office's choices in each minute follow from the messages that had reached it. |
+| transfer_model.tests | Without `--share`, each minute's transfers are just those of this plain model. |
+| sharing_model.tests | With `--share`, each minute's transfers are just those of this plain model. |
+| store_audit.tests | The store does just what a plain model does. |
+| trace_audit.tests | Each printed line is true, including waiting times, grounds and the summary. |
 
-It also draws offices with staggered shifts and quick heartbeats, where a stream of younger cases
-mustn't hold up an old one. test/large.sh runs 5,000 submissions through the built program,
-test/backlog.sh times backlogs that stay put or have idle people beside them, and test/long_case.sh
-times single apps with long histories.
+One test there also draws offices with staggered shifts and quick heartbeats, where a stream of
+younger cases mustn't hold up an old one.
+
+The scripts in test/ run the built program. Of those, large.sh runs 5,000 submissions, backlog.sh
+times backlogs that stay put or have idle people beside them, and long_case.sh times single apps
+with long histories.

@@ -51,6 +51,22 @@ test "each app is traced, and then summed up" with scenarios {
   })
 }
 
+const readme: [u8] = embed "../README.md"
+const first_example: [u8] = embed "../examples/second-opinion.txt"
+
+fn indented(text: Str) -> Text {
+  text.lines().map(line => if line.is_empty() { "\n" } else { "    {line}\n" }).join("")
+}
+
+test "README.md's first scenario prints what it shows" with scenarios {
+  with_tool(() => {
+    run = run_command("", input: first_example)
+    expect run.exit_code == 0
+    expect readme.contains("\n\n{indented(first_example.utf8_lossy())}\n")
+    expect readme.contains("\n\n{indented(run.stdout)}\n")
+  })
+}
+
 const example: [u8] = embed "../examples/three-offices.txt"
 
 test "the example ends as its comment says, whatever the network does" with scenarios {
