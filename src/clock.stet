@@ -20,7 +20,8 @@ pub fn Shift.has_room(self, now: Minute, minutes: Int) -> Bool {
 pub fn Shift.next_start(self, now: Minute, minutes: Int) -> Minute? {
   if @has_room(now, minutes) { return now }
   if minutes > @length { return none }
-  now + (@start - now).floor_mod(minutes_per_day)
+  last_start = now - (now - @start).floor_mod(minutes_per_day)
+  last_start + minutes_per_day
 }
 
 // Returns whether some minute is in both shifts. One may begin just as the other ends.
